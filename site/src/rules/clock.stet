@@ -1,0 +1,105 @@
+// Times as people type and read them. Nobody at an after-school program writes "pm", so a bare
+// start from 12 to 6:59 is in the afternoon, and a bare end is the first such time after its start.
+import ./spans { Span, minutes_in_day }
+
+const noon = 12 * 60
+const earliest_bare_start = 7 * 60
+const evening = earliest_bare_start + noon
+
+// `bare` counts from either midnight or noon, and the other end of the span decides which.
+type Time = exact(Int) | bare(Int)
+
+// Reads "3", "3:05", "3.05" or "305".
+fn read_digits(text: Str) -> (Int, Int)? {
+  spelled = text.replace(".", ":")
+  if spelled.cut(':') is (hour, some(minute)) {
+    if hour.size > 2 or minute.size != 2 { return none }
+    return (try hour.parse_digits(10), try minute.parse_digits(10))
+  }
+
+  if text.size > 4 { return none }
+  number = try text.parse_digits(10)
+  if text.size <= 2 { (number, 0) } else { (number / 100, number % 100) }
+}
+
+fn read_time(text: Str) -> Time? {
+  for (suffix, offset) in [("am", 0), ("a", 0), ("pm", noon), ("p", noon)] {
+    digits = text.strip_suffix(suffix) else continue
+    (hour, minute) = try read_digits(digits.trim())
+    if not (1 <= hour <= 12) or minute > 59 { return none }
+    return :exact(offset + hour % 12 * 60 + minute)
+  }
+
+  (hour, minute) = try read_digits(text)
+  if hour > 24 or minute > 59 { return none }
+  is_24_hour = hour > 12 or text.starts_with("0")
+  if is_24_hour { :exact(hour * 60 + minute) } else { :bare(hour % 12 * 60 + minute) }
+}
+
+fn span_between(start: Time, end: Time) -> Span? {
+  from = match (start, end) {
+    (:exact(time), _) => time
+    (:bare(time), :exact(until)) if until == 0 or time + noon < until => time + noon
+    (:bare(time), :exact(until)) if until <= noon => time
+    (:bare(time), _) => if time < earliest_bare_start { time + noon } else { time }
+  }
+
+  to = match end {
+    :exact(0) => minutes_in_day
+    :exact(time) => time
+    :bare(time) => if time >= from { time } else { time + noon }
+  }
+
+  if 0 <= from < to <= minutes_in_day { Span { from, to } } else { none }
+}
+
+// Reads a span such as "3-5:30", "7am to 8:15" or "15:00–17:30".
+pub fn read_span(text: Str) -> Span? {
+  var plain = text.lower_ascii()
+  for (spelling, usual) in [("–", "-"), ("—", "-"), ("to", "-"), (".m.", "m")] {
+    plain = plain.replace(spelling, usual)
+  }
+
+  (start, some(end)) = plain.cut('-') else return none
+  span_between(try read_time(start.trim()), try read_time(end.trim()))
+}
+
+// Returns what's between the commas of a cell. A day off has nothing.
+pub fn parts_of(text: Str) -> List<Text> {
+  if text.trim().lower_ascii() is "off" | "-" | "–" | "—" { return [] }
+  text.replace(";", ",")
+    .split(',')
+    .list()
+    .filter(it => not it.is_blank())
+    .map(it => Text(it.trim()))
+}
+
+// Reads a day's hours, which are several spans for a child who leaves for a club and comes back.
+pub fn read_hours(text: Str) -> List<Span>? {
+  var hours = List<Span>()
+  for part in parts_of(text) { hours.push(try read_span(part)) }
+  hours
+}
+
+// An afternoon time has no suffix, so a time that was taken for the morning stands out.
+pub fn time_text(minute: Int) -> Text {
+  suffix = if minute % minutes_in_day < noon { "am" } else if minute < evening { "" } else { "pm" }
+  "{digits_of(minute)}{suffix}"
+}
+
+fn digits_of(minute: Int) -> Text { "{(minute / 60 + 11) % 12 + 1}:{(minute % 60).zero_pad(2)}" }
+
+pub fn span_text(span: Span) -> Text {
+  crosses_noon = span.from < noon <= span.to < evening
+  "{time_text(span.from)}–{time_text(span.to)}{if crosses_noon { "pm" } else { "" }}"
+}
+
+pub fn hours_text(hours: [Span]) -> Text { hours.map(span_text).join(", ") }
+
+pub fn length_text(minutes: Int) -> Text {
+  match (minutes / 60, minutes % 60) {
+    (0, rest) => "{rest} min"
+    (hours, 0) => "{hours} h"
+    (hours, rest) => "{hours} h {rest} min"
+  }
+}

@@ -1,0 +1,55 @@
+// Writes what was read on a 24-hour clock, without the code under test.
+fn read_as(text: Str) -> Text {
+  span = read_span(text) else return "refused"
+  [span.from, span.to].map(it => "{it / 60}:{(it % 60).zero_pad(2)}").join(" ")
+}
+
+test "bare times are after school, unless they start from 7 to 11" {
+  expect read_as("3-5:30") == "15:00 17:30"
+  expect read_as(" 2.45 TO 6 ") == "14:45 18:00"
+  expect read_as("315–530") == "15:15 17:30"
+  expect read_as("12-7") == "12:00 19:00"
+  expect read_as("6:59-8") == "18:59 20:00"
+  expect read_as("7-8:15") == "7:00 8:15"
+  expect read_as("11:30-6") == "11:30 18:00"
+  expect read_as("9-12") == "9:00 12:00"
+}
+
+test "am, pm and a 24-hour clock are taken at their word" {
+  expect read_as("6:30-8am") == "6:30 8:00"
+  expect read_as("6:30a-8") == "6:30 8:00"
+  expect read_as("7-7:15 p.m.") == "19:00 19:15"
+  expect read_as("7-6pm") == "7:00 18:00"
+  expect read_as("3:00 PM — 5:30 PM") == "15:00 17:30"
+  expect read_as("15:00-1730") == "15:00 17:30"
+  expect read_as("06:30-08:00") == "6:30 8:00"
+  expect read_as("10-12am") == "22:00 24:00"
+}
+
+test "what isn't a span is refused" {
+  expect read_as(each("", "3", "3-", "-5", "3-4-5", "soon", "3:5-6", "+3-5")) == "refused"
+  expect read_as(each("5-3", "4-4", "9-9", "3:60-5", "3-25", "3-24:01", "13pm-14pm")) == "refused"
+}
+
+test "a span that's backward isn't moved to before dawn" {
+  expect read_as(each("5-3pm", "4-4pm", "5:30-15:00")) == "refused"
+}
+
+test "a day has any number of spans" {
+  expect read_hours(each("", " ", "Off", "-")) == some([])
+  expect read_hours("3-4; 4:45-6,").map(it => hours_text(it)) == "3:00–4:00, 4:45–6:00"
+  expect read_hours("3-4, later") is none
+}
+
+test "a span reads back as it's written" (span: Span) { expect read_span(span_text(span)) == span }
+
+test "so does each span of whole half hours" {
+  for from in 0..minutes_in_day by 30 {
+    for to in from + 30..=minutes_in_day by 30 {
+      expect read_span(span_text(Span { from, to })) == Span { from, to }
+    }
+  }
+}
+
+expect span_text(Span { from: 450, to: 1080 }) == "7:30am–6:00pm"
+expect [1, 60, 135].map(length_text) == ["1 min", "1 h", "2 h 15 min"]
