@@ -1,0 +1,51 @@
+// Children and adults, and where each of them is at a given minute.
+import ./ratios { Age }
+import ./rooms { Id, Name }
+import ./spans { Span, Weekday, Weekly, is_within }
+
+pub data Child { key id: Id, name: Name, age: Age, room: Id, week: Weekly<List<Span>> }
+
+pub fn Child.is_in(self, room: Id, day: Weekday, minute: Int) -> Bool {
+  @room == room and is_within(minute, @week[Int(day)])
+}
+
+// Time that an adult spends in a room that's named, in place of their usual one.
+pub data Visit { room: Id, span: Span }
+
+// An adult's day. They work through their `hours` and their `visits`, apart from their `breaks`.
+pub data Shift { hours: List<Span> = [], visits: List<Visit> = [], breaks: List<Span> = [] }
+
+pub fn Shift.working_spans(self) -> List<Span> { @hours + @visits.map(visit => visit.span) }
+
+pub data Adult { key id: Id, name: Name, room: Id, week: Weekly<Shift> }
+
+// Returns the room that the adult counts in. Every count of adults goes through here, and there's
+// only one answer, so nobody counts in two rooms however their spans overlap.
+pub fn Adult.room_at(self, day: Weekday, minute: Int) -> Id? {
+  spec today = @week[Int(day)]
+  claim (result is not none) == @is_on_duty(day, minute)
+  claim if is_within(minute, today.breaks) { result is none }
+  claim if result is some(room) {
+    if today.visits.any(visit => visit.span.has(minute)) {
+      today.visits.any(visit => visit.span.has(minute) and visit.room == room)
+    } else {
+      room == @room
+    }
+  }
+
+  shift = @week[Int(day)]
+  if is_within(minute, shift.breaks) { return none }
+  if shift.visits.first_where(it => it.span.has(minute)) is some(visit) { return visit.room }
+  if is_within(minute, shift.hours) { @room } else { none }
+}
+
+pub spec fn Adult.is_on_duty(self, day: Weekday, minute: Int) -> Bool {
+  shift = @week[Int(day)]
+  is_at_work = shift.hours.any(span => span.from <= minute < span.to)
+    or shift.visits.any(visit => visit.span.from <= minute < visit.span.to)
+  is_at_work and shift.breaks.all(span => minute < span.from or span.to <= minute)
+}
+
+pub fn Adult.works_only_in(self, rooms: [Id]) -> Bool {
+  rooms.has(@room) and @week.all(shift => shift.visits.all(visit => rooms.has(visit.room)))
+}

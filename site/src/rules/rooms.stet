@@ -1,0 +1,29 @@
+import unicode
+
+// Rooms, children and adults each have ids of their own.
+pub type Id = Int
+pub type Name = Text where not it.is_blank(), "can't be blank"
+pub type Capacity = Int where 1 <= it <= 999, "must be a whole number from 1 to 999"
+
+// A room's name is typed in shifts, between commas and beside the word "break".
+pub type RoomName = Text where can_name_room(it), "can't be blank or \"break\", or have a comma"
+
+pub data Room { key id: Id, name: RoomName, capacity: Capacity }
+
+// Two names are the same if they differ only in case or spacing.
+pub fn name_key(name: Str) -> Text {
+  unicode.name_key(name).split(' ').list().filter(word => not word.is_empty()).join(" ")
+}
+
+fn can_name_room(name: Str) -> Bool {
+  name_key(name) is not "" | "break" and not name.has(',') and not name.has(';')
+}
+
+pub fn room_named(rooms: [Room], name: Str) -> Room? {
+  wanted = name_key(name)
+  rooms.first_where(room => name_key(room.name) == wanted)
+}
+
+pub fn room_name(rooms: [Room], id: Id) -> Text {
+  rooms.first_where(room => room.id == id)?.name else panic("there's no such room")
+}
