@@ -1,6 +1,6 @@
 // Children and adults, and where each of them is at a given minute.
 import ./ratios { Age }
-import ./rooms { Id, Name }
+import ./rooms { Id, Name, Room, has_room }
 import ./spans { Span, Weekday, Weekly, is_within }
 
 pub data Child { key id: Id, name: Name, age: Age, room: Id, week: Weekly<List<Span>> }
@@ -46,6 +46,6 @@ pub spec fn Adult.is_on_duty(self, day: Weekday, minute: Int) -> Bool {
   is_at_work and shift.breaks.all(span => minute < span.from or span.to <= minute)
 }
 
-pub fn Adult.works_only_in(self, rooms: [Id]) -> Bool {
-  rooms.has(@room) and @week.all(shift => shift.visits.all(visit => rooms.has(visit.room)))
+pub fn Adult.works_only_in(self, rooms: [Room]) -> Bool {
+  has_room(rooms, @room) and @week.all(shift => shift.visits.all(it => has_room(rooms, it.room)))
 }

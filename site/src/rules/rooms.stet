@@ -19,6 +19,8 @@ fn can_name_room(name: Str) -> Bool {
   name_key(name) is not "" | "break" and not name.has(',') and not name.has(';')
 }
 
+pub fn has_room(rooms: [Room], id: Id) -> Bool { rooms.any(room => room.id == id) }
+
 pub fn room_named(rooms: [Room], name: Str) -> Room? {
   wanted = name_key(name)
   rooms.first_where(room => name_key(room.name) == wanted)

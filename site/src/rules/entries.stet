@@ -1,0 +1,80 @@
+// A child or an adult as text, which is how a grid's row and a form both hold them.
+import unicode
+import ./clock { hours_text, read_hours }
+import ./people { Adult, Child }
+import ./ratios { Age }
+import ./rooms { Id, Name, Room, room_name, room_named }
+import ./sheet { Sheet }
+import ./shift_text { read_shift, write_shift }
+import ./spans { Span, Weekly }
+
+// `id` is none for somebody who isn't on the sheet yet, and an adult's `age` is blank.
+pub data Entry {
+  id: Id? = none,
+  name: Text = "",
+  age: Text = "",
+  room: Text,
+  days: Weekly<Text> = ["", "", "", "", ""],
+}
+
+// What's wrong with something that was typed, as a sentence for whoever typed it.
+pub data Mistake { message: Text }
+
+fn read_name(text: Str) -> Name {
+  Name.of(unicode.trim(text)) else fail Mistake { message: "A name is needed." }
+}
+
+pub fn read_age(text: Str) -> Age {
+  if text.trim().to_int() is some(years) and Age.of(years) is some(age) { return age }
+  fail Mistake { message: "An age is a whole number of years, up to 21." }
+}
+
+fn read_room(text: Str, rooms: [Room]) -> Id {
+  room_named(rooms, text)?.id else fail Mistake { message: "There's no room called “{text}”." }
+}
+
+pub fn read_day(text: Str) -> List<Span> {
+  read_hours(text)
+    else fail Mistake { message: "“{text}” isn't an arrival and a later pickup, like 3-5:30." }
+}
+
+pub fn child_entry(child: Child, rooms: [Room]) -> Entry {
+  days = child.week.map(hours => hours_text(hours))
+  Entry {
+    id: child.id,
+    name: child.name,
+    age: "{child.age}",
+    room: room_name(rooms, child.room),
+    days,
+  }
+}
+
+pub fn adult_entry(adult: Adult, rooms: [Room]) -> Entry {
+  days = adult.week.map(shift => write_shift(shift, rooms))
+  Entry { id: adult.id, name: adult.name, room: room_name(rooms, adult.room), days }
+}
+
+pub fn enter_child(edit sheet: Sheet, entry: Entry) {
+  child = Child {
+    id: entry.id else sheet.new_child_id(),
+    name: read_name(entry.name),
+    age: read_age(entry.age),
+    room: read_room(entry.room, sheet.rooms),
+    week: entry.days.map(text => read_day(text)),
+  }
+
+  sheet.put_child(child) catch refusal { fail Mistake { message: refusal.message } }
+}
+
+pub fn enter_adult(edit sheet: Sheet, entry: Entry) {
+  adult = Adult {
+    id: entry.id else sheet.new_adult_id(),
+    name: read_name(entry.name),
+    room: read_room(entry.room, sheet.rooms),
+    week: entry.days.map(text => read_shift(text, sheet.rooms)) catch problem {
+      fail Mistake { message: problem.message() }
+    },
+  }
+
+  sheet.put_adult(adult) catch refusal { fail Mistake { message: refusal.message } }
+}

@@ -1,0 +1,37 @@
+import ./fixtures { sheet_of }
+import ./sheet { Refusal }
+
+test "an entry with an id changes that row, and one without adds a row" {
+  var sheet = sheet_of([(6, "Red", "3-5"), (7, "Red", "3-5")], [])
+  first = child_entry(sheet.children[0], sheet.rooms)
+  enter_child(edit sheet, Entry { ..first, age: " 9 ", room: "blue" })
+  enter_child(edit sheet, Entry { ..first, id: none })
+  expect sheet.children.map(it => (it.id, it.age, it.room)) == [(1, 9, 2), (2, 7, 1), (3, 6, 1)]
+  expect first.days == ["3:00–5:00", "", "", "", ""]
+}
+
+test "an adult can't be entered twice, however the name is spelled" {
+  var sheet = sheet_of([], [("Zoë Ray", "Red", "3-5")])
+  again = Entry { name: each("Zoë Ray", " ZOË  ray "), room: "Blue" }
+  enter_adult(edit sheet, again) catch mistake {
+    expect mistake.message == Refusal.adult_twice.message
+  }
+
+  expect sheet.staff.size == 1
+}
+
+test "a child needs a name, an age, a room and hours that can be read" {
+  var sheet = sheet_of([], [])
+  good = Entry { name: "Bo", age: "6", room: "Red" }
+  expect enter_child(edit sheet, Entry { ..good, name: " " }) fails Mistake { .. }
+  expect enter_child(edit sheet, Entry { ..good, age: each("", "-1", "22", "4.5") }) fails Mistake {
+    ..,
+  }
+
+  expect enter_child(edit sheet, Entry { ..good, room: "Gym" }) fails Mistake { .. }
+  expect enter_child(edit sheet, Entry { ..good, days: ["", "", "", "", "5-3"] }) fails Mistake {
+    ..,
+  }
+
+  expect sheet.children.is_empty()
+}

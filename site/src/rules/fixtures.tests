@@ -1,0 +1,44 @@
+// Small sheets for tests. Everybody in them comes on Monday alone, unless a test says otherwise.
+import ./entries { Entry, enter_adult, enter_child }
+import ./ratios { Band, Ratios }
+import ./rooms { Room }
+import ./sheet { Sheet }
+import ./spans { Weekly }
+
+// One adult may have 2 children under 5, 3 from age 5, or 5 from age 8.
+pub fn empty_sheet() -> Sheet {
+  bands = [
+    Band { from_age: 0, per_adult: 2 },
+    Band { from_age: 5, per_adult: 3 },
+    Band { from_age: 8, per_adult: 5 },
+  ]
+  rooms = [
+    Room { id: 1, name: "Red", capacity: 4 },
+    Room { id: 2, name: "Blue", capacity: 6 },
+    Room { id: 3, name: "Green", capacity: 3 },
+  ]
+  Sheet("Test", Ratios(bands), rooms)
+}
+
+// Days are separated by "|", from Monday on.
+fn days_of(text: Str) -> Weekly<Text> {
+  days = text.split('|').list()
+  List.filled_by(5, i => Text(days.get(i) else ""))
+}
+
+// Each child is an age, a room and hours. Each adult is a name, a room and shifts.
+pub fn sheet_of(children: [(Int, Str, Str)], staff: [(Str, Str, Str)]) -> Sheet {
+  var sheet = empty_sheet()
+  for i, (age, room, hours) in children {
+    enter_child(edit sheet, Entry { name: "Kid {i + 1}", age: "{age}", room, days: days_of(hours) })
+  }
+
+  for (name, room, shifts) in staff {
+    enter_adult(edit sheet, Entry { name, room, days: days_of(shifts) })
+  }
+
+  sheet
+}
+
+// An afternoon time, in minutes from midnight.
+pub fn pm(hour: Int, minute: Int) -> Int { (hour + 12) * 60 + minute }

@@ -1,0 +1,98 @@
+// All that the director has entered, and the changes that can be made to it.
+import ./people { Adult, Child }
+import ./ratios { Ratios }
+import ./rooms { Id, Room, has_room, name_key }
+
+pub table Refusal | message: Str {
+  no_rooms        | "There has to be at least one room."
+  room_twice      | "Each room needs a name of its own."
+  room_in_use     | "A room can't be removed while a child or an adult is placed in it."
+  no_such_room    | "That room is no longer on the sheet."
+  adult_twice     | "That adult is already on the sheet. Keep all their hours in one row, so that they can't count in two rooms."
+}
+
+pub type Sheet {
+  pub title: Text,
+  pub ratios: Ratios,
+  pub readonly rooms: List<Room>,
+  pub readonly children: List<Child> = [],
+  pub readonly staff: List<Adult> = [],
+}
+  claim @rooms.size > 0 and are_distinct_rooms(@rooms)
+  // Somebody in a room that isn't on the sheet would drop out of every count.
+  claim every child in @children { has_room(@rooms, child.room) }
+  claim every adult in @staff { adult.works_only_in(@rooms) }
+  claim every i, a in @children {
+    every j, b in @children { i == j or a.id != b.id }
+  }
+  // An adult who had two rows could count in two rooms.
+  claim every i, a in @staff {
+    every j, b in @staff {
+      i == j or (a.id != b.id and name_key(a.name) != name_key(b.name))
+    }
+  }
+
+fn are_distinct_rooms(rooms: [Room]) -> Bool {
+  every i, a in rooms {
+    every j, b in rooms {
+      i == j or (a.id != b.id and name_key(a.name) != name_key(b.name))
+    }
+  }
+}
+
+fn check_rooms(rooms: [Room]) {
+  if rooms.is_empty() { fail Refusal.no_rooms }
+  if not are_distinct_rooms(rooms) { fail Refusal.room_twice }
+}
+
+pub fn Sheet.new(title: Str, take ratios: Ratios, take rooms: List<Room>) -> Sheet {
+  check_rooms(rooms)
+  Sheet { title, ratios, rooms }
+}
+
+pub fn Sheet.set_rooms(edit self, take rooms: List<Room>) {
+  claim if fails { identical(self, old self) } else { @rooms == old rooms }
+
+  check_rooms(rooms)
+  if not @children.all(child => has_room(rooms, child.room)) { fail Refusal.room_in_use }
+  if not @staff.all(adult => adult.works_only_in(rooms)) { fail Refusal.room_in_use }
+  @rooms = rooms
+}
+
+// Replaces the child who has this one's id, or else adds this one.
+pub fn Sheet.put_child(edit self, child: Child) {
+  claim if fails { identical(self, old self) } else { @children.has(child) }
+
+  if not has_room(@rooms, child.room) { fail Refusal.no_such_room }
+  match @children.find_where(other => other.id == child.id) {
+    some(at) => @children[at] = child
+    none => @children.push(child)
+  }
+}
+
+// Replaces the adult who has this one's id, or else adds this one.
+pub fn Sheet.put_adult(edit self, adult: Adult) {
+  claim if fails { identical(self, old self) } else { @staff.has(adult) }
+
+  if not adult.works_only_in(@rooms) { fail Refusal.no_such_room }
+  if @staff.any(other => other.id != adult.id and name_key(other.name) == name_key(adult.name)) {
+    fail Refusal.adult_twice
+  }
+
+  match @staff.find_where(other => other.id == adult.id) {
+    some(at) => @staff[at] = adult
+    none => @staff.push(adult)
+  }
+}
+
+pub fn Sheet.remove_child(edit self, id: Id) {
+  if @children.find_where(child => child.id == id) is some(at) { _ = @children.remove(at) }
+}
+
+pub fn Sheet.remove_adult(edit self, id: Id) {
+  if @staff.find_where(adult => adult.id == id) is some(at) { _ = @staff.remove(at) }
+}
+
+pub fn Sheet.new_child_id(self) -> Id { (@children.map(child => child.id).max() else 0) + 1 }
+
+pub fn Sheet.new_adult_id(self) -> Id { (@staff.map(adult => adult.id).max() else 0) + 1 }
