@@ -1,6 +1,8 @@
 // The director's adult-to-child ratios.
 
-pub type Age = Int where 0 <= it <= 21, "must be a whole number of years, up to 21"
+pub const oldest_age = 21
+
+pub type Age = Int where 0 <= it <= oldest_age, "must be a whole number of years, up to 21"
 pub type GroupSize = Int where 1 <= it <= 999, "must be a whole number from 1 to 999"
 
 // One adult may look after `per_adult` children, from this age until the next band's.

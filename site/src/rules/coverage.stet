@@ -1,0 +1,54 @@
+// A room's day, minute by minute, and the stretches of it that break a rule.
+import ./ratios { Ratios }
+import ./rooms { Room }
+import ./sheet { Sheet }
+import ./spans { Minute, Span, Weekday, is_within, minutes_in_day, stretches }
+import ./tally { Tally, tally_at }
+
+pub data RoomDay { room: Room, minutes: List<Tally> } where minutes.size == minutes_in_day
+
+pub fn room_day(sheet: Sheet, room: Room, day: Weekday) -> RoomDay {
+  claim result.room == room
+  claim every minute in 0..minutes_in_day {
+    result.minutes[minute] == tally_at(sheet, room.id, day, minute)
+  }
+
+  minutes = List.filled_by(minutes_in_day, minute => tally_at(sheet, room.id, day, minute))
+  RoomDay { room, minutes }
+}
+
+pub fn room_days(sheet: Sheet, day: Weekday) -> List<RoomDay> {
+  sheet.rooms.map(room => room_day(sheet, room, day))
+}
+
+pub fn RoomDay.stretches_where(self, is_marked: fn(Tally) -> Bool) -> List<Span> {
+  stretches(@minutes.map(tally => is_marked(tally)))
+}
+
+pub fn RoomDay.shortages(self, ratios: Ratios) -> List<Span> {
+  claim every minute, tally in @minutes {
+    is_within(minute, result) == (tally.children > tally.adults * ratios.per_adult(tally.youngest))
+  }
+
+  @stretches_where(tally => tally.is_short(ratios))
+}
+
+pub fn RoomDay.overflows(self) -> List<Span> {
+  claim every minute, tally in @minutes {
+    is_within(minute, result) == (tally.children > @room.capacity)
+  }
+
+  @stretches_where(tally => tally.children > @room.capacity)
+}
+
+// From a parent's side: at any minute that isn't in a shortage, the adults with my child are enough
+// for the whole room at the ratio for my child's own age.
+pub proof fn no_child_is_left_short(sheet: Sheet, room: Room, day: Weekday, minute: Minute) {
+  require not is_within(minute, room_day(sheet, room, day).shortages(sheet.ratios))
+
+  spec children = sheet.children.count(child => child.is_in(room.id, day, minute))
+  spec adults = sheet.staff.count(adult => adult.room_at(day, minute) == room.id)
+  claim every child in sheet.children {
+    if child.is_in(room.id, day, minute) { children <= adults * sheet.ratios.per_adult(child.age) }
+  }
+}
