@@ -1,0 +1,169 @@
+// When one room can move in with another, children and adults alike, for the rest of the day.
+import ./coverage { RoomDay, room_days }
+import ./ratios { Ratios }
+import ./sheet { Sheet }
+import ./spans { Minute, Weekday, minutes_in_day }
+import ./tally { Tally }
+
+// `guest` and `host` are positions among the day's rooms.
+pub data Merger { guest: Size, host: Size, from: Minute }
+
+// A day's rooms as they'd be after some mergers, which happen one after another.
+pub type DayPlan {
+  pub readonly ratios: Ratios,
+  pub readonly rooms: List<RoomDay>,
+  pub readonly mergers: List<Merger> = [],
+}
+  // However many rooms move in, a host stays within its capacity and its ratio.
+  claim every merger in @mergers {
+    merger.host < @rooms.size and is_sound_from(@rooms[merger.host], @ratios, merger.from)
+  }
+
+spec fn is_sound_from(host: RoomDay, ratios: Ratios, from: Minute) -> Bool {
+  every minute in from..minutes_in_day {
+    tally = host.minutes[minute]
+    tally.children <= host.room.capacity
+      and tally.children <= tally.adults * ratios.per_adult(tally.youngest)
+  }
+}
+
+spec fn fit_together(guest: RoomDay, host: RoomDay, ratios: Ratios, minute: Minute) -> Bool {
+  (a, b) = (guest.minutes[minute], host.minutes[minute])
+  a.children + b.children <= host.room.capacity
+    and a.children + b.children
+      <= (a.adults + b.adults) * ratios.per_adult(min(a.youngest, b.youngest))
+}
+
+// It's only a merger if both rooms have children when it starts.
+spec fn can_merge_at(guest: RoomDay, host: RoomDay, ratios: Ratios, from: Minute) -> Bool {
+  guest.minutes[from].children > 0
+    and host.minutes[from].children > 0
+    and every minute in from..minutes_in_day { fit_together(guest, host, ratios, minute) }
+}
+
+fn earliest_merge(guest: RoomDay, host: RoomDay, ratios: Ratios, not_before: Minute) -> Minute? {
+  claim if result is some(from) {
+    not_before <= from and can_merge_at(guest, host, ratios, from)
+  }
+
+  claim every sooner in not_before..(result else minutes_in_day) {
+    not can_merge_at(guest, host, ratios, sooner)
+  }
+
+  var earliest: Minute? = none
+  for minute in reverse not_before..minutes_in_day {
+    (moving, staying) = (guest.minutes[minute], host.minutes[minute])
+    together = moving.plus(staying)
+    if together.children > host.room.capacity or together.is_short(ratios) { break }
+    if moving.children > 0 and staying.children > 0 { earliest = minute }
+  }
+
+  earliest
+}
+
+pub fn DayPlan.new(sheet: Sheet, day: Weekday) -> DayPlan {
+  DayPlan { ratios: sheet.ratios, rooms: room_days(sheet, day) }
+}
+
+spec fn DayPlan.allows(self, merger: Merger) -> Bool {
+  merger.guest < @rooms.size
+    and merger.host < @rooms.size
+    and merger.guest != merger.host
+    and can_merge_at(@rooms[merger.guest], @rooms[merger.host], @ratios, merger.from)
+}
+
+fn DayPlan.next_merger(self, guest: Size, host: Size) -> Merger? {
+  claim if result is some(merger) {
+    merger.guest == guest and merger.host == host and @allows(merger)
+  }
+
+  if guest == host { return none }
+  not_before = @mergers.last()?.from else 0
+  from = try earliest_merge(try @rooms.get(guest), try @rooms.get(host), @ratios, not_before)
+  Merger { guest, host, from }
+}
+
+// Of the two ways round, the earlier is better, and then the one into the larger room.
+fn DayPlan.best_merger(self, first: Size, second: Size) -> Merger? {
+  claim if result is some(merger) { @allows(merger) }
+
+  there = @next_merger(first, second) else return @next_merger(second, first)
+  back = @next_merger(second, first) else return there
+  [there, back].min_by(merger => (merger.from, -@rooms[merger.host].room.capacity))
+}
+
+// Returns the mergers that could come next, earliest first. They're alternatives, since two that
+// each fit a room may not fit it together.
+pub fn DayPlan.suggestions(self) -> List<Merger> {
+  claim every merger in result { @allows(merger) }
+
+  var found = List<Merger>()
+  for second in 0..@rooms.size {
+    for first in 0..second {
+      if @best_merger(first, second) is some(merger) { found.push(merger) }
+    }
+  }
+
+  found.sorted_by(merger => merger.from)
+}
+
+spec fn heads(one: RoomDay, other: RoomDay, minute: Minute) -> (Int, Int) {
+  (a, b) = (one.minutes[minute], other.minutes[minute])
+  (a.children + b.children, a.adults + b.adults)
+}
+
+// Merges two rooms as early as they can be, or does nothing if they can't.
+pub fn DayPlan.merge(edit self, guest: Size, host: Size) {
+  // Nobody is lost or counted twice on the way, and the other rooms are left alone.
+  claim @rooms.size == old @rooms.size
+  claim if guest < @rooms.size and host < @rooms.size {
+    every minute in 0..minutes_in_day {
+      heads(@rooms[guest], @rooms[host], minute) == old heads(@rooms[guest], @rooms[host], minute)
+    }
+  }
+
+  claim every i, room in old @rooms { i == guest or i == host or @rooms[i] == room }
+
+  merger = @next_merger(guest, host) else return
+  @rooms[host] = joined(@rooms[guest], @rooms[host], merger.from)
+  @rooms[guest] = emptied(@rooms[guest], merger.from)
+  @mergers.push(merger)
+}
+
+fn joined(guest: RoomDay, host: RoomDay, from: Minute) -> RoomDay {
+  minutes = List.filled_by(minutes_in_day, minute => {
+    if minute < from {
+      host.minutes[minute]
+    } else {
+      guest.minutes[minute].plus(host.minutes[minute])
+    }
+  })
+
+  RoomDay { room: host.room, minutes }
+}
+
+fn emptied(guest: RoomDay, from: Minute) -> RoomDay {
+  minutes = List.filled_by(minutes_in_day, minute => {
+    if minute < from { guest.minutes[minute] } else { Tally {} }
+  })
+
+  RoomDay { room: guest.room, minutes }
+}
+
+// `minutes_freed` counts each adult's. It's negative if a young child's ratio costs more than
+// sharing saves.
+pub data Outcome { most_children: Int = 0, minutes_freed: Int = 0, covers_shortage: Bool = false }
+
+pub fn DayPlan.outcome(self, merger: Merger) -> Outcome {
+  var found = Outcome {}
+  for minute in merger.from..minutes_in_day {
+    (moving, staying) = (@rooms[merger.guest].minutes[minute], @rooms[merger.host].minutes[minute])
+    together = moving.plus(staying)
+    apart = moving.needed(@ratios) + staying.needed(@ratios)
+    found.most_children = max(found.most_children, together.children)
+    found.minutes_freed += apart - together.needed(@ratios)
+    if moving.is_short(@ratios) or staying.is_short(@ratios) { found.covers_shortage = true }
+  }
+
+  found
+}
