@@ -1,0 +1,28 @@
+import ./clock { hours_text }
+import ./entries { read_day }
+import ./fixtures { sheet_of }
+
+fn in_red(sheet: Sheet, age: Age, hours: Str) -> Text {
+  verdict = try_child(room_day(sheet, sheet.rooms[0], :monday), sheet.ratios, age, read_day(hours))
+  if verdict.fits() { return "fits" }
+  "full {hours_text(verdict.full)}; short {hours_text(verdict.short)}"
+}
+
+test "a younger child tightens the ratio for the whole room" {
+  sheet = sheet_of([(9, "Red", "3-6"), (9, "Red", "3-4:30")], [("Ann", "Red", "3-6")])
+  expect in_red(sheet, 5, "3-6") == "fits"
+  expect in_red(sheet, 4, "3-6") == "full ; short 3:00–4:30"
+  expect in_red(sheet, 4, "4:29-6") == "full ; short 4:29–4:30"
+  expect in_red(sheet, 4, "4:30-6") == "fits"
+}
+
+test "the last place can be taken, and no more" {
+  children = [(9, "Red", "3-6"), (9, "Red", "3-6"), (9, "Red", "3-6"), (9, "Red", "3-4")]
+  expect in_red(sheet_of(children, [("Ann", "Red", "3-6")]), 9, "3-6") == "full 3:00–4:00; short "
+}
+
+test "a child can't stay after the last adult, and a shortage outside her hours isn't hers" {
+  sheet = sheet_of([(9, "Red", "2-4")], [("Ann", "Red", "3-5")])
+  expect in_red(sheet, 9, "3-5") == "fits"
+  expect in_red(sheet, 9, "3-5:30") == "full ; short 5:00–5:30"
+}
