@@ -16,7 +16,7 @@ pub fn name_key(name: Str) -> Text {
 }
 
 fn can_name_room(name: Str) -> Bool {
-  name_key(name) is not "" | "break" and not name.has(',') and not name.has(';')
+  name.trim().lower_ascii() is not "" | "break" and not name.has(',') and not name.has(';')
 }
 
 pub fn has_room(rooms: [Room], id: Id) -> Bool { rooms.any(room => room.id == id) }

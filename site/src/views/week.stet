@@ -1,0 +1,54 @@
+// The five days at a glance, as tabs.
+import widgets/tabs
+import ../rules/axis { axis_for }
+import ../rules/clock { length_text }
+import ../rules/mergers { DayPlan }
+import ../rules/spans { Span, Weekday }
+import ../shown
+import ../store
+import ./bar { Bar }
+
+pub view WeekTabs() {
+  live axis = axis_for(store.sheet, Weekday.all)
+
+  <tabs.Tabs
+    id="days"
+    class="week"
+    aria-label="Days"
+    items={Weekday.all}
+    selected={shown.day}
+    on.select={shown.show_day(value)}
+  >
+    view label(day) {
+      <DaySummary day={day} plan={store.week[Int(day)]} axis={@axis}/>
+    }
+  </tabs.Tabs>
+}
+
+view DaySummary(day: Weekday, plan: DayPlan, axis: Span) {
+  live shortages = plan.rooms.map(room => room.shortages(plan.ratios))
+  live overflows = plan.rooms.map(room => room.overflows())
+  live in_use = plan.rooms.map(room => room.stretches_where(tally => tally.children > 0))
+  live minutes_short = @shortages.sum(spans => spans.sum(span => span.length()))
+
+  <span class="heading">
+    <strong class="wide-only">{day.label}</strong>
+    <strong class="narrow-only">{day.short}</strong>
+    if @minutes_short > 0 {
+      <span class="day-status danger">"{length_text(@minutes_short)} short"</span>
+    } else if @overflows.any(spans => not spans.is_empty()) {
+      <span class="day-status warning">"Over capacity"</span>
+    } else if @in_use.all(spans => spans.is_empty()) {
+      <span class="day-status muted">"No children"</span>
+    } else {
+      <span class="day-status success">"Covered"</span>
+    }
+  </span>
+  for i, spans in @in_use key i {
+    <span class="strip room-{i % 6}" aria-hidden="true">
+      for span in spans key span.from { <Bar class="in-use" span={span} axis={axis}/> }
+      for span in @overflows[i] key span.from { <Bar class="over" span={span} axis={axis}/> }
+      for span in @shortages[i] key span.from { <Bar class="short" span={span} axis={axis}/> }
+    </span>
+  }
+}
