@@ -9,7 +9,7 @@
   --short: light-dark(#d92d20, #ff6b5e);
 }
 
-body { background: var(--paper); }
+html, body { background: var(--paper); }
 main { max-width: 88rem; margin: 0 auto; padding: 0 clamp(0.6rem, 2.2vw, 2rem) 3rem; }
 
 /* Red is kept for shortages, so no room has it. */
@@ -21,4 +21,21 @@ main { max-width: 88rem; margin: 0 auto; padding: 0 clamp(0.6rem, 2.2vw, 2rem) 3
 .room-5 { --room: light-dark(#59687a, #a9b7c8); }
 
 /* A single minute has to be visible however long the day is. */
-.bar { position: absolute; top: 0; bottom: 0; min-width: 4px; box-sizing: border-box; }
+.bar { position: absolute; top: 0; bottom: 0; min-width: 4px; box-sizing: border-box; container-type: inline-size; }
+.caption { display: block; padding: 0 0.35rem; overflow: hidden; font-size: 0.68rem; line-height: 1rem; white-space: nowrap; text-overflow: ellipsis; }
+@container (max-width: 46px) { .caption { visibility: hidden; } }
+
+.track-row { display: grid; grid-template-columns: var(--label-width) minmax(0, 1fr); }
+.lane { position: relative; height: 1rem; }
+.headcount { border-top: 2px solid var(--room); background: color-mix(in srgb, var(--room) 14%, var(--card)); }
+.covered { border-radius: 3px; background: var(--room); color: var(--card); }
+.missing { z-index: 1; border-radius: 2px; outline: 2px solid color-mix(in srgb, var(--short) 45%, transparent); outline-offset: 1px; background: var(--short); color: var(--card); font-weight: 700; }
+.spare { border: 1px dashed var(--room); border-radius: 3px; }
+.on-break { background: repeating-linear-gradient(135deg, var(--input) 0 1px, transparent 1px 4px); }
+
+.panel { min-width: 0; padding: 1rem 1.5rem 1.1rem 1.25rem; border: 1px solid var(--border); border-radius: var(--radius); background: var(--card); }
+
+@media screen and (max-width: 48rem) {
+  .track-row { grid-template-columns: minmax(0, 1fr); }
+  .panel { padding: 0.8rem 1rem; }
+}

@@ -1,0 +1,57 @@
+import test_tabs { BrowserTab, css, open_tab }
+
+with test_tabs
+
+// Measures the bars on the screen, and gives their times on the sample's axis of 2:00 to 6:00.
+fn drawn(tab: BrowserTab, selector: Str) -> List<Text> {
+  area = tab.bounding_box(css(".cursor-area"))
+  tab.bounding_boxes(css(selector)).map(box => {
+    [box.x, box.x + box.width]
+      .map(x => {
+        minute = ((x - area.x) / area.width * 240.0).round().to_int_clamped(-999, 999)
+        "{2 + minute / 60}:{(minute % 60).zero_pad(2)}"
+      })
+      .join("-")
+  })
+}
+
+test "the cursor reads out each room and each adult" {
+  tab = open_tab("/")
+  expect tab.texts(css(".clock")) == ["4:05"]
+  expect tab.texts(css(".present")) == [
+    "8 children at 1:6 (youngest 4)",
+    "10 children at 1:8 (youngest 6)",
+    "11 children at 1:12 (youngest 8)",
+  ]
+  expect tab.texts(css(".need")) == ["Needs 2, has 2", "Needs 2, has 1", "Needs 1, has 2"]
+  expect tab.texts(css(".is-short")) == ["Needs 2, has 1"]
+  expect tab.texts(css(".whereabouts"))
+    == ["in Acorn", "in Acorn", "on a break", "in Maple", "in Oak", "in Oak"]
+
+  tab.type("Minute to read", "{16 * 60 + 45}")
+  expect tab.texts(css(".present"))[0] == "5 children at 1:8 (youngest 5)"
+  expect tab.texts(css(".whereabouts"))
+    == ["on a break", "off", "in Maple", "in Maple", "in Oak", "in Acorn"]
+}
+
+test "the cursor follows the pointer" {
+  tab = open_tab("/")
+  area = tab.bounding_box(css(".cursor-area"))
+  tab.point_at(css(".cursor-area"), area.width * 20.5 / 240.0, 20.0)
+  expect tab.texts(css(".clock")) == ["2:20"]
+  expect tab.texts(css(".present")) == ["No children", "No children", "No children"]
+  expect drawn(tab, ".cursor")[0].starts_with("2:20-")
+}
+
+test "each bar lies over its own minutes" {
+  tab = open_tab("/")
+  tab.resize(1600, 900)
+  expect drawn(tab, "[aria-label=Acorn] .missing") == ["4:29-4:30"]
+  expect drawn(tab, "[aria-label=Maple] .missing") == ["4:00-4:15"]
+  expect drawn(tab, "[aria-label=Maple] .covered") == ["3:00-6:00", "3:20-4:00", "4:15-4:30"]
+  expect drawn(tab, "[aria-label=Oak] .spare") == ["3:00-3:15", "4:00-4:45", "5:00-5:30"]
+  expect drawn(tab, ".staff-lane .on-break") == ["4:45-5:00", "4:00-4:15"]
+  expect drawn(tab, ".on-duty.room-0") == ["2:15-4:45", "5:00-6:00", "2:30-4:29", "4:45-5:00"]
+  expect drawn(tab, "[aria-label=Maple] .headcount")[..3] == ["3:00-3:20", "3:20-4:00", "4:00-4:30"]
+  expect tab.texts(css("[aria-label=Maple] .count")).join(" ") == "8 11 10 8 7 5 4 2 1"
+}
