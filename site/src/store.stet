@@ -1,7 +1,40 @@
-// The sheet, and what's worked out from it for the whole week.
+// The sheet as this browser keeps it, its history, and what's worked out from it for the week.
+import storage
+import extra/undo
 import ./rules/mergers { DayPlan }
 import ./rules/sample { sample_sheet }
+import ./rules/sheet { Sheet }
 import ./rules/spans { Weekday }
 
-pub live sheet = sample_sheet()
+var history = undo.History<Sheet>.new(max_steps: 200)
+
+// After another tab's change, an undo here would erase it.
+live saved =
+  storage.slot("sheet", sample_sheet(), area: :unsent, on.outside_change: @history.clear())
+
+pub live sheet = @saved.value
+pub live is_unreadable = @saved.is_unreadable
+pub live can_undo = @history.can_undo()
+pub live can_redo = @history.can_redo()
 pub live week = Weekday.all.map(day => DayPlan(@sheet, day))
+
+// Saves a change as one step to undo. If it fails partway, none of it is kept.
+pub fn change<E>(make_change: pure fn(edit Sheet) fails E) fails E {
+  before = @saved.change(newest => {
+    unchanged = copy newest
+    make_change(edit newest)
+    unchanged
+  })
+
+  if before != @sheet { @history.record(before) }
+}
+
+pub fn undo_change() {
+  var restored = copy @sheet
+  if @history.undo(edit restored) { @saved.set(restored) }
+}
+
+pub fn redo_change() {
+  var restored = copy @sheet
+  if @history.redo(edit restored) { @saved.set(restored) }
+}

@@ -1,23 +1,24 @@
 // Children and adults, and where each of them is at a given minute.
+import json { Json }
 import ./ratios { Age }
 import ./rooms { Id, Name, Room, has_room }
 import ./spans { Span, Weekday, Weekly, is_within }
 
-pub data Child { key id: Id, name: Name, age: Age, room: Id, week: Weekly<List<Span>> }
+pub data Child is Json { key id: Id, name: Name, age: Age, room: Id, week: Weekly<List<Span>> }
 
 pub fn Child.is_in(self, room: Id, day: Weekday, minute: Int) -> Bool {
   @room == room and is_within(minute, @week[Int(day)])
 }
 
 // Time that an adult spends in a room that's named, in place of their usual one.
-pub data Visit { room: Id, span: Span }
+pub data Visit is Json { room: Id, span: Span }
 
 // An adult's day. They work through their `hours` and their `visits`, apart from their `breaks`.
-pub data Shift { hours: List<Span> = [], visits: List<Visit> = [], breaks: List<Span> = [] }
+pub data Shift is Json { hours: List<Span> = [], visits: List<Visit> = [], breaks: List<Span> = [] }
 
 pub fn Shift.working_spans(self) -> List<Span> { @hours + @visits.map(visit => visit.span) }
 
-pub data Adult { key id: Id, name: Name, room: Id, week: Weekly<Shift> }
+pub data Adult is Json { key id: Id, name: Name, room: Id, week: Weekly<Shift> }
 
 // Returns the room that the adult counts in. Every count of adults goes through here, and there's
 // only one answer, so nobody counts in two rooms however their spans overlap.

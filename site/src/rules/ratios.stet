@@ -1,4 +1,5 @@
 // The director's adult-to-child ratios.
+import json { Json }
 
 pub const oldest_age = 21
 
@@ -6,7 +7,7 @@ pub type Age = Int where 0 <= it <= oldest_age, "must be a whole number of years
 pub type GroupSize = Int where 1 <= it <= 999, "must be a whole number from 1 to 999"
 
 // One adult may look after `per_adult` children, from this age until the next band's.
-pub data Band { from_age: Age, per_adult: GroupSize }
+pub data Band is Json { from_age: Age, per_adult: GroupSize }
 
 pub type RatioProblem = youngest_left_out | ages_out_of_order | older_is_stricter
 
@@ -15,6 +16,8 @@ pub type RatioProblem = youngest_left_out | ages_out_of_order | older_is_stricte
 pub type Ratios { pub readonly bands: List<Band> }
   claim @bands.size > 0 and @bands[0].from_age == 0
   claim ages_rise(@bands) and ratios_loosen(@bands)
+
+pub Ratios is Json
 
 fn ages_rise(bands: [Band]) -> Bool {
   every later in 0..bands.size {

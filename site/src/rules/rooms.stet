@@ -1,3 +1,4 @@
+import json { Json }
 import unicode
 
 // Rooms, children and adults each have ids of their own.
@@ -8,7 +9,7 @@ pub type Capacity = Int where 1 <= it <= 999, "must be a whole number from 1 to 
 // A room's name is typed in shifts, between commas and beside the word "break".
 pub type RoomName = Text where can_name_room(it), "can't be blank or \"break\", or have a comma"
 
-pub data Room { key id: Id, name: RoomName, capacity: Capacity }
+pub data Room is Json { key id: Id, name: RoomName, capacity: Capacity }
 
 // Two names are the same if they differ only in case or spacing.
 pub fn name_key(name: Str) -> Text {

@@ -4,6 +4,8 @@ import ./ratios { Band, Ratios }
 import ./rooms { Room }
 import ./sheet { Sheet }
 
+pub const sample_title = "Sample week"
+
 // A child has the same hours on each day that isn't a dash.
 const children = [
   ("Ivy Chen", 4, "Acorn", "2:30-4:30", "MTWT-"),
@@ -64,7 +66,7 @@ fn build_sample() -> Sheet {
     Room { id: 3, name: "Oak", capacity: 14 },
   ]
 
-  var sheet = Sheet("Sample week", Ratios(bands), rooms)
+  var sheet = Sheet(sample_title, Ratios(bands), rooms)
   for (name, age, room, hours, attends) in children {
     days = List.filled_by(5, day => Text(if attends[day] == '-' { "" } else { hours }))
     enter_child(edit sheet, Entry { name, age: "{age}", room, days })

@@ -1,4 +1,5 @@
 // All that the director has entered, and the changes that can be made to it.
+import json { Json }
 import ./people { Adult, Child }
 import ./ratios { Ratios }
 import ./rooms { Id, Room, has_room, name_key }
@@ -22,15 +23,19 @@ pub type Sheet {
   // Somebody in a room that isn't on the sheet would drop out of every count.
   claim every child in @children { has_room(@rooms, child.room) }
   claim every adult in @staff { adult.works_only_in(@rooms) }
+  // allow(slow-guard): A program has a few hundred children at most.
   claim every i, a in @children {
     every j, b in @children { i == j or a.id != b.id }
   }
   // An adult who had two rows could count in two rooms.
+  // allow(slow-guard): A program has a few dozen adults at most.
   claim every i, a in @staff {
     every j, b in @staff {
       i == j or (a.id != b.id and name_key(a.name) != name_key(b.name))
     }
   }
+
+pub Sheet is Json
 
 fn are_distinct_rooms(rooms: [Room]) -> Bool {
   every i, a in rooms {
@@ -48,6 +53,11 @@ fn check_rooms(rooms: [Room]) {
 pub fn Sheet.new(title: Str, take ratios: Ratios, take rooms: List<Room>) -> Sheet {
   check_rooms(rooms)
   Sheet { title, ratios, rooms }
+}
+
+pub fn Sheet.remove_everyone(edit self) {
+  @children.clear()
+  @staff.clear()
 }
 
 pub fn Sheet.set_rooms(edit self, take rooms: List<Room>) {

@@ -1,4 +1,5 @@
 // Minutes, stretches of minutes, and the days of a school week.
+import json { Json }
 
 pub const minutes_in_day = 24 * 60
 
@@ -7,7 +8,7 @@ pub type Minute = Int where 0 <= it < minutes_in_day
 
 // A span has its first minute and not its last, so a child who is picked up at 5:00 is counted
 // through 4:59, and a shift that starts at 5:00 follows one that ends then without a gap.
-pub data Span { from: Int, to: Int } where 0 <= from < to <= minutes_in_day
+pub data Span is Json { from: Int, to: Int } where 0 <= from < to <= minutes_in_day
 
 pub fn Span.has(self, minute: Int) -> Bool { @from <= minute < @to }
 
