@@ -35,6 +35,23 @@ main { max-width: 88rem; margin: 0 auto; padding: 0 clamp(0.6rem, 2.2vw, 2rem) 3
 
 .panel { min-width: 0; padding: 1rem 1.5rem 1.1rem 1.25rem; border: 1px solid var(--border); border-radius: var(--radius); background: var(--card); }
 
+.day { display: grid; grid-template-columns: minmax(0, 1fr) 21rem; align-items: start; gap: 0.6rem; margin: 0.1rem 0 0; padding: 0; }
+.day aside { display: grid; grid-template-columns: repeat(auto-fit, minmax(17rem, 1fr)); gap: 0.6rem; }
+.day aside .panel { padding: 0.85rem 1rem; }
+h2 { margin: 0; font-size: 1.25rem; }
+.hint { margin: 0.15rem 0 0; font-size: 0.82rem; color: var(--muted-foreground); }
+
+.findings { margin: 0; padding: 0; list-style: none; }
+.findings li { display: grid; grid-template-columns: minmax(0, 1fr) auto; align-items: center; gap: 0.1rem 0.5rem; margin: 0.65rem 0 0; padding-left: 0.65rem; border-left: 3px solid var(--tone); }
+.findings p { grid-column: 1 / -1; margin: 0; font-size: 0.82rem; line-height: 1.35; color: var(--muted-foreground); }
+.findings .title { justify-self: start; font-weight: 700; text-align: start; overflow-wrap: anywhere; }
+.shortage { --tone: var(--short); }
+.overflow { --tone: var(--warning-mark); }
+
+@media (max-width: 66rem) {
+  .day { grid-template-columns: minmax(0, 1fr); }
+}
+
 @media screen and (max-width: 48rem) {
   .track-row { grid-template-columns: minmax(0, 1fr); }
   .panel { padding: 0.8rem 1rem; }

@@ -5,6 +5,7 @@ import widgets/toasts
 import widgets/tooltips
 import ./store
 import ./views/masthead { Masthead }
+import ./views/problems { Problems }
 import ./views/timeline { Timeline }
 import ./views/week { WeekTabs }
 
@@ -34,6 +35,7 @@ view Page() {
     <WeekTabs/>
     <tabs.Panel id="days" class="day">
       <div class="panel"><Timeline/></div>
+      <aside><Problems/></aside>
     </tabs.Panel>
     <dialog.ConfirmDialog/>
     <toasts.ToastList/>

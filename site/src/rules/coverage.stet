@@ -41,6 +41,16 @@ pub fn RoomDay.overflows(self) -> List<Span> {
   @stretches_where(tally => tally.children > @room.capacity)
 }
 
+// Returns the first minute of the span at which the measure is highest.
+pub fn RoomDay.worst_minute(self, span: Span, measure: fn(Tally) -> Int) -> Int {
+  var worst = span.from
+  for minute in span.from..span.to {
+    if measure(@minutes[minute]) > measure(@minutes[worst]) { worst = minute }
+  }
+
+  worst
+}
+
 // From a parent's side: at any minute that isn't in a shortage, the adults with my child are enough
 // for the whole room at the ratio for my child's own age.
 pub proof fn no_child_is_left_short(sheet: Sheet, room: Room, day: Weekday, minute: Minute) {

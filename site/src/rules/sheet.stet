@@ -23,19 +23,25 @@ pub type Sheet {
   // Somebody in a room that isn't on the sheet would drop out of every count.
   claim every child in @children { has_room(@rooms, child.room) }
   claim every adult in @staff { adult.works_only_in(@rooms) }
-  // allow(slow-guard): A program has a few hundred children at most.
-  claim every i, a in @children {
-    every j, b in @children { i == j or a.id != b.id }
-  }
+  claim are_distinct_children(@children)
   // An adult who had two rows could count in two rooms.
-  // allow(slow-guard): A program has a few dozen adults at most.
-  claim every i, a in @staff {
-    every j, b in @staff {
+  claim are_distinct_adults(@staff)
+
+pub Sheet is Json
+
+fn are_distinct_children(children: [Child]) -> Bool {
+  every i, a in children {
+    every j, b in children { i == j or a.id != b.id }
+  }
+}
+
+fn are_distinct_adults(staff: [Adult]) -> Bool {
+  every i, a in staff {
+    every j, b in staff {
       i == j or (a.id != b.id and name_key(a.name) != name_key(b.name))
     }
   }
-
-pub Sheet is Json
+}
 
 fn are_distinct_rooms(rooms: [Room]) -> Bool {
   every i, a in rooms {

@@ -1,0 +1,13 @@
+import json
+import test_tabs { BrowserTab, css, open_tab }
+import ../rules/sheet { Sheet }
+
+pub fn open_with(sheet: Sheet) -> BrowserTab {
+  tab = open_tab("/")
+  tab.store(:unsent, "sheet", json.encode(sheet))
+  tab
+}
+
+pub fn show_day(tab: BrowserTab, day: Str) { tab.click(css("[role=tab] strong", text: day)) }
+
+pub fn statuses(tab: BrowserTab) -> List<Text> { tab.texts(css(".day-status")) }

@@ -1,0 +1,79 @@
+// Each stretch of the day in which a room is short of adults or over its capacity.
+import widgets/toasts
+import ../rules/clock { length_text, span_text, time_text }
+import ../rules/cover { send_cover, spare_adult }
+import ../rules/coverage { RoomDay }
+import ../rules/people { Visit }
+import ../rules/rooms { room_name }
+import ../rules/spans { Span, Weekday }
+import ../shown
+import ../store
+
+pub view Problems() {
+  live shortages = shown.plan.rooms.map(day => day.shortages(shown.plan.ratios))
+
+  <section class="panel" tabindex="-1">
+    <h2>"Uncovered stretches"</h2>
+    if @shortages.all(spans => spans.is_empty()) {
+      <p class="hint">"None. Every room has its adults at every minute."</p>
+    }
+    <ul class="findings">
+      for i, day in shown.plan.rooms key day.room.id {
+        for span in @shortages[i] key span.from { <Shortage day={day} span={span}/> }
+        for span in day.overflows() key span.from { <Overflow day={day} span={span}/> }
+      }
+    </ul>
+  </section>
+}
+
+view Shortage(day: RoomDay, span: Span) {
+  live worst = day.worst_minute(span, it => it.needed(shown.plan.ratios) - it.adults)
+  live tally = day.minutes[@worst]
+  live needed = @tally.needed(shown.plan.ratios).with_noun("adult", "adults")
+  live children = @tally.children.with_noun("child", "children")
+
+  <li class="shortage">
+    <button class="plain title" on.click={shown.show_minute(@worst)}>
+      "{day.room.name}, {span_text(span)}"
+    </button>
+    <span class="badge danger">{length_text(span.length())}</span>
+    <p class="detail">
+      "At {time_text(@worst)} it needs {@needed} for {@children}, and has {@tally.adults}."
+    </p>
+    <CoverOffer visit={Visit { room: day.room.id, span }}/>
+  </li>
+}
+
+fn send(name: Str, day: Weekday, visit: Visit) {
+  store.change(sheet => send_cover(edit sheet, day, visit))
+  toasts.show("That's now in {name}'s shift for {day.label}.", kind: :success)
+}
+
+view CoverOffer(visit: Visit) {
+  adult = spare_adult(store.sheet, shown.day, visit) else return
+
+  <p class="offer">
+    "{room_name(store.sheet.rooms, adult.room)} can spare {adult.name}. "
+    // The next offer may slide under the pointer, so the rest of a double click is ignored.
+    <button
+      class="link screen-only"
+      on.click={if event.click_count <= 1 { send(adult.name, shown.day, visit) }}
+    >
+      "Send {adult.name} at {time_text(visit.span.from)}"
+    </button>
+  </p>
+}
+
+view Overflow(day: RoomDay, span: Span) {
+  live worst = day.worst_minute(span, tally => tally.children)
+
+  <li class="overflow">
+    <button class="plain title" on.click={shown.show_minute(@worst)}>
+      "{day.room.name}, {span_text(span)}"
+    </button>
+    <span class="badge warning">"Over capacity"</span>
+    <p class="detail">
+      "At {time_text(@worst)} it has {day.minutes[@worst].children} children, and holds {day.room.capacity}."
+    </p>
+  </li>
+}

@@ -1,0 +1,45 @@
+import test_tabs { css, open_tab }
+import ../rules/fixtures { sheet_of }
+import ./driving { open_with, show_day, statuses }
+
+with test_tabs
+
+const all_covered = "None. Every room has its adults at every minute."
+
+test "each shortage is listed, even one of a minute, and leads to its place on the timeline" {
+  tab = open_tab("/")
+  expect tab.texts(css(".shortage .title")) == ["Acorn, 4:29–4:30", "Maple, 4:00–4:15"]
+  expect tab.texts(css(".shortage .badge")) == ["1 min", "15 min"]
+  expect not tab.is_visible(all_covered)
+  tab.click("Acorn, 4:29–4:30")
+  expect tab.texts(css(".clock")) == ["4:29"] and tab.texts(css(".need"))[0] == "Needs 2, has 1"
+
+  show_day(tab, "Thursday")
+  expect tab.texts(css(".shortage .detail"))
+    == ["At 5:30 it needs 1 adult for 3 children, and has 0."]
+  expect tab.count(css(".offer")) == 0
+}
+
+test "sending spare adults covers the day" {
+  tab = open_tab("/")
+  expect tab.count(css(".offer")) == 2
+  tab.click("Send Luis at 4:00")
+  expect statuses(tab)[0] == "1 min short"
+  tab.click("Send Luis at 4:29")
+  expect statuses(tab)[0] == "Covered" and tab.is_visible(all_covered)
+  tab.click("Undo")
+  expect statuses(tab)[0] == "1 min short"
+}
+
+test "a stretch is described by its worst minute, and a crowded room is listed too" {
+  children = [
+    (9, "Green", "3-6|3-6"), (9, "Green", "3-6|3-6"), (9, "Green", "3-6|3-6"),
+    (9, "Green", "4-5|4-5"), (4, "Green", "4:30-4:40"),
+  ]
+  tab = open_with(sheet_of(children, [("Ann", "Green", "|3-6")]))
+  expect tab.texts(css(".shortage .detail"))
+    == ["At 4:30 it needs 3 adults for 5 children, and has 0."]
+  expect tab.texts(css(".overflow .title")) == ["Green, 4:00–5:00"]
+  expect tab.texts(css(".overflow .detail")) == ["At 4:30 it has 5 children, and holds 3."]
+  expect statuses(tab)[..3] == ["3 h short", "Over capacity", "No children"]
+}
