@@ -6,6 +6,7 @@ import widgets/tooltips
 import ./store
 import ./views/masthead { Masthead }
 import ./views/problems { Problems }
+import ./views/suggestions { PreviewNotice, Suggestions }
 import ./views/timeline { Timeline }
 import ./views/week { WeekTabs }
 
@@ -34,8 +35,8 @@ view Page() {
     }
     <WeekTabs/>
     <tabs.Panel id="days" class="day">
-      <div class="panel"><Timeline/></div>
-      <aside><Problems/></aside>
+      <div class="panel"><PreviewNotice/><Timeline/></div>
+      <aside><Problems/><Suggestions/></aside>
     </tabs.Panel>
     <dialog.ConfirmDialog/>
     <toasts.ToastList/>

@@ -1,15 +1,41 @@
 // What's being looked at. None of it is saved.
 import ./rules/axis { axis_for }
+import ./rules/mergers { DayPlan, Merger }
+import ./rules/rooms { Id }
 import ./rules/spans { Weekday }
 import ./store
 
 pub var day = Weekday.monday
 var wanted_minute = 16 * 60 + 5
 
+// Each is a guest and a host. Their times aren't kept, since an edit to the sheet may move them.
+var tried_mergers = List<(Id, Id)>()
+
 pub live axis = axis_for(store.sheet, [@day])
 pub live minute = @wanted_minute.clamp(@axis.from, @axis.to - 1)
-pub live plan = store.week[Int(@day)]
+pub live plan = with_mergers(store.week[Int(@day)], @tried_mergers)
+pub live is_preview = not @plan.mergers.is_empty()
 
-pub fn show_day(chosen: Weekday) { @day = chosen }
+fn with_mergers(take merged: DayPlan, pairs: [(Id, Id)]) -> DayPlan {
+  for (guest_id, host_id) in pairs {
+    guest = merged.rooms.find_where(it => it.room.id == guest_id) else continue
+    host = merged.rooms.find_where(it => it.room.id == host_id) else continue
+    merged.merge(guest, host)
+  }
+
+  merged
+}
+
+pub fn show_day(chosen: Weekday) {
+  if chosen != @day { end_preview() }
+  @day = chosen
+}
 
 pub fn show_minute(chosen: Int) { @wanted_minute = chosen }
+
+pub fn preview(next: Merger) {
+  ids = @plan.rooms.map(it => it.room.id)
+  @tried_mergers = (@plan.mergers + [next]).map(merger => (ids[merger.guest], ids[merger.host]))
+}
+
+pub fn end_preview() { @tried_mergers = [] }

@@ -1,6 +1,7 @@
 // When one room can move in with another, children and adults alike, for the rest of the day.
 import ./coverage { RoomDay, room_days }
 import ./ratios { Ratios }
+import ./rooms { Id }
 import ./sheet { Sheet }
 import ./spans { Minute, Weekday, minutes_in_day }
 import ./tally { Tally }
@@ -148,6 +149,18 @@ fn emptied(guest: RoomDay, from: Minute) -> RoomDay {
   })
 
   RoomDay { room: guest.room, minutes }
+}
+
+// Returns where the people who are scheduled in a room have moved to by this minute.
+pub fn DayPlan.room_now(self, scheduled: Id, minute: Int) -> Id {
+  var room = scheduled
+  for merger in @mergers {
+    if merger.from <= minute and @rooms[merger.guest].room.id == room {
+      room = @rooms[merger.host].room.id
+    }
+  }
+
+  room
 }
 
 // `minutes_freed` counts each adult's. It's negative if a young child's ratio costs more than

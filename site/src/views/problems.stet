@@ -14,6 +14,9 @@ pub view Problems() {
 
   <section class="panel" tabindex="-1">
     <h2>"Uncovered stretches"</h2>
+    if shown.is_preview {
+      <p class="hint">"With the rooms merged as in the preview:"</p>
+    }
     if @shortages.all(spans => spans.is_empty()) {
       <p class="hint">"None. Every room has its adults at every minute."</p>
     }
@@ -40,7 +43,8 @@ view Shortage(day: RoomDay, span: Span) {
     <p class="detail">
       "At {time_text(@worst)} it needs {@needed} for {@children}, and has {@tally.adults}."
     </p>
-    <CoverOffer visit={Visit { room: day.room.id, span }}/>
+    // An adult who is spare on the sheet may be needed after a merger.
+    if not shown.is_preview { <CoverOffer visit={Visit { room: day.room.id, span }}/> }
   </li>
 }
 

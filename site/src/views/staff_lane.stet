@@ -1,13 +1,17 @@
 // Where one adult counts through the day.
 import ../rules/people { Adult }
 import ../rules/rooms { Id, room_name }
-import ../rules/spans { Span, Weekday, is_within, minutes_in_day, stretches }
+import ../rules/spans { Span, is_within, minutes_in_day, stretches }
 import ../shown
 import ../store
 import ./bar { Bar }
 
-fn time_in(adult: Adult, room: Id, day: Weekday) -> List<Span> {
-  stretches(List.filled_by(minutes_in_day, minute => adult.room_at(day, minute) == room))
+fn shown_room(adult: Adult, minute: Int) -> Id? {
+  shown.plan.room_now(try adult.room_at(shown.day, minute), minute)
+}
+
+fn time_in(adult: Adult, room: Id) -> List<Span> {
+  stretches(List.filled_by(minutes_in_day, minute => shown_room(adult, minute) == room))
 }
 
 pub view StaffLane(adult: Adult) {
@@ -17,7 +21,7 @@ pub view StaffLane(adult: Adult) {
     <p>
       <span>{adult.name}</span>
       <small class="whereabouts">
-        match adult.room_at(shown.day, shown.minute) {
+        match shown_room(adult, shown.minute) {
           some(room) => "in {room_name(store.sheet.rooms, room)}"
           none => if is_within(shown.minute, @breaks) { "on a break" } else { "off" }
         }
@@ -25,7 +29,7 @@ pub view StaffLane(adult: Adult) {
     </p>
     <div class="lane" aria-hidden="true">
       for i, room in store.sheet.rooms {
-        for span in time_in(adult, room.id, shown.day) key span.from {
+        for span in time_in(adult, room.id) key span.from {
           <Bar class="on-duty room-{i % 6}" span={span} axis={shown.axis}>
             <span class="caption">{room.name}</span>
           </Bar>

@@ -1,0 +1,75 @@
+// The mergers that the day allows, and a preview of those that are picked.
+import ../rules/clock { length_text, time_text }
+import ../rules/mergers { DayPlan, Merger, Outcome }
+import ../shown
+
+fn title_of(merger: Merger, plan: DayPlan) -> Text {
+  (guest, host) = (plan.rooms[merger.guest].room, plan.rooms[merger.host].room)
+  "{guest.name} joins {host.name} at {time_text(merger.from)}"
+}
+
+fn benefit_of(outcome: Outcome) -> Text {
+  staffing = if outcome.minutes_freed > 0 {
+    "Frees {length_text(outcome.minutes_freed)} of staff time."
+  } else if outcome.minutes_freed < 0 {
+    "Takes {length_text(-outcome.minutes_freed)} more staff time."
+  } else {
+    "Frees no staff time."
+  }
+
+  if outcome.covers_shortage { "{staffing} Covers a shortage." } else { staffing }
+}
+
+pub view Suggestions() {
+  live offered = shown.plan.suggestions()
+
+  <section class="panel" tabindex="-1">
+    <h2>"Rooms that could merge"</h2>
+    <p class="hint">
+      match @offered.size {
+        0 => "No {if shown.is_preview { "more" } else { "two" }} rooms can share for the rest of the day."
+        1 => "For the rest of the day, with their adults."
+        else => "These are alternatives, each for the rest of the day. Preview one to see what could follow it."
+      }
+    </p>
+    <ul class="findings">
+      for merger in @offered key "{merger.guest} {merger.host}" {
+        <Suggestion merger={merger} plan={shown.plan}/>
+      }
+    </ul>
+  </section>
+}
+
+view Suggestion(merger: Merger, plan: DayPlan) {
+  live title = title_of(merger, plan)
+  live outcome = plan.outcome(merger)
+  live capacity = plan.rooms[merger.host].room.capacity
+
+  <li class="merger">
+    <button class="plain title" on.click={shown.show_minute(merger.from)}>{@title}</button>
+    <button
+      class="small screen-only"
+      aria-label="Preview {@title}"
+      on.click={
+        if event.click_count > 1 { return }
+        shown.show_minute(merger.from)
+        shown.preview(merger)
+      }
+    >
+      "Preview"
+    </button>
+    <p class="detail">
+      "Fills {@outcome.most_children} of {@capacity} places. {benefit_of(@outcome)}"
+    </p>
+  </li>
+}
+
+pub view PreviewNotice() {
+  if shown.is_preview {
+    steps = shown.plan.mergers.map(merger => title_of(merger, shown.plan)).join(", then ")
+    <div class="preview">
+      <p role="status"><strong>"Preview: "</strong>"{steps}. The sheet hasn't changed."</p>
+      <button class="small screen-only" on.click={shown.end_preview()}>"End preview"</button>
+    </div>
+  }
+}

@@ -1,0 +1,46 @@
+import test_tabs { css, open_tab }
+import ./driving { show_day, statuses }
+
+with test_tabs
+
+// On Monday, Acorn and Oak have 6 + 8 children at 4:40, Acorn and Maple 5 + 7 at 4:45, and Maple
+// and Oak 5 + 7 at 5:00. They're down to the 8 that one adult may have at 5:20, 5:15 and 5:30.
+test "each pair of rooms is offered at its earliest time" {
+  tab = open_tab("/")
+  expect tab.texts(css(".merger .title"))
+    == ["Acorn joins Oak at 4:40", "Acorn joins Maple at 4:45", "Maple joins Oak at 5:00"]
+  expect tab.texts(css(".merger .detail")) == [
+    "Fills 14 of 14 places. Frees 40 min of staff time.",
+    "Fills 12 of 12 places. Frees 45 min of staff time.",
+    "Fills 12 of 14 places. Frees 30 min of staff time.",
+  ]
+}
+
+test "a preview moves children and adults, and offers only what can follow it" {
+  tab = open_tab("/")
+  tab.click("Preview Acorn joins Maple at 4:45")
+  expect tab.texts(css(".present"))[..2] == ["No children", "12 children at 1:8 (youngest 5)"]
+  expect tab.texts(css(".need"))[..2] == ["Needs 0, has 0", "Needs 2, has 3"]
+  expect tab.texts(css(".whereabouts"))[5] == "in Maple"
+  expect tab.texts(css(".merger .title")) == ["Maple joins Oak at 5:15"]
+  expect tab.count(css(".offer")) == 0 and tab.is_disabled("Undo")
+
+  tab.click("Preview Maple joins Oak at 5:15")
+  expect tab.texts(css(".present"))[2] == "13 children at 1:8 (youngest 5)"
+  expect tab.texts(css(".whereabouts"))[0] == "in Oak"
+  expect tab.is_visible("No more rooms can share for the rest of the day.")
+  tab.click("End preview")
+  expect tab.count(css(".merger")) == 3
+}
+
+test "a shortage that a preview covers is still on the sheet, and another day ends the preview" {
+  tab = open_tab("/")
+  show_day(tab, "Thursday")
+  expect tab.texts(css(".merger .detail")).map(it => it.ends_with("Covers a shortage."))
+    == [true, false, true]
+  tab.click("Preview Maple joins Oak at 5:00")
+  expect tab.count(css(".shortage")) == 0 and statuses(tab)[3] == "30 min short"
+  expect tab.is_visible("End preview")
+  show_day(tab, "Friday")
+  expect not tab.is_visible("End preview")
+}
