@@ -9,6 +9,7 @@
   --short: light-dark(#d92d20, #ff6b5e);
 }
 
+html { scroll-padding-top: 6rem; }
 html, body { background: var(--paper); }
 main { max-width: 88rem; margin: 0 auto; padding: 0 clamp(0.6rem, 2.2vw, 2rem) 3rem; }
 
@@ -34,6 +35,8 @@ main { max-width: 88rem; margin: 0 auto; padding: 0 clamp(0.6rem, 2.2vw, 2rem) 3
 .on-break { background: repeating-linear-gradient(135deg, var(--input) 0 1px, transparent 1px 4px); }
 
 .panel { min-width: 0; padding: 1rem 1.5rem 1.1rem 1.25rem; border: 1px solid var(--border); border-radius: var(--radius); background: var(--card); }
+.panel-heading { display: flex; flex-wrap: wrap; align-items: center; justify-content: space-between; gap: 0.5rem 1rem; margin-bottom: 0.75rem; }
+.panel-heading .row { --gap: 0.4rem; }
 
 .day { display: grid; grid-template-columns: minmax(0, 1fr) 21rem; align-items: start; gap: 0.6rem; margin: 0.1rem 0 0; padding: 0; }
 .day aside { display: grid; grid-template-columns: repeat(auto-fit, minmax(17rem, 1fr)); gap: 0.6rem; }

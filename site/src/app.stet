@@ -7,6 +7,7 @@ import ./store
 import ./views/masthead { Masthead }
 import ./views/problems { Problems }
 import ./views/suggestions { PreviewNotice, Suggestions }
+import ./views/roster_grid { RosterGrid }
 import ./views/timeline { Timeline }
 import ./views/week { WeekTabs }
 
@@ -38,6 +39,15 @@ view Page() {
       <div class="panel"><PreviewNotice/><Timeline/></div>
       <aside><Problems/><Suggestions/></aside>
     </tabs.Panel>
+    <RosterGrid roster={:children}>
+      "Pick a cell and type the arrival and pickup, like "
+      <code>"3-5:30"</code>
+      ". Cells copy and paste as in a spreadsheet."
+    </RosterGrid>
+    <RosterGrid roster={:staff}>
+      "Type a shift, then any breaks or time in another room, like "
+      <code>"2:30-6, break 4-4:15, {store.sheet.rooms[0].name} 5-5:30"</code> "."
+    </RosterGrid>
     <dialog.ConfirmDialog/>
     <toasts.ToastList/>
     <tooltips.Tooltips/>

@@ -1,6 +1,8 @@
 // The sheet as this browser keeps it, its history, and what's worked out from it for the week.
 import storage
 import extra/undo
+import ./rules/entries { Entry }
+import ./rules/roster { Roster }
 import ./rules/mergers { DayPlan }
 import ./rules/sample { sample_sheet }
 import ./rules/sheet { Sheet }
@@ -27,6 +29,10 @@ pub fn change<E>(make_change: pure fn(edit Sheet) fails E) fails E {
   })
 
   if before != @sheet { @history.record(before) }
+}
+
+pub fn enter_all(roster: Roster, entered: [Entry]) {
+  change(newest => for entry in entered { roster.enter(edit newest, entry) })
 }
 
 pub fn undo_change() {

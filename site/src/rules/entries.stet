@@ -1,7 +1,7 @@
 // A child or an adult as text, which is how a grid's row and a form both hold them.
 import unicode
 import ./clock { hours_text, read_hours }
-import ./people { Adult, Child }
+import ./people { Adult, Child, Shift }
 import ./ratios { Age }
 import ./rooms { Id, Name, Room, room_name, room_named }
 import ./sheet { Sheet }
@@ -38,6 +38,10 @@ pub fn read_day(text: Str) -> List<Span> {
     else fail Mistake { message: "“{text}” isn't an arrival and a later pickup, like 3-5:30." }
 }
 
+pub fn read_workday(text: Str, rooms: [Room]) -> Shift {
+  read_shift(text, rooms) catch problem { fail Mistake { message: problem.message() } }
+}
+
 pub fn child_entry(child: Child, rooms: [Room]) -> Entry {
   days = child.week.map(hours => hours_text(hours))
   Entry {
@@ -71,9 +75,7 @@ pub fn enter_adult(edit sheet: Sheet, entry: Entry) {
     id: entry.id else sheet.new_adult_id(),
     name: read_name(entry.name),
     room: read_room(entry.room, sheet.rooms),
-    week: entry.days.map(text => read_shift(text, sheet.rooms)) catch problem {
-      fail Mistake { message: problem.message() }
-    },
+    week: entry.days.map(text => read_workday(text, sheet.rooms)),
   }
 
   sheet.put_adult(adult) catch refusal { fail Mistake { message: refusal.message } }

@@ -1,5 +1,5 @@
 import json
-import test_tabs { BrowserTab, css, open_tab }
+import test_tabs { BrowserTab, css, in_row, open_tab }
 import ../rules/sheet { Sheet }
 
 pub fn open_with(sheet: Sheet) -> BrowserTab {
@@ -11,3 +11,8 @@ pub fn open_with(sheet: Sheet) -> BrowserTab {
 pub fn show_day(tab: BrowserTab, day: Str) { tab.click(css("[role=tab] strong", text: day)) }
 
 pub fn statuses(tab: BrowserTab) -> List<Text> { tab.texts(css(".day-status")) }
+
+// Returns a row's cells, with a bar between them.
+pub fn row_of(tab: BrowserTab, name: Str) -> Text {
+  tab.texts(in_row(name, css(".roster td"))).join("|")
+}

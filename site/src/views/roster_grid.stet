@@ -1,0 +1,142 @@
+// A roster as a spreadsheet, with a column for each weekday.
+import fields
+import extra/data_table { Column, FilterOption, column }
+import extra/data_table/grid
+import widgets/toasts
+import ../rules/entries { Entry }
+import ../rules/rooms { Id, Room }
+import ../rules/roster { Roster }
+import ../rules/spans { Weekday }
+import ../store
+
+// The grid needs a field for each column. `age` is a number so that it sorts as one.
+data Line {
+  id: Id?,
+  name: Text,
+  age: Int?,
+  room: Text,
+  monday: Text,
+  tuesday: Text,
+  wednesday: Text,
+  thursday: Text,
+  friday: Text,
+}
+
+Line is fields.Fields
+
+fn line_of(entry: Entry) -> Line {
+  [monday, tuesday, wednesday, thursday, friday] = entry.days else panic("a week has five days")
+  Line {
+    id: entry.id,
+    name: entry.name,
+    age: entry.age.to_int(),
+    room: entry.room,
+    monday,
+    tuesday,
+    wednesday,
+    thursday,
+    friday,
+  }
+}
+
+fn Line.entry(self) -> Entry {
+  days = [@monday, @tuesday, @wednesday, @thursday, @friday]
+  Entry { id: @id, name: @name, age: @age.map(years => "{years}") else "", room: @room, days }
+}
+
+fn columns_for(roster: Roster, rooms: [Room]) -> List<Column> {
+  options = rooms.map(room => FilterOption { value: room.name, label: room.name })
+  var columns: List<Column> = [
+    column("name", "Name", width: 140),
+    column("room", "Room", options: options, width: 100),
+  ]
+  if roster == :children { columns.insert(1, column("age", "Age", width: 76)) }
+  columns + Weekday.all.map(day => column(day.name, day.label, sortable: false, cell_class: "wrap"))
+}
+
+pub view RosterGrid(roster: Roster, children: view()) {
+  live lines = roster.entries(store.sheet).map(line_of)
+  live columns = columns_for(roster, store.sheet.rooms)
+  live table = data_table.table(@lines, line => "{line.id else 0}", @columns, is_paged: false)
+  live cursor = grid.cursor(@table, can_edit: (_, _) => true, on.edit: save(value))
+
+  fn save(edits: [grid.Edit<Line>]) {
+    store.enter_all(roster, edits.map(it => it.after.entry())) catch mistake {
+      toasts.show("Not changed. {mistake.message}", kind: :error, duration: 10s)
+    }
+  }
+
+  <section class="panel roster {roster.name}">
+    <header class="panel-heading">
+      <div>
+        <h2>{roster.title}</h2>
+        <p class="hint screen-only">children()</p>
+      </div>
+      <div class="row screen-only">
+        if roster == :children {
+          <data_table.Search table={@table} label="Find a child"/>
+          <data_table.Filter table={@table} field="room"/>
+        }
+      </div>
+    </header>
+    <grid.Grid
+      table={@table}
+      cursor={@cursor}
+      label={roster.title}
+      class="pin-first sheet-grid"
+      empty="Nobody yet. Add {roster.one} to begin."
+    >
+      view cell(line, field) {
+        <CellText field={field} text={@table.cell_text(line, field)}/>
+      }
+      view editor(editing) {
+        if Weekday.from_name(editing.column.field) is some(day) {
+          <HoursEditor
+            roster={roster}
+            cursor={@cursor}
+            text={editing.text}
+            aria-label="{editing.record.name}, {day.label}"
+          />
+        } else {
+          <grid.Editor cursor={@cursor} editing={editing}/>
+        }
+      }
+    </grid.Grid>
+  </section>
+}
+
+// Hours that can't be read stay in the cell to be mended, where the grid's own editor would close.
+view HoursEditor(roster: Roster, cursor: grid.cursor<Line>, text: Str, ...input) {
+  fn hold_if_mistaken(key: KeyEvent) {
+    if key.key is not "Enter" | "Tab" { return }
+    roster.check_day(text, store.sheet) catch mistake {
+      key.prevent_default()
+      key.stop_propagation()
+      toasts.show(mistake.message, kind: :error, duration: 10s)
+    }
+  }
+
+  <input
+    id={cursor.editor_id}
+    autocomplete="off"
+    placeholder={roster.example}
+    value={text}
+    on.input={cursor.set_text(value)}
+    on.keydown={hold_if_mistaken(event)}
+    on.blur={_ = cursor.keep()}
+    ...
+  />
+}
+
+view CellText(field: Str, text: Str) {
+  if field == "room" {
+    position = store.sheet.rooms.find_where(room => room.name == text) else 0
+    <span class="room-name room-{position % 6}">{text}</span>
+  } else if Weekday.from_name(field) is not none {
+    for i, part in text.split_text(", ").list() key i {
+      <span class="part" class.muted={part.starts_with("break ")}>{part}</span>
+    }
+  } else {
+    {text}
+  }
+}

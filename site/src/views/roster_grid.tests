@@ -1,0 +1,98 @@
+import test_tabs { BrowserTab, browser_only, css, open_tab }
+import ../rules/fixtures { sheet_of }
+import ./driving { open_with, row_of, statuses }
+
+with test_tabs
+
+fn small_program() -> BrowserTab {
+  open_with(
+    sheet_of([(9, "Red", "3-5"), (9, "Red", "3-5"), (9, "Red", "3-4")], [("Ann", "Red", "3-5")])
+  )
+}
+
+fn go_to(tab: BrowserTab, name: Str, columns_over: Int) {
+  tab.click(css("td", text: name))
+  for _ in 0..columns_over { tab.press("right") }
+}
+
+fn retype(tab: BrowserTab, text: Str) {
+  tab.press("enter")
+  tab.type(css("td input"), text)
+  tab.press("enter")
+}
+
+test "typed hours are tidied, counted on their own day, and saved" {
+  tab = small_program()
+  go_to(tab, "Kid 2", 5)
+  retype(tab, "315 to 4")
+  tab.reload()
+  expect row_of(tab, "Kid 2").starts_with("Kid 2|9|Red|3:00–5:00||3:15–4:00||")
+  expect statuses(tab)[..3] == ["Covered", "No children", "45 min short"]
+}
+
+test "a younger age tightens the room's ratio" {
+  tab = small_program()
+  go_to(tab, "Kid 3", 1)
+  retype(tab, "4")
+  expect tab.texts(css(".shortage .title")) == ["Red, 3:00–4:00"]
+}
+
+test "a one-minute break is a one-minute shortage" {
+  tab = small_program()
+  go_to(tab, "Ann", 2)
+  retype(tab, "3-5, break 4:10-4:11")
+  expect tab.texts(css(".shortage .title")) == ["Red, 4:10–4:11"]
+}
+
+test "a double booking stays in its cell until it's mended or given up" {
+  tab = small_program()
+  go_to(tab, "Ann", 2)
+  retype(tab, "Red 3-5, Blue 4-6")
+  expect tab.has_text(css(".toast"), "4:00–5:00 is booked twice")
+  expect tab.value("Ann, Monday") == "Red 3-5, Blue 4-6"
+  tab.press("escape")
+  expect row_of(tab, "Ann").starts_with("Ann|Red|3:00–5:00|") and tab.is_disabled("Undo")
+}
+
+test "leaving a cell keeps good hours, and says that bad ones weren't kept" {
+  tab = small_program()
+  for typed in ["3-5:10", "3-"] {
+    go_to(tab, "Kid 1", 3)
+    tab.press("enter")
+    tab.type("Kid 1, Monday", typed)
+    tab.click("Find a child")
+  }
+
+  expect statuses(tab)[0] == "10 min short"
+  expect tab.has_text(css(".toast"), "Not changed.")
+}
+
+test "a paste is kept whole or not at all, and is one step to undo" {
+  tab = small_program()
+  go_to(tab, "Kid 1", 4)
+  tab.paste(css(":focus"), "3-4\nsoon")
+  expect statuses(tab)[1] == "No children"
+  tab.paste(css(":focus"), "3-4\n4-4:30")
+  expect statuses(tab)[1] == "1 h 30 min short"
+  tab.press("ctrl+z")
+  expect statuses(tab)[1] == "No children"
+}
+
+test "an edit in a search's results goes to the child who was found" {
+  tab = small_program()
+  tab.type("Find a child", "4:00")
+  go_to(tab, "Kid 3", 3)
+  tab.press("delete")
+  tab.type("Find a child", "")
+  expect row_of(tab, "Kid 3").starts_with("Kid 3|9|Red||")
+  expect row_of(tab, "Kid 1").starts_with("Kid 1|9|Red|3:00–5:00|")
+}
+
+test "a click on a grid that's partly off the screen picks the row that was clicked" {
+  browser_only()
+  tab = open_tab("/")
+  tab.resize(1280, 800)
+  go_to(tab, "Ivy Chen", 3)
+  tab.press("enter")
+  expect tab.value("Ivy Chen, Monday") == "2:30–4:30"
+}
