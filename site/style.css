@@ -44,6 +44,12 @@ main { max-width: 88rem; margin: 0 auto; padding: 0 clamp(0.6rem, 2.2vw, 2rem) 3
 h2 { margin: 0; font-size: 1.25rem; }
 .hint { margin: 0.15rem 0 0; font-size: 0.82rem; color: var(--muted-foreground); }
 
+.field-row { display: flex; align-items: end; gap: 0.5rem; }
+.field-row > label { flex: 1; min-width: 0; }
+.field-row > .grows { flex: 2; }
+.field-row :is(input, select) { width: 100%; min-width: 0; }
+.apart { margin-inline-end: auto; }
+
 .findings { margin: 0; padding: 0; list-style: none; }
 .findings li { display: grid; grid-template-columns: minmax(0, 1fr) auto; align-items: center; gap: 0.1rem 0.5rem; margin: 0.65rem 0 0; padding-left: 0.65rem; border-left: 3px solid var(--tone); }
 .findings p { grid-column: 1 / -1; margin: 0; font-size: 0.82rem; line-height: 1.35; color: var(--muted-foreground); }

@@ -1,5 +1,6 @@
 // A roster as a spreadsheet, with a column for each weekday.
 import fields
+import icons { Icon }
 import extra/data_table { Column, FilterOption, column }
 import extra/data_table/grid
 import widgets/toasts
@@ -8,6 +9,7 @@ import ../rules/rooms { Id, Room }
 import ../rules/roster { Roster }
 import ../rules/spans { Weekday }
 import ../store
+import ./entry_dialog { EntryDialog }
 
 // The grid needs a field for each column. `age` is a number so that it sorts as one.
 data Line {
@@ -51,14 +53,21 @@ fn columns_for(roster: Roster, rooms: [Room]) -> List<Column> {
     column("room", "Room", options: options, width: 100),
   ]
   if roster == :children { columns.insert(1, column("age", "Age", width: 76)) }
-  columns + Weekday.all.map(day => column(day.name, day.label, sortable: false, cell_class: "wrap"))
+  days = Weekday.all.map(day => column(day.name, day.label, sortable: false, cell_class: "wrap"))
+  columns + days + [data_table.actions_column("Edit")]
 }
 
 pub view RosterGrid(roster: Roster, children: view()) {
+  var opened: Entry? = none
   live lines = roster.entries(store.sheet).map(line_of)
   live columns = columns_for(roster, store.sheet.rooms)
   live table = data_table.table(@lines, line => "{line.id else 0}", @columns, is_paged: false)
-  live cursor = grid.cursor(@table, can_edit: (_, _) => true, on.edit: save(value))
+  live cursor = grid.cursor(
+    @table,
+    can_edit: (_, field) => field != "actions",
+    on.edit: save(value),
+    on.open: @opened = value.entry(),
+  )
 
   fn save(edits: [grid.Edit<Line>]) {
     store.enter_all(roster, edits.map(it => it.after.entry())) catch mistake {
@@ -77,6 +86,9 @@ pub view RosterGrid(roster: Roster, children: view()) {
           <data_table.Search table={@table} label="Find a child"/>
           <data_table.Filter table={@table} field="room"/>
         }
+        <button on.click={@opened = Entry { room: store.sheet.rooms[0].name }}>
+          <Icon name={icons.plus}/>"Add {roster.one}"
+        </button>
       </div>
     </header>
     <grid.Grid
@@ -87,7 +99,19 @@ pub view RosterGrid(roster: Roster, children: view()) {
       empty="Nobody yet. Add {roster.one} to begin."
     >
       view cell(line, field) {
-        <CellText field={field} text={@table.cell_text(line, field)}/>
+        if field == "actions" {
+          <button
+            class="ghost icon small screen-only"
+            tabindex="-1"
+            aria-label="Edit or remove {line.name}"
+            data-tip="Edit or remove"
+            on.click={@opened = line.entry()}
+          >
+            <Icon name={icons.pencil}/>
+          </button>
+        } else {
+          <CellText field={field} text={@table.cell_text(line, field)}/>
+        }
       }
       view editor(editing) {
         if Weekday.from_name(editing.column.field) is some(day) {
@@ -103,6 +127,9 @@ pub view RosterGrid(roster: Roster, children: view()) {
       }
     </grid.Grid>
   </section>
+  if @opened is some(entry) {
+    <EntryDialog roster={roster} original={entry} on.close={@opened = none}/>
+  }
 }
 
 // Hours that can't be read stay in the cell to be mended, where the grid's own editor would close.

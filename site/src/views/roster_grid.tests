@@ -1,4 +1,4 @@
-import test_tabs { BrowserTab, browser_only, css, open_tab }
+import test_tabs { BrowserTab, css, open_tab }
 import ../rules/fixtures { sheet_of }
 import ./driving { open_with, row_of, statuses }
 
@@ -89,7 +89,6 @@ test "an edit in a search's results goes to the child who was found" {
 }
 
 test "a click on a grid that's partly off the screen picks the row that was clicked" {
-  browser_only()
   tab = open_tab("/")
   tab.resize(1280, 800)
   go_to(tab, "Ivy Chen", 3)
