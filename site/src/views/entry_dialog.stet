@@ -6,6 +6,7 @@ import ../rules/rooms { Id }
 import ../rules/roster { Roster }
 import ../rules/spans { Weekday }
 import ../store
+import ./form_problem { FormProblem }
 
 fn remove(roster: Roster, id: Id, name: Str) {
   store.change(sheet => roster.remove(edit sheet, id))
@@ -53,13 +54,7 @@ pub view EntryDialog(roster: Roster, original: Entry, on.close) {
         </label>
       </div>
       <DayFields entry={edit @draft} example={roster.example}/>
-      if @is_stale {
-        <p class="alert warning" role="alert">
-          "This was changed in another tab. Cancel, and look again."
-        </p>
-      } else if @problem is some(message) {
-        <p class="alert danger" role="alert">{message}</p>
-      }
+      <FormProblem is_stale={@is_stale} problem={@problem}/>
       <footer>
         if original.id is some(id) {
           <button

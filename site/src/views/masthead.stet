@@ -9,6 +9,9 @@ import widgets/toasts
 import ../rules/sample { sample_sheet, sample_title }
 import ../rules/sheet { Sheet }
 import ../store
+import ./setup_dialog { SetupDialog }
+
+var is_setting_up = false
 
 pub view Masthead() {
   <header>
@@ -39,12 +42,14 @@ pub view Masthead() {
       >
         <Icon name={icons.redo_2}/>
       </button>
+      <button on.click={@is_setting_up = true}>"Rooms and ratios"</button>
       <SheetMenu/>
       if store.sheet.title == sample_title {
         <button class="primary" on.click={start_over()}>"Start your own"</button>
       }
     </div>
   </header>
+  if @is_setting_up { <SetupDialog on.close={@is_setting_up = false}/> }
 }
 
 view SheetMenu() {
@@ -82,6 +87,8 @@ action start_over() {
     sheet.remove_everyone()
     if sheet.title == sample_title { sheet.title = "My program" }
   })
+
+  @is_setting_up = true
 }
 
 action load_sample() {

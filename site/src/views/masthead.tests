@@ -10,6 +10,8 @@ fn subtitle(tab: BrowserTab) -> Text { tab.texts(css("main > header hgroup p"))[
 fn empty_sheet(tab: BrowserTab) {
   tab.click("Start your own")
   tab.click("Empty the sheet")
+  expect tab.value("Title") == "My program"
+  tab.click("Cancel")
 }
 
 fn open_copy(tab: BrowserTab, text: Str) {

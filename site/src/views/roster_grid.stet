@@ -4,6 +4,7 @@ import icons { Icon }
 import extra/data_table { Column, FilterOption, column }
 import extra/data_table/grid
 import widgets/toasts
+import ../rules/clock { parts_of }
 import ../rules/entries { Entry }
 import ../rules/rooms { Id, Room }
 import ../rules/roster { Roster }
@@ -160,7 +161,7 @@ view CellText(field: Str, text: Str) {
     position = store.sheet.rooms.find_where(room => room.name == text) else 0
     <span class="room-name room-{position % 6}">{text}</span>
   } else if Weekday.from_name(field) is not none {
-    for i, part in text.split_text(", ").list() key i {
+    for i, part in parts_of(text) key i {
       <span class="part" class.muted={part.starts_with("break ")}>{part}</span>
     }
   } else {

@@ -1,0 +1,10 @@
+// Says why a form can't be saved. A stale one was opened on something that has changed since.
+pub view FormProblem(is_stale: Bool, problem: Text?) {
+  if is_stale {
+    <p class="alert warning" role="alert">
+      "This was changed in another tab. Cancel, and look again."
+    </p>
+  } else if problem is some(message) {
+    <p class="alert danger" role="alert">{message}</p>
+  }
+}
