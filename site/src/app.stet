@@ -9,6 +9,7 @@ import ./views/problems { Problems }
 import ./views/suggestions { PreviewNotice, Suggestions }
 import ./views/roster_grid { RosterGrid }
 import ./views/timeline { Timeline }
+import ./views/trial_row { TrialRow }
 import ./views/week { WeekTabs }
 
 type Shortcut = undo | redo
@@ -44,6 +45,7 @@ view Page() {
       <code>"3-5:30"</code>
       ". Cells copy and paste as in a spreadsheet."
     </RosterGrid>
+    <TrialRow/>
     <RosterGrid roster={:staff}>
       "Type a shift, then any breaks or time in another room, like "
       <code>"2:30-6, break 4-4:15, {store.sheet.rooms[0].name} 5-5:30"</code> "."

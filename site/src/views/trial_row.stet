@@ -1,0 +1,134 @@
+// A row for a waiting child, with an answer under each day.
+import icons { Icon }
+import widgets/toasts
+import ../rules/clock { hours_text, read_hours }
+import ../rules/entries { Entry, read_age }
+import ../rules/mergers { DayPlan }
+import ../rules/rooms { Id }
+import ../rules/spans { Weekday, Weekly }
+import ../rules/trial { Verdict, try_child }
+import ../store
+
+type Answer = unasked(hint: Text) | fits | does_not_fit(verdict: Verdict, other_rooms: List<Text>)
+
+fn answer_for(plan: DayPlan, position: Int, typed_age: Str, typed_hours: Str) -> Answer {
+  hours = read_hours(typed_hours) else return :unasked("Type hours like 3-5:30.")
+  if hours.is_empty() { return :unasked("Not this day.") }
+  age = read_age(typed_age) catch _ { return :unasked("Type an age, up to 21.") }
+
+  verdict = try_child(plan.rooms[position], plan.ratios, age, hours)
+  if verdict.fits() { return :fits }
+  others = plan.rooms.filter(day => try_child(day, plan.ratios, age, hours).fits())
+  :does_not_fit(verdict, others.map(day => Text(day.room.name)))
+}
+
+var name = ""
+var typed_years = "4"
+var chosen_room: Id? = none
+var every_day = "3-5"
+var days: Weekly<Text> = List.filled(5, "3-5")
+
+// The room that was chosen may have been removed since.
+live room_position = store.sheet.rooms.find_where(it => it.id == @chosen_room) else 0
+live room = store.sheet.rooms[@room_position]
+
+live answers =
+  List.filled_by(5, i => answer_for(store.week[i], @room_position, @typed_years, @days[i]))
+
+live open_days = Weekday.all.filter(day => @answers[Int(day)] is :fits)
+
+fn enroll() {
+  if @name.is_blank() {
+    toasts.show("Type the child's name first.")
+    return Window.focus("waiting-name")
+  }
+
+  offered = List.filled_by(5, i => if @answers[i] is :fits { @days[i] } else { "" })
+  store.enter_all(:children, [
+    Entry { name: @name, age: @typed_years, room: @room.name, days: offered },
+  ]) catch mistake {
+    return toasts.show(mistake.message, kind: :error)
+  }
+
+  toasts.show("Enrolled {@name.trim()} in {@room.name}.", kind: :success)
+  @name = ""
+}
+
+pub view TrialRow() {
+  <section class="panel trial screen-only">
+    <header class="panel-heading">
+      <div>
+        <h2>"Try a waiting child"</h2>
+        <p class="hint">"See which afternoons have a place, with the staff that you have now."</p>
+      </div>
+      <button disabled={@open_days.is_empty()} on.click={enroll()}>
+        if @open_days.is_empty() {
+          "Enroll"
+        } else {
+          "Enroll for {@open_days.map(day => day.short).join(", ")}"
+        }
+      </button>
+    </header>
+    <div class="trial-row">
+      <WaitingChild/>
+      for i, day in Weekday.all key day {
+        <div class="trial-day">
+          <label>
+            {day.label} <input
+              aria-label="Trial hours on {day.label}"
+              autocomplete="off"
+              value={edit @days[i]}
+            />
+          </label>
+          <DayAnswer answer={@answers[i]}/>
+        </div>
+      }
+    </div>
+  </section>
+}
+
+view WaitingChild() {
+  <div class="who">
+    <label>
+      "Name"
+      <input
+        id="waiting-name"
+        aria-label="Waiting child's name"
+        autocomplete="off"
+        value={edit @name}
+      />
+    </label>
+    <label>
+      "Age" <input aria-label="Waiting child's age" inputmode="numeric" value={edit @typed_years}/>
+    </label>
+    <label>
+      "Room"
+      <select aria-label="Waiting child's room" value={@room.id} on.change={@chosen_room = value}>
+        for choice in store.sheet.rooms { <option value="{choice.id}">{choice.name}</option> }
+      </select>
+    </label>
+    <label>
+      "Every day"
+      <input
+        autocomplete="off"
+        value={edit @every_day}
+        on.input={@days = List.filled(5, @every_day)}
+      />
+    </label>
+  </div>
+}
+
+view DayAnswer(answer: Answer) {
+  <div class="answer" class.yes={answer is :fits} class.no={answer is :does_not_fit(_, _)}>
+    match answer {
+      :unasked(hint) => <p>{hint}</p>
+      :fits => <p class="outcome"><Icon name={icons.check}/>"Has a place"</p>
+      :does_not_fit(verdict, other_rooms) => {
+        <p class="outcome"><Icon name={icons.x}/>"No place"</p>
+        if not verdict.full.is_empty() { <p>"Full {hours_text(verdict.full)}"</p> }
+        if not verdict.short.is_empty() { <p>"Too few adults {hours_text(verdict.short)}"</p> }
+        if not other_rooms.is_empty() { <p>"Would fit in {other_rooms.join(" or ")}"</p> }
+      }
+    }
+  </div>
+}

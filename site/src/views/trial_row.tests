@@ -1,0 +1,52 @@
+import test_tabs { BrowserTab, css, open_tab }
+import ./driving { row_of, statuses }
+
+with test_tabs
+
+// The row's first part is the child, so Monday is its second.
+fn answers_shown(tab: BrowserTab) -> List<Text> {
+  List.filled_by(5, i => tab.texts(css(".trial-day:nth-child({i + 2}) .answer p")).join(". "))
+}
+
+test "each day says whether it has a place, and why not" {
+  tab = open_tab("/")
+  expect answers_shown(tab) == [
+    "No place. Too few adults 4:29–4:45",
+    "Has a place",
+    "No place. Too few adults 4:30–4:45",
+    "No place. Too few adults 4:30–4:45",
+    "Has a place",
+  ]
+
+  tab.type("Waiting child's age", "9")
+  tab.type("Waiting child's room", "Oak")
+  tab.type("Every day", "3:30-4")
+  tab.type("Trial hours on Thursday", "")
+  tab.type("Trial hours on Friday", "3-")
+  full = "No place. Full 3:30–3:45. Would fit in Acorn or Maple"
+  expect answers_shown(tab)
+    == [full, "Has a place", full, "Not this day.", "Type hours like 3-5:30."]
+  expect tab.is_enabled("Enroll for Tue") and tab.is_disabled("Undo")
+
+  tab.type("Waiting child's age", "")
+  expect answers_shown(tab)[1] == "Type an age, up to 21." and tab.is_disabled("Enroll")
+}
+
+test "enrolling takes a name, happens once, and only on the days that have a place" {
+  tab = open_tab("/")
+  before = statuses(tab)
+  tab.click("Enroll for Tue, Fri")
+  expect tab.is_focused("Waiting child's name")
+  tab.type("Waiting child's name", "Juno")
+  tab.double_click(css(".trial header button"))
+  expect tab.is_visible("Sample week · 35 children, 6 adults") and statuses(tab) == before
+  tab.type("Find a child", "Juno")
+  expect row_of(tab, "Juno") == "Juno|4|Acorn||3:00–5:00|||3:00–5:00|"
+}
+
+test "a merger that's only previewed doesn't change the answers" {
+  tab = open_tab("/")
+  before = answers_shown(tab)
+  tab.click("Preview Acorn joins Oak at 4:40")
+  expect answers_shown(tab) == before
+}
