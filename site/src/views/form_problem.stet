@@ -1,5 +1,5 @@
 // Says why a form can't be saved. A stale one was opened on something that has changed since.
-pub view FormProblem(is_stale: Bool, problem: Text?) {
+pub view FormProblem(problem: Text?, is_stale: Bool = false) {
   if is_stale {
     <p class="alert warning" role="alert">
       "This was changed in another tab. Cancel, and look again."

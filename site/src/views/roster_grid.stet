@@ -11,6 +11,7 @@ import ../rules/roster { Roster }
 import ../rules/spans { Weekday }
 import ../store
 import ./entry_dialog { EntryDialog }
+import ./paste_dialog { PasteDialog }
 
 // The grid needs a field for each column. `age` is a number so that it sorts as one.
 data Line {
@@ -60,6 +61,7 @@ fn columns_for(roster: Roster, rooms: [Room]) -> List<Column> {
 
 pub view RosterGrid(roster: Roster, children: view()) {
   var opened: Entry? = none
+  var is_pasting = false
   live lines = roster.entries(store.sheet).map(line_of)
   live columns = columns_for(roster, store.sheet.rooms)
   live table = data_table.table(@lines, line => "{line.id else 0}", @columns, is_paged: false)
@@ -87,6 +89,7 @@ pub view RosterGrid(roster: Roster, children: view()) {
           <data_table.Search table={@table} label="Find a child"/>
           <data_table.Filter table={@table} field="room"/>
         }
+        <button class="ghost" on.click={@is_pasting = true}>"Paste {roster.name}"</button>
         <button on.click={@opened = Entry { room: store.sheet.rooms[0].name }}>
           <Icon name={icons.plus}/>"Add {roster.one}"
         </button>
@@ -128,6 +131,9 @@ pub view RosterGrid(roster: Roster, children: view()) {
       }
     </grid.Grid>
   </section>
+  if @is_pasting {
+    <PasteDialog roster={roster} on.close={@is_pasting = false}/>
+  }
   if @opened is some(entry) {
     <EntryDialog roster={roster} original={entry} on.close={@opened = none}/>
   }
