@@ -6,7 +6,7 @@
   --radius: 10px;
   --font-heading: "Iowan Old Style", "Palatino Linotype", Palatino, Georgia, "Liberation Serif", serif;
   --paper: light-dark(#f7f3ea, #151412);
-  --short: light-dark(#d92d20, #ff6b5e);
+  --short: light-dark(#d92d20, #ff5252);
 }
 
 html { scroll-padding-top: 6rem; }
@@ -23,8 +23,8 @@ main { max-width: 88rem; margin: 0 auto; padding: 0 clamp(0.6rem, 2.2vw, 2rem) 3
 
 /* A single minute has to be visible however long the day is. */
 .bar { position: absolute; top: 0; bottom: 0; min-width: 4px; box-sizing: border-box; container-type: inline-size; }
-.caption { display: block; padding: 0 0.35rem; overflow: hidden; font-size: 0.68rem; line-height: 1rem; white-space: nowrap; text-overflow: ellipsis; }
-@container (max-width: 46px) { .caption { visibility: hidden; } }
+.caption { display: block; padding-left: 0.25rem; overflow: hidden; font-size: 0.68rem; line-height: 1rem; white-space: nowrap; text-overflow: ellipsis; }
+@container (max-width: 36px) { .caption { visibility: hidden; } }
 
 .track-row { display: grid; grid-template-columns: var(--label-width) minmax(0, 1fr); }
 .lane { position: relative; height: 1rem; }
@@ -41,6 +41,8 @@ main { max-width: 88rem; margin: 0 auto; padding: 0 clamp(0.6rem, 2.2vw, 2rem) 3
 .day { display: grid; grid-template-columns: minmax(0, 1fr) 21rem; align-items: start; gap: 0.6rem; margin: 0.1rem 0 0; padding: 0; }
 .day aside { display: grid; grid-template-columns: repeat(auto-fit, minmax(17rem, 1fr)); gap: 0.6rem; }
 .day aside .panel { padding: 0.85rem 1rem; }
+.first-steps { grid-column: 1 / -1; }
+.first-steps ol { margin: 0.6rem 0; }
 h2 { margin: 0; font-size: 1.25rem; }
 .hint { margin: 0.15rem 0 0; font-size: 0.82rem; color: var(--muted-foreground); }
 
@@ -64,4 +66,11 @@ h2 { margin: 0; font-size: 1.25rem; }
 @media screen and (max-width: 48rem) {
   .track-row { grid-template-columns: minmax(0, 1fr); }
   .panel { padding: 0.8rem 1rem; }
+}
+
+@media print {
+  :root { --paper: white; print-color-adjust: exact; }
+  main { padding: 0; }
+  .screen-only { display: none; }
+  .day .panel { break-inside: avoid; }
 }

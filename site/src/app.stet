@@ -6,8 +6,8 @@ import widgets/tooltips
 import ./store
 import ./views/masthead { Masthead }
 import ./views/problems { Problems }
-import ./views/suggestions { PreviewNotice, Suggestions }
 import ./views/roster_grid { RosterGrid }
+import ./views/suggestions { PreviewNotice, Suggestions }
 import ./views/timeline { Timeline }
 import ./views/trial_row { TrialRow }
 import ./views/week { WeekTabs }
@@ -37,21 +37,41 @@ view Page() {
     }
     <WeekTabs/>
     <tabs.Panel id="days" class="day">
-      <div class="panel"><PreviewNotice/><Timeline/></div>
-      <aside><Problems/><Suggestions/></aside>
+      if store.sheet.children.is_empty() and store.sheet.staff.is_empty() {
+        <FirstSteps/>
+      } else {
+        <div class="panel"><PreviewNotice/><Timeline/></div>
+        <aside><Problems/><Suggestions/></aside>
+      }
     </tabs.Panel>
-    <RosterGrid roster={:children}>
-      "Pick a cell and type the arrival and pickup, like "
-      <code>"3-5:30"</code>
-      ". Cells copy and paste as in a spreadsheet."
-    </RosterGrid>
-    <TrialRow/>
-    <RosterGrid roster={:staff}>
-      "Type a shift, then any breaks or time in another room, like "
-      <code>"2:30-6, break 4-4:15, {store.sheet.rooms[0].name} 5-5:30"</code> "."
-    </RosterGrid>
+    <People/>
     <dialog.ConfirmDialog/>
     <toasts.ToastList/>
     <tooltips.Tooltips/>
   </main>
+}
+
+view People() {
+  <RosterGrid roster={:children}>
+    "Pick a cell and type the arrival and pickup, like "
+    <code>"3-5:30"</code>
+    ". Cells copy and paste as in a spreadsheet."
+  </RosterGrid>
+  <TrialRow/>
+  <RosterGrid roster={:staff}>
+    "Type a shift, then any breaks or time in another room, like "
+    <code>"2:30-6, break 4-4:15, {store.sheet.rooms[0].name} 5-5:30"</code> "."
+  </RosterGrid>
+}
+
+view FirstSteps() {
+  <section class="panel first-steps">
+    <h2>"Your week will show here"</h2>
+    <ol>
+      <li>"Put in your own " <strong>"Rooms and ratios"</strong> ", at the top of the page."</li>
+      <li>"Add the children below, or paste them from a spreadsheet."</li>
+      <li>"Add your staff, with their shifts and breaks."</li>
+    </ol>
+    <p class="hint">"It's all saved in this browser as you go, and is never sent anywhere."</p>
+  </section>
 }

@@ -58,3 +58,9 @@ pub fn Ratios.adults_for(self, children: Size, youngest: Age) -> Size {
 
   children.ceil_div(@per_adult(youngest))
 }
+
+pub fn Ratios.summary(self) -> Text {
+  first_ages = if @bands.get(1) is some(next) { "under {next.from_age}" } else { "at any age" }
+  older = @bands[1..].map(band => ", 1:{band.per_adult} from {band.from_age}")
+  "1:{@bands[0].per_adult} {first_ages}{older.join("")}"
+}

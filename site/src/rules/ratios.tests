@@ -22,3 +22,6 @@ test "a table that leaves a child's ratio in doubt is refused" {
   expect ratios_of([(0, 10), (5, 9)]) fails RatioProblem.older_is_stricter
   expect ratios_of([(0, 10), (5, 10)]).bands.size == 2
 }
+
+expect ratios_of([(0, 8)]).summary() == "1:8 at any age"
+expect ratios_of([(0, 8), (5, 10), (9, 15)]).summary() == "1:8 under 5, 1:10 from 5, 1:15 from 9"

@@ -53,3 +53,9 @@ test "a form can't overwrite what another tab has changed" {
   expect statuses(second)[0] == "3 h short"
   expect first.is_disabled("Save") and first.is_disabled("Remove")
 }
+
+test "a row at the very bottom of the window opens with its shifts filled in" {
+  tab = open_tab("/")
+  tab.click("Edit or remove Dana")
+  expect tab.value(role(:field, "Monday")) == "3:15–5:30, Acorn 4:45–5:00"
+}

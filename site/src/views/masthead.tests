@@ -28,6 +28,7 @@ test "emptying the sheet asks first, can be undone and redone, and is saved" {
   expect subtitle(tab) == untouched and tab.is_disabled("Undo")
   empty_sheet(tab)
   expect tab.texts(css(".day-status")).all(status => status == "No children")
+  expect tab.is_visible("Your week will show here")
   tab.press("ctrl+z")
   expect subtitle(tab) == untouched
   tab.click("Redo")

@@ -63,7 +63,7 @@ view Lanes(day: RoomDay, ratios: Ratios) {
       }
       for span in lane.missing key span.from {
         <Bar class="missing" span={span} axis={shown.axis}>
-          <span class="caption">"Adult {lane.number}"</span>
+          <span class="caption">"Short"</span>
         </Bar>
       }
     </div>

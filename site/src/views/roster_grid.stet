@@ -104,11 +104,13 @@ pub view RosterGrid(roster: Roster, children: view()) {
     >
       view cell(line, field) {
         if field == "actions" {
+          // If the grid heard the press, it could scroll the button out from under the pointer.
           <button
             class="ghost icon small screen-only"
             tabindex="-1"
             aria-label="Edit or remove {line.name}"
             data-tip="Edit or remove"
+            on.mousedown={event.stop_propagation()}
             on.click={@opened = line.entry()}
           >
             <Icon name={icons.pencil}/>

@@ -19,6 +19,9 @@ pub view Timeline() {
       <Cursor/>
     </div>
     <Legend/>
+    <p class="hint ratios">
+      "The youngest child present sets the ratio: {store.sheet.ratios.summary()}."
+    </p>
   </div>
 }
 

@@ -48,6 +48,8 @@
 .over { background: var(--warning-mark); }
 .short { background: var(--short); }
 
+@media print { .week { position: static; } }
+
 @media (max-width: 48rem) {
   .week { gap: 0.25rem; }
   .week :global([role="tab"]) { padding: 0.35rem 0.3rem; grid-template-rows: 1fr; align-content: stretch; }
