@@ -29,6 +29,7 @@ main { max-width: 88rem; margin: 0 auto; padding: 0 clamp(0.6rem, 2.2vw, 2rem) 3
 .track-row { display: grid; grid-template-columns: var(--label-width) minmax(0, 1fr); }
 .lane { position: relative; height: 1rem; }
 .headcount { border-top: 2px solid var(--room); background: color-mix(in srgb, var(--room) 14%, var(--card)); }
+.headcount.over { --room: var(--short); background: repeating-linear-gradient(45deg, var(--warning-mark) 0 2px, var(--warning-soft) 2px 5px); }
 .covered { border-radius: 3px; background: var(--room); color: var(--card); }
 .missing { z-index: 1; border-radius: 2px; outline: 2px solid color-mix(in srgb, var(--short) 45%, transparent); outline-offset: 1px; background: var(--short); color: var(--card); font-weight: 700; }
 .spare { border: 1px dashed var(--room); border-radius: 3px; }
@@ -45,12 +46,6 @@ main { max-width: 88rem; margin: 0 auto; padding: 0 clamp(0.6rem, 2.2vw, 2rem) 3
 .first-steps ol { margin: 0.6rem 0; }
 h2 { margin: 0; font-size: 1.25rem; }
 .hint { margin: 0.15rem 0 0; font-size: 0.82rem; color: var(--muted-foreground); }
-
-.field-row { display: flex; align-items: end; gap: 0.5rem; }
-.field-row > label { flex: 1; min-width: 0; }
-.field-row > .grows { flex: 2; }
-.field-row :is(input, select) { width: 100%; min-width: 0; }
-.apart { margin-inline-end: auto; }
 
 .findings { margin: 0; padding: 0; list-style: none; }
 .findings li { display: grid; grid-template-columns: minmax(0, 1fr) auto; align-items: center; gap: 0.1rem 0.5rem; margin: 0.65rem 0 0; padding-left: 0.65rem; border-left: 3px solid var(--tone); }

@@ -72,3 +72,68 @@ test "a second merger counts the children of the first" {
   expect plan.rooms.map(it => it.minutes[pm(5, 0)].children) == [0, 6, 0]
   expect plan.rooms.map(it => it.minutes[pm(5, 0)].adults) == [0, 3, 0]
 }
+
+// Random afternoons are a few minutes long, so that people often come and go together.
+type Few = Int where 0 <= it <= 5
+type RoomNumber = Int where 0 <= it <= 2
+data Stay { room: RoomNumber, start: Few, extra: Few, years: Few }
+
+const room_names = ["Red", "Blue", "Green"]
+const capacities = [4, 6, 3]
+
+fn Stay.hours(self) -> Text { "3:0{@start}-3:{(@start + @extra + 1).zero_pad(2)}" }
+
+fn present(stays: [Stay], rooms: [Int], minute: Int) -> List<Stay> {
+  stays.filter(it => rooms.has(it.room) and it.start <= minute <= it.start + it.extra)
+}
+
+// This is written from the brief and the fixture's ratios, and shares no code with the rules.
+fn model_start(children: [Stay], adults: [Stay], guest: Int, host: Int) -> Int? {
+  for start in 0..12 {
+    var works = [guest, host].all(room => not present(children, [room], start).is_empty())
+    for minute in start..12 {
+      ages = present(children, [guest, host], minute).map(it => 4 + it.years)
+      per_adult = if ages.any(age => age < 5) {
+        2
+      } else if ages.any(age => age < 8) {
+        3
+      } else {
+        5
+      }
+
+      supervised = present(adults, [guest, host], minute).size * per_adult
+      if ages.size > min(capacities[host], supervised) { works = false }
+    }
+
+    if works { return pm(3, start) }
+  }
+
+  none
+}
+
+test "every pair that can merge is suggested, at its earliest" (
+  drawn: List<Stay>,
+  helpers: List<Stay>,
+) {
+  regulars = List.filled_by(3, room => Stay { room, start: 3, extra: 5, years: 5 })
+  children = regulars + drawn[..min(drawn.size, 12)]
+  adults = regulars[..2] + helpers[..min(helpers.size, 6)]
+  (child_hours, adult_hours) = (children.map(it => it.hours()), adults.map(it => it.hours()))
+  names = List.filled_by(adults.size, i => "Adult {i}")
+  var typed_children = List<(Int, Str, Str)>(), typed_staff = List<(Str, Str, Str)>()
+  for i, it in children {
+    typed_children.push((4 + it.years, room_names[it.room], child_hours[i]))
+  }
+
+  for i, it in adults {
+    typed_staff.push((names[i], room_names[it.room], adult_hours[i]))
+  }
+
+  found = DayPlan(sheet_of(typed_children, typed_staff), :monday).suggestions()
+  for (a, b) in [(0, 1), (0, 2), (1, 2)] {
+    starts =
+      [(a, b), (b, a)].filter_map(((guest, host)) => model_start(children, adults, guest, host))
+    suggested = found.first_where(it => (min(it.guest, it.host), max(it.guest, it.host)) == (a, b))
+    expect suggested?.from == starts.min()
+  }
+}

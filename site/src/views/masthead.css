@@ -3,3 +3,5 @@ hgroup { display: block; }
 h1 { margin: 0; font-size: 1.7rem; }
 hgroup p { margin: 0; color: var(--muted-foreground); font-size: 0.85rem; overflow-wrap: anywhere; }
 header .row { --gap: 0.35rem; }
+
+@media (max-width: 30rem) { header .primary { flex: 1; } }

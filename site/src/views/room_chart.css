@@ -10,7 +10,7 @@ h3 small { margin-left: 0.5rem; font: 0.75rem var(--font-sans); white-space: now
 .drawing { position: relative; display: grid; align-content: end; gap: 2px; }
 .steps { position: relative; height: 2.6rem; margin-top: 1rem; }
 .steps .headcount { top: auto; min-width: 1px; }
-.steps .over { --room: var(--warning-mark); z-index: 1; min-width: 4px; background: var(--warning-mark); }
+.steps .over { z-index: 1; min-width: 4px; }
 .count { position: absolute; inset: auto 0 100%; text-align: center; font-size: 0.68rem; line-height: 1.1rem; color: var(--room); }
 
 @container (max-width: 13px) { .count { visibility: hidden; } }

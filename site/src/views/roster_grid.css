@@ -12,7 +12,8 @@
 
 @media print {
   .sheet-grid :global(:is(td, th)) { height: auto; padding: 0.15rem 0.35rem; font-size: 0.75rem; }
-  .sheet-grid :global(td.wrap) { min-width: 0; }
+  .sheet-grid :global(td.wrap) { min-width: 5rem; }
+  .sheet-grid :global(:is(td, th):last-child) { display: none; }
   .part { font-size: 0.75rem; }
 }
 

@@ -64,6 +64,7 @@ view Cursor() {
 view Legend() {
   <ul class="legend room-5" aria-label="Key">
     <li><span class="swatch headcount"></span>"Children"</li>
+    <li><span class="swatch headcount over"></span>"Over capacity"</li>
     <li><span class="swatch covered"></span>"Adult needed, and there"</li>
     <li><span class="swatch missing"></span>"Adult missing"</li>
     <li><span class="swatch spare"></span>"Adult to spare"</li>
