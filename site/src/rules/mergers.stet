@@ -1,5 +1,5 @@
 // When one room can move in with another, children and adults alike, for the rest of the day.
-import ./coverage { RoomDay, room_days }
+import ./coverage { RoomDay, room_day, room_days }
 import ./ratios { Ratios }
 import ./rooms { Id }
 import ./sheet { Sheet }
@@ -63,6 +63,9 @@ fn earliest_merge(guest: RoomDay, host: RoomDay, ratios: Ratios, not_before: Min
 }
 
 pub fn DayPlan.new(sheet: Sheet, day: Weekday) -> DayPlan {
+  claim result.ratios == sheet.ratios and result.rooms.size == sheet.rooms.size
+  claim every i, room in sheet.rooms { result.rooms[i] == room_day(sheet, room, day) }
+
   DayPlan { ratios: sheet.ratios, rooms: room_days(sheet, day) }
 }
 
@@ -108,9 +111,9 @@ pub fn DayPlan.suggestions(self) -> List<Merger> {
   found.sorted_by(merger => merger.from)
 }
 
-spec fn heads(one: RoomDay, other: RoomDay, minute: Minute) -> (Int, Int) {
+spec fn heads(one: RoomDay, other: RoomDay, minute: Minute) -> (Int, Int, Int) {
   (a, b) = (one.minutes[minute], other.minutes[minute])
-  (a.children + b.children, a.adults + b.adults)
+  (a.children + b.children, min(a.youngest, b.youngest), a.adults + b.adults)
 }
 
 // Merges two rooms as early as they can be, or does nothing if they can't.
