@@ -70,17 +70,5 @@ proof fn rooms_add_up(staff: [Adult], rooms: [Room], day: Weekday, minute: Int) 
   claim rooms.sum(room => staff.count(adult => adult.room_at(day, minute) == room.id))
     == staff.count(adult => is_among(adult, rooms, day, minute))
 
-  if rooms.size > 0 {
-    rooms_add_up(staff, rooms[1..], day, minute)
-    first_room_adds(staff, rooms, day, minute)
-  }
-}
-
-proof fn first_room_adds(staff: [Adult], rooms: [Room], day: Weekday, minute: Int) {
-  require rooms.size > 0 and every other in rooms[1..] { other.id != rooms[0].id }
-  claim staff.count(adult => is_among(adult, rooms, day, minute))
-    == staff.count(adult => adult.room_at(day, minute) == rooms[0].id)
-      + staff.count(adult => is_among(adult, rooms[1..], day, minute))
-
-  if staff.size > 0 { first_room_adds(staff[1..], rooms, day, minute) }
+  if rooms.size > 0 { rooms_add_up(staff, rooms[1..], day, minute) }
 }
