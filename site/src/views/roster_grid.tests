@@ -95,3 +95,13 @@ test "a click on a grid that's partly off the screen picks the row that was clic
   tab.press("enter")
   expect tab.value("Ivy Chen, Monday") == "2:30–4:30"
 }
+
+test "moving a child to another room leaves each day's hours where they were" {
+  tab = open_with(sheet_of([(9, "Red", "3-4:01|3-4:02|3-4:03|3-4:04|3-4:05")], []))
+  go_to(tab, "Kid 1", 2)
+  tab.press("enter")
+  tab.type(css("td select"), "Blue")
+  tab.click("Find a child")
+  expect row_of(tab, "Kid 1") == "Kid 1|9|Blue|3:00–4:01|3:00–4:02|3:00–4:03|3:00–4:04|3:00–4:05|"
+  expect tab.texts(css(".shortage .title")) == ["Blue, 3:00–4:01"]
+}

@@ -3,8 +3,8 @@ import test_tabs { BrowserTab, css, open_tab }
 with test_tabs
 
 // Measures the bars on the screen, and gives their times on the sample's axis of 2:00 to 6:00.
-fn drawn(tab: BrowserTab, selector: Str) -> List<Text> {
-  area = tab.bounding_box(css(".cursor-area"))
+fn drawn(tab: BrowserTab, selector: Str, along: Str = ".cursor-area") -> List<Text> {
+  area = tab.bounding_box(css(along))
   tab.bounding_boxes(css(selector)).map(box => {
     [box.x, box.x + box.width]
       .map(x => {
@@ -54,4 +54,20 @@ test "each bar lies over its own minutes" {
   expect drawn(tab, ".on-duty.room-0") == ["2:15-4:45", "5:00-6:00", "2:30-4:29", "4:45-5:00"]
   expect drawn(tab, "[aria-label=Maple] .headcount")[..3] == ["3:00-3:20", "3:20-4:00", "4:00-4:30"]
   expect tab.texts(css("[aria-label=Maple] .count")).join(" ") == "8 11 10 8 7 5 4 2 1"
+}
+
+test "a step is as high as its share of the room's places" {
+  tab = open_tab("/")
+  full = tab.bounding_box(css("[aria-label=Maple] .steps")).height
+  heights = tab.bounding_boxes(css("[aria-label=Maple] .headcount")).map(box => box.height)
+  expect heights.map(it => (it / full * 12.0).to_fixed(0)).join(" ") == "8 11 10 8 7 5 4 2 1"
+}
+
+test "a day's tab marks each shortage in its own room's strip" {
+  tab = open_tab("/")
+  tab.resize(1600, 900)
+  (maple, oak) = ("[role=tab]:nth-child(4) .room-1", "[role=tab]:nth-child(4) .room-2")
+  expect drawn(tab, "{oak} .in-use", along: oak) == ["3:15-6:00"]
+  expect drawn(tab, "{oak} .short", along: oak) == ["5:30-6:00"]
+  expect tab.count(css("{maple} .short")) == 0
 }
