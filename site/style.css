@@ -22,35 +22,127 @@ main { max-width: 88rem; margin: 0 auto; padding: 0 clamp(0.6rem, 2.2vw, 2rem) 3
 .room-5 { --room: light-dark(#59687a, #a9b7c8); }
 
 /* A single minute has to be visible however long the day is. */
-.bar { position: absolute; top: 0; bottom: 0; min-width: 4px; box-sizing: border-box; container-type: inline-size; }
-.caption { display: block; padding-left: 0.25rem; overflow: hidden; font-size: 0.68rem; line-height: 1rem; white-space: nowrap; text-overflow: ellipsis; }
+.bar {
+  position: absolute;
+  top: 0;
+  bottom: 0;
+  min-width: 4px;
+  box-sizing: border-box;
+  container-type: inline-size;
+}
+
+.caption {
+  display: block;
+  padding-left: 0.25rem;
+  overflow: hidden;
+  font-size: 0.68rem;
+  line-height: 1rem;
+  white-space: nowrap;
+  text-overflow: ellipsis;
+}
+
 @container (max-width: 36px) { .caption { visibility: hidden; } }
 
+/* The timeline and its key share these marks. */
 .track-row { display: grid; grid-template-columns: var(--label-width) minmax(0, 1fr); }
 .lane { position: relative; height: 1rem; }
-.headcount { border-top: 2px solid var(--room); background: color-mix(in srgb, var(--room) 14%, var(--card)); }
-.headcount.over { --room: var(--short); background: repeating-linear-gradient(45deg, var(--warning-mark) 0 2px, var(--warning-soft) 2px 5px); }
-.covered { border-radius: 3px; background: var(--room); color: var(--card); }
-.missing { z-index: 1; border-radius: 2px; outline: 2px solid color-mix(in srgb, var(--short) 45%, transparent); outline-offset: 1px; background: var(--short); color: var(--card); font-weight: 700; }
-.spare { border: 1px dashed var(--room); border-radius: 3px; }
-.on-break { background: repeating-linear-gradient(135deg, var(--input) 0 1px, transparent 1px 4px); }
 
-.panel { min-width: 0; padding: 1rem 1.5rem 1.1rem 1.25rem; border: 1px solid var(--border); border-radius: var(--radius); background: var(--card); }
-.panel-heading { display: flex; flex-wrap: wrap; align-items: center; justify-content: space-between; gap: 0.5rem 1rem; margin-bottom: 0.75rem; }
+.headcount {
+  border-top: 2px solid var(--room);
+  background: color-mix(in srgb, var(--room) 14%, var(--card));
+}
+
+.headcount.over {
+  --room: var(--short);
+  background: repeating-linear-gradient(45deg, var(--warning-mark) 0 2px, var(--warning-soft) 2px 5px);
+}
+
+.covered { border-radius: 3px; background: var(--room); color: var(--card); }
+
+.missing {
+  z-index: 1;
+  border-radius: 2px;
+  outline: 2px solid color-mix(in srgb, var(--short) 45%, transparent);
+  outline-offset: 1px;
+  background: var(--short);
+  color: var(--card);
+  font-weight: 700;
+}
+
+.spare { border: 1px dashed var(--room); border-radius: 3px; }
+
+.on-break {
+  background: repeating-linear-gradient(135deg, var(--input) 0 1px, transparent 1px 4px);
+}
+
+.panel {
+  min-width: 0;
+  padding: 1rem 1.5rem 1.1rem 1.25rem;
+  border: 1px solid var(--border);
+  border-radius: var(--radius);
+  background: var(--card);
+}
+
+.panel-heading {
+  display: flex;
+  flex-wrap: wrap;
+  align-items: center;
+  justify-content: space-between;
+  gap: 0.5rem 1rem;
+  margin-bottom: 0.75rem;
+}
+
 .panel-heading .row { --gap: 0.4rem; }
 
-.day { display: grid; grid-template-columns: minmax(0, 1fr) 21rem; align-items: start; gap: 0.6rem; margin: 0.1rem 0 0; padding: 0; }
-.day aside { display: grid; grid-template-columns: repeat(auto-fit, minmax(17rem, 1fr)); gap: 0.6rem; }
+.day {
+  display: grid;
+  grid-template-columns: minmax(0, 1fr) 21rem;
+  align-items: start;
+  gap: 0.6rem;
+  margin: 0.1rem 0 0;
+  padding: 0;
+}
+
+.day aside {
+  display: grid;
+  grid-template-columns: repeat(auto-fit, minmax(17rem, 1fr));
+  gap: 0.6rem;
+}
+
 .day aside .panel { padding: 0.85rem 1rem; }
 .first-steps { grid-column: 1 / -1; }
 .first-steps ol { margin: 0.6rem 0; }
 h2 { margin: 0; font-size: 1.25rem; }
 .hint { margin: 0.15rem 0 0; font-size: 0.82rem; color: var(--muted-foreground); }
 
+/* The lists of shortages and mergers. */
 .findings { margin: 0; padding: 0; list-style: none; }
-.findings li { display: grid; grid-template-columns: minmax(0, 1fr) auto; align-items: center; gap: 0.1rem 0.5rem; margin: 0.65rem 0 0; padding-left: 0.65rem; border-left: 3px solid var(--tone); }
-.findings p { grid-column: 1 / -1; margin: 0; font-size: 0.82rem; line-height: 1.35; color: var(--muted-foreground); }
-.findings .title { justify-self: start; font-weight: 700; text-align: start; overflow-wrap: anywhere; }
+
+.findings li {
+  display: grid;
+  grid-template-columns: minmax(0, 1fr) auto;
+  align-items: center;
+  gap: 0.1rem 0.5rem;
+  margin: 0.65rem 0 0;
+  padding-left: 0.65rem;
+  border-left: 3px solid var(--tone);
+}
+
+.findings p {
+  grid-column: 1 / -1;
+  margin: 0;
+  font-size: 0.82rem;
+  line-height: 1.35;
+  color: var(--muted-foreground);
+}
+
+.findings .title {
+  justify-self: start;
+  font-weight: 700;
+  text-align: start;
+  overflow-wrap: anywhere;
+}
+
 .shortage { --tone: var(--short); }
 .overflow { --tone: var(--warning-mark); }
 

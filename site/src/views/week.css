@@ -52,7 +52,13 @@
 
 @media (max-width: 48rem) {
   .week { gap: 0.25rem; }
-  .week :global([role="tab"]) { padding: 0.35rem 0.3rem; grid-template-rows: 1fr; align-content: stretch; }
+
+  .week :global([role="tab"]) {
+    padding: 0.35rem 0.3rem;
+    grid-template-rows: 1fr;
+    align-content: stretch;
+  }
+
   .heading { display: grid; justify-content: center; align-self: start; }
   .day-status { font-size: 0.7rem; line-height: 1.15; }
 }
