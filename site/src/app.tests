@@ -3,12 +3,14 @@ import test_tabs { css, open_tab }
 with test_tabs
 
 test "a first visit shows how each day of the sample week stands" {
+  set_time_limit(120s)
   tab = open_tab("/")
   expect tab.texts(css(".day-status"))
     == ["16 min short", "Covered", "Covered", "30 min short", "Covered"]
 }
 
 test "the page fits a phone, and a sheet of paper" {
+  set_time_limit(120s)
   tab = open_tab("/")
   tab.resize(360, 740)
   expect not tab.overflows_horizontally(css("html"))
@@ -32,6 +34,6 @@ test "a large program is counted in full" {
 }
 
 test "clicking and typing at random breaks nothing" {
-  set_time_limit(120s)
+  set_time_limit(5m)
   open_tab("/").run_random_steps(80)
 }

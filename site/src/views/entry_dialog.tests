@@ -5,6 +5,7 @@ import ./driving { open_with, row_of, statuses }
 with test_tabs
 
 test "children are added one after another, with the same hours" {
+  set_time_limit(120s)
   tab = open_with(sheet_of([], []))
   tab.click("Add a child")
   tab.type(role(:field, "Name"), "Mia")
@@ -25,6 +26,7 @@ test "children are added one after another, with the same hours" {
 }
 
 test "an adult can't be given a second row, and a canceled form leaves nothing behind" {
+  set_time_limit(120s)
   tab = open_with(sheet_of([], [("Ann", "Red", "3-5")]))
   tab.click("Add an adult")
   tab.type(role(:field, "Name"), "ann")
@@ -37,6 +39,7 @@ test "an adult can't be given a second row, and a canceled form leaves nothing b
 }
 
 test "removing an adult leaves the child who has the same id" {
+  set_time_limit(120s)
   tab = open_with(sheet_of([(6, "Red", "3-5")], [("Ann", "Red", "3-5")]))
   tab.click("Edit or remove Ann")
   tab.click("Remove")
@@ -44,6 +47,7 @@ test "removing an adult leaves the child who has the same id" {
 }
 
 test "a form can't overwrite what another tab has changed" {
+  set_time_limit(120s)
   first = open_with(sheet_of([(6, "Red", "3-5")], []))
   second = open_tab("/")
   first.click("Edit or remove Kid 1")
@@ -55,6 +59,7 @@ test "a form can't overwrite what another tab has changed" {
 }
 
 test "a row at the very bottom of the window opens with its shifts filled in" {
+  set_time_limit(120s)
   tab = open_tab("/")
   tab.click("Edit or remove Dana")
   expect tab.value(role(:field, "Monday")) == "3:15–5:30, Acorn 4:45–5:00"

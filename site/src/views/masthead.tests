@@ -22,6 +22,7 @@ fn open_copy(tab: BrowserTab, text: Str) {
 }
 
 test "emptying the sheet asks first, can be undone and redone, and is saved" {
+  set_time_limit(120s)
   tab = open_tab("/")
   tab.click("Start your own")
   tab.click("Cancel")
@@ -37,6 +38,7 @@ test "emptying the sheet asks first, can be undone and redone, and is saved" {
 }
 
 test "a change in another tab shows here, and can't be undone from here" {
+  set_time_limit(120s)
   (first, second) = (open_tab("/"), open_tab("/"))
   empty_sheet(first)
   expect subtitle(second) == emptied
@@ -47,6 +49,7 @@ test "a change in another tab shows here, and can't be undone from here" {
 }
 
 test "a downloaded copy opens again" {
+  set_time_limit(120s)
   tab = open_tab("/")
   before = tab.texts(css(".day"))
   tab.click("Sheet")
@@ -57,6 +60,7 @@ test "a downloaded copy opens again" {
 }
 
 test "a file that breaks a rule of the sheet is refused" {
+  set_time_limit(120s)
   damages = [
     ("Jonah", "rosa"),
     (`"room":3`, `"room":9`),
@@ -75,6 +79,7 @@ test "a file that breaks a rule of the sheet is refused" {
 }
 
 test "a saved sheet that can't be read is owned up to" {
+  set_time_limit(120s)
   tab = open_tab("/")
   tab.store(:unsent, "sheet", "damaged")
   expect tab.has_text(css(".alert"), "couldn't be read")

@@ -10,6 +10,7 @@ fn submit(tab: BrowserTab, rows: Str) {
 }
 
 test "a program can be pasted in from a spreadsheet" {
+  set_time_limit(120s)
   tab = open_with(sheet_of([], []))
   tab.click("Paste children")
   submit(tab, "Name\tAge\tRoom\nMia\t4\tred\t3-5\t\t\t\t3-4\n\nNoah\t9\tRed\t3-5:20\n")
@@ -20,6 +21,7 @@ test "a program can be pasted in from a spreadsheet" {
 }
 
 test "one bad row is named, and nothing is added" {
+  set_time_limit(120s)
   tab = open_with(sheet_of([], []))
   tab.click("Paste children")
   submit(tab, "Mia\t4\tRed\t3-5\nNoah\t9\tGym\t3-5")

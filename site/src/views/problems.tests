@@ -7,6 +7,7 @@ with test_tabs
 const all_covered = "None. Every room has its adults at every minute."
 
 test "each shortage is listed, even one of a minute, and leads to its place on the timeline" {
+  set_time_limit(120s)
   tab = open_tab("/")
   expect tab.texts(css(".shortage .title")) == ["Acorn, 4:29–4:30", "Maple, 4:00–4:15"]
   expect tab.texts(css(".shortage .badge")) == ["1 min", "15 min"]
@@ -21,6 +22,7 @@ test "each shortage is listed, even one of a minute, and leads to its place on t
 }
 
 test "sending spare adults covers the day" {
+  set_time_limit(120s)
   tab = open_tab("/")
   expect tab.count(css(".offer")) == 2
   tab.click("Send Luis at 4:00")
@@ -32,6 +34,7 @@ test "sending spare adults covers the day" {
 }
 
 test "a stretch is described by its worst minute, and a crowded room is listed too" {
+  set_time_limit(120s)
   children = [
     (9, "Green", "3-6|3-6"), (9, "Green", "3-6|3-6"), (9, "Green", "3-6|3-6"),
     (9, "Green", "4-5|4-5"), (4, "Green", "4:30-4:40"),

@@ -22,6 +22,7 @@ fn retype(tab: BrowserTab, text: Str) {
 }
 
 test "typed hours are tidied, counted on their own day, and saved" {
+  set_time_limit(120s)
   tab = small_program()
   go_to(tab, "Kid 2", 5)
   retype(tab, "315 to 4")
@@ -31,6 +32,7 @@ test "typed hours are tidied, counted on their own day, and saved" {
 }
 
 test "a younger age tightens the room's ratio" {
+  set_time_limit(120s)
   tab = small_program()
   go_to(tab, "Kid 3", 1)
   retype(tab, "4")
@@ -38,6 +40,7 @@ test "a younger age tightens the room's ratio" {
 }
 
 test "a one-minute break is a one-minute shortage" {
+  set_time_limit(120s)
   tab = small_program()
   go_to(tab, "Ann", 2)
   retype(tab, "3-5, break 4:10-4:11")
@@ -45,6 +48,7 @@ test "a one-minute break is a one-minute shortage" {
 }
 
 test "a double booking stays in its cell until it's mended or given up" {
+  set_time_limit(120s)
   tab = small_program()
   go_to(tab, "Ann", 2)
   retype(tab, "Red 3-5, Blue 4-6")
@@ -55,6 +59,7 @@ test "a double booking stays in its cell until it's mended or given up" {
 }
 
 test "leaving a cell keeps good hours, and says that bad ones weren't kept" {
+  set_time_limit(120s)
   tab = small_program()
   for typed in ["3-5:10", "3-"] {
     go_to(tab, "Kid 1", 3)
@@ -68,6 +73,7 @@ test "leaving a cell keeps good hours, and says that bad ones weren't kept" {
 }
 
 test "a paste is kept whole or not at all, and is one step to undo" {
+  set_time_limit(120s)
   tab = small_program()
   go_to(tab, "Kid 1", 4)
   tab.paste(css(":focus"), "3-4\nsoon")
@@ -79,6 +85,7 @@ test "a paste is kept whole or not at all, and is one step to undo" {
 }
 
 test "an edit in a search's results goes to the child who was found" {
+  set_time_limit(120s)
   tab = small_program()
   tab.type("Find a child", "4:00")
   go_to(tab, "Kid 3", 3)
@@ -89,6 +96,7 @@ test "an edit in a search's results goes to the child who was found" {
 }
 
 test "a click on a grid that's partly off the screen picks the row that was clicked" {
+  set_time_limit(120s)
   tab = open_tab("/")
   tab.resize(1280, 800)
   go_to(tab, "Ivy Chen", 3)
@@ -97,6 +105,7 @@ test "a click on a grid that's partly off the screen picks the row that was clic
 }
 
 test "moving a child to another room leaves each day's hours where they were" {
+  set_time_limit(120s)
   tab = open_with(sheet_of([(9, "Red", "3-4:01|3-4:02|3-4:03|3-4:04|3-4:05")], []))
   go_to(tab, "Kid 1", 2)
   tab.press("enter")

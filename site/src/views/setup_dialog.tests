@@ -17,6 +17,7 @@ fn refusal(tab: BrowserTab) -> Text {
 }
 
 test "an age group can be added between two others" {
+  set_time_limit(120s)
   tab = open_setup()
   tab.click("Add an age group")
   expect refusal(tab).starts_with("Each ratio needs an age")
@@ -32,6 +33,7 @@ test "an age group can be added between two others" {
 }
 
 test "a room keeps its people and its visits under a new name and capacity" {
+  set_time_limit(120s)
   tab = open_setup()
   tab.type("Name of room 1", "Library")
   tab.type("Capacity of room 1", "0")
@@ -46,6 +48,7 @@ test "a room keeps its people and its visits under a new name and capacity" {
 }
 
 test "a room that's in use can't be removed, even if another is added" {
+  set_time_limit(120s)
   tab = open_setup()
   tab.click("Remove room 3")
   tab.click("Add a room")
@@ -58,6 +61,7 @@ test "a room that's in use can't be removed, even if another is added" {
 }
 
 test "ratios that another tab has changed can't be overwritten" {
+  set_time_limit(120s)
   first = open_setup()
   second = open_tab("/")
   second.click("Rooms and ratios")

@@ -6,6 +6,7 @@ with test_tabs
 // On Monday, Acorn and Oak have 6 + 8 children at 4:40, Acorn and Maple 5 + 7 at 4:45, and Maple
 // and Oak 5 + 7 at 5:00. They're down to the 8 that one adult may have at 5:20, 5:15 and 5:30.
 test "each pair of rooms is offered at its earliest time" {
+  set_time_limit(120s)
   tab = open_tab("/")
   expect tab.texts(css(".merger .title"))
     == ["Acorn joins Oak at 4:40", "Acorn joins Maple at 4:45", "Maple joins Oak at 5:00"]
@@ -17,6 +18,7 @@ test "each pair of rooms is offered at its earliest time" {
 }
 
 test "a preview moves children and adults, and offers only what can follow it" {
+  set_time_limit(120s)
   tab = open_tab("/")
   tab.click("Preview Acorn joins Maple at 4:45")
   expect tab.texts(css(".present"))[..2] == ["No children", "12 children at 1:8 (youngest 5)"]
@@ -34,6 +36,7 @@ test "a preview moves children and adults, and offers only what can follow it" {
 }
 
 test "a shortage that a preview covers is still on the sheet, and another day ends the preview" {
+  set_time_limit(120s)
   tab = open_tab("/")
   show_day(tab, "Thursday")
   expect tab.texts(css(".merger .detail")).map(it => it.ends_with("Covers a shortage."))

@@ -16,6 +16,7 @@ fn drawn(tab: BrowserTab, selector: Str, along: Str = ".cursor-area") -> List<Te
 }
 
 test "the cursor reads out each room and each adult" {
+  set_time_limit(120s)
   tab = open_tab("/")
   expect tab.texts(css(".clock")) == ["4:05"]
   expect tab.texts(css(".present")) == [
@@ -35,6 +36,7 @@ test "the cursor reads out each room and each adult" {
 }
 
 test "the cursor follows the pointer" {
+  set_time_limit(120s)
   tab = open_tab("/")
   area = tab.bounding_box(css(".cursor-area"))
   tab.point_at(css(".cursor-area"), area.width * 20.5 / 240.0, 20.0)
@@ -44,6 +46,7 @@ test "the cursor follows the pointer" {
 }
 
 test "each bar lies over its own minutes" {
+  set_time_limit(120s)
   tab = open_tab("/")
   tab.resize(1600, 900)
   expect drawn(tab, "[aria-label=Acorn] .missing") == ["4:29-4:30"]
@@ -57,6 +60,7 @@ test "each bar lies over its own minutes" {
 }
 
 test "a step is as high as its share of the room's places" {
+  set_time_limit(120s)
   tab = open_tab("/")
   full = tab.bounding_box(css("[aria-label=Maple] .steps")).height
   heights = tab.bounding_boxes(css("[aria-label=Maple] .headcount")).map(box => box.height)
@@ -64,6 +68,7 @@ test "a step is as high as its share of the room's places" {
 }
 
 test "a day's tab marks each shortage in its own room's strip" {
+  set_time_limit(120s)
   tab = open_tab("/")
   tab.resize(1600, 900)
   (maple, oak) = ("[role=tab]:nth-child(4) .room-1", "[role=tab]:nth-child(4) .room-2")

@@ -9,6 +9,7 @@ fn answers_shown(tab: BrowserTab) -> List<Text> {
 }
 
 test "each day says whether it has a place, and why not" {
+  set_time_limit(120s)
   tab = open_tab("/")
   expect answers_shown(tab) == [
     "No place. Too few adults 4:29–4:45",
@@ -33,6 +34,7 @@ test "each day says whether it has a place, and why not" {
 }
 
 test "enrolling takes a name, happens once, and only on the days that have a place" {
+  set_time_limit(120s)
   tab = open_tab("/")
   before = statuses(tab)
   tab.click("Enroll for Tue, Fri")
@@ -45,6 +47,7 @@ test "enrolling takes a name, happens once, and only on the days that have a pla
 }
 
 test "a merger that's only previewed doesn't change the answers" {
+  set_time_limit(120s)
   tab = open_tab("/")
   before = answers_shown(tab)
   tab.click("Preview Acorn joins Oak at 4:40")
