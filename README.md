@@ -36,7 +36,7 @@ These are proved for every sheet, of the functions in site/src/rules, for calls 
   is short then. At any other minute, the room also meets the ratio for each child's own age.
 - **A suggested merger never exceeds the room's capacity,** or leaves it short of adults, at any
   minute until midnight. That still holds when one merger follows another. Nobody is lost or counted
-  twice by a merger, and its time is the earliest for that move, after any merger before it.
+  twice by a merger.
 - **The trial row's verdict is exact.** It has just the minutes at which the room would be too full
   or short. A child who's added on a day with a place is never in a room that's either.
 - **An adult who's offered as cover** is on duty throughout, and their room keeps its ratio.
@@ -45,9 +45,9 @@ These are only tested:
 
 - Reading typed times, shifts and pasted rows, and whether two spellings are the same name.
 - That a child is present from her arrival to her pickup, which the proofs take as a definition.
-- That every pair of rooms that can merge is suggested (against a separate plain model), and the
-  places and staff time that are quoted for it.
-- Putting cover into a shift, and enrolling on just the days that have a place.
+- That every pair of rooms that can merge is suggested, at its earliest time (against a separate
+  plain model), and the places and staff time that are quoted for it.
+- Finding cover and putting it into a shift, and enrolling on just the days that have a place.
 - All that's drawn, and saving, undo and files. Page tests read back the figures and lists, and
   measure the bars.
 
