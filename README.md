@@ -59,6 +59,9 @@ These are only tested:
 - A start from 7 to 11:59 is in the morning, and any other in the afternoon, unless it says am or pm
   or is on a 24-hour clock. Morning times always show "am". Hours can't run past midnight.
 - A shift that names two rooms for one minute is refused, and so is a break outside its shift.
+- Each break and each visit needs its own label, so `12-6, break 2-2:15, 4-4:15` is refused. That
+  goes for any unlabeled hours that overlap other unlabeled hours, and in a shift with a break, for
+  those that touch them or overlap a longer visit. Hours that stand apart are a split shift.
 - A merger moves the children and the adults, and starts while both rooms have children. The
   suggestions are alternatives. A preview isn't saved, and the day tabs and trial row ignore it.
 - A day's "16 min short" adds up all of its rooms' uncovered stretches.

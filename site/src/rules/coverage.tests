@@ -1,5 +1,5 @@
 import ./clock { hours_text }
-import ./fixtures { pm, sheet_of }
+import ./fixtures { add_unchecked_hours, pm, sheet_of }
 
 fn red_shortages(sheet: Sheet, day: Weekday = :monday) -> Text {
   hours_text(room_days(sheet, day)[0].shortages(sheet.ratios))
@@ -30,7 +30,8 @@ test "an adult who is on a break or in another room covers nobody here" {
 }
 
 test "spans that overlap count a person once" {
-  sheet = sheet_of([(6, "Red", "4-6, 3-5")], [("Ann", "Red", "3-5, 4-6, Red 4-5")])
+  var sheet = sheet_of([(6, "Red", "4-6, 3-5")], [("Ann", "Red", "3-5, Red 4-5")])
+  add_unchecked_hours(edit sheet, :monday, Span { from: pm(4, 0), to: pm(6, 0) })
   expect room_days(sheet, :monday)[0].minutes[pm(4, 30)]
     == Tally { children: 1, youngest: 6, adults: 1 }
 }

@@ -3,7 +3,7 @@ import ./entries { Entry, enter_adult, enter_child }
 import ./ratios { Band, Ratios }
 import ./rooms { Room }
 import ./sheet { Sheet }
-import ./spans { Weekly }
+import ./spans { Span, Weekday, Weekly }
 
 // One adult may have 2 children under 5, 3 from age 5, or 5 from age 8.
 pub fn empty_sheet() -> Sheet {
@@ -38,6 +38,13 @@ pub fn sheet_of(children: [(Int, Str, Str)], staff: [(Str, Str, Str)]) -> Sheet 
   }
 
   sheet
+}
+
+// Gives the first adult hours that couldn't be typed, but that a saved sheet or a file may have.
+pub fn add_unchecked_hours(edit sheet: Sheet, day: Weekday, span: Span) {
+  var adult = copy sheet.staff[0]
+  adult.week[Int(day)].hours.push(span)
+  sheet.put_adult(adult)
 }
 
 // An afternoon time, in minutes from midnight.

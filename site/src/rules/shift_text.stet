@@ -4,7 +4,7 @@ import ./people { Shift, Visit }
 import ./rooms { Room, name_key, room_name, room_named }
 import ./spans { Span }
 
-pub type ShiftProblem = unreadable(Text) | two_rooms(Span) | stray_break(Span)
+pub type ShiftProblem = unreadable(Text) | two_rooms(Span) | stray_break(Span) | unlabeled(Span)
 
 pub fn ShiftProblem.message(self) -> Text {
   match self {
@@ -12,6 +12,7 @@ pub fn ShiftProblem.message(self) -> Text {
       "“{part}” isn't hours like 2:30-6, “break 4-4:15”, or a room and its hours."
     :two_rooms(span) => "Nobody can be in two rooms at once, and {span_text(span)} is booked twice."
     :stray_break(span) => "The break at {span_text(span)} isn't during this shift."
+    :unlabeled(span) => "{span_text(span)} runs into the rest of this shift. Give it its own “break” or room, or join the hours."
   }
 }
 
@@ -36,7 +37,24 @@ fn read_part(text: Str, rooms: [Room]) -> Part? {
   :hours(try read_span(text))
 }
 
+// A label only covers one span, so in "12-6, break 2-2:15, 4-4:15" the last part reads as hours.
+// What gives it away is that it runs into a longer stretch of work.
+fn may_lack_label(shift: Shift, at: Int) -> Bool {
+  span = shift.hours[at]
+  has_break = not shift.breaks.is_empty()
+  for i, other in shift.hours {
+    if i == at or other.length() < span.length() { continue }
+    if other.overlaps(span) or (has_break and other.touches(span)) { return true }
+  }
+
+  has_break and shift.visits.any(it => it.span.length() > span.length() and it.span.overlaps(span))
+}
+
 fn check_shift(shift: Shift) {
+  for i, span in shift.hours {
+    if may_lack_label(shift, i) { fail ShiftProblem.unlabeled(span) }
+  }
+
   for i, visit in shift.visits {
     other = shift.visits[..i].first_where(it => it.span.overlaps(visit.span)) else continue
     (from, to) = (max(visit.span.from, other.span.from), min(visit.span.to, other.span.to))

@@ -29,6 +29,39 @@ test "a mistake is explained" {
   expect tidied("3-8, break 7-7:15") == "The break at 7:00am–7:15am isn't during this shift."
 }
 
+fn is_refused_at(text: Str, hours: Str) -> Bool {
+  tidied(text).starts_with("{hours} runs into the rest of this shift.")
+}
+
+test "a second break that isn't labeled is refused, and not taken as work" {
+  typed = each(
+    "12-6, break 2-2:15, 4-4:15",
+    "12-6, 4-4:15, 5-5:15 break",
+    "break 2-2:15; 4-4:15; 12-6",
+    "12-4:05, break 2-2:15, 4-4:15",
+    "12-4, break 2-2:15, 4-4:15, 4:15-6",
+    "Maple 12-6, break 2-2:15, 4-4:15",
+    "Maple 12-4, A 4-6, break 2-2:15, 4-4:15",
+  )
+  expect is_refused_at(typed, "4:00–4:15")
+}
+
+test "so is an only break, or a second visit" {
+  expect is_refused_at(each("12-6, 4-4:15", "12-6, Maple 2-3, 4-4:15"), "4:00–4:15")
+}
+
+test "two labeled breaks, a split shift and a visit past its end are accepted" {
+  written = each(
+    "12:00–6:00, break 2:00–2:15, break 4:00–4:15",
+    "3:00–4:00, 4:00–6:00",
+    "3:00–6:00, Maple 5:30–6:30, break 4:00–4:15",
+    "3:00–4:00, 5:00–6:00, Maple 3:00–4:00, break 5:15–5:30",
+    "5:00–6:00, Maple 2:00–5:00, break 4:00–4:15",
+  )
+  expect tidied(written) == written
+  expect tidied("12-2, break 1-1:15, 3-6") == "12:00–2:00, 3:00–6:00, break 1:00–1:15"
+}
+
 test "a visit takes an adult out of their room, and a break out of every room" {
   shift = read_shift("1-6, A 3-5, break 4-4:30", school)
   dana = Adult {

@@ -16,6 +16,8 @@ pub fn Span.length(self) -> Int { @to - @from }
 
 pub fn Span.overlaps(self, other: Span) -> Bool { @from < other.to and other.from < @to }
 
+pub fn Span.touches(self, other: Span) -> Bool { @from == other.to or other.from == @to }
+
 pub fn is_within(minute: Int, spans: [Span]) -> Bool { spans.any(span => span.has(minute)) }
 
 // Returns the unbroken stretches of the minutes that are marked, in order.

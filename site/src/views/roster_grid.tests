@@ -47,6 +47,17 @@ test "a one-minute break is a one-minute shortage" {
   expect tab.texts(css(".shortage .title")) == ["Red, 4:10–4:11"]
 }
 
+test "a second break is held until it's labeled, and then the room is short through both" {
+  set_time_limit(120s)
+  tab = small_program()
+  go_to(tab, "Ann", 2)
+  retype(tab, "12-6, break 3-3:15, 4-4:15")
+  expect tab.has_text(css(".toast"), "4:00–4:15 runs into") and tab.is_disabled("Undo")
+  tab.type("Ann, Monday", "12-6, break 3-3:15, break 4-4:15")
+  tab.press("enter")
+  expect tab.texts(css(".shortage .title")) == ["Red, 3:00–3:15", "Red, 4:00–4:15"]
+}
+
 test "a double booking stays in its cell until it's mended or given up" {
   set_time_limit(120s)
   tab = small_program()
