@@ -37,9 +37,18 @@ fn read_part(text: Str, rooms: [Room]) -> Part? {
   :hours(try read_span(text))
 }
 
+spec fn overlaps_longer(hours: [Span], at: Int) -> Bool {
+  span = hours.get(at) else return false
+  any i, other in hours {
+    i != at and other.overlaps(span) and other.length() >= span.length()
+  }
+}
+
 // A label only covers one span, so in "12-6, break 2-2:15, 4-4:15" the last part reads as hours.
 // What gives it away is that it runs into a longer stretch of work.
 fn may_lack_label(shift: Shift, at: Int) -> Bool {
+  claim if overlaps_longer(shift.hours, at) { result }
+
   span = shift.hours[at]
   has_break = not shift.breaks.is_empty()
   for i, other in shift.hours {
@@ -50,12 +59,37 @@ fn may_lack_label(shift: Shift, at: Int) -> Bool {
   has_break and shift.visits.any(it => it.span.length() > span.length() and it.span.overlaps(span))
 }
 
+spec fn has_no_hours_twice(shift: Shift) -> Bool {
+  every i, a in shift.hours {
+    every j, b in shift.hours { i == j or a.to <= b.from or b.to <= a.from }
+  }
+}
+
+spec fn are_apart(visits: [Visit]) -> Bool {
+  every i, a in visits {
+    every j, b in visits {
+      i == j or a.span.to <= b.span.from or b.span.to <= a.span.from
+    }
+  }
+}
+
 fn check_shift(shift: Shift) {
+  claim if succeeds { has_no_hours_twice(shift) and are_apart(shift.visits) }
+
+  // The usual shift, of one span and the breaks in it, is never refused.
+  claim if shift.hours.size == 1 and shift.visits.is_empty() {
+    succeeds == shift.breaks.all(rest => shift.hours[0].overlaps(rest))
+  }
+
   for i, span in shift.hours {
+    invariant every done in 0..i { not overlaps_longer(shift.hours, done) }
+
     if may_lack_label(shift, i) { fail ShiftProblem.unlabeled(span) }
   }
 
   for i, visit in shift.visits {
+    invariant are_apart(shift.visits[..i])
+
     other = shift.visits[..i].first_where(it => it.span.overlaps(visit.span)) else continue
     (from, to) = (max(visit.span.from, other.span.from), min(visit.span.to, other.span.to))
     fail ShiftProblem.two_rooms(Span { from, to })
@@ -68,7 +102,28 @@ fn check_shift(shift: Shift) {
   }
 }
 
+spec fn has_part(shift: Shift, part: Part?) -> Bool {
+  match part {
+    some(:hours(span)) => shift.hours.has(span)
+    some(:visit(visit)) => shift.visits.has(visit)
+    some(:rest(span)) => shift.breaks.has(span)
+    none => false
+  }
+}
+
 pub fn read_shift(text: Str, rooms: [Room]) -> Shift {
+  // Nothing that was typed is skipped, or filed as another kind of part.
+  claim if succeeds {
+    every part in parts_of(text) { has_part(result, read_part(part, rooms)) }
+  }
+
+  claim if succeeds {
+    result.hours.size + result.visits.size + result.breaks.size == parts_of(text).size
+  }
+
+  // So a break that has lost its label can't hide inside the hours.
+  claim if succeeds { has_no_hours_twice(result) and are_apart(result.visits) }
+
   var shift = Shift {}
   for part in parts_of(text) {
     match read_part(part, rooms) else fail ShiftProblem.unreadable(part) {

@@ -75,3 +75,42 @@ test "a visit takes an adult out of their room, and a break out of every room" {
   expect minutes.map(it => dana.room_at(:tuesday, it) else 0) == [0, 1, 1, 3, 3, 0, 0, 3, 1, 1, 0]
   expect dana.room_at(:monday, 900) is none
 }
+
+// A few quarter hours, starting from noon to 5:45.
+type Quarter = Int where 0 <= it <= 23
+type Extra = Int where 0 <= it <= 2
+type Label = before | after | forgotten
+data Rest { start: Quarter, extra: Extra, label: Label }
+
+fn Rest.typed(self) -> Text {
+  hours = [@start, @start + @extra + 1]
+    .map(quarter => "{if quarter < 4 { 12 } else { quarter / 4 }}:{(quarter % 4 * 15).zero_pad(2)}")
+    .join("-")
+  match @label {
+    :before => "Break {hours}"
+    :after => "{hours} break"
+    :forgotten => hours
+  }
+}
+
+test "however breaks are typed, the shift is refused or the adult is away for just those" (
+  drawn: List<Rest>,
+  is_visiting: Bool,
+  is_reversed: Bool,
+) {
+  rests = [Rest { start: 8, extra: 0, label: :before }] + drawn[..min(drawn.size, 2)]
+  var parts = [Text(if is_visiting { "A 12-6" } else { "12-6" })] + rests.map(it => it.typed())
+  if is_reversed { parts.reverse() }
+  shift = read_shift(parts.join(", "), school) catch problem {
+    expect problem is :unlabeled(_) and rests.any(it => it.label == :forgotten)
+    return
+  }
+
+  adult = Adult { id: 1, name: "Dana", room: 1, week: List.filled(5, shift) }
+  for minute in 0..6 * 60 {
+    is_away = rests.any(it => it.start <= minute / 15 <= it.start + it.extra)
+    expect (adult.room_at(:monday, 12 * 60 + minute) is none) == is_away
+  }
+
+  expect read_shift(write_shift(shift, school), school) == shift
+}
