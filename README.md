@@ -62,6 +62,8 @@ These are only tested:
 - Each break and each visit needs its own label, so `12-6, break 2-2:15, 4-4:15` is refused. That
   goes for any unlabeled hours that overlap other unlabeled hours, and in a shift with a break, for
   those that touch them or overlap a longer visit. Hours that stand apart are a split shift.
+- A saved sheet or a file that has a shift which would be refused still opens, and is counted as it
+  stands. A warning at the top names the adult and the day until it's mended.
 - A merger moves the children and the adults, and starts while both rooms have children. The
   suggestions are alternatives. A preview isn't saved, and the day tabs and trial row ignore it.
 - A day's "16 min short" adds up all of its rooms' uncovered stretches.

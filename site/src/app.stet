@@ -3,6 +3,7 @@ import widgets/shortcuts { Command }
 import widgets/tabs
 import widgets/toasts
 import widgets/tooltips
+import ./rules/entries { shift_warnings }
 import ./store
 import ./views/masthead { Masthead }
 import ./views/problems { Problems }
@@ -34,6 +35,9 @@ view Page() {
       <p class="alert warning" role="alert">
         "The sheet that was saved here couldn't be read, so this is the sample."
       </p>
+    }
+    for warning in shift_warnings(store.sheet) {
+      <p class="alert warning" role="alert">{warning}</p>
     }
     <WeekTabs/>
     <tabs.Panel id="days" class="day">

@@ -5,8 +5,8 @@ import ./people { Adult, Child, Shift }
 import ./ratios { Age }
 import ./rooms { Id, Name, Room, room_name, room_named }
 import ./sheet { Sheet }
-import ./shift_text { read_shift, write_shift }
-import ./spans { Span, Weekly }
+import ./shift_text { check_shift, read_shift, write_shift }
+import ./spans { Span, Weekday, Weekly }
 
 // `id` is none for somebody who isn't on the sheet yet, and an adult's `age` is blank.
 pub data Entry {
@@ -70,13 +70,41 @@ pub fn enter_child(edit sheet: Sheet, entry: Entry) {
   sheet.put_child(child) catch refusal { fail Mistake { message: refusal.message } }
 }
 
+// A day that wasn't retyped isn't read again, so that doubtful days can be mended one at a time.
+fn entered_shift(sheet: Sheet, entry: Entry, day: Weekday) -> Shift {
+  text = entry.days[Int(day)]
+  if sheet.staff.first_where(it => it.id == entry.id) is some(adult) {
+    saved = adult.week[Int(day)]
+    if write_shift(saved, sheet.rooms) == text { return saved }
+  }
+
+  read_workday(text, sheet.rooms)
+}
+
 pub fn enter_adult(edit sheet: Sheet, entry: Entry) {
   adult = Adult {
     id: entry.id else sheet.new_adult_id(),
     name: read_name(entry.name),
     room: read_room(entry.room, sheet.rooms),
-    week: entry.days.map(text => read_workday(text, sheet.rooms)),
+    week: Weekday.all.map(day => entered_shift(sheet, entry, day)),
   }
 
   sheet.put_adult(adult) catch refusal { fail Mistake { message: refusal.message } }
+}
+
+// A file, or a sheet that was saved under looser checks, may have a shift that would be refused if
+// it were typed. Refusing the whole sheet would lose it, so this returns a warning for each.
+pub fn shift_warnings(sheet: Sheet) -> List<Text> {
+  var warnings = List<Text>()
+  for adult in sheet.staff {
+    for day in Weekday.all {
+      check_shift(adult.week[Int(day)]) catch problem {
+        warnings.push(
+          "Check {adult.name}'s {day.label}, which may be counted wrongly. {problem.message()}"
+        )
+      }
+    }
+  }
+
+  warnings
 }

@@ -73,7 +73,7 @@ spec fn are_apart(visits: [Visit]) -> Bool {
   }
 }
 
-fn check_shift(shift: Shift) {
+pub fn check_shift(shift: Shift) {
   claim if succeeds { has_no_hours_twice(shift) and are_apart(shift.visits) }
 
   // The usual shift, of one span and the breaks in it, is never refused.

@@ -1,5 +1,6 @@
 import test_tabs { BrowserTab, css, open_tab }
-import ../rules/fixtures { sheet_of }
+import ../rules/fixtures { add_unchecked_hours, pm, sheet_of }
+import ../rules/spans { Span }
 import ./driving { open_with, row_of, statuses }
 
 with test_tabs
@@ -56,6 +57,23 @@ test "a second break is held until it's labeled, and then the room is short thro
   tab.type("Ann, Monday", "12-6, break 3-3:15, break 4-4:15")
   tab.press("enter")
   expect tab.texts(css(".shortage .title")) == ["Red, 3:00–3:15", "Red, 4:00–4:15"]
+}
+
+test "unlabeled breaks that were already saved are pointed out, and mended a day at a time" {
+  set_time_limit(120s)
+  var sheet =
+    sheet_of([(9, "Red", "3-5")], [("Ann", "Red", "12-6, break 2-2:15|12-6, break 2-2:15")])
+  for day in [Weekday.monday, :tuesday] {
+    add_unchecked_hours(edit sheet, day, Span { from: pm(4, 0), to: pm(4, 15) })
+  }
+
+  tab = open_with(sheet)
+  expect tab.texts(css(".alert")).map(it => Text(it.cut(',').0))
+    == ["Check Ann's Monday", "Check Ann's Tuesday"]
+  go_to(tab, "Ann", 2)
+  retype(tab, "12-6, break 2-2:15, break 4-4:15")
+  expect statuses(tab)[0] == "15 min short" and tab.count(css(".alert")) == 1
+  expect tab.has_text(css(".alert"), "Tuesday, which may be counted wrongly. 4:00–4:15 runs into")
 }
 
 test "a double booking stays in its cell until it's mended or given up" {
