@@ -58,15 +58,26 @@ pub fn adult_entry(adult: Adult, rooms: [Room]) -> Entry {
   Entry { id: adult.id, name: adult.name, room: room_name(rooms, adult.room), days }
 }
 
-pub fn enter_child(edit sheet: Sheet, entry: Entry) {
-  child = Child {
+pub fn read_child(entry: Entry, sheet: Sheet) -> Child {
+  Child {
     id: entry.id else sheet.new_child_id(),
     name: read_name(entry.name),
     age: read_age(entry.age),
     room: read_room(entry.room, sheet.rooms),
     week: entry.days.map(text => read_day(text)),
   }
+}
 
+pub fn enter_child(edit sheet: Sheet, entry: Entry) {
+  claim if fails { identical(sheet, old sheet) }
+  claim sheet.staff == old sheet.staff and sheet.has_setup_of(old sheet)
+  claim every i, other in old sheet.children {
+    other.id == entry.id or sheet.children.get(i) == other
+  }
+
+  claim if succeeds and entry.id is none { sheet.children.size == old sheet.children.size + 1 }
+
+  child = read_child(entry, sheet)
   sheet.put_child(child) catch refusal { fail Mistake { message: refusal.message } }
 }
 
@@ -82,6 +93,11 @@ fn entered_shift(sheet: Sheet, entry: Entry, day: Weekday) -> Shift {
 }
 
 pub fn enter_adult(edit sheet: Sheet, entry: Entry) {
+  claim if fails { identical(sheet, old sheet) }
+  claim sheet.children == old sheet.children and sheet.has_setup_of(old sheet)
+  claim every i, other in old sheet.staff { other.id == entry.id or sheet.staff.get(i) == other }
+  claim if succeeds and entry.id is none { sheet.staff.size == old sheet.staff.size + 1 }
+
   adult = Adult {
     id: entry.id else sheet.new_adult_id(),
     name: read_name(entry.name),

@@ -35,3 +35,14 @@ test "a child needs a name, an age, a room and hours that can be read" {
 
   expect sheet.children.is_empty()
 }
+
+test "somebody who is added after a removal takes nobody's place" {
+  var sheet =
+    sheet_of([(6, "Red", "3-5"), (7, "Red", "3-5")], [("Ann", "Red", ""), ("Bea", "Red", "")])
+  sheet.remove_child(1)
+  sheet.remove_adult(1)
+  enter_child(edit sheet, Entry { name: "Bo", age: "6", room: "Red" })
+  enter_adult(edit sheet, Entry { name: "Cy", room: "Red" })
+  expect sheet.children.map(it => Text(it.name)) == ["Kid 2", "Bo"]
+  expect sheet.staff.map(it => Text(it.name)) == ["Bea", "Cy"]
+}

@@ -23,6 +23,10 @@ fn entry_of(cells: [Text], roster: Roster) -> Entry {
 
 // Skips blank rows, and a first row of headings.
 pub fn add_pasted(edit sheet: Sheet, roster: Roster, text: Str) {
+  claim (old sheet.children).is_prefix_of(sheet.children)
+    and (old sheet.staff).is_prefix_of(sheet.staff)
+  claim sheet.has_setup_of(old sheet)
+
   for i, cells in clipboard_text.read(text) {
     if cells.all(it => it.is_blank()) or (i == 0 and name_key(cells[0]) == "name") { continue }
     roster.enter(edit sheet, entry_of(cells, roster)) catch mistake {

@@ -63,6 +63,9 @@ fn read_ratios(drafts: [BandDraft]) -> Ratios {
 }
 
 pub fn apply_setup(edit sheet: Sheet, setup: Setup) {
+  claim if fails { identical(sheet, old sheet) }
+  claim sheet.children == old sheet.children and sheet.staff == old sheet.staff
+
   if setup.title.is_blank() { fail Mistake { message: "The sheet needs a title." } }
   ratios = read_ratios(setup.bands)
   rooms = setup.rooms.map(draft => read_room(draft))

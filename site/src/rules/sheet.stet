@@ -61,13 +61,20 @@ pub fn Sheet.new(title: Str, take ratios: Ratios, take rooms: List<Room>) -> She
   Sheet { title, ratios, rooms }
 }
 
+pub spec fn Sheet.has_setup_of(self, other: Sheet) -> Bool {
+  @title == other.title and @ratios == other.ratios and @rooms == other.rooms
+}
+
 pub fn Sheet.remove_everyone(edit self) {
+  claim @children.is_empty() and @staff.is_empty() and @has_setup_of(old self)
+
   @children.clear()
   @staff.clear()
 }
 
 pub fn Sheet.set_rooms(edit self, take rooms: List<Room>) {
   claim if fails { identical(self, old self) } else { @rooms == old rooms }
+  claim @children == old @children and @staff == old @staff
 
   check_rooms(rooms)
   if not @children.all(child => has_room(rooms, child.room)) { fail Refusal.room_in_use }
@@ -75,9 +82,23 @@ pub fn Sheet.set_rooms(edit self, take rooms: List<Room>) {
   @rooms = rooms
 }
 
+// The person has taken their own row's place, or else joined the end. Nobody else has changed.
+spec fn is_put<T: Equal>(before: [T], after: [T], person: T, is_own_row: fn(T) -> Bool) -> Bool {
+  match before.find_where(is_own_row) {
+    some(at) => after == before.with_item_at(at, person)
+    none => after == before + [person]
+  }
+}
+
 // Replaces the child who has this one's id, or else adds this one.
 pub fn Sheet.put_child(edit self, child: Child) {
   claim if fails { identical(self, old self) } else { @children.has(child) }
+  claim succeeds == has_room(old @rooms, child.room)
+  claim if succeeds {
+    is_put(old @children, @children, child, other => other.id == child.id)
+  }
+
+  claim @staff == old @staff and @has_setup_of(old self)
 
   if not has_room(@rooms, child.room) { fail Refusal.no_such_room }
   match @children.find_where(other => other.id == child.id) {
@@ -89,6 +110,16 @@ pub fn Sheet.put_child(edit self, child: Child) {
 // Replaces the adult who has this one's id, or else adds this one.
 pub fn Sheet.put_adult(edit self, adult: Adult) {
   claim if fails { identical(self, old self) } else { @staff.has(adult) }
+  spec is_name_free = every other in old @staff {
+    other.id == adult.id or name_key(other.name) != name_key(adult.name)
+  }
+
+  claim succeeds == (adult.works_only_in(old @rooms) and is_name_free)
+  claim if succeeds {
+    is_put(old @staff, @staff, adult, other => other.id == adult.id)
+  }
+
+  claim @children == old @children and @has_setup_of(old self)
 
   if not adult.works_only_in(@rooms) { fail Refusal.no_such_room }
   if @staff.any(other => other.id != adult.id and name_key(other.name) == name_key(adult.name)) {
@@ -102,13 +133,27 @@ pub fn Sheet.put_adult(edit self, adult: Adult) {
 }
 
 pub fn Sheet.remove_child(edit self, id: Id) {
+  claim @children == (old @children).filter(child => child.id != id)
+  claim @staff == old @staff and @has_setup_of(old self)
+
   if @children.find_where(child => child.id == id) is some(at) { _ = @children.remove(at) }
 }
 
 pub fn Sheet.remove_adult(edit self, id: Id) {
+  claim @staff == (old @staff).filter(adult => adult.id != id)
+  claim @children == old @children and @has_setup_of(old self)
+
   if @staff.find_where(adult => adult.id == id) is some(at) { _ = @staff.remove(at) }
 }
 
-pub fn Sheet.new_child_id(self) -> Id { (@children.map(child => child.id).max() else 0) + 1 }
+pub fn Sheet.new_child_id(self) -> Id {
+  claim every child in @children { child.id != result }
 
-pub fn Sheet.new_adult_id(self) -> Id { (@staff.map(adult => adult.id).max() else 0) + 1 }
+  (@children.map(child => child.id).max() else 0) + 1
+}
+
+pub fn Sheet.new_adult_id(self) -> Id {
+  claim every adult in @staff { adult.id != result }
+
+  (@staff.map(adult => adult.id).max() else 0) + 1
+}
