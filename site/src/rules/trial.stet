@@ -2,10 +2,10 @@
 import ./coverage { RoomDay, room_day }
 import ./people { Child }
 import ./ratios { Age, Ratios }
-import ./rooms { Room }
-import ./sheet { Sheet }
+import ./rooms { Room, has_room }
+import ./sheet { Refusal, Sheet }
 import ./spans { Minute, Span, Weekday, is_within, minutes_in_day, stretches }
-import ./tally { Tally }
+import ./tally { Tally, tally_at }
 
 // The parts of the child's hours in which the room would be over its capacity, or short of adults.
 pub data Verdict { full: List<Span>, short: List<Span> }
@@ -21,6 +21,10 @@ pub fn try_child(day: RoomDay, ratios: Ratios, age: Age, hours: [Span]) -> Verdi
   claim every minute, tally in day.minutes {
     limit = tally.adults * ratios.per_adult(min(tally.youngest, age))
     is_within(minute, result.short) == (is_within(minute, hours) and tally.children >= limit)
+  }
+
+  claim result.fits() == every minute in 0..minutes_in_day {
+    not is_within(minute, result.full) and not is_within(minute, result.short)
   }
 
   tallies = day.minutes.map(tally => tally.plus(Tally { children: 1, youngest: age }))
@@ -51,4 +55,64 @@ pub proof fn an_offer_holds(
   require child.is_in(room.id, day, minute)
   claim not room_day(after, room, day).minutes[minute].is_short(before.ratios)
   claim room_day(after, room, day).minutes[minute].children <= room.capacity
+}
+
+fn has_place(sheet: Sheet, room: Room, waiting: Child, day: Weekday) -> Bool {
+  try_child(room_day(sheet, room, day), sheet.ratios, waiting.age, waiting.week[Int(day)]).fits()
+}
+
+// Returns the child under a new id, with her hours on just the days that have a place.
+fn offer_for(sheet: Sheet, room: Room, waiting: Child) -> Child {
+  claim every other in sheet.children { other.id != result.id }
+  claim result.name == waiting.name and result.age == waiting.age and result.room == waiting.room
+  claim every day: Weekday {
+    if has_place(sheet, room, waiting, day) {
+      result.week[Int(day)] == waiting.week[Int(day)]
+    } else {
+      result.week[Int(day)].is_empty()
+    }
+  }
+
+  week = Weekday.all.map(day => if has_place(sheet, room, waiting, day) {
+    waiting.week[Int(day)]
+  } else {
+    List<Span>()
+  })
+
+  Child { ..waiting, id: sheet.new_child_id(), week }
+}
+
+// Each day is tried again here, so that no caller can enroll her where there's no place.
+pub fn enroll(edit sheet: Sheet, waiting: Child) {
+  claim succeeds == has_room(old sheet.rooms, waiting.room)
+  claim if fails { identical(sheet, old sheet) }
+  claim sheet.staff == old sheet.staff and sheet.has_setup_of(old sheet)
+  claim every room in sheet.rooms {
+    if room.id == waiting.room {
+      sheet.children == old sheet.children + [offer_for(old sheet, room, waiting)]
+    }
+  }
+
+  // Wherever a count changes, the room is within its ratio and its capacity.
+  claim every room in sheet.rooms {
+    every day: Weekday {
+      every minute: Minute { is_sound_or_same(old sheet, sheet, room, day, minute) }
+    }
+  }
+
+  room = sheet.rooms.first_where(it => it.id == waiting.room) else fail Refusal.no_such_room
+  child = offer_for(sheet, room, waiting)
+  sheet.put_child(child)
+}
+
+spec fn is_sound_or_same(
+  before: Sheet,
+  after: Sheet,
+  room: Room,
+  day: Weekday,
+  minute: Minute,
+) -> Bool {
+  tally = tally_at(after, room.id, day, minute)
+  tally == tally_at(before, room.id, day, minute)
+    or (tally.children <= room.capacity and not tally.is_short(after.ratios))
 }

@@ -26,3 +26,19 @@ test "a child can't stay after the last adult, and a shortage outside her hours 
   expect in_red(sheet, 9, "3-5") == "fits"
   expect in_red(sheet, 9, "3-5:30") == "full ; short 5:00–5:30"
 }
+
+test "enrolling adds a row, whatever id she comes with, for just the days that have a place" {
+  var sheet =
+    sheet_of([(9, "Red", "3-6|3-6"), (9, "Red", "|4:59-6")], [("Ann", "Red", "3-6|3-6|3-5|3-4:59")])
+  before = copy sheet.children
+  enroll(edit sheet, Child {
+    id: 1,
+    name: "Juno",
+    age: 4,
+    room: 1,
+    week: List.filled(5, read_day("3-5")),
+  })
+
+  expect sheet.children[..2] == before
+  expect sheet.children[2].week.map(it => hours_text(it)) == ["3:00–5:00", "", "3:00–5:00", "", ""]
+}

@@ -2,11 +2,12 @@
 import icons { Icon }
 import widgets/toasts
 import ../rules/clock { hours_text, read_hours }
-import ../rules/entries { Entry, read_age }
+import ../rules/entries { Entry, Mistake, read_age, read_child }
 import ../rules/mergers { DayPlan }
 import ../rules/rooms { Id }
+import ../rules/sheet { Sheet }
 import ../rules/spans { Weekday, Weekly }
-import ../rules/trial { Verdict, try_child }
+import ../rules/trial { Verdict, enroll, try_child }
 import ../store
 
 type Answer = unasked(hint: Text) | fits | does_not_fit(verdict: Verdict, other_rooms: List<Text>)
@@ -37,16 +38,20 @@ live answers =
 
 live open_days = Weekday.all.filter(day => @answers[Int(day)] is :fits)
 
-fn enroll() {
+fn enroll_entry(edit sheet: Sheet, entry: Entry) {
+  waiting = read_child(entry, sheet)
+  enroll(edit sheet, waiting) catch refusal { fail Mistake { message: refusal.message } }
+}
+
+fn accept_offer() {
   if @name.is_blank() {
     toasts.show("Type the child's name first.")
     return Window.focus("waiting-name")
   }
 
   offered = List.filled_by(5, i => if @answers[i] is :fits { @days[i] } else { "" })
-  store.enter_all(:children, [
-    Entry { name: @name, age: @typed_years, room: @room.name, days: offered },
-  ]) catch mistake {
+  entry = Entry { name: @name, age: @typed_years, room: @room.name, days: offered }
+  store.change(sheet => enroll_entry(edit sheet, entry)) catch mistake {
     return toasts.show(mistake.message, kind: :error)
   }
 
@@ -61,7 +66,7 @@ pub view TrialRow() {
         <h2>"Try a waiting child"</h2>
         <p class="hint">"See which afternoons have a place, with the staff that you have now."</p>
       </div>
-      <button disabled={@open_days.is_empty()} on.click={enroll()}>
+      <button disabled={@open_days.is_empty()} on.click={accept_offer()}>
         if @open_days.is_empty() {
           "Enroll"
         } else {
