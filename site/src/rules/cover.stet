@@ -1,10 +1,23 @@
 // Mending a shortage with an adult whom another room can spare.
 import ./people { Adult, Visit }
+import ./rooms { Id, has_room }
 import ./sheet { Sheet }
-import ./spans { Weekday }
+import ./spans { Minute, Weekday }
 import ./tally { tally_at }
 
+// The adult is in their usual room throughout, without being booked there, and it has one too many.
+spec fn is_spare(sheet: Sheet, adult: Adult, day: Weekday, visit: Visit) -> Bool {
+  adult.room != visit.room
+    and adult.week[Int(day)].visits.all(booked => not booked.span.overlaps(visit.span))
+    and every minute in visit.span.from..visit.span.to {
+      home = tally_at(sheet, adult.room, day, minute)
+      adult.room_at(day, minute) == adult.room and home.adults > home.needed(sheet.ratios)
+    }
+}
+
 fn can_spare(sheet: Sheet, adult: Adult, day: Weekday, visit: Visit) -> Bool {
+  claim result == is_spare(sheet, adult, day, visit)
+
   if adult.room == visit.room { return false }
   if adult.week[Int(day)].visits.any(booked => booked.span.overlaps(visit.span)) { return false }
   for minute in visit.span.from..visit.span.to {
@@ -26,12 +39,89 @@ pub fn spare_adult(sheet: Sheet, day: Weekday, visit: Visit) -> Adult? {
     }
   }
 
+  claim if result is some(adult) {
+    sheet.staff.has(adult) and is_spare(sheet, adult, day, visit)
+  }
+
+  claim if result is none {
+    every adult in sheet.staff { not is_spare(sheet, adult, day, visit) }
+  }
+
   sheet.staff.first_where(adult => can_spare(sheet, adult, day, visit))
+}
+
+fn with_visit(adult: Adult, day: Weekday, visit: Visit) -> Adult {
+  proved require adult.week[Int(day)].visits.all(booked => not booked.span.overlaps(visit.span))
+  proved require every minute in visit.span.from..visit.span.to {
+    adult.room_at(day, minute) == adult.room
+  }
+
+  claim result.id == adult.id and result.name == adult.name and result.room == adult.room
+  claim every weekday: Weekday {
+    every minute: Minute {
+      result.room_at(weekday, minute)
+        == if weekday == day and visit.span.has(minute) {
+          some(visit.room)
+        } else {
+          adult.room_at(weekday, minute)
+        }
+    }
+  }
+
+  var sent = adult
+  sent.week[Int(day)].visits.push(visit)
+  sent
 }
 
 // Adds the visit to the spare adult's shift, if there still is one.
 pub fn send_cover(edit sheet: Sheet, day: Weekday, visit: Visit) {
-  var adult = spare_adult(sheet, day, visit) else return
-  adult.week[Int(day)].visits.push(visit)
-  sheet.put_adult(adult)
+  claim if has_room(old sheet.rooms, visit.room) { succeeds }
+  claim sheet.children == old sheet.children and sheet.has_setup_of(old sheet)
+  claim if succeeds and spare_adult(old sheet, day, visit) is some(spare) {
+    moves_one_adult(old sheet, sheet, spare.room, day, visit)
+  } else {
+    identical(sheet, old sheet)
+  }
+
+  claim makes_no_shortage(old sheet, sheet)
+  claim keeps_every_break(old sheet.staff, sheet.staff)
+
+  adult = spare_adult(sheet, day, visit) else return
+  sheet.put_adult(with_visit(adult, day, visit))
+}
+
+// The visited room has one more adult for just that stretch, `home` has one fewer, and every other
+// count of the week is as it was.
+spec fn moves_one_adult(before: Sheet, after: Sheet, home: Id, day: Weekday, visit: Visit) -> Bool {
+  every room: Id {
+    every weekday: Weekday {
+      every minute: Minute {
+        change = if room == visit.room { 1 } else if room == home { -1 } else { 0 }
+        is_during = weekday == day and visit.span.has(minute)
+        tally_at(after, room, weekday, minute).adults
+          == tally_at(before, room, weekday, minute).adults + if is_during { change } else { 0 }
+      }
+    }
+  }
+}
+
+spec fn makes_no_shortage(before: Sheet, after: Sheet) -> Bool {
+  every room: Id {
+    every day: Weekday {
+      every minute: Minute {
+        tally_at(before, room, day, minute).is_short(before.ratios)
+          or not tally_at(after, room, day, minute).is_short(after.ratios)
+      }
+    }
+  }
+}
+
+spec fn keeps_every_break(before: [Adult], after: [Adult]) -> Bool {
+  before.size == after.size and every i, adult in before {
+    every day: Weekday {
+      every minute: Minute {
+        after[i].is_on_duty(day, minute) == adult.is_on_duty(day, minute)
+      }
+    }
+  }
 }

@@ -1,3 +1,4 @@
+import ./entries { adult_entry, shift_warnings }
 import ./fixtures { pm, sheet_of }
 import ./spans { Span }
 
@@ -17,4 +18,23 @@ test "an adult has to be spare for every minute of the shortage" {
 test "an adult who is booked in a room isn't booked again" {
   expect can_cover("Blue 3-6", "3-6") == "Cy"
   expect can_cover("3-6, Green 4-5", "3-6") == "nobody"
+}
+
+test "adults are sent one at a time, until their own room has none to spare" {
+  children = [(4, "Red", "4-4:15"), (9, "Red", "4-4:15"), (9, "Red", "4-4:15"), (9, "Blue", "3-6")]
+  staff = [
+    ("Ann", "Blue", "4-4:15, 5-6, break 5:30-5:45"),
+    ("Bea", "Blue", "3-6"),
+    ("Cy", "Blue", "3-6"),
+  ]
+  var sheet = sheet_of(children, staff)
+  for (in_red, in_blue) in [(1, 2), (2, 1), (2, 1)] {
+    send_cover(edit sheet, :monday, gap)
+    expect [1, 2].map(room => Int(tally_at(sheet, room, :monday, pm(4, 14)).adults))
+      == [in_red, in_blue]
+  }
+
+  expect adult_entry(sheet.staff[0], sheet.rooms).days[0]
+    == "4:00–4:15, 5:00–6:00, Red 4:00–4:15, break 5:30–5:45"
+  expect shift_warnings(sheet) == []
 }
