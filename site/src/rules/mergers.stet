@@ -9,6 +9,10 @@ import ./tally { Tally }
 // `guest` and `host` are positions among the day's rooms.
 pub data Merger { guest: Size, host: Size, from: Minute }
 
+spec fn Merger.is_between(self, one: Int, other: Int) -> Bool {
+  (@guest == one and @host == other) or (@guest == other and @host == one)
+}
+
 // A day's rooms as they'd be after some mergers, which happen one after another.
 pub type DayPlan {
   pub readonly ratios: Ratios,
@@ -64,6 +68,7 @@ fn earliest_merge(guest: RoomDay, host: RoomDay, ratios: Ratios, not_before: Min
 
 pub fn DayPlan.new(sheet: Sheet, day: Weekday) -> DayPlan {
   claim result.ratios == sheet.ratios and result.rooms.size == sheet.rooms.size
+  claim result.mergers.is_empty()
   claim every i, room in sheet.rooms { result.rooms[i] == room_day(sheet, room, day) }
 
   DayPlan { ratios: sheet.ratios, rooms: room_days(sheet, day) }
@@ -76,9 +81,20 @@ spec fn DayPlan.allows(self, merger: Merger) -> Bool {
     and can_merge_at(@rooms[merger.guest], @rooms[merger.host], @ratios, merger.from)
 }
 
+// Mergers happen in order, so one can't start before the last.
+spec fn DayPlan.could_be_next(self, merger: Merger) -> Bool {
+  @allows(merger) and merger.from >= (@mergers.last()?.from else 0)
+}
+
 fn DayPlan.next_merger(self, guest: Size, host: Size) -> Merger? {
   claim if result is some(merger) {
-    merger.guest == guest and merger.host == host and @allows(merger)
+    merger.guest == guest and merger.host == host and @could_be_next(merger)
+  }
+
+  claim every other: Merger {
+    if other.guest == guest and other.host == host and @could_be_next(other) {
+      result is some(merger) and merger.from <= other.from
+    }
   }
 
   if guest == host { return none }
@@ -89,21 +105,50 @@ fn DayPlan.next_merger(self, guest: Size, host: Size) -> Merger? {
 
 // Of the two ways round, the earlier is better, and then the one into the larger room.
 fn DayPlan.best_merger(self, first: Size, second: Size) -> Merger? {
-  claim if result is some(merger) { @allows(merger) }
+  claim if result is some(merger) { merger.is_between(first, second) and @could_be_next(merger) }
+  claim every other: Merger {
+    if other.is_between(first, second) and @could_be_next(other) {
+      result is some(merger) and merger.from <= other.from
+    }
+  }
 
   there = @next_merger(first, second) else return @next_merger(second, first)
   back = @next_merger(second, first) else return there
   [there, back].min_by(merger => (merger.from, -@rooms[merger.host].room.capacity))
 }
 
+spec fn has_as_early(mergers: [Merger], other: Merger) -> Bool {
+  any merger in mergers {
+    merger.is_between(other.guest, other.host) and merger.from <= other.from
+  }
+}
+
 // Returns the mergers that could come next, earliest first. They're alternatives, since two that
 // each fit a room may not fit it together.
 pub fn DayPlan.suggestions(self) -> List<Merger> {
-  claim every merger in result { @allows(merger) }
+  claim every merger in result { @could_be_next(merger) }
+
+  // Every pair of rooms that can merge is suggested, at its earliest.
+  claim every other: Merger {
+    if @could_be_next(other) { has_as_early(result, other) }
+  }
 
   var found = List<Merger>()
   for second in 0..@rooms.size {
+    invariant every other: Merger {
+      if @could_be_next(other) and max(other.guest, other.host) < second {
+        has_as_early(found, other)
+      }
+    }
+
     for first in 0..second {
+      invariant every other: Merger {
+        (low, high) = (min(other.guest, other.host), max(other.guest, other.host))
+        if @could_be_next(other) and (high < second or (high == second and low < first)) {
+          has_as_early(found, other)
+        }
+      }
+
       if @best_merger(first, second) is some(merger) { found.push(merger) }
     }
   }
@@ -114,6 +159,24 @@ pub fn DayPlan.suggestions(self) -> List<Merger> {
 spec fn heads(one: RoomDay, other: RoomDay, minute: Minute) -> (Int, Int, Int) {
   (a, b) = (one.minutes[minute], other.minutes[minute])
   (a.children + b.children, min(a.youngest, b.youngest), a.adults + b.adults)
+}
+
+// Both rooms are as they were until the merger. From then on the guest's is empty, and the host's
+// has everybody.
+spec fn has_moved(before: [RoomDay], after: [RoomDay], merger: Merger) -> Bool {
+  (guest, host) = (merger.guest, merger.host)
+  if max(guest, host) >= before.size or after.size != before.size { return false }
+  after[guest].room == before[guest].room
+    and after[host].room == before[host].room
+    and every minute in 0..minutes_in_day {
+      (moving, staying) = (before[guest].minutes[minute], before[host].minutes[minute])
+      if minute < merger.from {
+        after[guest].minutes[minute] == moving and after[host].minutes[minute] == staying
+      } else {
+        after[guest].minutes[minute] == Tally {}
+          and after[host].minutes[minute] == moving.plus(staying)
+      }
+    }
 }
 
 // Merges two rooms as early as they can be, or does nothing if they can't.
@@ -127,6 +190,12 @@ pub fn DayPlan.merge(edit self, guest: Size, host: Size) {
   }
 
   claim every i, room in old @rooms { i == guest or i == host or @rooms[i] == room }
+  claim @ratios == old @ratios
+  claim if (old self).next_merger(guest, host) is some(next) {
+    @mergers == old @mergers + [next] and has_moved(old @rooms, @rooms, next)
+  } else {
+    identical(self, old self)
+  }
 
   merger = @next_merger(guest, host) else return
   @rooms[host] = joined(@rooms[guest], @rooms[host], merger.from)
