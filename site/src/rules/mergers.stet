@@ -1,7 +1,8 @@
 // When one room can move in with another, children and adults alike, for the rest of the day.
 import ./coverage { RoomDay, room_day, room_days }
+import ./people { Adult }
 import ./ratios { Ratios }
-import ./rooms { Id }
+import ./rooms { Id, Room }
 import ./sheet { Sheet }
 import ./spans { Minute, Weekday, minutes_in_day }
 import ./tally { Tally }
@@ -18,11 +19,44 @@ pub type DayPlan {
   pub readonly ratios: Ratios,
   pub readonly rooms: List<RoomDay>,
   pub readonly mergers: List<Merger> = [],
+  day: Weekday,
+  sheet: ProofOnly<Sheet>,
 }
+  claim @ratios == @sheet.ratios and @rooms.size == @sheet.rooms.size
+  claim every i, room in @sheet.rooms { @rooms[i].room == room }
+  // After any mergers, a room counts just the adults whom `room_of` shows in it.
+  claim every room in @rooms { counts_its_adults(room, @sheet, @day, @mergers) }
   // However many rooms move in, a host stays within its capacity and its ratio.
   claim every merger in @mergers {
     merger.host < @rooms.size and is_sound_from(@rooms[merger.host], @ratios, merger.from)
   }
+
+// Where the people who are scheduled in a room are at this minute, after these mergers.
+spec fn room_after(mergers: [Merger], rooms: [Room], scheduled: Id, minute: Int) -> Id {
+  last = mergers.last() else return scheduled
+  room = room_after(mergers[..mergers.size - 1], rooms, scheduled, minute)
+  if last.from <= minute and rooms.get(last.guest)?.id == room {
+    rooms.get(last.host)?.id else room
+  } else {
+    room
+  }
+}
+
+spec fn place_after(mergers: [Merger], rooms: [Room], scheduled: Id?, minute: Int) -> Id? {
+  room_after(mergers, rooms, try scheduled, minute)
+}
+
+spec fn adults_in(room: Id, sheet: Sheet, day: Weekday, mergers: [Merger], minute: Minute) -> Int {
+  sheet.staff.count(
+    adult => place_after(mergers, sheet.rooms, adult.room_at(day, minute), minute) == room
+  )
+}
+
+spec fn counts_its_adults(room: RoomDay, sheet: Sheet, day: Weekday, mergers: [Merger]) -> Bool {
+  every minute in 0..minutes_in_day {
+    room.minutes[minute].adults == adults_in(room.room.id, sheet, day, mergers, minute)
+  }
+}
 
 spec fn is_sound_from(host: RoomDay, ratios: Ratios, from: Minute) -> Bool {
   every minute in from..minutes_in_day {
@@ -66,12 +100,16 @@ fn earliest_merge(guest: RoomDay, host: RoomDay, ratios: Ratios, not_before: Min
   earliest
 }
 
+pub spec fn DayPlan.is_for(self, sheet: Sheet, day: Weekday) -> Bool {
+  identical(@sheet, sheet) and @day == day
+}
+
 pub fn DayPlan.new(sheet: Sheet, day: Weekday) -> DayPlan {
   claim result.ratios == sheet.ratios and result.rooms.size == sheet.rooms.size
-  claim result.mergers.is_empty()
+  claim result.mergers.is_empty() and result.is_for(sheet, day)
   claim every i, room in sheet.rooms { result.rooms[i] == room_day(sheet, room, day) }
 
-  DayPlan { ratios: sheet.ratios, rooms: room_days(sheet, day) }
+  DayPlan { ratios: sheet.ratios, rooms: room_days(sheet, day), day, sheet: proof_only(sheet) }
 }
 
 spec fn DayPlan.allows(self, merger: Merger) -> Bool {
@@ -190,7 +228,7 @@ pub fn DayPlan.merge(edit self, guest: Size, host: Size) {
   }
 
   claim every i, room in old @rooms { i == guest or i == host or @rooms[i] == room }
-  claim @ratios == old @ratios
+  claim @is_for(old @sheet, old @day)
   claim if (old self).next_merger(guest, host) is some(next) {
     @mergers == old @mergers + [next] and has_moved(old @rooms, @rooms, next)
   } else {
@@ -200,7 +238,29 @@ pub fn DayPlan.merge(edit self, guest: Size, host: Size) {
   merger = @next_merger(guest, host) else return
   @rooms[host] = joined(@rooms[guest], @rooms[host], merger.from)
   @rooms[guest] = emptied(@rooms[guest], merger.from)
+  proof adults_follow(@sheet, @day, @mergers, merger)
   @mergers.push(merger)
+}
+
+proof fn adults_follow(sheet: Sheet, day: Weekday, mergers: [Merger], next: Merger) {
+  require next.guest < sheet.rooms.size and next.host < sheet.rooms.size and next.guest != next.host
+
+  claim every i, room in sheet.rooms {
+    every minute in 0..minutes_in_day {
+      had = adults_in(room.id, sheet, day, mergers, minute)
+      moving = adults_in(sheet.rooms[next.guest].id, sheet, day, mergers, minute)
+      adults_in(room.id, sheet, day, mergers + [next], minute)
+        == if minute < next.from {
+          had
+        } else if i == next.guest {
+          0
+        } else if i == next.host {
+          had + moving
+        } else {
+          had
+        }
+    }
+  }
 }
 
 fn joined(guest: RoomDay, host: RoomDay, from: Minute) -> RoomDay {
@@ -224,7 +284,9 @@ fn emptied(guest: RoomDay, from: Minute) -> RoomDay {
 }
 
 // Returns where the people who are scheduled in a room have moved to by this minute.
-pub fn DayPlan.room_now(self, scheduled: Id, minute: Int) -> Id {
+fn DayPlan.room_now(self, scheduled: Id, minute: Int) -> Id {
+  claim result == room_after(@mergers, @sheet.rooms, scheduled, minute)
+
   var room = scheduled
   for merger in @mergers {
     if merger.from <= minute and @rooms[merger.guest].room.id == room {
@@ -233,6 +295,14 @@ pub fn DayPlan.room_now(self, scheduled: Id, minute: Int) -> Id {
   }
 
   room
+}
+
+// Returns the room that an adult is shown in.
+pub fn DayPlan.room_of(self, adult: Adult, minute: Int) -> Id? {
+  claim (result is not none) == adult.is_on_duty(@day, minute)
+  claim result == place_after(@mergers, @sheet.rooms, adult.room_at(@day, minute), minute)
+
+  @room_now(try adult.room_at(@day, minute), minute)
 }
 
 // `minutes_freed` counts each adult's. It's negative if a young child's ratio costs more than

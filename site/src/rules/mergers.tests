@@ -73,6 +73,17 @@ test "a second merger counts the children of the first" {
   expect plan.rooms.map(it => it.minutes[pm(5, 0)].adults) == [0, 3, 0]
 }
 
+test "an adult follows each merger from its first minute, except on a break" {
+  children = [(9, "Red", "4-6"), (9, "Green", "3-6"), (9, "Blue", "5-6")]
+  sheet = sheet_of(children, all_afternoon + [("Di", "Green", "3-6, break 5:10-5:20")])
+  var plan = DayPlan(sheet, :monday)
+  plan.merge(2, 0)
+  plan.merge(0, 1)
+  minutes = [pm(3, 59), pm(4, 0), pm(4, 59), pm(5, 0), pm(5, 10), pm(5, 20), pm(6, 0)]
+  expect minutes.map(it => plan.room_of(sheet.staff[3], it) else 0) == [3, 1, 1, 2, 0, 2, 0]
+  expect minutes.map(it => Int(plan.rooms[1].minutes[it].adults)) == [1, 1, 1, 4, 3, 4, 0]
+}
+
 // Random afternoons are a few minutes long, so that people often come and go together.
 type Few = Int where 0 <= it <= 5
 type RoomNumber = Int where 0 <= it <= 2

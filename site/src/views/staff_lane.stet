@@ -6,12 +6,8 @@ import ../shown
 import ../store
 import ./bar { Bar }
 
-fn shown_room(adult: Adult, minute: Int) -> Id? {
-  shown.plan.room_now(try adult.room_at(shown.day, minute), minute)
-}
-
 fn time_in(adult: Adult, room: Id) -> List<Span> {
-  stretches(List.filled_by(minutes_in_day, minute => shown_room(adult, minute) == room))
+  stretches(List.filled_by(minutes_in_day, minute => shown.plan.room_of(adult, minute) == room))
 }
 
 pub view StaffLane(adult: Adult) {
@@ -21,7 +17,7 @@ pub view StaffLane(adult: Adult) {
     <p>
       <span>{adult.name}</span>
       <small class="whereabouts">
-        match shown_room(adult, shown.minute) {
+        match shown.plan.room_of(adult, shown.minute) {
           some(room) => "in {room_name(store.sheet.rooms, room)}"
           none => if is_within(shown.minute, @breaks) { "on a break" } else { "off" }
         }

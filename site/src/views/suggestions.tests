@@ -1,5 +1,6 @@
 import test_tabs { css, open_tab }
-import ./driving { show_day, statuses }
+import ../rules/fixtures { sheet_of }
+import ./driving { open_with, show_day, statuses }
 
 with test_tabs
 
@@ -46,4 +47,22 @@ test "a shortage that a preview covers is still on the sheet, and another day en
   expect tab.is_visible("End preview")
   show_day(tab, "Friday")
   expect not tab.is_visible("End preview")
+}
+
+test "a preview moves later, or ends, when new children would overfill its room" {
+  set_time_limit(120s)
+  children = List.filled(2, (9, "Red", "3-6")) + List.filled(4, (9, "Blue", "3-6"))
+  tab = open_with(sheet_of(children, [("Ann", "Red", "3-6"), ("Bea", "Blue", "3-6")]))
+  tab.click("Preview Red joins Blue at 3:00")
+  for (hours, notice) in [
+    ("4-4:01", "Preview: Red joins Blue at 4:01. The sheet hasn't changed."),
+    ("5:59-6", ""),
+  ] {
+    tab.click("Paste children")
+    tab.type("Rows", "Juno\t9\tRed\t{hours}")
+    tab.click("Add these")
+    expect tab.texts(css(".preview p")).join("") == notice
+    expect tab.texts(css(".whereabouts")) == ["in Red", "in Blue"]
+    expect tab.count(css(".overflow")) == 0
+  }
 }
