@@ -1,14 +1,33 @@
 // The part of the day that's drawn, and where a minute falls along it.
+import ./people { Child }
 import ./sheet { Sheet }
 import ./spans { Span, Weekday }
 
 const usual_afternoon = Span { from: 15 * 60, to: 18 * 60 }
 
+spec fn takes_in(from: Int, to: Int, children: [Child], day: Weekday) -> Bool {
+  children.all(child => child.week[Int(day)].all(span => from <= span.from and span.to <= to))
+}
+
+spec fn has_hours_of(spans: [Span], children: [Child], day: Weekday) -> Bool {
+  children.all(child => child.week[Int(day)].all(span => spans.has(span)))
+}
+
 // Returns the whole half hours that take in everybody's time on these days.
 pub fn axis_for(sheet: Sheet, days: [Weekday]) -> Span {
+  // A room is only short while it has a child, so no shortage is off the end of the timeline.
+  claim every day in days { takes_in(result.from, result.to, sheet.children, day) }
+
   var spans = List<Span>()
-  for day in days {
-    for child in sheet.children { spans.extend(child.week[Int(day)]) }
+  for i, day in days {
+    invariant every done in days[..i] { has_hours_of(spans, sheet.children, done) }
+
+    for j, child in sheet.children {
+      invariant has_hours_of(spans, sheet.children[..j], day)
+
+      spans.extend(child.week[Int(day)])
+    }
+
     for adult in sheet.staff { spans.extend(adult.week[Int(day)].working_spans()) }
   }
 

@@ -1,4 +1,6 @@
 import test_tabs { BrowserTab, css, open_tab }
+import ../rules/fixtures { sheet_of }
+import ./driving { open_with }
 
 with test_tabs
 
@@ -57,6 +59,20 @@ test "each bar lies over its own minutes" {
   expect drawn(tab, ".on-duty.room-0") == ["2:15-4:45", "5:00-6:00", "2:30-4:29", "4:45-5:00"]
   expect drawn(tab, "[aria-label=Maple] .headcount")[..3] == ["3:00-3:20", "3:20-4:00", "4:00-4:30"]
   expect tab.texts(css("[aria-label=Maple] .count")).join(" ") == "8 11 10 8 7 5 4 2 1"
+}
+
+test "each missing adult has a red bar, even in a room that never has one" {
+  set_time_limit(120s)
+  tab = open_with(sheet_of([(9, "Red", "2-6"), (9, "Red", "2-6"), (4, "Red", "4-4:30")], []))
+  tab.resize(1600, 900)
+  expect drawn(tab, "[aria-label=Red] .missing") == ["2:00-6:00", "4:00-4:30"]
+}
+
+test "a one-minute shortage is wide enough to see, on a phone and in a long day" {
+  set_time_limit(120s)
+  tab = open_with(sheet_of([(9, "Red", "7-6")], [("Ann", "Red", "7-6, break 4-4:01")]))
+  tab.resize(360, 740)
+  for bar in [".lane .missing", ".strip .short"] { expect tab.bounding_box(css(bar)).width >= 2.0 }
 }
 
 test "a step is as high as its share of the room's places" {
