@@ -25,10 +25,22 @@ pub fn RoomDay.stretches_where(self, is_marked: fn(Tally) -> Bool) -> List<Span>
   stretches(@minutes.map(tally => is_marked(tally)))
 }
 
+pub spec fn RoomDay.is_ever_short(self, ratios: Ratios) -> Bool {
+  any tally in @minutes {
+    tally.children > tally.adults * ratios.per_adult(tally.youngest)
+  }
+}
+
+pub spec fn RoomDay.is_ever_crowded(self) -> Bool {
+  any tally in @minutes { tally.children > @room.capacity }
+}
+
 pub fn RoomDay.shortages(self, ratios: Ratios) -> List<Span> {
   claim every minute, tally in @minutes {
     is_within(minute, result) == (tally.children > tally.adults * ratios.per_adult(tally.youngest))
   }
+
+  claim result.is_empty() != @is_ever_short(ratios)
 
   @stretches_where(tally => tally.is_short(ratios))
 }
@@ -37,6 +49,8 @@ pub fn RoomDay.overflows(self) -> List<Span> {
   claim every minute, tally in @minutes {
     is_within(minute, result) == (tally.children > @room.capacity)
   }
+
+  claim result.is_empty() != @is_ever_crowded()
 
   @stretches_where(tally => tally.children > @room.capacity)
 }

@@ -10,6 +10,12 @@ pub fn Child.is_in(self, room: Id, day: Weekday, minute: Int) -> Bool {
   @room == room and is_within(minute, @week[Int(day)])
 }
 
+// The counts' claims are all stated through `is_in`, so this one spells it out.
+pub proof fn present_until_pickup(child: Child, room: Id, day: Weekday, minute: Int) {
+  claim child.is_in(room, day, minute)
+    == (child.room == room and any stay in child.week[Int(day)] { stay.from <= minute < stay.to })
+}
+
 // Time that an adult spends in a room that's named, in place of their usual one.
 pub data Visit is Json { room: Id, span: Span }
 

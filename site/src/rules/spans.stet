@@ -24,6 +24,7 @@ pub fn is_within(minute: Int, spans: [Span]) -> Bool { spans.any(span => span.ha
 pub fn stretches(is_marked: [Bool]) -> List<Span> {
   require is_marked.size <= minutes_in_day
   claim every minute in 0..is_marked.size { is_within(minute, result) == is_marked[minute] }
+  claim result.is_empty() == every minute in 0..is_marked.size { not is_marked[minute] }
   claim every span in result { span.to <= is_marked.size }
   claim every i in 1..result.size { result[i - 1].to < result[i].from }
 

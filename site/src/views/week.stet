@@ -4,6 +4,7 @@ import ../rules/axis { axis_for }
 import ../rules/clock { length_text }
 import ../rules/mergers { DayPlan }
 import ../rules/spans { Span, Weekday }
+import ../rules/standing { standing_of }
 import ../shown
 import ../store
 import ./bar { Bar }
@@ -29,19 +30,16 @@ view DaySummary(day: Weekday, plan: DayPlan, axis: Span) {
   live shortages = plan.rooms.map(room => room.shortages(plan.ratios))
   live overflows = plan.rooms.map(room => room.overflows())
   live in_use = plan.rooms.map(room => room.stretches_where(tally => tally.children > 0))
-  live minutes_short = @shortages.sum(spans => spans.sum(span => span.length()))
+  live standing = standing_of(plan.rooms, plan.ratios)
 
   <span class="heading">
     <strong class="wide-only">{day.label}</strong>
     <strong class="narrow-only">{day.short}</strong>
-    if @minutes_short > 0 {
-      <span class="day-status danger">"{length_text(@minutes_short)} short"</span>
-    } else if @overflows.any(spans => not spans.is_empty()) {
-      <span class="day-status warning">"Over capacity"</span>
-    } else if @in_use.all(spans => spans.is_empty()) {
-      <span class="day-status muted">"No children"</span>
-    } else {
-      <span class="day-status success">"Covered"</span>
+    match @standing {
+      :short(minutes) => <span class="day-status danger">"{length_text(minutes)} short"</span>
+      :over_capacity => <span class="day-status warning">"Over capacity"</span>
+      :no_children => <span class="day-status muted">"No children"</span>
+      :covered => <span class="day-status success">"Covered"</span>
     }
   </span>
   for i, spans in @in_use key i {
