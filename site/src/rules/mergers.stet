@@ -242,6 +242,7 @@ pub fn DayPlan.merge(edit self, guest: Size, host: Size) {
   @mergers.push(merger)
 }
 
+// One more merger moves all of the guest's adults to the host, and moves nobody else.
 proof fn adults_follow(sheet: Sheet, day: Weekday, mergers: [Merger], next: Merger) {
   require next.guest < sheet.rooms.size and next.host < sheet.rooms.size and next.guest != next.host
 

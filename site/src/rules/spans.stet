@@ -30,6 +30,11 @@ pub fn stretches(is_marked: [Bool]) -> List<Span> {
 
   var found = List<Span>(), from = 0
   for minute in 0..is_marked.size {
+    // A marked minute is either in a finished stretch, or in the one that began at `from`.
+    invariant from <= minute and every done in 0..minute {
+      if done < from { is_within(done, found) == is_marked[done] } else { is_marked[done] }
+    }
+
     if not is_marked[minute] {
       if from < minute { found.push(Span { from, to: minute }) }
       from = minute + 1
