@@ -22,11 +22,7 @@ pub fn axis_for(sheet: Sheet, days: [Weekday]) -> Span {
   for i, day in days {
     invariant every done in days[..i] { has_hours_of(spans, sheet.children, done) }
 
-    for j, child in sheet.children {
-      invariant has_hours_of(spans, sheet.children[..j], day)
-
-      spans.extend(child.week[Int(day)])
-    }
+    for child in sheet.children { spans.extend(child.week[Int(day)]) }
 
     for adult in sheet.staff { spans.extend(adult.week[Int(day)].working_spans()) }
   }

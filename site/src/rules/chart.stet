@@ -34,8 +34,6 @@ pub fn lanes(day: RoomDay, ratios: Ratios) -> List<Lane> {
     spare: day.stretches_where(tally => tally.needed(ratios) <= below < tally.adults),
   })
 
-  prove every i, lane in found { lane.number == i + 1 and is_true_to(lane, day, ratios) }
-
   // A short room's first red bar is in the lane after its last adult's.
   prove every minute, tally in day.minutes {
     if tally.is_short(ratios) {

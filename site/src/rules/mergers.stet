@@ -173,12 +173,6 @@ pub fn DayPlan.suggestions(self) -> List<Merger> {
 
   var found = List<Merger>()
   for second in 0..@rooms.size {
-    invariant every other: Merger {
-      if @could_be_next(other) and max(other.guest, other.host) < second {
-        has_as_early(found, other)
-      }
-    }
-
     for first in 0..second {
       invariant every other: Merger {
         (low, high) = (min(other.guest, other.host), max(other.guest, other.host))

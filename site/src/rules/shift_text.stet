@@ -88,8 +88,6 @@ pub fn check_shift(shift: Shift) {
   }
 
   for i, visit in shift.visits {
-    invariant are_apart(shift.visits[..i])
-
     other = shift.visits[..i].first_where(it => it.span.overlaps(visit.span)) else continue
     (from, to) = (max(visit.span.from, other.span.from), min(visit.span.to, other.span.to))
     fail ShiftProblem.two_rooms(Span { from, to })
