@@ -58,6 +58,14 @@ pub proof fn an_offer_holds(
 }
 
 fn has_place(sheet: Sheet, room: Room, waiting: Child, day: Weekday) -> Bool {
+  claim result == every minute in 0..minutes_in_day {
+    tally = tally_at(sheet, room.id, day, minute)
+    limit = tally.adults * sheet.ratios.per_adult(min(tally.youngest, waiting.age))
+    if is_within(minute, waiting.week[Int(day)]) {
+      tally.children < room.capacity and tally.children < limit
+    }
+  }
+
   try_child(room_day(sheet, room, day), sheet.ratios, waiting.age, waiting.week[Int(day)]).fits()
 }
 
