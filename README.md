@@ -26,30 +26,52 @@ The sheet is saved in this browser alone. The Sheet menu prints it, and download
 
 ## The rules, and what's proved
 
-These are proved for every sheet, of the functions in site/src/rules, for calls that return.
+These are proved for every sheet, of the functions in site/src/rules, for calls that return. The
+proofs start from times that have been read, and stop at the values that the views draw.
 
 - **An adult never counts in two rooms at once, or during a break.** At any minute, the rooms'
   adults add up to exactly those on duty. No two adults on a sheet have the same name.
-- **The youngest child present sets the ratio, and the need is rounded up.** That many adults are
-  enough, and one fewer isn't.
+- **A typed shift is kept whole, or refused.** No part of it is dropped, and its unlabeled hours
+  never overlap, so a break that lacks its label can't hide in them. Reading each part's label and
+  times is only tested, and so is catching such a break beside the hours or in a visit.
+- **A child counts from her arrival until her pickup. The youngest present sets the ratio, and the
+  need is rounded up.** That many adults are enough, and one fewer isn't.
 - **Even a one-minute shortage is found.** A minute is in an uncovered stretch exactly when the room
   is short then. At any other minute, the room also meets the ratio for each child's own age.
+- **The red bars cover just the uncovered stretches,** with one for each missing adult, and the
+  timeline takes in every child's hours. A day is "Covered" exactly when it has children, and no
+  room is ever short or over its capacity.
 - **A suggested merger never exceeds the room's capacity,** or leaves it short of adults, at any
-  minute until midnight. That still holds when one merger follows another. Nobody is lost or counted
-  twice by a merger.
+  minute until midnight. That still holds when one merger follows another. Every pair of rooms that
+  can merge is suggested, at its earliest time that isn't before the last previewed merger.
+- **A preview moves everybody from the merger's minute on, and changes nothing before it.** Nobody
+  is lost or counted twice. After any mergers, a room counts as many adults as are placed in it.
 - **The trial row's verdict is exact.** It has just the minutes at which the room would be too full
-  or short. A child who's added on a day with a place is never in a room that's either.
-- **An adult who's offered as cover** is on duty throughout, and their room keeps its ratio.
+  or short. Enrolling adds the child on just those of her days that have a place, changes nobody
+  else, and never puts her in a room that's too full or short.
+- **Adding, editing, pasting or removing people changes nobody else,** and nor does changing the
+  rooms and ratios. Somebody new never takes an id that's in use.
+- **Cover gives the short room one more adult for the whole stretch, and makes no room short.**
+  Nobody's breaks or time on duty change. It's offered whenever an adult is in their usual room
+  throughout, isn't booked there by name, and can be spared.
 
 These are only tested:
 
-- Reading typed times, shifts and pasted rows, and whether two spellings are the same name.
-- That a child is present from her arrival to her pickup, which the proofs take as a definition.
-- That every pair of rooms that can merge is suggested, at its earliest time (against a separate
-  plain model), and the places and staff time that are quoted for it.
-- Finding cover and putting it into a shift, and enrolling on just the days that have a place.
+- Reading typed times, labels and pasted rows, and whether two spellings are the same name.
+- That a good entry, paste or setup form is accepted, and saved as it was typed.
+- The warning about a saved shift that would now be refused.
+- A day's total of minutes short, a stretch's worst minute, the steps that count children, and the
+  places and staff time that are quoted for a merger.
+- That each control hands the rules the right day, room and person, and that a preview is worked out
+  again when the sheet changes.
 - All that's drawn, and saving, undo and files. Page tests read back the figures and lists, and
   measure the bars.
+
+These are checked as the page runs:
+
+- A saved sheet or a file is checked against a sheet's rules as it's read, and refused if it breaks
+  one, as with an adult who's there twice or a child in no room.
+- Any index or sum that isn't proved safe is guarded. It isn't proved that the page never panics.
 
 ## Where the brief was silent
 
@@ -61,7 +83,7 @@ These are only tested:
 - A shift that names two rooms for one minute is refused, and so is a break outside its shift.
 - Each break and each visit needs its own label, so `12-6, break 2-2:15, 4-4:15` is refused. That
   goes for any unlabeled hours that overlap other unlabeled hours, and in a shift with a break, for
-  those that touch them or overlap a longer visit. Hours that stand apart are a split shift.
+  those that touch them or overlap a longer visit. Any others are taken as work, as in a split shift.
 - A saved sheet or a file that has a shift which would be refused still opens, and is counted as it
   stands. A warning at the top names the adult and the day until it's mended.
 - A merger moves the children and the adults, and starts while both rooms have children. The
