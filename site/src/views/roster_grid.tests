@@ -1,4 +1,4 @@
-import test_tabs { BrowserTab, css, open_tab }
+import test_tabs { BrowserTab, css, open_tab, role }
 import ../rules/fixtures { add_unchecked_hours, pm, sheet_of }
 import ../rules/spans { Span }
 import ./driving { open_with, row_of, statuses }
@@ -142,4 +142,17 @@ test "moving a child to another room leaves each day's hours where they were" {
   tab.click("Find a child")
   expect row_of(tab, "Kid 1") == "Kid 1|9|Blue|3:00–4:01|3:00–4:02|3:00–4:03|3:00–4:04|3:00–4:05|"
   expect tab.texts(css(".shortage .title")) == ["Blue, 3:00–4:01"]
+}
+
+test "finishing a cell keeps the hours that were saved in its row while it was open" {
+  set_time_limit(120s)
+  tab = small_program()
+  go_to(tab, "Kid 1", 1)
+  retype(tab, "4.5")
+  tab.click("Edit or remove Kid 1")
+  tab.type(role(:field, "Tuesday"), "3-6")
+  tab.click("Save")
+  tab.type(css("td input"), "4")
+  tab.press("enter")
+  expect row_of(tab, "Kid 1") == "Kid 1|4|Red|3:00–5:00|3:00–6:00||||"
 }
