@@ -77,6 +77,9 @@ pub fn enter_child(edit sheet: Sheet, entry: Entry) {
 
   claim if succeeds and entry.id is none { sheet.children.size == old sheet.children.size + 1 }
 
+  // An edit never adds a row, whether as a second copy or for somebody who has been removed.
+  claim if entry.id is not none { sheet.children.size == old sheet.children.size }
+
   child = read_child(entry, sheet)
   sheet.put_child(child) catch refusal { fail Mistake { message: refusal.message } }
 }
@@ -97,6 +100,7 @@ pub fn enter_adult(edit sheet: Sheet, entry: Entry) {
   claim sheet.children == old sheet.children and sheet.has_setup_of(old sheet)
   claim every i, other in old sheet.staff { other.id == entry.id or sheet.staff.get(i) == other }
   claim if succeeds and entry.id is none { sheet.staff.size == old sheet.staff.size + 1 }
+  claim if entry.id is not none { sheet.staff.size == old sheet.staff.size }
 
   adult = Adult {
     id: entry.id else sheet.new_adult_id(),

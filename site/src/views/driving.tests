@@ -2,9 +2,13 @@ import json
 import test_tabs { BrowserTab, css, in_row, open_tab }
 import ../rules/sheet { Sheet }
 
+pub fn save_in_other_tab(tab: BrowserTab, sheet: Sheet) {
+  tab.store(:unsent, "sheet", json.encode(sheet))
+}
+
 pub fn open_with(sheet: Sheet) -> BrowserTab {
   tab = open_tab("/")
-  tab.store(:unsent, "sheet", json.encode(sheet))
+  save_in_other_tab(tab, sheet)
   tab
 }
 

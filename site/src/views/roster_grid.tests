@@ -1,7 +1,7 @@
 import test_tabs { BrowserTab, css, open_tab, role }
 import ../rules/fixtures { add_unchecked_hours, pm, sheet_of }
 import ../rules/spans { Span }
-import ./driving { open_with, row_of, statuses }
+import ./driving { open_with, row_of, save_in_other_tab, statuses }
 
 with test_tabs
 
@@ -155,4 +155,22 @@ test "finishing a cell keeps the hours that were saved in its row while it was o
   tab.type(css("td input"), "4")
   tab.press("enter")
   expect row_of(tab, "Kid 1") == "Kid 1|4|Red|3:00–5:00|3:00–6:00||||"
+}
+
+test "an edit changes its own cell alone, even if all the others have changed since it began" {
+  set_time_limit(120s)
+  tab = open_tab("/")
+  for at, typed in ["Annie", "Green", "1:00–2:00", "1:00–2:00", "1:00–2:00", "1:00–2:00", ""] {
+    save_in_other_tab(tab, sheet_of([], [("Ann", "Red", "3-5|3-5|3-5|3-5|3-5")]))
+    go_to(tab, "Ann", at)
+    tab.press("enter")
+    save_in_other_tab(tab, sheet_of([], [("Anne", "Blue", "3-4|3-4|3-4|3-4|3-4")]))
+    tab.type(css("td input, td select"), typed)
+    tab.click("Find a child")
+
+    var cells: List<Text> = ["Anne", "Blue"]
+    cells.grow_by(5, "3:00–4:00")
+    cells[at] = typed
+    expect row_of(tab, cells[0]) == "{cells.join("|")}|"
+  }
 }
