@@ -31,8 +31,10 @@ pub fn change<E>(make_change: pure fn(edit Sheet) fails E) fails E {
   if before != @sheet { @history.record(before) }
 }
 
-pub fn enter_all(roster: Roster, entered: [Entry]) {
-  change(newest => for entry in entered { roster.enter(edit newest, entry) })
+pub fn enter(roster: Roster, entry: Entry) { change(newest => roster.enter(edit newest, entry)) }
+
+pub fn amend(roster: Roster, changes: [(Entry, Entry)]) {
+  change(newest => roster.amend(edit newest, changes))
 }
 
 pub fn undo_change() {

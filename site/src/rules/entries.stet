@@ -17,8 +17,25 @@ pub data Entry {
   days: Weekly<Text> = ["", "", "", "", ""],
 }
 
+fn changed_or(current: Str, seen: Str, typed: Str) -> Text {
+  if typed == seen { current } else { typed }
+}
+
+// A row may change while one of its cells is open, so this takes only what was typed over.
+pub fn Entry.with_changes(self, seen: Entry, typed: Entry) -> Entry {
+  Entry {
+    id: @id,
+    name: changed_or(@name, seen.name, typed.name),
+    age: changed_or(@age, seen.age, typed.age),
+    room: changed_or(@room, seen.room, typed.room),
+    days: List.filled_by(5, i => changed_or(@days[i], seen.days[i], typed.days[i])),
+  }
+}
+
 // What's wrong with something that was typed, as a sentence for whoever typed it.
 pub data Mistake { message: Text }
+
+pub const row_is_gone = Mistake { message: "That row is no longer on the sheet." }
 
 fn read_name(text: Str) -> Name {
   Name.of(unicode.trim(text)) else fail Mistake { message: "A name is needed." }
@@ -80,6 +97,7 @@ pub fn enter_child(edit sheet: Sheet, entry: Entry) {
   // An edit never adds a row, whether as a second copy or for somebody who has been removed.
   claim if entry.id is not none { sheet.children.size == old sheet.children.size }
 
+  if entry.id is some(id) and not sheet.children.any(it => it.id == id) { fail row_is_gone }
   child = read_child(entry, sheet)
   sheet.put_child(child) catch refusal { fail Mistake { message: refusal.message } }
 }
@@ -102,6 +120,7 @@ pub fn enter_adult(edit sheet: Sheet, entry: Entry) {
   claim if succeeds and entry.id is none { sheet.staff.size == old sheet.staff.size + 1 }
   claim if entry.id is not none { sheet.staff.size == old sheet.staff.size }
 
+  if entry.id is some(id) and not sheet.staff.any(it => it.id == id) { fail row_is_gone }
   adult = Adult {
     id: entry.id else sheet.new_adult_id(),
     name: read_name(entry.name),

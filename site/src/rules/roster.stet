@@ -1,6 +1,6 @@
 // The two lists of people, which are edited in the same ways.
 import ./entries {
-  Entry, adult_entry, child_entry, enter_adult, enter_child, read_day, read_workday,
+  Entry, adult_entry, child_entry, enter_adult, enter_child, read_day, read_workday, row_is_gone,
 }
 import ./rooms { Id }
 import ./sheet { Sheet }
@@ -28,6 +28,15 @@ pub fn Roster.enter(self, edit sheet: Sheet, entry: Entry) {
   match self {
     :children => enter_child(edit sheet, entry)
     :staff => enter_adult(edit sheet, entry)
+  }
+}
+
+// Each change is a row as it was seen, and then as it was typed.
+pub fn Roster.amend(self, edit sheet: Sheet, changes: [(Entry, Entry)]) {
+  rows = @entries(sheet)
+  for (seen, typed) in changes {
+    row = rows.first_where(it => it.id == seen.id) else fail row_is_gone
+    @enter(edit sheet, row.with_changes(seen, typed))
   }
 }
 

@@ -21,7 +21,7 @@ pub view EntryDialog(roster: Roster, original: Entry, on.close) {
 
   fn save() -> Bool {
     @problem = none
-    store.enter_all(roster, [@draft]) catch mistake { @problem = mistake.message }
+    store.enter(roster, @draft) catch mistake { @problem = mistake.message }
     if @problem is none and original.id is none {
       toasts.show("Added {@draft.name.trim()}.", kind: :success)
     }

@@ -73,7 +73,7 @@ pub view RosterGrid(roster: Roster, children: view()) {
   )
 
   fn save(edits: [grid.Edit<Line>]) {
-    store.enter_all(roster, edits.map(it => it.after.entry())) catch mistake {
+    store.amend(roster, edits.map(it => (it.before.entry(), it.after.entry()))) catch mistake {
       toasts.show("Not changed. {mistake.message}", kind: :error, duration: 10s)
     }
   }
