@@ -174,3 +174,13 @@ test "an edit changes its own cell alone, even if all the others have changed si
     expect row_of(tab, cells[0]) == "{cells.join("|")}|"
   }
 }
+
+test "a pasted break that's refused isn't reported as a change" {
+  set_time_limit(120s)
+  tab = small_program()
+  go_to(tab, "Ann", 2)
+  tab.paste(css(":focus"), "3-5, brake 4-4:15")
+  expect statuses(tab)[0] == "Covered" and not tab.is_visible("Changed 1 cell")
+  tab.paste(css(":focus"), "3-5, break 4-4:15")
+  expect statuses(tab)[0] == "15 min short" and tab.is_visible("Changed 1 cell")
+}
