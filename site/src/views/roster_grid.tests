@@ -184,3 +184,27 @@ test "a pasted break that's refused isn't reported as a change" {
   tab.paste(css(":focus"), "3-5, break 4-4:15")
   expect statuses(tab)[0] == "15 min short" and tab.is_visible("Changed 1 cell")
 }
+
+test "the grid reports a change just when the sheet has changed, and its other news still shows" {
+  set_time_limit(120s)
+  tab = small_program()
+  go_to(tab, "Kid 1", 0)
+  for pasted in ["Bo", "99", "Blue", "soon", "3-4"] {
+    for is_pasting in [true, false] {
+      before = tab.stored(:unsent, "sheet")
+      if is_pasting { tab.paste(css(":focus"), pasted) } else { tab.press("delete") }
+      expect tab.is_visible("Changed 1 cell") == (tab.stored(:unsent, "sheet") != before)
+    }
+
+    tab.press("ctrl+c")
+    expect tab.is_visible("Copied 1 cell")
+    tab.press("right")
+  }
+
+  for age in ["99", "x"] {
+    go_to(tab, "Bo", 1)
+    retype(tab, age)
+  }
+
+  expect tab.is_visible("Age: This isn't in the right format.")
+}
