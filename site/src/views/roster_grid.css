@@ -5,6 +5,7 @@
 .sheet-grid :global(:is(td, th)) { padding-inline: 0.6rem; vertical-align: middle; }
 .sheet-grid :global(td.wrap) { padding-block: 0.3rem; border-left: 1px solid var(--border); }
 .sheet-grid :global(td.wrap:has(input)) { padding: 0; }
+.refused :global(.grid-news) { visibility: hidden; }
 
 /* A click gives the grid the focus. If that scrolled it into view, the click would become a drag
    to another row. With this margin it already fills the window, so nothing moves. */

@@ -62,6 +62,9 @@ fn columns_for(roster: Roster, rooms: [Room]) -> List<Column> {
 pub view RosterGrid(roster: Roster, children: view()) {
   var opened: Entry? = none
   var is_pasting = false
+
+  // The grid says "Changed 1 cell" even of an edit that's refused here, so that line is hidden.
+  var false_news: Text? = none
   live lines = roster.entries(store.sheet).map(line_of)
   live columns = columns_for(roster, store.sheet.rooms)
   live table = data_table.table(@lines, line => "{line.id else 0}", @columns, is_paged: false)
@@ -73,12 +76,14 @@ pub view RosterGrid(roster: Roster, children: view()) {
   )
 
   fn save(edits: [grid.Edit<Line>]) {
+    @false_news = none
     store.amend(roster, edits.map(it => (it.before.entry(), it.after.entry()))) catch mistake {
+      if not @cursor.news.is_empty() { @false_news = @cursor.news }
       toasts.show("Not changed. {mistake.message}", kind: :error, duration: 10s)
     }
   }
 
-  <section class="panel roster {roster.name}">
+  <section class="panel roster {roster.name}" class.refused={@cursor.news == @false_news}>
     <header class="panel-heading">
       <div>
         <h2>{roster.title}</h2>
