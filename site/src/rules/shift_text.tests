@@ -50,6 +50,10 @@ test "so is an only break, or a second visit" {
   expect is_refused_at(each("12-6, 4-4:15", "12-6, Maple 2-3, 4-4:15"), "4:00–4:15")
 }
 
+test "so is an only break, when the shift names its room" {
+  expect is_refused_at(each("Maple 12-6, 4-4:15", "Maple 12-4:05, A 4:05-6, 4-4:15"), "4:00–4:15")
+}
+
 test "two labeled breaks, a split shift and a visit past its end are accepted" {
   written = each(
     "12:00–6:00, break 2:00–2:15, break 4:00–4:15",
