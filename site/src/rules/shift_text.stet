@@ -2,7 +2,7 @@
 import ./clock { parts_of, read_span, span_text }
 import ./people { Shift, Visit }
 import ./rooms { Room, name_key, room_name, room_named }
-import ./spans { Span }
+import ./spans { Span, is_within }
 
 pub type ShiftProblem = unreadable(Text) | two_rooms(Span) | stray_break(Span) | unlabeled(Span)
 
@@ -65,6 +65,14 @@ spec fn has_no_hours_twice(shift: Shift) -> Bool {
   }
 }
 
+// A visit may take the place of hours. But hours that lie inside a visit which reaches past them
+// would change no count, so they were meant as something else.
+spec fn hides_no_hours(shift: Shift, visit: Span) -> Bool {
+  if shift.hours.any(span => visit.from <= span.from and span.to <= visit.to) {
+    every minute in visit.from..visit.to { is_within(minute, shift.hours) }
+  }
+}
+
 spec fn are_apart(visits: [Visit]) -> Bool {
   every i, a in visits {
     every j, b in visits {
@@ -75,6 +83,7 @@ spec fn are_apart(visits: [Visit]) -> Bool {
 
 pub fn check_shift(shift: Shift) {
   claim if succeeds { has_no_hours_twice(shift) and are_apart(shift.visits) }
+  claim if succeeds { shift.visits.all(visit => hides_no_hours(shift, visit.span)) }
 
   // The usual shift, of one span and the breaks in it, is never refused.
   claim if shift.hours.size == 1 and shift.visits.is_empty() {
@@ -119,8 +128,11 @@ pub fn read_shift(text: Str, rooms: [Room]) -> Shift {
     result.hours.size + result.visits.size + result.breaks.size == parts_of(text).size
   }
 
-  // So a break that has lost its label can't hide inside the hours.
+  // So a break that has lost its label can't hide inside the hours, or inside a visit.
   claim if succeeds { has_no_hours_twice(result) and are_apart(result.visits) }
+  claim if succeeds {
+    result.visits.all(visit => hides_no_hours(result, visit.span))
+  }
 
   var shift = Shift {}
   for part in parts_of(text) {

@@ -98,11 +98,12 @@ fn Rest.typed(self) -> Text {
 }
 
 test "however breaks are typed, the shift is refused or the adult is away for just those" (
+  first: Rest,
   drawn: List<Rest>,
   is_visiting: Bool,
   is_reversed: Bool,
 ) {
-  rests = [Rest { start: 8, extra: 0, label: :before }] + drawn[..min(drawn.size, 2)]
+  rests = [first] + drawn[..min(drawn.size, 2)]
   var parts = [Text(if is_visiting { "A 12-6" } else { "12-6" })] + rests.map(it => it.typed())
   if is_reversed { parts.reverse() }
   shift = read_shift(parts.join(", "), school) catch problem {
