@@ -82,9 +82,9 @@ These are checked as the page runs:
   or is on a 24-hour clock. Morning times always show "am". Hours can't run past midnight.
 - A shift that names two rooms for one minute is refused, and so is a break outside its shift.
 - Each break and each visit needs its own label, so `12-6, break 2-2:15, 4-4:15` is refused. That
-  goes for any unlabeled hours that overlap other unlabeled hours, and in a shift with a break, for
-  those that touch them or overlap a longer visit. Any others are taken as work, since
-  `7-9, break 8-8:15, 3-6` is a split shift.
+  goes for any unlabeled hours that overlap other unlabeled hours, or a longer visit that isn't all
+  within the hours, and in a shift with a break, for those that touch other unlabeled hours. Any
+  others are taken as work, since `7-9, break 8-8:15, 3-6` is a split shift.
 - A saved sheet or a file that has a shift which would be refused still opens, and is counted as it
   stands. A warning at the top names the adult and the day until it's mended.
 - A merger moves the children and the adults, and starts while both rooms have children. The

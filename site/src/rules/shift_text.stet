@@ -56,7 +56,15 @@ fn may_lack_label(shift: Shift, at: Int) -> Bool {
     if other.overlaps(span) or (has_break and other.touches(span)) { return true }
   }
 
-  has_break and shift.visits.any(it => it.span.length() > span.length() and it.span.overlaps(span))
+  shift.visits.any(it => {
+    it.span.length() > span.length()
+      and it.span.overlaps(span)
+      and (has_break or not is_all_within(it.span, shift.hours))
+  })
+}
+
+fn is_all_within(span: Span, hours: [Span]) -> Bool {
+  every minute in span.from..span.to { is_within(minute, hours) }
 }
 
 spec fn has_no_hours_twice(shift: Shift) -> Bool {
