@@ -20,6 +20,11 @@ test "an adult can't be entered twice, however the name is spelled" {
   expect sheet.staff.size == 1
 }
 
+test "a name that's pasted from a web page, and then typed on a phone, is still one adult" {
+  var sheet = sheet_of([], [(each("Ann\u{a0}O’Neil", "Ann O'Neil"), "Red", "3-5")])
+  expect enter_adult(edit sheet, Entry { name: "Ann O’Neil", room: "Blue" }) fails Mistake { .. }
+}
+
 test "a child needs a name, an age, a room and hours that can be read" {
   var sheet = sheet_of([], [])
   good = Entry { name: "Bo", age: "6", room: "Red" }
