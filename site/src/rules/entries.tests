@@ -25,6 +25,32 @@ test "a name that's pasted from a web page, and then typed on a phone, is still 
   expect enter_adult(edit sheet, Entry { name: "Ann O’Neil", room: "Blue" }) fails Mistake { .. }
 }
 
+type Choice = Int where 0 <= it <= 3
+data Spelling { space: Choice, apostrophe: Choice, hyphen: Choice, unseen: Choice, accent: Choice }
+
+fn Spelling.name(self) -> Text {
+  space = [" ", "\u{a0}", "\n", " \u{202f}"][@space]
+  apostrophe = ["'", "’", "‘", "ʼ"][@apostrophe]
+  hyphen = ["-", "\u{2010}", "\u{2011}", "–"][@hyphen]
+  unseen = ["", "\u{200b}", "\u{ad}", "\u{200e}"][@unseen]
+  accent = ["ë", "Ë", "e\u{308}", "E\u{308}"][@accent]
+  "Zo{accent}{space}O{apostrophe}Ne{unseen}il{hyphen}Ray {unseen}"
+}
+
+test "any two spellings that read alike are one adult, and other names are somebody else" (
+  first: Spelling,
+  second: Spelling,
+  is_renaming: Bool,
+) {
+  var sheet = sheet_of([], [(first.name(), "Red", "3-5"), ("Bea", "Blue", "3-5")])
+  again = Entry { id: if is_renaming { 2 } else { none }, name: second.name(), room: "Blue" }
+  expect enter_adult(edit sheet, again) fails Mistake { .. }
+
+  enter_adult(edit sheet, Entry { ..again, id: 1 })
+  enter_adult(edit sheet, Entry { ..again, name: second.name().replace("Ray", "Roy") })
+  expect sheet.staff.size == if is_renaming { 2 } else { 3 }
+}
+
 test "a child needs a name, an age, a room and hours that can be read" {
   var sheet = sheet_of([], [])
   good = Entry { name: "Bo", age: "6", room: "Red" }
