@@ -85,8 +85,10 @@ These are checked as the page runs:
   goes for any unlabeled hours that overlap other unlabeled hours, or a longer visit that isn't all
   within the hours, and in a shift with a break, for those that touch other unlabeled hours. Any
   others are taken as work, since `7-9, break 8-8:15, 3-6` is a split shift.
-- A saved sheet or a file that has a shift which would be refused still opens, and is counted as it
-  stands. A warning at the top names the adult and the day until it's mended.
+- Two adults' names are the same if they differ only in case, spacing, unseen marks, or the kind of
+  apostrophe or hyphen.
+- A saved sheet or a file still opens if it has a shift that would be refused, or two names that
+  differ in such marks. It's counted as it stands, under a warning that stays until it's mended.
 - A merger moves the children and the adults, and starts while both rooms have children. The
   suggestions are alternatives. A preview isn't saved, and the day tabs and trial row ignore it.
 - A day's "16 min short" adds up all of its rooms' uncovered stretches.

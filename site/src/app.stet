@@ -3,7 +3,7 @@ import widgets/shortcuts { Command }
 import widgets/tabs
 import widgets/toasts
 import widgets/tooltips
-import ./rules/entries { shift_warnings }
+import ./rules/entries { staff_warnings }
 import ./store
 import ./views/masthead { Masthead }
 import ./views/problems { Problems }
@@ -36,7 +36,7 @@ view Page() {
         "The sheet that was saved here couldn't be read, so this is the sample."
       </p>
     }
-    for warning in shift_warnings(store.sheet) {
+    for warning in staff_warnings(store.sheet) {
       <p class="alert warning" role="alert">{warning}</p>
     }
     <WeekTabs/>

@@ -1,4 +1,4 @@
-import ./entries { adult_entry, shift_warnings }
+import ./entries { adult_entry, staff_warnings }
 import ./fixtures { pm, sheet_of }
 import ./spans { Span }
 
@@ -36,12 +36,12 @@ test "adults are sent one at a time, until their own room has none to spare" {
 
   expect adult_entry(sheet.staff[0], sheet.rooms).days[0]
     == "4:00–4:15, 5:00–6:00, Red 4:00–4:15, break 5:30–5:45"
-  expect shift_warnings(sheet) == []
+  expect staff_warnings(sheet) == []
 }
 
 test "cover that runs across two parts of a shift leaves one that could have been typed" {
   shift = each("3-4:10, 4:10-4:20", "4-4:05, 4:05-4:15", "3-4:05, 4:05-4:10, 4:10-6")
   var sheet = sheet_of([], [("Ann", "Blue", shift)])
   send_cover(edit sheet, :monday, gap)
-  expect sheet.staff[0].week[0].visits == [gap] and shift_warnings(sheet) == []
+  expect sheet.staff[0].week[0].visits == [gap] and staff_warnings(sheet) == []
 }

@@ -3,7 +3,7 @@ import unicode
 import ./clock { hours_text, read_hours }
 import ./people { Adult, Child, Shift }
 import ./ratios { Age }
-import ./rooms { Id, Name, Room, room_name, room_named }
+import ./rooms { Id, Name, Room, read_alike, room_name, room_named }
 import ./sheet { Sheet }
 import ./shift_text { check_shift, read_shift, write_shift }
 import ./spans { Span, Weekday, Weekly }
@@ -131,11 +131,15 @@ pub fn enter_adult(edit sheet: Sheet, entry: Entry) {
   sheet.put_adult(adult) catch refusal { fail Mistake { message: refusal.message } }
 }
 
-// A file, or a sheet that was saved under looser checks, may have a shift that would be refused if
-// it were typed. Refusing the whole sheet would lose it, so this returns a warning for each.
-pub fn shift_warnings(sheet: Sheet) -> List<Text> {
+// A file, or a sheet that was saved under looser checks, may have a name or a shift that would be
+// refused if it were typed. Refusing the whole sheet would lose it, so this warns of each.
+pub fn staff_warnings(sheet: Sheet) -> List<Text> {
   var warnings = List<Text>()
-  for adult in sheet.staff {
+  for i, adult in sheet.staff {
+    if sheet.staff[..i].any(other => read_alike(other.name, adult.name)) {
+      warnings.push("{adult.name} has two rows, and may count twice. Keep all their hours in one.")
+    }
+
     for day in Weekday.all {
       check_shift(adult.week[Int(day)]) catch problem {
         warnings.push(

@@ -11,9 +11,26 @@ pub type RoomName = Text where can_name_room(it), "can't be blank or \"break\", 
 
 pub data Room is Json { key id: Id, name: RoomName, capacity: Capacity }
 
-// Two names are the same if they differ only in case or spacing.
+// Two names are the same if they differ only in case or in plain spaces. A saved sheet is checked
+// by this key, so if it took more names for the same, some sheets would no longer open.
 pub fn name_key(name: Str) -> Text {
   unicode.name_key(name).split(' ').list().filter(word => not word.is_empty()).join(" ")
+}
+
+// Names also read alike if they differ only as keyboards and web pages make them differ.
+pub fn read_alike(a: Str, b: Str) -> Bool { plain_spelling(name_key(a)) == plain_spelling(name_key(b)) }
+
+fn plain_spelling(name: Str) -> Text {
+  var plain = ""
+  for letter in name.chars {
+    match letter {
+      '’' | '‘' | 'ʼ' => plain.add("'")
+      '\u{2010}'..='\u{2014}' => plain.add("-")
+      else => if not unicode.is_default_ignorable(letter) { plain.push_char(letter) }
+    }
+  }
+
+  unicode.words(plain).join(" ")
 }
 
 fn can_name_room(name: Str) -> Bool {

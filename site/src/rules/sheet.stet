@@ -2,7 +2,7 @@
 import json { Json }
 import ./people { Adult, Child }
 import ./ratios { Ratios }
-import ./rooms { Id, Room, has_room, name_key }
+import ./rooms { Id, Room, has_room, name_key, read_alike }
 
 pub table Refusal | message: Str {
   no_rooms        | "There has to be at least one room."
@@ -111,10 +111,11 @@ pub fn Sheet.put_child(edit self, child: Child) {
 pub fn Sheet.put_adult(edit self, adult: Adult) {
   claim if fails { identical(self, old self) } else { @staff.has(adult) }
   spec is_name_free = every other in old @staff {
-    other.id == adult.id or name_key(other.name) != name_key(adult.name)
+    other.id == adult.id or not read_alike(other.name, adult.name)
   }
 
-  claim succeeds == (adult.works_only_in(old @rooms) and is_name_free)
+  spec had_name = any own in old @staff { own.id == adult.id and own.name == adult.name }
+  claim succeeds == (adult.works_only_in(old @rooms) and (is_name_free or had_name))
   claim if succeeds {
     is_put(old @staff, @staff, adult, other => other.id == adult.id)
   }
@@ -122,7 +123,10 @@ pub fn Sheet.put_adult(edit self, adult: Adult) {
   claim @children == old @children and @has_setup_of(old self)
 
   if not adult.works_only_in(@rooms) { fail Refusal.no_such_room }
-  if @staff.any(other => other.id != adult.id and name_key(other.name) == name_key(adult.name)) {
+
+  // A saved sheet may already have two such rows, and they have to be edited to be joined.
+  is_new_name = not @staff.any(own => own.id == adult.id and own.name == adult.name)
+  if is_new_name and @staff.any(it => it.id != adult.id and read_alike(it.name, adult.name)) {
     fail Refusal.adult_twice
   }
 
