@@ -26,6 +26,10 @@ test "am, pm and a 24-hour clock are taken at their word" {
   expect read_as("10-12am") == "22:00 24:00"
 }
 
+test "a padded afternoon from a spreadsheet doesn't start before dawn" {
+  expect read_as("03:00-05:30 PM") == "15:00 17:30"
+}
+
 test "what isn't a span is refused" {
   expect read_as(each("", "3", "3-", "-5", "3-4-5", "soon", "3:5-6", "+3-5")) == "refused"
   expect read_as(each("5-3", "4-4", "9-9", "3:60-5", "3-25", "3-24:01", "13pm-14pm")) == "refused"
