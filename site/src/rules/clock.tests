@@ -30,6 +30,16 @@ test "a padded afternoon from a spreadsheet doesn't start before dawn" {
   expect read_as("03:00-05:30 PM") == "15:00 17:30"
 }
 
+test "in any span that says am or pm, a zero before an hour changes nothing" {
+  (first, second) = each(("", "am"), ("", "pm"), ("a", ""), ("p", ""), (" AM", " PM"))
+  for from in 1..=12 {
+    for to in 1..=12 {
+      expect read_as("{from.zero_pad(2)}:15{first}-{to.zero_pad(2)}:30{second}")
+        == read_as("{from}:15{first}-{to}:30{second}")
+    }
+  }
+}
+
 test "what isn't a span is refused" {
   expect read_as(each("", "3", "3-", "-5", "3-4-5", "soon", "3:5-6", "+3-5")) == "refused"
   expect read_as(each("5-3", "4-4", "9-9", "3:60-5", "3-25", "3-24:01", "13pm-14pm")) == "refused"
