@@ -79,7 +79,8 @@ These are checked as the page runs:
   leave an older one short, so such a table is refused.
 - A pickup at 5:00 counts through 4:59, and so does a shift that ends then.
 - A start from 7 to 11:59 is in the morning, and any other in the afternoon, unless it says am or pm
-  or is on a 24-hour clock. Morning times always show "am". Hours can't run past midnight.
+  or is on a 24-hour clock. A leading zero means that clock, unless the span says am or pm. Morning
+  times always show "am". Hours can't run past midnight.
 - A shift that names two rooms for one minute is refused, and so is a break outside its shift.
 - Each break and each visit needs its own label, so `12-6, break 2-2:15, 4-4:15` is refused. That
   goes for any unlabeled hours that overlap other unlabeled hours, or a longer visit that isn't all

@@ -22,7 +22,8 @@ fn read_digits(text: Str) -> (Int, Int)? {
   if text.size <= 2 { (number, 0) } else { (number / 100, number % 100) }
 }
 
-fn read_time(text: Str) -> Time? {
+// A leading zero marks a 24-hour clock, unless the other end of the span says am or pm.
+fn read_time(text: Str, says_am_or_pm: Bool) -> Time? {
   for (suffix, offset) in [("am", 0), ("a", 0), ("pm", noon), ("p", noon)] {
     digits = text.strip_suffix(suffix) else continue
     (hour, minute) = try read_digits(digits.trim())
@@ -32,7 +33,7 @@ fn read_time(text: Str) -> Time? {
 
   (hour, minute) = try read_digits(text)
   if hour > 24 or minute > 59 { return none }
-  is_24_hour = hour > 12 or text.starts_with("0")
+  is_24_hour = not (1 <= hour <= 12) or (text.starts_with("0") and not says_am_or_pm)
   if is_24_hour { :exact(hour * 60 + minute) } else { :bare(hour % 12 * 60 + minute) }
 }
 
@@ -61,7 +62,8 @@ pub fn read_span(text: Str) -> Span? {
   }
 
   (start, some(end)) = plain.cut('-') else return none
-  span_between(try read_time(start.trim()), try read_time(end.trim()))
+  says_am_or_pm = plain.has('a') or plain.has('p')
+  span_between(try read_time(start.trim(), says_am_or_pm), try read_time(end.trim(), says_am_or_pm))
 }
 
 // Returns what's between the commas of a cell. A day off has nothing.
