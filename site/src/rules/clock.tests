@@ -40,6 +40,11 @@ test "in any span that says am or pm, a zero before an hour changes nothing" {
   }
 }
 
+test "times are read with the spaces that a calendar puts in them" {
+  space = each("\u{202f}", "\u{2009}", "\u{a0}")
+  expect read_as("3:00 PM – 5:30 PM".replace(" ", space)) == "15:00 17:30"
+}
+
 test "what isn't a span is refused" {
   expect read_as(each("", "3", "3-", "-5", "3-4-5", "soon", "3:5-6", "+3-5")) == "refused"
   expect read_as(each("5-3", "4-4", "9-9", "3:60-5", "3-25", "3-24:01", "13pm-14pm")) == "refused"
