@@ -1,5 +1,6 @@
 // Times as people type and read them. Nobody at an after-school program writes "pm", so a bare
 // start from 12 to 6:59 is in the afternoon, and a bare end is the first such time after its start.
+import unicode
 import ./spans { Span, minutes_in_day }
 
 const noon = 12 * 60
@@ -56,7 +57,7 @@ fn span_between(start: Time, end: Time) -> Span? {
 
 // Reads a span such as "3-5:30", "7am to 8:15" or "15:00–17:30".
 pub fn read_span(text: Str) -> Span? {
-  var plain = text.lower_ascii()
+  var plain = unicode.words(text).join(" ").lower_ascii()
   for (spelling, usual) in [("–", "-"), ("—", "-"), ("to", "-"), (".m.", "m")] {
     plain = plain.replace(spelling, usual)
   }
