@@ -66,3 +66,22 @@ test "a preview moves later, or ends, when new children would overfill its room"
     expect tab.count(css(".overflow")) == 0
   }
 }
+
+test "a preview of the sample doesn't come back to hide a shortage in the director's own sheet" {
+  set_time_limit(120s)
+  tab = open_tab("/")
+  for button in ["Preview Acorn joins Oak at 4:40", "Start your own", "Empty the sheet", "Cancel"] {
+    tab.click(button)
+  }
+
+  for (roster, rows) in [
+    ("children", "Mia\t9\tAcorn\t3-6\nNoah\t9\tOak\t3-6"),
+    ("staff", "Ann\tOak\t3-6"),
+  ] {
+    tab.click("Paste {roster}")
+    tab.type("Rows", rows)
+    tab.click("Add these")
+  }
+
+  expect tab.texts(css(".shortage .title")) == ["Acorn, 3:00–6:00"]
+}
