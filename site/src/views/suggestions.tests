@@ -1,6 +1,6 @@
 import test_tabs { css, open_tab }
 import ../rules/fixtures { sheet_of }
-import ./driving { open_with, show_day, statuses }
+import ./driving { open_with, save_in_other_tab, show_day, statuses }
 
 with test_tabs
 
@@ -84,4 +84,27 @@ test "a preview of the sample doesn't come back to hide a shortage in the direct
   }
 
   expect tab.texts(css(".shortage .title")) == ["Acorn, 3:00–6:00"]
+}
+
+test "however a previewed merger lapses, only a click brings it back, and the others stay" {
+  set_time_limit(120s)
+  children = [(9, "Red", "3-6"), (9, "Blue", "3-6"), (9, "Green", "3-6")]
+  staff = [("Ann", "Blue", "3-6"), ("Bea", "Blue", "3-6")]
+  (red, green) = ("Red joins Blue at 3:00", "Green joins Blue at 3:00")
+  lapses = [
+    (sheet_of(children[1..], staff), "Preview: {green}"),
+    (sheet_of(children[..2], staff), "Preview: {red}"),
+    (sheet_of(children + List.filled(5, children[1]), staff), ""),
+    (sheet_of(children, []), ""),
+  ]
+  tab = open_with(sheet_of(children, staff))
+  for (changed, left) in lapses {
+    for merger in [red, green] { tab.click("Preview {merger}") }
+    for sheet in [changed, sheet_of(children, staff)] {
+      save_in_other_tab(tab, sheet)
+      expect tab.texts(css(".preview p")).join("").cut('.').0 == left
+    }
+
+    if not left.is_empty() { tab.click("End preview") }
+  }
 }
