@@ -92,6 +92,7 @@ These are checked as the page runs:
   differ in such marks. It's counted as it stands, under a warning that stays until it's mended.
 - A merger moves the children and the adults, and starts while both rooms have children. The
   suggestions are alternatives. A preview isn't saved, and the day tabs and trial row ignore it.
+  If an edit rules out a previewed merger, it stays out until it's previewed again.
 - A day's "16 min short" adds up all of its rooms' uncovered stretches.
 - Ages are whole years, up to 21. A capacity or a ratio is at most 999.
 

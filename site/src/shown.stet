@@ -33,9 +33,18 @@ pub fn show_day(chosen: Weekday) {
 
 pub fn show_minute(chosen: Int) { @wanted_minute = chosen }
 
-pub fn preview(next: Merger) {
+fn try_mergers(mergers: [Merger]) {
   ids = @plan.rooms.map(it => it.room.id)
-  @tried_mergers = (@plan.mergers + [next]).map(merger => (ids[merger.guest], ids[merger.host]))
+  @tried_mergers = mergers.map(merger => (ids[merger.guest], ids[merger.host]))
+}
+
+pub fn preview(next: Merger) { try_mergers(@plan.mergers + [next]) }
+
+// Otherwise a merger that one edit had ruled out would come back unasked after another.
+task forget_lapsed_mergers {
+  run while @plan.mergers.size < @tried_mergers.size
+
+  try_mergers(@plan.mergers)
 }
 
 pub fn end_preview() { @tried_mergers = [] }
