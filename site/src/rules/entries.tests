@@ -88,3 +88,10 @@ test "somebody who is added after a removal takes nobody's place" {
   expect sheet.children.map(it => Text(it.name)) == ["Kid 2", "Bo"]
   expect sheet.staff.map(it => Text(it.name)) == ["Bea", "Cy"]
 }
+
+test "a child can be added to a file that has the largest id there is" {
+  saved = json.encode(sheet_of([(6, "Red", "3-5")], []))
+  var sheet = json.decode<Sheet>(saved.replace(`1,"name":"Kid`, `9223372036854775807,"name":"Kid`))
+  enter_child(edit sheet, Entry { name: "Bo", age: "6", room: "Red" })
+  expect sheet.children.size == 2 and sheet.children[0].id == Int.max_value()
+}
