@@ -11,6 +11,15 @@ pub type RoomName = Text where can_name_room(it), "can't be blank or \"break\", 
 
 pub data Room is Json { key id: Id, name: RoomName, capacity: Capacity }
 
+// A file may hold any id at all, so there may be none above the largest.
+pub fn unused_id(used: [Id]) -> Id {
+  claim not used.has(result)
+
+  var id = used.size + 1
+  while used.has(id) { id += 1 }
+  id
+}
+
 // Two names are the same if they differ only in case or in plain spaces. A saved sheet is checked
 // by this key, so if it took more names for the same, some sheets would no longer open.
 pub fn name_key(name: Str) -> Text {

@@ -2,14 +2,14 @@
 import unicode
 import ./entries { Mistake }
 import ./ratios { Age, Band, GroupSize, RatioProblem, Ratios }
-import ./rooms { Capacity, Id, Room, RoomName }
+import ./rooms { Capacity, Id, Room, RoomName, unused_id }
 import ./sheet { Sheet }
 
 pub data RoomDraft { key id: Id, name: Text = "", capacity: Text = "" }
 pub data BandDraft { key id: Int, from_age: Text = "", per_adult: Text = "" }
 
 // Ids aren't used twice, or a new room would inherit the people of one that was just removed.
-pub data Setup { title: Text, rooms: List<RoomDraft>, bands: List<BandDraft>, last_id: Int }
+pub data Setup { title: Text, rooms: List<RoomDraft>, bands: List<BandDraft>, used_ids: List<Id> }
 
 pub fn setup_of(sheet: Sheet) -> Setup {
   rooms = sheet.rooms.map(it => RoomDraft { id: it.id, name: it.name, capacity: "{it.capacity}" })
@@ -17,18 +17,24 @@ pub fn setup_of(sheet: Sheet) -> Setup {
     BandDraft { id: band.from_age, from_age: "{band.from_age}", per_adult: "{band.per_adult}" }
   })
 
-  last_id = (rooms.map(room => room.id) + bands.map(band => band.id)).max() else 0
-  Setup { title: sheet.title, rooms, bands, last_id }
+  used_ids = rooms.map(room => room.id) + bands.map(band => band.id)
+  Setup { title: sheet.title, rooms, bands, used_ids }
+}
+
+fn Setup.new_id(edit self) -> Id {
+  id = unused_id(@used_ids)
+  @used_ids.push(id)
+  id
 }
 
 pub fn Setup.add_room(edit self) {
-  @last_id += 1
-  @rooms.push(RoomDraft { id: @last_id })
+  id = @new_id()
+  @rooms.push(RoomDraft { id })
 }
 
 pub fn Setup.add_band(edit self) {
-  @last_id += 1
-  @bands.push(BandDraft { id: @last_id })
+  id = @new_id()
+  @bands.push(BandDraft { id })
 }
 
 fn read_room(draft: RoomDraft) -> Room {

@@ -2,7 +2,7 @@
 import json { Json }
 import ./people { Adult, Child }
 import ./ratios { Ratios }
-import ./rooms { Id, Room, has_room, name_key, read_alike }
+import ./rooms { Id, Room, has_room, name_key, read_alike, unused_id }
 
 pub table Refusal | message: Str {
   no_rooms        | "There has to be at least one room."
@@ -153,11 +153,11 @@ pub fn Sheet.remove_adult(edit self, id: Id) {
 pub fn Sheet.new_child_id(self) -> Id {
   claim every child in @children { child.id != result }
 
-  (@children.map(child => child.id).max() else 0) + 1
+  unused_id(@children.map(child => child.id))
 }
 
 pub fn Sheet.new_adult_id(self) -> Id {
   claim every adult in @staff { adult.id != result }
 
-  (@staff.map(adult => adult.id).max() else 0) + 1
+  unused_id(@staff.map(adult => adult.id))
 }
