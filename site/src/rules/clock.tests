@@ -60,6 +60,11 @@ test "a day has any number of spans" {
   expect read_hours("3-4, later") is none
 }
 
+test "a cell is split into just the parts that were typed" (drawn: List<Text>, is_comma: Bool) {
+  parts = drawn.map(it => "3{it.replace(",", "").replace(";", "")}5")
+  expect parts_of(parts.join(if is_comma { ", " } else { ";" })) == parts
+}
+
 test "a span reads back as it's written" (span: Span) { expect read_span(span_text(span)) == span }
 
 test "so does each span of whole half hours" {

@@ -5,7 +5,7 @@ import ./people { Adult, Child, Shift }
 import ./ratios { Age }
 import ./rooms { Id, Name, Room, read_alike, room_name, room_named }
 import ./sheet { Sheet }
-import ./shift_text { check_shift, read_shift, write_shift }
+import ./shift_text { check_shift, has_parts_of, read_shift, write_shift }
 import ./spans { Span, Weekday, Weekly }
 
 // `id` is none for somebody who isn't on the sheet yet, and an adult's `age` is blank.
@@ -75,7 +75,16 @@ pub fn adult_entry(adult: Adult, rooms: [Room]) -> Entry {
   Entry { id: adult.id, name: adult.name, room: room_name(rooms, adult.room), days }
 }
 
+spec fn is_child_as_typed(child: Child, entry: Entry, rooms: [Room]) -> Bool {
+  child.id == (entry.id else child.id)
+    and entry.age.trim().to_int() == child.age
+    and room_named(rooms, entry.room)?.id == child.room
+    and every day in 0..5 { read_hours(entry.days[day]) == child.week[day] }
+}
+
 pub fn read_child(entry: Entry, sheet: Sheet) -> Child {
+  claim if succeeds { is_child_as_typed(result, entry, sheet.rooms) }
+
   Child {
     id: entry.id else sheet.new_child_id(),
     name: read_name(entry.name),
@@ -97,6 +106,11 @@ pub fn enter_child(edit sheet: Sheet, entry: Entry) {
   // An edit never adds a row, whether as a second copy or for somebody who has been removed.
   claim if entry.id is not none { sheet.children.size == old sheet.children.size }
 
+  // She's counted at the age, in the room and for each day's hours that were typed.
+  claim if succeeds {
+    any child in sheet.children { is_child_as_typed(child, entry, sheet.rooms) }
+  }
+
   if entry.id is some(id) and not sheet.children.any(it => it.id == id) { fail row_is_gone }
   child = read_child(entry, sheet)
   sheet.put_child(child) catch refusal { fail Mistake { message: refusal.message } }
@@ -113,12 +127,27 @@ fn entered_shift(sheet: Sheet, entry: Entry, day: Weekday) -> Shift {
   read_workday(text, sheet.rooms)
 }
 
+// Each shift has just the parts of its day's text, or is written as that very text.
+spec fn is_adult_as_typed(adult: Adult, entry: Entry, rooms: [Room]) -> Bool {
+  adult.id == (entry.id else adult.id)
+    and room_named(rooms, entry.room)?.id == adult.room
+    and every day: Weekday {
+      (shift, text) = (adult.week[Int(day)], entry.days[Int(day)])
+      has_parts_of(shift, text, rooms) or write_shift(shift, rooms) == text
+    }
+}
+
 pub fn enter_adult(edit sheet: Sheet, entry: Entry) {
   claim if fails { identical(sheet, old sheet) }
   claim sheet.children == old sheet.children and sheet.has_setup_of(old sheet)
   claim every i, other in old sheet.staff { other.id == entry.id or sheet.staff.get(i) == other }
   claim if succeeds and entry.id is none { sheet.staff.size == old sheet.staff.size + 1 }
   claim if entry.id is not none { sheet.staff.size == old sheet.staff.size }
+
+  // No break or visit is lost between being read and being saved.
+  claim if succeeds {
+    any adult in sheet.staff { is_adult_as_typed(adult, entry, sheet.rooms) }
+  }
 
   if entry.id is some(id) and not sheet.staff.any(it => it.id == id) { fail row_is_gone }
   adult = Adult {

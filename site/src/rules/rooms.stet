@@ -27,7 +27,9 @@ pub fn name_key(name: Str) -> Text {
 }
 
 // Names also read alike if they differ only as keyboards and web pages make them differ.
-pub fn read_alike(a: Str, b: Str) -> Bool { plain_spelling(name_key(a)) == plain_spelling(name_key(b)) }
+pub fn read_alike(a: Str, b: Str) -> Bool {
+  plain_spelling(name_key(a)) == plain_spelling(name_key(b))
+}
 
 fn plain_spelling(name: Str) -> Text {
   var plain = ""

@@ -72,6 +72,21 @@ pub fn apply_setup(edit sheet: Sheet, setup: Setup) {
   claim if fails { identical(sheet, old sheet) }
   claim sheet.children == old sheet.children and sheet.staff == old sheet.staff
 
+  // The ratios and capacities that are used are the director's own.
+  claim if succeeds {
+    sheet.ratios.bands.size == setup.bands.size and every draft in setup.bands {
+      read_band(draft) is some(band) and sheet.ratios.bands.has(band)
+    }
+  }
+
+  claim if succeeds {
+    every i, draft in setup.rooms {
+      sheet.rooms.get(i) is some(room)
+        and room.id == draft.id
+        and draft.capacity.trim().to_int() == room.capacity
+    }
+  }
+
   if setup.title.is_blank() { fail Mistake { message: "The sheet needs a title." } }
   ratios = read_ratios(setup.bands)
   rooms = setup.rooms.map(draft => read_room(draft))

@@ -126,15 +126,14 @@ spec fn has_part(shift: Shift, part: Part?) -> Bool {
   }
 }
 
-pub fn read_shift(text: Str, rooms: [Room]) -> Shift {
-  // Nothing that was typed is skipped, or filed as another kind of part.
-  claim if succeeds {
-    every part in parts_of(text) { has_part(result, read_part(part, rooms)) }
-  }
+pub spec fn has_parts_of(shift: Shift, text: Str, rooms: [Room]) -> Bool {
+  shift.hours.size + shift.visits.size + shift.breaks.size == parts_of(text).size
+    and every part in parts_of(text) { has_part(shift, read_part(part, rooms)) }
+}
 
-  claim if succeeds {
-    result.hours.size + result.visits.size + result.breaks.size == parts_of(text).size
-  }
+pub fn read_shift(text: Str, rooms: [Room]) -> Shift {
+  // Nothing that was typed is skipped or filed as another kind of part, and nothing is added.
+  claim if succeeds { has_parts_of(result, text, rooms) }
 
   // So a break that has lost its label can't hide inside the hours, or inside a visit.
   claim if succeeds { has_no_hours_twice(result) and are_apart(result.visits) }
