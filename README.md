@@ -9,6 +9,30 @@ Stet. Stet's pages are experimental, and this one has been tried only in Chromiu
     stet test           # runs the tests, most of the page's in Chromium
     stet release        # writes the site to site/dist
 
+## Open questions for the owner
+
+In the first three, the page can say "Covered" while an adult is away.
+
+1. **Should a day with a warning hold back its answers?** A saved shift that would now be refused,
+   or an adult who has two rows, is counted as it stands. Below the warning, the day can say
+   "Covered", offer a waiting child a place, and send that adult as cover in the doubtful minutes.
+   It could say "Check shifts" and offer nothing until that's mended.
+2. **Should every extra span in a shift need a label?** `12-4, 4-4:15, 4:15-6` is taken as six hours
+   of work, though its middle may be a break. Refusing all such spans would mean naming the room in
+   a split shift.
+3. **Does the program run before 7am, or after 7pm?** Each span is read by itself, so in
+   `3-8, Oak 7-7:30` the visit is in the morning, shown with "am", and the adult counts in her usual
+   room all evening. Likewise `6:30-8` is in the evening. Such starts could require an am or a pm.
+4. **Can an older age have a stricter ratio?** The youngest child's ratio would then leave an older
+   one short, so such a table is refused. The strictest ratio present could apply instead.
+5. **Should unfinished typing be kept?** Escape or a reload drops an open form or cell, and leaving
+   a cell drops hours that can't be read, with a notice. The page could ask first.
+6. **Should a damaged saved sheet be offered as a download?** The page says that it can't be read,
+   and shows the sample. The first edit moves it to the storage key `sheet.unread`, which nothing on
+   the page opens.
+7. **Should a printout always list every child?** It follows the search and the room filter, and
+   doesn't say so.
+
 ## Using it
 
 It opens on a sample week, whose ratios are made up. **Start your own** empties it, and asks for
@@ -31,9 +55,12 @@ proofs start from times that have been read, and stop at the values that the vie
 
 - **An adult never counts in two rooms at once, or during a break.** At any minute, the rooms'
   adults add up to exactly those on duty. No two adults on a sheet have the same name.
-- **A typed shift is kept whole, or refused.** No part of it is dropped, and its unlabeled hours
-  never overlap, so a break that lacks its label can't hide in them. Reading each part's label and
-  times is only tested, and so is catching such a break beside the hours or in a visit.
+- **A typed shift is saved whole, or refused.** No part of it is dropped. Its unlabeled hours never
+  overlap, or lie inside a visit that reaches beyond the hours, so a break that lacks its label
+  can't hide there. Splitting the cell and reading each part's label and times are only tested, and
+  so is catching such a break beside the hours or across the end of a visit.
+- **What's accepted is saved as it was read:** a child's age, room and hours, an adult's room, and
+  the ratios and capacities. An edit never adds a row.
 - **A child counts from her arrival until her pickup. The youngest present sets the ratio, and the
   need is rounded up.** That many adults are enough, and one fewer isn't.
 - **Even a one-minute shortage is found.** A minute is in an uncovered stretch exactly when the room
@@ -57,9 +84,10 @@ proofs start from times that have been read, and stop at the values that the vie
 
 These are only tested:
 
-- Reading typed times, labels and pasted rows, and whether two spellings are the same name.
-- That a good entry, paste or setup form is accepted, and saved as it was typed.
-- The warning about a saved shift that would now be refused.
+- Reading typed times, labels, numbers and pasted rows, and whether two spellings are the same name.
+- That a good entry, paste or setup form is accepted, that names are saved as they were typed, that
+  a paste adds all its rows or none, and that editing a cell leaves the rest of its row alone.
+- The warnings about a saved shift or name that would now be refused.
 - A day's total of minutes short, a stretch's worst minute, the steps that count children, and the
   places and staff time that are quoted for a merger.
 - That each control hands the rules the right day, room and person, and that a preview is worked out
@@ -75,8 +103,6 @@ These are checked as the page runs:
 
 ## Where the brief was silent
 
-- **Open question: can an older age have a stricter ratio?** The youngest child's ratio would then
-  leave an older one short, so such a table is refused.
 - A pickup at 5:00 counts through 4:59, and so does a shift that ends then.
 - A start from 7 to 11:59 is in the morning, and any other in the afternoon, unless it says am or pm
   or is on a 24-hour clock. A leading zero means that clock, unless the span says am or pm. Morning
