@@ -40,6 +40,21 @@ pub fn sheet_of(children: [(Int, Str, Str)], staff: [(Str, Str, Str)]) -> Sheet 
   sheet
 }
 
+// Two rooms that hold 20 each, at 1:10. Everybody is a name, a room and hours, and children are 7.
+pub fn oak_and_maple(children: [(Str, Str, Str)], staff: [(Str, Str, Str)]) -> Sheet {
+  rooms = [Room { id: 1, name: "Oak", capacity: 20 }, Room { id: 2, name: "Maple", capacity: 20 }]
+  var sheet = Sheet("Test", Ratios([Band { from_age: 0, per_adult: 10 }]), rooms)
+  for (name, room, hours) in children {
+    enter_child(edit sheet, Entry { name, age: "7", room, days: days_of(hours) })
+  }
+
+  for (name, room, shifts) in staff {
+    enter_adult(edit sheet, Entry { name, room, days: days_of(shifts) })
+  }
+
+  sheet
+}
+
 // Gives the first adult hours that couldn't be typed, but that a saved sheet or a file may have.
 pub fn add_unchecked_hours(edit sheet: Sheet, day: Weekday, span: Span) {
   var adult = copy sheet.staff[0]

@@ -1,5 +1,5 @@
-import test_tabs { BrowserTab, css, open_tab, role }
-import ../rules/fixtures { add_unchecked_hours, pm, sheet_of }
+import test_tabs { BrowserTab, css, open_tab, role, wait }
+import ../rules/fixtures { add_unchecked_hours, oak_and_maple, pm, sheet_of }
 import ../rules/spans { Span }
 import ./driving { open_with, row_of, save_in_other_tab, statuses }
 
@@ -20,6 +20,16 @@ fn retype(tab: BrowserTab, text: Str) {
   tab.press("enter")
   tab.type(css("td input"), text)
   tab.press("enter")
+}
+
+// Types hours that have to be held in their cell, gives them up, and returns the reason.
+fn refusal_of(tab: BrowserTab, text: Str) -> Text {
+  retype(tab, text)
+  expect tab.count(css("td input")) == 1 and tab.is_disabled("Undo")
+  reason = tab.texts(css(".toast")).join("")
+  tab.press("escape")
+  wait(11s)
+  reason
 }
 
 test "typed hours are tidied, counted on their own day, and saved" {
@@ -57,6 +67,29 @@ test "a second break is held until it's labeled, and then the room is short thro
   tab.type("Ann, Monday", "12-6, break 3-3:15, break 4-4:15")
   tab.press("enter")
   expect tab.texts(css(".shortage .title")) == ["Red, 3:00–3:15", "Red, 4:00–4:15"]
+}
+
+test "a break between two spans is refused without its label" {
+  set_time_limit(120s)
+  tab = open_with(oak_and_maple([("Kim", "Maple", "3-6")], [("Ann", "Maple", "")]))
+  go_to(tab, "Ann", 2)
+  expect refusal_of(tab, "12-4, 4-4:15, 4:15-6").contains("4:00–4:15 runs into")
+  expect refusal_of(tab, "2-4, 4-6").contains("2:00–4:00 runs into")
+  expect refusal_of(tab, "12-4, break 4-4:15").contains("isn't during this shift")
+}
+
+test "a labeled break between two spans leaves the room short, as a gap or a visit does" {
+  set_time_limit(120s)
+  tab = open_with(oak_and_maple([("Kim", "Maple", "3-6")], [("Ann", "Maple", "")]))
+  for (shift, status, stretch) in [
+    ("12-4, break 4-4:15, 4:15-6", "15 min short", "Maple, 4:00–4:15"),
+    ("2-4, Oak 4-6", "2 h short", "Maple, 4:00–6:00"),
+    ("12-4, 4:15-6", "15 min short", "Maple, 4:00–4:15"),
+  ] {
+    go_to(tab, "Ann", 2)
+    retype(tab, shift)
+    expect statuses(tab)[0] == status and tab.texts(css(".shortage .title")) == [stretch]
+  }
 }
 
 test "unlabeled breaks that were already saved are pointed out, and mended a day at a time" {
