@@ -67,10 +67,19 @@ fn is_all_within(span: Span, hours: [Span]) -> Bool {
   every minute in span.from..span.to { is_within(minute, hours) }
 }
 
-spec fn has_no_hours_twice(shift: Shift) -> Bool {
+spec fn has_gaps_between_hours(shift: Shift) -> Bool {
   every i, a in shift.hours {
-    every j, b in shift.hours { i == j or a.to <= b.from or b.to <= a.from }
+    every j, b in shift.hours { i == j or a.to < b.from or b.to < a.from }
   }
+}
+
+spec fn has_work(shift: Shift, is_wanted: fn(Span) -> Bool) -> Bool {
+  shift.hours.any(span => is_wanted(span)) or shift.visits.any(visit => is_wanted(visit.span))
+}
+
+spec fn interrupts_work(rest: Span, shift: Shift) -> Bool {
+  has_work(shift, it => it.from < rest.to and rest.from < it.to)
+    or (has_work(shift, it => it.to == rest.from) and has_work(shift, it => it.from == rest.to))
 }
 
 // A visit may take the place of hours. But hours that lie inside a visit which reaches past them
@@ -90,12 +99,14 @@ spec fn are_apart(visits: [Visit]) -> Bool {
 }
 
 pub fn check_shift(shift: Shift) {
-  claim if succeeds { has_no_hours_twice(shift) and are_apart(shift.visits) }
+  claim if succeeds { has_gaps_between_hours(shift) and are_apart(shift.visits) }
   claim if succeeds { shift.visits.all(visit => hides_no_hours(shift, visit.span)) }
+  claim if succeeds { shift.breaks.all(rest => interrupts_work(rest, shift)) }
+  claim if fails :stray_break(rest) { not interrupts_work(rest, shift) }
 
-  // The usual shift, of one span and the breaks in it, is never refused.
-  claim if shift.hours.size == 1 and shift.visits.is_empty() {
-    succeeds == shift.breaks.all(rest => shift.hours[0].overlaps(rest))
+  // The usual shift, whole or split, is never refused with breaks in or between its spans.
+  claim if has_gaps_between_hours(shift) and shift.visits.is_empty() {
+    succeeds == shift.breaks.all(rest => interrupts_work(rest, shift))
   }
 
   for i, span in shift.hours {
@@ -135,8 +146,8 @@ pub fn read_shift(text: Str, rooms: [Room]) -> Shift {
   // Nothing that was typed is skipped or filed as another kind of part, and nothing is added.
   claim if succeeds { has_parts_of(result, text, rooms) }
 
-  // So a break that has lost its label can't hide inside the hours, or inside a visit.
-  claim if succeeds { has_no_hours_twice(result) and are_apart(result.visits) }
+  // So a break that has lost its label can't hide in or beside the hours, or inside a visit.
+  claim if succeeds { has_gaps_between_hours(result) and are_apart(result.visits) }
   claim if succeeds {
     result.visits.all(visit => hides_no_hours(result, visit.span))
   }

@@ -86,10 +86,14 @@ type Extra = Int where 0 <= it <= 2
 type Label = before | after | forgotten
 data Rest { start: Quarter, extra: Extra, label: Label }
 
-fn Rest.typed(self) -> Text {
-  hours = [@start, @start + @extra + 1]
+fn typed_quarters(from: Int, to: Int) -> Text {
+  [from, to]
     .map(quarter => "{if quarter < 4 { 12 } else { quarter / 4 }}:{(quarter % 4 * 15).zero_pad(2)}")
     .join("-")
+}
+
+fn Rest.typed(self) -> Text {
+  hours = typed_quarters(@start, @start + @extra + 1)
   match @label {
     :before => "Break {hours}"
     :after => "{hours} break"
@@ -118,4 +122,38 @@ test "however breaks are typed, the shift is refused or the adult is away for ju
   }
 
   expect read_shift(write_shift(shift, school), school) == shift
+}
+
+// What a quarter hour is typed as, and the room that it puts the adult in, where 0 is no room.
+table Piece | label: Str | room: Int {
+  unlabeled | ""         | 1
+  visit     | "A "       | 3
+  rest      | "break "   | 0
+  left_out  | ""         | 0
+}
+
+test "parts laid end to end are accepted unless two lack labels, or a break isn't between work" {
+  choices = Piece.all.size
+  for number in 0..choices.pow(5) {
+    pieces = List.filled_by(5, i => Piece.all[number / choices.pow(i) % choices])
+    var parts = List<Text>(), is_clear = true
+    for i, piece in pieces {
+      neighbors = [i - 1, i + 1].map(at => pieces.get(at) else Piece.left_out)
+      if piece == :unlabeled and neighbors.has(:unlabeled) { is_clear = false }
+      if piece == :rest and neighbors.any(it => it.room == 0) { is_clear = false }
+      if piece != :left_out { parts.push("{piece.label}{typed_quarters(i, i + 1)}") }
+    }
+
+    for typed in [parts.join(", "), parts.reversed().join(", ")] {
+      shift = read_shift(typed, school) catch _ {
+        expect not is_clear
+        continue
+      }
+
+      adult = Adult { id: 1, name: "Dana", room: 1, week: List.filled(5, shift) }
+      expect is_clear and read_shift(write_shift(shift, school), school) == shift
+      expect List.filled_by(5, i => adult.room_at(:monday, 12 * 60 + i * 15) else 0)
+        == pieces.map(it => it.room)
+    }
+  }
 }
