@@ -11,26 +11,23 @@ Stet. Stet's pages are experimental, and this one has been tried only in Chromiu
 
 ## Open questions for the owner
 
-In the first three, the page can say "Covered" while an adult is away.
+In the first two, the page can say "Covered" while an adult is away.
 
 1. **Should a day with a warning hold back its answers?** A saved shift that would now be refused,
    or an adult who has two rows, is counted as it stands. Below the warning, the day can say
    "Covered", offer a waiting child a place, and send that adult as cover in the doubtful minutes.
    It could say "Check shifts" and offer nothing until that's mended.
-2. **Should every extra span in a shift need a label?** `12-4, 4-4:15, 4:15-6` is taken as six hours
-   of work, though its middle may be a break. Refusing all such spans would mean naming the room in
-   a split shift.
-3. **Does the program run before 7am, or after 7pm?** Each span is read by itself, so in
+2. **Does the program run before 7am, or after 7pm?** Each span is read by itself, so in
    `3-8, Oak 7-7:30` the visit is in the morning, shown with "am", and the adult counts in her usual
    room all evening. Likewise `6:30-8` is in the evening. Such starts could require an am or a pm.
-4. **Can an older age have a stricter ratio?** The youngest child's ratio would then leave an older
+3. **Can an older age have a stricter ratio?** The youngest child's ratio would then leave an older
    one short, so such a table is refused. The strictest ratio present could apply instead.
-5. **Should unfinished typing be kept?** Escape or a reload drops an open form or cell, and leaving
+4. **Should unfinished typing be kept?** Escape or a reload drops an open form or cell, and leaving
    a cell drops hours that can't be read, with a notice. The page could ask first.
-6. **Should a damaged saved sheet be offered as a download?** The page says that it can't be read,
+5. **Should a damaged saved sheet be offered as a download?** The page says that it can't be read,
    and shows the sample. The first edit moves it to the storage key `sheet.unread`, which nothing on
    the page opens.
-7. **Should a printout always list every child?** It follows the search and the room filter, and
+6. **Should a printout always list every child?** It follows the search and the room filter, and
    doesn't say so.
 
 ## Using it
@@ -56,9 +53,10 @@ proofs start from times that have been read, and stop at the values that the vie
 - **An adult never counts in two rooms at once, or during a break.** At any minute, the rooms'
   adults add up to exactly those on duty. No two adults on a sheet have the same name.
 - **A typed shift is saved whole, or refused.** No part of it is dropped. Its unlabeled hours never
-  overlap, or lie inside a visit that reaches beyond the hours, so a break that lacks its label
-  can't hide there. Splitting the cell and reading each part's label and times are only tested, and
-  so is catching such a break beside the hours or across the end of a visit.
+  overlap or touch, or lie inside a visit that reaches beyond the hours, so a break that lacks its
+  label can't hide there. Each break is during work or just fills a gap in it, and no such break is
+  refused as outside its shift. Splitting the cell and reading each part's label and times are only
+  tested, and so is catching an unlabeled break across the end of a visit.
 - **What's accepted is saved as it was read:** a child's age, room and hours, an adult's room, and
   the ratios and capacities. An edit never adds a row.
 - **A child counts from her arrival until her pickup. The youngest present sets the ratio, and the
@@ -107,11 +105,13 @@ These are checked as the page runs:
 - A start from 7 to 11:59 is in the morning, and any other in the afternoon, unless it says am or pm
   or is on a 24-hour clock. A leading zero means that clock, unless the span says am or pm. Morning
   times always show "am". Hours can't run past midnight.
-- A shift that names two rooms for one minute is refused, and so is a break outside its shift.
+- A shift that names two rooms for one minute is refused, and so is a break outside its shift. A
+  break may start just as one span of work ends, if it ends just as another starts, as in
+  `12-4, break 4-4:15, 4:15-6`. A visit is work too.
 - Each break and each visit needs its own label, so `12-6, break 2-2:15, 4-4:15` is refused. That
-  goes for any unlabeled hours that overlap other unlabeled hours, or a longer visit that isn't all
-  within the hours, and in a shift with a break, for those that touch other unlabeled hours. Any
-  others are taken as work, since `7-9, break 8-8:15, 3-6` is a split shift.
+  goes for any unlabeled hours that overlap or touch other unlabeled hours, or overlap a longer
+  visit, unless the visit is all within the hours and there's no break. Any others are work in the
+  usual room, as in the split shift `12-2, 3-6`, or the middle of `Oak 12-4, 4-4:15, Oak 4:15-6`.
 - Two adults' names are the same if they differ only in case, spacing, unseen marks, or the kind of
   apostrophe or hyphen.
 - A saved sheet or a file still opens if it has a shift that would be refused, or two names that

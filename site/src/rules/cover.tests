@@ -39,9 +39,10 @@ test "adults are sent one at a time, until their own room has none to spare" {
   expect staff_warnings(sheet) == []
 }
 
-test "cover that runs across two parts of a shift leaves one that could have been typed" {
-  shift = each("3-4:10, 4:10-4:20", "4-4:05, 4:05-4:15", "3-4:05, 4:05-4:10, 4:10-6")
+test "cover that runs up to another part of a shift leaves one that could have been typed" {
+  shift = each("3-3:55, break 3:55-4, 4-4:20", "4-4:15, Green 4:15-6", "3-4:15, 4:16-4:20")
   var sheet = sheet_of([], [("Ann", "Blue", shift)])
+  booked = copy sheet.staff[0].week[0].visits
   send_cover(edit sheet, :monday, gap)
-  expect sheet.staff[0].week[0].visits == [gap] and staff_warnings(sheet) == []
+  expect sheet.staff[0].week[0].visits == booked + [gap] and staff_warnings(sheet) == []
 }

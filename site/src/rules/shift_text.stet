@@ -37,25 +37,25 @@ fn read_part(text: Str, rooms: [Room]) -> Part? {
   :hours(try read_span(text))
 }
 
-spec fn overlaps_longer(hours: [Span], at: Int) -> Bool {
+spec fn runs_into_longer(hours: [Span], at: Int) -> Bool {
   span = hours.get(at) else return false
   any i, other in hours {
-    i != at and other.overlaps(span) and other.length() >= span.length()
+    i != at and other.from <= span.to and span.from <= other.to and other.length() >= span.length()
   }
 }
 
 // A label only covers one span, so in "12-6, break 2-2:15, 4-4:15" the last part reads as hours.
 // What gives it away is that it runs into a longer stretch of work.
 fn may_lack_label(shift: Shift, at: Int) -> Bool {
-  claim if overlaps_longer(shift.hours, at) { result }
+  claim if runs_into_longer(shift.hours, at) { result }
 
   span = shift.hours[at]
-  has_break = not shift.breaks.is_empty()
   for i, other in shift.hours {
     if i == at or other.length() < span.length() { continue }
-    if other.overlaps(span) or (has_break and other.touches(span)) { return true }
+    if other.overlaps(span) or other.touches(span) { return true }
   }
 
+  has_break = not shift.breaks.is_empty()
   shift.visits.any(it => {
     it.span.length() > span.length()
       and it.span.overlaps(span)
@@ -110,7 +110,7 @@ pub fn check_shift(shift: Shift) {
   }
 
   for i, span in shift.hours {
-    invariant every done in 0..i { not overlaps_longer(shift.hours, done) }
+    invariant every done in 0..i { not runs_into_longer(shift.hours, done) }
 
     if may_lack_label(shift, i) { fail ShiftProblem.unlabeled(span) }
   }
@@ -122,9 +122,11 @@ pub fn check_shift(shift: Shift) {
   }
 
   // Such a break is most likely mistyped, and the adult would be counted through the real one.
+  work = shift.working_spans()
   for rest in shift.breaks {
-    is_during_work = shift.working_spans().any(span => span.overlaps(rest))
-    if not is_during_work { fail ShiftProblem.stray_break(rest) }
+    is_during_work = work.any(span => span.overlaps(rest))
+    fills_gap = work.any(span => span.to == rest.from) and work.any(span => span.from == rest.to)
+    if not is_during_work and not fills_gap { fail ShiftProblem.stray_break(rest) }
   }
 }
 

@@ -54,10 +54,19 @@ test "so is an only break, when the shift names its room" {
   expect is_refused_at(each("Maple 12-6, 4-4:15", "Maple 12-4:05, A 4:05-6, 4-4:15"), "4:00–4:15")
 }
 
+test "so are hours that touch, in a shift with no break" {
+  expect is_refused_at("3-4, 4-6", "3:00–4:00")
+}
+
+test "a break between two spans has to fill the gap to the minute" {
+  rest = each("4:01–4:15", "4:00–4:14")
+  expect tidied("12-4, break {rest}, 4:15-6") == "The break at {rest} isn't during this shift."
+}
+
 test "two labeled breaks, a split shift and a visit past its end are accepted" {
   written = each(
     "12:00–6:00, break 2:00–2:15, break 4:00–4:15",
-    "3:00–4:00, 4:00–6:00",
+    "3:00–4:00, 4:01–6:00",
     "3:00–6:00, Maple 5:30–6:30, break 4:00–4:15",
     "3:00–4:00, 5:00–6:00, Maple 3:00–4:00, break 5:15–5:30",
     "5:00–6:00, Maple 2:00–5:00, break 4:00–4:15",
