@@ -26,6 +26,13 @@ test "am, pm and a 24-hour clock are taken at their word" {
   expect read_as("10-12am") == "22:00 24:00"
 }
 
+test "care before school isn't put in the evening" {
+  expect ["6-6:30", "6:30-8", "7:59-9"].all(it => read_as(it) == "needs am or pm")
+  expect ["6:30-8am", "6:30am-8", "06:30-08:00"].all(it => read_as(it) == "6:30 8:00")
+  expect ["5:59-6:30", "8-9", "18:00-18:30"].map(it => read_as(it))
+    == ["17:59 18:30", "8:00 9:00", "18:00 18:30"]
+}
+
 test "a padded afternoon from a spreadsheet doesn't start before dawn" {
   expect read_as("03:00-05:30 PM") == "15:00 17:30"
 }

@@ -92,6 +92,16 @@ test "a labeled break between two spans leaves the room short, as a gap or a vis
   }
 }
 
+test "an evening visit is held until it says pm, and then leaves the usual room short" {
+  set_time_limit(120s)
+  tab = open_with(oak_and_maple([("Kim", "Maple", "3-8")], [("Ann", "Maple", "")]))
+  go_to(tab, "Ann", 2)
+  expect refusal_of(tab, "3-8, Oak 7-7:30")
+    .contains("“7-7:30” could be morning or evening. Add am or pm.")
+  retype(tab, "3-8, Oak 7-7:30pm")
+  expect statuses(tab)[0] == "30 min short"
+}
+
 test "unlabeled breaks that were already saved are pointed out, and mended a day at a time" {
   set_time_limit(120s)
   var sheet =
