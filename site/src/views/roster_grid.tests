@@ -102,6 +102,19 @@ test "an evening visit is held until it says pm, and then leaves the usual room 
   expect statuses(tab)[0] == "30 min short"
 }
 
+test "evening hours that were already saved get no warning, and outlast an edit of their row" {
+  set_time_limit(120s)
+  tab = open_with(oak_and_maple([("Kim", "Maple", "18:00-18:30")], [("Ann", "Maple", "3-6:30")]))
+  expect tab.count(css(".alert")) == 0 and statuses(tab)[0] == "Covered"
+  go_to(tab, "Kim", 1)
+  retype(tab, "8")
+  tab.click("Edit or remove Kim")
+  expect tab.value(role(:field, "Monday")) == "6:00–6:30pm"
+  tab.click("Save")
+  expect not tab.is_visible("Save") and row_of(tab, "Kim") == "Kim|8|Maple|6:00–6:30pm|||||"
+  expect statuses(tab)[0] == "Covered"
+}
+
 test "unlabeled breaks that were already saved are pointed out, and mended a day at a time" {
   set_time_limit(120s)
   var sheet =

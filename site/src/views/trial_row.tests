@@ -1,5 +1,6 @@
 import test_tabs { BrowserTab, css, open_tab }
-import ./driving { row_of, statuses }
+import ../rules/fixtures { oak_and_maple }
+import ./driving { open_with, row_of, statuses }
 
 with test_tabs
 
@@ -31,6 +32,20 @@ test "each day says whether it has a place, and why not" {
 
   tab.type("Waiting child's age", "")
   expect answers_shown(tab)[1] == "Type an age, up to 21." and tab.is_disabled("Enroll")
+}
+
+test "early or late hours get no answer until they say am or pm" {
+  set_time_limit(120s)
+  tab = open_with(oak_and_maple([], [("Ann", "Oak", "3-8|3-8|3-8")]))
+  tab.type("Every day", "6:30-8")
+  tab.type("Trial hours on Tuesday", "6:30-8am")
+  tab.type("Trial hours on Wednesday", "6:30-8pm")
+  expect answers_shown(tab)[..3] == [
+    "“6:30-8” could be morning or evening. Add am or pm.",
+    "No place. Too few adults 6:30am–8:00am",
+    "Has a place",
+  ]
+  expect tab.is_enabled("Enroll for Wed")
 }
 
 test "enrolling takes a name, happens once, and only on the days that have a place" {
