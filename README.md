@@ -11,23 +11,20 @@ Stet. Stet's pages are experimental, and this one has been tried only in Chromiu
 
 ## Open questions for the owner
 
-In the first two, the page can say "Covered" while an adult is away.
+In the first, the page can say "Covered" while an adult is away.
 
 1. **Should a day with a warning hold back its answers?** A saved shift that would now be refused,
    or an adult who has two rows, is counted as it stands. Below the warning, the day can say
    "Covered", offer a waiting child a place, and send that adult as cover in the doubtful minutes.
    It could say "Check shifts" and offer nothing until that's mended.
-2. **Does the program run before 7am, or after 7pm?** Each span is read by itself, so in
-   `3-8, Oak 7-7:30` the visit is in the morning, shown with "am", and the adult counts in her usual
-   room all evening. Likewise `6:30-8` is in the evening. Such starts could require an am or a pm.
-3. **Can an older age have a stricter ratio?** The youngest child's ratio would then leave an older
+2. **Can an older age have a stricter ratio?** The youngest child's ratio would then leave an older
    one short, so such a table is refused. The strictest ratio present could apply instead.
-4. **Should unfinished typing be kept?** Escape or a reload drops an open form or cell, and leaving
+3. **Should unfinished typing be kept?** Escape or a reload drops an open form or cell, and leaving
    a cell drops hours that can't be read, with a notice. The page could ask first.
-5. **Should a damaged saved sheet be offered as a download?** The page says that it can't be read,
+4. **Should a damaged saved sheet be offered as a download?** The page says that it can't be read,
    and shows the sample. The first edit moves it to the storage key `sheet.unread`, which nothing on
    the page opens.
-6. **Should a printout always list every child?** It follows the search and the room filter, and
+5. **Should a printout always list every child?** It follows the search and the room filter, and
    doesn't say so.
 
 ## Using it
@@ -102,9 +99,13 @@ These are checked as the page runs:
 ## Where the brief was silent
 
 - A pickup at 5:00 counts through 4:59, and so does a shift that ends then.
-- A start from 7 to 11:59 is in the morning, and any other in the afternoon, unless it says am or pm
-  or is on a 24-hour clock. A leading zero means that clock, unless the span says am or pm. Morning
-  times always show "am". Hours can't run past midnight.
+- A span that starts from 6:00 to 7:59 is refused, unless one end says am or pm or is on a 24-hour
+  clock. A leading zero means that clock, unless the span says am or pm.
+- Any other span that doesn't say is in the morning if it starts from 8 to 11:59, and otherwise in
+  the afternoon. Each is read by itself, so **a start before 6am or from 8pm on has to say so, and
+  the page doesn't ask:** in `3-9, Oak 8-8:30` the visit is at 8am.
+- Morning times always show "am", and spans that start from 6pm on show "pm". Hours can't run past
+  midnight.
 - A shift that names two rooms for one minute is refused, and so is a break outside its shift. A
   break may start just as one span of work ends, if it ends just as another starts, as in
   `12-4, break 4-4:15, 4:15-6`. A visit is work too.

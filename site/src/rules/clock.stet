@@ -1,5 +1,5 @@
 // Times as people type and read them. Nobody at an after-school program writes "pm", so a bare
-// start from 12 to 6:59 is in the afternoon, and a bare end is the first such time after its start.
+// start from 12 to 5:59 is in the afternoon, and a bare end is the first such time after its start.
 import unicode
 import ./spans { Span, minutes_in_day }
 
@@ -9,6 +9,13 @@ const evening = earliest_bare_start + noon
 
 // `bare` counts from either midnight or noon, and the other end of the span decides which.
 type Time = exact(Int) | bare(Int)
+
+// Care before school and a late evening both start in these hours.
+fn could_be_either_half(start: Int) -> Bool { 6 * 60 <= start % noon < 8 * 60 }
+
+pub type NeedsAmOrPm { typed: Text }
+
+pub fn NeedsAmOrPm.message(self) -> Text { "“{@typed}” could be morning or evening. Add am or pm." }
 
 // Reads "3", "3:05", "3.05" or "305".
 fn read_digits(text: Str) -> (Int, Int)? {
@@ -55,7 +62,8 @@ fn span_between(start: Time, end: Time) -> Span? {
   if 0 <= from < to <= minutes_in_day { Span { from, to } } else { none }
 }
 
-// Reads a span such as "3-5:30", "7am to 8:15" or "15:00–17:30".
+// Reads a span such as "3-5:30", "7am to 8:15" or "15:00–17:30". It returns none if the text isn't
+// a span, and fails if it's one such as "6:30-8", which doesn't say when it is.
 pub fn read_span(text: Str) -> Span? {
   var plain = unicode.words(text).join(" ").lower_ascii()
   for (spelling, usual) in [("–", "-"), ("—", "-"), ("to", "-"), (".m.", "m")] {
@@ -64,7 +72,13 @@ pub fn read_span(text: Str) -> Span? {
 
   (start, some(end)) = plain.cut('-') else return none
   says_am_or_pm = plain.has('a') or plain.has('p')
-  span_between(try read_time(start.trim(), says_am_or_pm), try read_time(end.trim(), says_am_or_pm))
+  from = try read_time(start.trim(), says_am_or_pm)
+  to = try read_time(end.trim(), says_am_or_pm)
+  if from is :bare(time) and to is :bare(_) and could_be_either_half(time) {
+    fail NeedsAmOrPm { typed: text.trim() }
+  }
+
+  span_between(from, to)
 }
 
 // Returns what's between the commas of a cell. A day off has nothing.
@@ -93,8 +107,9 @@ pub fn time_text(minute: Int) -> Text {
 fn digits_of(minute: Int) -> Text { "{(minute / 60 + 11) % 12 + 1}:{(minute % 60).zero_pad(2)}" }
 
 pub fn span_text(span: Span) -> Text {
-  crosses_noon = span.from < noon <= span.to < evening
-  "{time_text(span.from)}–{time_text(span.to)}{if crosses_noon { "pm" } else { "" }}"
+  has_bare_end = noon <= span.to < evening
+  needs_pm = has_bare_end and (span.from < noon or could_be_either_half(span.from))
+  "{time_text(span.from)}–{time_text(span.to)}{if needs_pm { "pm" } else { "" }}"
 }
 
 pub fn hours_text(hours: [Span]) -> Text { hours.map(span_text).join(", ") }

@@ -1,16 +1,17 @@
 // Writes what was read on a 24-hour clock, without the code under test.
 fn read_as(text: Str) -> Text {
-  span = read_span(text) else return "refused"
+  found = read_span(text) catch _ { return "needs am or pm" }
+  span = found else return "refused"
   [span.from, span.to].map(it => "{it / 60}:{(it % 60).zero_pad(2)}").join(" ")
 }
 
-test "bare times are after school, unless they start from 7 to 11" {
+test "bare times are after school, unless they start from 8 to 11" {
   expect read_as("3-5:30") == "15:00 17:30"
   expect read_as(" 2.45 TO 6 ") == "14:45 18:00"
   expect read_as("315–530") == "15:15 17:30"
   expect read_as("12-7") == "12:00 19:00"
-  expect read_as("6:59-8") == "18:59 20:00"
-  expect read_as("7-8:15") == "7:00 8:15"
+  expect read_as("5:59-8") == "17:59 20:00"
+  expect read_as("8-8:15") == "8:00 8:15"
   expect read_as("11:30-6") == "11:30 18:00"
   expect read_as("9-12") == "9:00 12:00"
 }
@@ -23,11 +24,15 @@ test "am, pm and a 24-hour clock are taken at their word" {
   expect read_as("3:00 PM — 5:30 PM") == "15:00 17:30"
   expect read_as("15:00-1730") == "15:00 17:30"
   expect read_as("06:30-08:00") == "6:30 8:00"
+  expect read_as("6:30-08:00") == "6:30 8:00" and read_as("7-19:30") == "19:00 19:30"
+  expect read_as("07-8") == "7:00 8:00" and read_as("18:30-8") == "18:30 20:00"
   expect read_as("10-12am") == "22:00 24:00"
 }
 
 test "care before school isn't put in the evening" {
-  expect ["6-6:30", "6:30-8", "7:59-9"].all(it => read_as(it) == "needs am or pm")
+  expect ["6-6:30", "6:30-8", "6:59-8", "7-8:15", "7:59-9"].all(
+    it => read_as(it) == "needs am or pm"
+  )
   expect ["6:30-8am", "6:30am-8", "06:30-08:00"].all(it => read_as(it) == "6:30 8:00")
   expect ["5:59-6:30", "8-9", "18:00-18:30"].map(it => read_as(it))
     == ["17:59 18:30", "8:00 9:00", "18:00 18:30"]

@@ -51,8 +51,8 @@ fn read_room(text: Str, rooms: [Room]) -> Id {
 }
 
 pub fn read_day(text: Str) -> List<Span> {
-  read_hours(text)
-    else fail Mistake { message: "“{text}” isn't an arrival and a later pickup, like 3-5:30." }
+  hours = read_hours(text) catch unclear { fail Mistake { message: unclear.message() } }
+  hours else fail Mistake { message: "“{text}” isn't an arrival and a later pickup, like 3-5:30." }
 }
 
 pub fn read_workday(text: Str, rooms: [Room]) -> Shift {
@@ -79,7 +79,9 @@ spec fn is_child_as_typed(child: Child, entry: Entry, rooms: [Room]) -> Bool {
   child.id == (entry.id else child.id)
     and entry.age.trim().to_int() == child.age
     and room_named(rooms, entry.room)?.id == child.room
-    and every day in 0..5 { read_hours(entry.days[day]) == child.week[day] }
+    and every day in 0..5 {
+      read_hours(entry.days[day]) returns hours and hours == child.week[day]
+    }
 }
 
 pub fn read_child(entry: Entry, sheet: Sheet) -> Child {

@@ -1,15 +1,21 @@
 // A shift as it's typed in a cell, such as "2:30-6, Oak 3-3:30, break 4-4:15".
-import ./clock { parts_of, read_span, span_text }
+import ./clock { NeedsAmOrPm, parts_of, read_span, span_text }
 import ./people { Shift, Visit }
 import ./rooms { Room, name_key, room_name, room_named }
 import ./spans { Span, is_within }
 
-pub type ShiftProblem = unreadable(Text) | two_rooms(Span) | stray_break(Span) | unlabeled(Span)
+pub type ShiftProblem =
+  | unreadable(Text)
+  | unclear(NeedsAmOrPm)
+  | two_rooms(Span)
+  | stray_break(Span)
+  | unlabeled(Span)
 
 pub fn ShiftProblem.message(self) -> Text {
   match self {
     :unreadable(part) =>
       "“{part}” isn't hours like 2:30-6, “break 4-4:15”, or a room and its hours."
+    :unclear(span) => span.message()
     :two_rooms(span) => "Nobody can be in two rooms at once, and {span_text(span)} is booked twice."
     :stray_break(span) => "The break at {span_text(span)} isn't during this shift."
     :unlabeled(span) => "{span_text(span)} runs into the rest of this shift. Give it its own “break” or room, or join the hours."
@@ -18,10 +24,11 @@ pub fn ShiftProblem.message(self) -> Text {
 
 type Part = hours(Span) | visit(Visit) | rest(Span)
 
+// The label is read first, or "7-8 pm" would be refused while "pm" was being tried as its label.
 fn labeled_part(label: Str, hours: Str, rooms: [Room]) -> Part? {
-  span = try read_span(hours)
-  if name_key(label) == "break" { return :rest(span) }
-  :visit(Visit { room: (try room_named(rooms, label)).id, span })
+  if name_key(label) == "break" { return :rest(try read_span(hours)) }
+  room = try room_named(rooms, label)
+  :visit(Visit { room: room.id, span: try read_span(hours) })
 }
 
 // A room's name may have spaces and digits, and may come before or after its hours, so each place
@@ -141,7 +148,9 @@ spec fn has_part(shift: Shift, part: Part?) -> Bool {
 
 pub spec fn has_parts_of(shift: Shift, text: Str, rooms: [Room]) -> Bool {
   shift.hours.size + shift.visits.size + shift.breaks.size == parts_of(text).size
-    and every part in parts_of(text) { has_part(shift, read_part(part, rooms)) }
+    and every part in parts_of(text) {
+      read_part(part, rooms) returns found and has_part(shift, found)
+    }
 }
 
 pub fn read_shift(text: Str, rooms: [Room]) -> Shift {
@@ -156,7 +165,8 @@ pub fn read_shift(text: Str, rooms: [Room]) -> Shift {
 
   var shift = Shift {}
   for part in parts_of(text) {
-    match read_part(part, rooms) else fail ShiftProblem.unreadable(part) {
+    found = read_part(part, rooms) catch span { fail ShiftProblem.unclear(span) }
+    match found else fail ShiftProblem.unreadable(part) {
       :hours(span) => shift.hours.push(span)
       :visit(visit) => shift.visits.push(visit)
       :rest(span) => shift.breaks.push(span)

@@ -26,7 +26,8 @@ test "a mistake is explained" {
   expect tidied("3-6, Gym 4-5").starts_with("“Gym 4-5” isn't hours")
   expect tidied("Maple 3-4:01, A 4-6")
     == "Nobody can be in two rooms at once, and 4:00–4:01 is booked twice."
-  expect tidied("3-8, break 7-7:15") == "The break at 7:00am–7:15am isn't during this shift."
+  expect tidied("3-9, break 8-8:15") == "The break at 8:00am–8:15am isn't during this shift."
+  expect tidied("3-8, break 7-7:15") == "“7-7:15” could be morning or evening. Add am or pm."
 }
 
 fn is_refused_at(text: Str, hours: Str) -> Bool {

@@ -13,7 +13,8 @@ import ../store
 type Answer = unasked(hint: Text) | fits | does_not_fit(verdict: Verdict, other_rooms: List<Text>)
 
 fn answer_for(plan: DayPlan, position: Int, typed_age: Str, typed_hours: Str) -> Answer {
-  hours = read_hours(typed_hours) else return :unasked("Type hours like 3-5:30.")
+  found = read_hours(typed_hours) catch unclear { return :unasked(unclear.message()) }
+  hours = found else return :unasked("Type hours like 3-5:30.")
   if hours.is_empty() { return :unasked("Not this day.") }
   age = read_age(typed_age) catch _ { return :unasked("Type an age, up to 21.") }
 
