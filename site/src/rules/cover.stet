@@ -1,4 +1,5 @@
 // Mending a shortage with an adult whom another room can spare.
+import ./doubt { is_in_doubt }
 import ./people { Adult, Visit }
 import ./rooms { Id, has_room }
 import ./sheet { Sheet }
@@ -43,6 +44,7 @@ pub fn spare_adult(sheet: Sheet, day: Weekday, visit: Visit) -> Adult? {
     sheet.staff.has(adult) and is_spare(sheet, adult, day, visit)
   }
 
+  claim if is_in_doubt(sheet.staff, day) { result is none }
   claim if result is none {
     every adult in sheet.staff { not is_spare(sheet, adult, day, visit) }
   }

@@ -1,5 +1,6 @@
 // When one room can move in with another, children and adults alike, for the rest of the day.
 import ./coverage { RoomDay, room_day, room_days }
+import ./doubt { is_in_doubt }
 import ./people { Adult }
 import ./ratios { Ratios }
 import ./rooms { Id, Room }
@@ -19,11 +20,14 @@ pub type DayPlan {
   pub readonly ratios: Ratios,
   pub readonly rooms: List<RoomDay>,
   pub readonly mergers: List<Merger> = [],
+  pub readonly is_in_doubt: Bool,
   day: Weekday,
   sheet: ProofOnly<Sheet>,
 }
   claim @ratios == @sheet.ratios and @rooms.size == @sheet.rooms.size
   claim every i, room in @sheet.rooms { @rooms[i].room == room }
+  claim @is_in_doubt == is_in_doubt(@sheet.staff, @day)
+  claim if @is_in_doubt { @mergers.is_empty() }
   // After any mergers, a room counts just the adults whom `room_of` shows in it.
   claim every room in @rooms { counts_its_adults(room, @sheet, @day, @mergers) }
   // However many rooms move in, a host stays within its capacity and its ratio.
@@ -109,7 +113,13 @@ pub fn DayPlan.new(sheet: Sheet, day: Weekday) -> DayPlan {
   claim result.mergers.is_empty() and result.is_for(sheet, day)
   claim every i, room in sheet.rooms { result.rooms[i] == room_day(sheet, room, day) }
 
-  DayPlan { ratios: sheet.ratios, rooms: room_days(sheet, day), day, sheet: proof_only(sheet) }
+  DayPlan {
+    ratios: sheet.ratios,
+    rooms: room_days(sheet, day),
+    is_in_doubt: is_in_doubt(sheet.staff, day),
+    day,
+    sheet: proof_only(sheet),
+  }
 }
 
 spec fn DayPlan.allows(self, merger: Merger) -> Bool {
@@ -165,6 +175,7 @@ spec fn has_as_early(mergers: [Merger], other: Merger) -> Bool {
 // each fit a room may not fit it together.
 pub fn DayPlan.suggestions(self) -> List<Merger> {
   claim every merger in result { @could_be_next(merger) }
+  claim if @is_in_doubt { result.is_empty() }
 
   // Every pair of rooms that can merge is suggested, at its earliest.
   claim every other: Merger {

@@ -74,7 +74,7 @@ fn is_all_within(span: Span, hours: [Span]) -> Bool {
   every minute in span.from..span.to { is_within(minute, hours) }
 }
 
-spec fn has_gaps_between_hours(shift: Shift) -> Bool {
+pub spec fn has_gaps_between_hours(shift: Shift) -> Bool {
   every i, a in shift.hours {
     every j, b in shift.hours { i == j or a.to < b.from or b.to < a.from }
   }

@@ -1,21 +1,22 @@
 // How a day stands over all of its rooms, as its tab says.
-import ./coverage { RoomDay }
-import ./ratios { Ratios }
+import ./mergers { DayPlan }
 
 pub type Standing = short(minutes: Int) | over_capacity | no_children | covered
 
-pub fn standing_of(rooms: [RoomDay], ratios: Ratios) -> Standing {
-  spec is_short = rooms.any(day => day.is_ever_short(ratios))
-  spec is_crowded = rooms.any(day => day.is_ever_crowded())
-  spec has_children = rooms.any(day => day.minutes.any(tally => tally.children > 0))
+pub fn standing_of(plan: DayPlan) -> Standing {
+  spec is_short = plan.rooms.any(day => day.is_ever_short(plan.ratios))
+  spec is_crowded = plan.rooms.any(day => day.is_ever_crowded())
+  spec has_children = plan.rooms.any(day => day.minutes.any(tally => tally.children > 0))
   claim (result is :short(_)) == is_short
   claim (result is :over_capacity) == (is_crowded and not is_short)
-  claim (result is :covered) == (has_children and not is_short and not is_crowded)
 
-  minutes = rooms.sum(day => day.shortages(ratios).sum(span => span.length()))
+  spec looks_covered = has_children and not is_short and not is_crowded
+  claim (result is :covered) == (looks_covered and not plan.is_in_doubt)
+
+  minutes = plan.rooms.sum(day => day.shortages(plan.ratios).sum(span => span.length()))
   if minutes > 0 { return :short(minutes) }
-  if rooms.any(day => not day.overflows().is_empty()) { return :over_capacity }
-  if rooms.any(day => day.minutes.any(tally => tally.children > 0)) {
+  if plan.rooms.any(day => not day.overflows().is_empty()) { return :over_capacity }
+  if plan.rooms.any(day => day.minutes.any(tally => tally.children > 0)) {
     :covered
   } else {
     :no_children

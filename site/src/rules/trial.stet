@@ -1,5 +1,9 @@
 // Whether a room could take one more child, with the adults that it already has.
+import ./clock { read_hours }
 import ./coverage { RoomDay, room_day }
+import ./doubt { is_in_doubt }
+import ./entries { read_age }
+import ./mergers { DayPlan }
 import ./people { Child }
 import ./ratios { Age, Ratios }
 import ./rooms { Room, has_room }
@@ -37,6 +41,25 @@ pub fn try_child(day: RoomDay, ratios: Ratios, age: Age, hours: [Span]) -> Verdi
   })
 
   Verdict { full: stretches(is_full), short: stretches(is_short) }
+}
+
+pub type Answer =
+  | unasked(hint: Text)
+  | fits
+  | does_not_fit(verdict: Verdict, other_rooms: List<Text>)
+
+pub fn answer_for(plan: DayPlan, position: Int, typed_age: Str, typed_hours: Str) -> Answer {
+  claim if plan.is_in_doubt { result is not :fits | :does_not_fit(_, _) }
+
+  found = read_hours(typed_hours) catch unclear { return :unasked(unclear.message()) }
+  hours = found else return :unasked("Type hours like 3-5:30.")
+  if hours.is_empty() { return :unasked("Not this day.") }
+  age = read_age(typed_age) catch _ { return :unasked("Type an age, up to 21.") }
+
+  verdict = try_child(plan.rooms[position], plan.ratios, age, hours)
+  if verdict.fits() { return :fits }
+  others = plan.rooms.filter(day => try_child(day, plan.ratios, age, hours).fits())
+  :does_not_fit(verdict, others.map(day => Text(day.room.name)))
 }
 
 // A family that's offered a day gets one: once the child is enrolled, her room is neither short
@@ -98,6 +121,12 @@ pub fn enroll(edit sheet: Sheet, waiting: Child) {
   claim every room in sheet.rooms {
     if room.id == waiting.room {
       sheet.children == old sheet.children + [offer_for(old sheet, room, waiting)]
+    }
+  }
+
+  claim every day: Weekday {
+    if succeeds and is_in_doubt(sheet.staff, day) {
+      sheet.children.last() is some(enrolled) and enrolled.week[Int(day)].is_empty()
     }
   }
 

@@ -1,5 +1,6 @@
 import test_tabs { css, open_tab }
-import ../rules/fixtures { sheet_of }
+import ../rules/fixtures { add_unchecked_hours, pm, sheet_of }
+import ../rules/spans { Span }
 import ./driving { open_with, save_in_other_tab, show_day, statuses }
 
 with test_tabs
@@ -91,11 +92,14 @@ test "however a previewed merger lapses, only a click brings it back, and the ot
   children = [(9, "Red", "3-6"), (9, "Blue", "3-6"), (9, "Green", "3-6")]
   staff = [("Ann", "Blue", "3-6"), ("Bea", "Blue", "3-6")]
   (red, green) = ("Red joins Blue at 3:00", "Green joins Blue at 3:00")
+  var in_doubt = sheet_of(children, staff)
+  add_unchecked_hours(edit in_doubt, :monday, Span { from: pm(4, 0), to: pm(4, 15) })
   lapses = [
     (sheet_of(children[1..], staff), "Preview: {green}"),
     (sheet_of(children[..2], staff), "Preview: {red}"),
     (sheet_of(children + List.filled(5, children[1]), staff), ""),
     (sheet_of(children, []), ""),
+    (in_doubt, ""),
   ]
   tab = open_with(sheet_of(children, staff))
   for (changed, left) in lapses {

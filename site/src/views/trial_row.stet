@@ -1,28 +1,13 @@
 // A row for a waiting child, with an answer under each day.
 import icons { Icon }
 import widgets/toasts
-import ../rules/clock { hours_text, read_hours }
-import ../rules/entries { Entry, Mistake, read_age, read_child }
-import ../rules/mergers { DayPlan }
+import ../rules/clock { hours_text }
+import ../rules/entries { Entry, Mistake, read_child }
 import ../rules/rooms { Id }
 import ../rules/sheet { Sheet }
 import ../rules/spans { Weekday, Weekly }
-import ../rules/trial { Verdict, enroll, try_child }
+import ../rules/trial { Answer, answer_for, enroll }
 import ../store
-
-type Answer = unasked(hint: Text) | fits | does_not_fit(verdict: Verdict, other_rooms: List<Text>)
-
-fn answer_for(plan: DayPlan, position: Int, typed_age: Str, typed_hours: Str) -> Answer {
-  found = read_hours(typed_hours) catch unclear { return :unasked(unclear.message()) }
-  hours = found else return :unasked("Type hours like 3-5:30.")
-  if hours.is_empty() { return :unasked("Not this day.") }
-  age = read_age(typed_age) catch _ { return :unasked("Type an age, up to 21.") }
-
-  verdict = try_child(plan.rooms[position], plan.ratios, age, hours)
-  if verdict.fits() { return :fits }
-  others = plan.rooms.filter(day => try_child(day, plan.ratios, age, hours).fits())
-  :does_not_fit(verdict, others.map(day => Text(day.room.name)))
-}
 
 var name = ""
 var typed_years = "4"

@@ -30,7 +30,7 @@ view DaySummary(day: Weekday, plan: DayPlan, axis: Span) {
   live shortages = plan.rooms.map(room => room.shortages(plan.ratios))
   live overflows = plan.rooms.map(room => room.overflows())
   live in_use = plan.rooms.map(room => room.stretches_where(tally => tally.children > 0))
-  live standing = standing_of(plan.rooms, plan.ratios)
+  live standing = standing_of(plan)
 
   <span class="heading">
     <strong class="wide-only">{day.label}</strong>
