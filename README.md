@@ -11,20 +11,14 @@ Stet. Stet's pages are experimental, and this one has been tried only in Chromiu
 
 ## Open questions for the owner
 
-In the first, the page can say "Covered" while an adult is away.
-
-1. **Should a day with a warning hold back its answers?** A saved shift that would now be refused,
-   or an adult who has two rows, is counted as it stands. Below the warning, the day can say
-   "Covered", offer a waiting child a place, and send that adult as cover in the doubtful minutes.
-   It could say "Check shifts" and offer nothing until that's mended.
-2. **Can an older age have a stricter ratio?** The youngest child's ratio would then leave an older
+1. **Can an older age have a stricter ratio?** The youngest child's ratio would then leave an older
    one short, so such a table is refused. The strictest ratio present could apply instead.
-3. **Should unfinished typing be kept?** Escape or a reload drops an open form or cell, and leaving
+2. **Should unfinished typing be kept?** Escape or a reload drops an open form or cell, and leaving
    a cell drops hours that can't be read, with a notice. The page could ask first.
-4. **Should a damaged saved sheet be offered as a download?** The page says that it can't be read,
+3. **Should a damaged saved sheet be offered as a download?** The page says that it can't be read,
    and shows the sample. The first edit moves it to the storage key `sheet.unread`, which nothing on
    the page opens.
-5. **Should a printout always list every child?** It follows the search and the room filter, and
+4. **Should a printout always list every child?** It follows the search and the room filter, and
    doesn't say so.
 
 ## Using it
@@ -61,11 +55,16 @@ proofs start from times that have been read, and stop at the values that the vie
 - **Even a one-minute shortage is found.** A minute is in an uncovered stretch exactly when the room
   is short then. At any other minute, the room also meets the ratio for each child's own age.
 - **The red bars cover just the uncovered stretches,** with one for each missing adult, and the
-  timeline takes in every child's hours. A day is "Covered" exactly when it has children, and no
-  room is ever short or over its capacity.
+  timeline takes in every child's hours. A day is "Covered" exactly when it has children, no room
+  is ever short or over its capacity, and it isn't in doubt.
+- **A day in doubt is never "Covered", and offers no place, cover or merger.** None can be
+  previewed, and nobody is enrolled for it. A day is in doubt when one of its saved shifts would be
+  refused, or two rows with the same adult's name both work that day. On any other day, no two such
+  rows are on duty at once.
 - **A suggested merger never exceeds the room's capacity,** or leaves it short of adults, at any
-  minute until midnight. That still holds when one merger follows another. Every pair of rooms that
-  can merge is suggested, at its earliest time that isn't before the last previewed merger.
+  minute until midnight. That still holds when one merger follows another. Unless the day is in
+  doubt, every pair of rooms that can merge is suggested, at its earliest time that isn't before the
+  last previewed merger.
 - **A preview moves everybody from the merger's minute on, and changes nothing before it.** Nobody
   is lost or counted twice. After any mergers, a room counts as many adults as are placed in it.
 - **The trial row's verdict is exact.** It has just the minutes at which the room would be too full
@@ -74,8 +73,8 @@ proofs start from times that have been read, and stop at the values that the vie
 - **Adding, editing, pasting or removing people changes nobody else,** and nor does changing the
   rooms and ratios. Somebody new never takes an id that's in use.
 - **Cover gives the short room one more adult for the whole stretch, and makes no room short.**
-  Nobody's breaks or time on duty change. It's offered whenever an adult is in their usual room
-  throughout, isn't booked there by name, and can be spared.
+  Nobody's breaks or time on duty change. Unless the day is in doubt, it's offered whenever an adult
+  is in their usual room throughout, isn't booked there by name, and can be spared.
 
 These are only tested:
 
@@ -117,6 +116,8 @@ These are checked as the page runs:
   apostrophe or hyphen.
 - A saved sheet or a file still opens if it has a shift that would be refused, or two names that
   differ in such marks. It's counted as it stands, under a warning that stays until it's mended.
+- A day in doubt says "Check shifts" in place of "Covered", and so does the trial row if the child
+  has hours that day. Shortages and crowded rooms still show, though there may be more shortages.
 - A merger moves the children and the adults, and starts while both rooms have children. The
   suggestions are alternatives. A preview isn't saved, and the day tabs and trial row ignore it.
   If an edit rules out a previewed merger, it stays out until it's previewed again.

@@ -45,10 +45,11 @@ pub fn spare_adult(sheet: Sheet, day: Weekday, visit: Visit) -> Adult? {
   }
 
   claim if is_in_doubt(sheet.staff, day) { result is none }
-  claim if result is none {
+  claim if result is none and not is_in_doubt(sheet.staff, day) {
     every adult in sheet.staff { not is_spare(sheet, adult, day, visit) }
   }
 
+  if is_in_doubt(sheet.staff, day) { return none }
   sheet.staff.first_where(adult => can_spare(sheet, adult, day, visit))
 }
 

@@ -1,5 +1,5 @@
 import ./entries { adult_entry, staff_warnings }
-import ./fixtures { pm, sheet_of }
+import ./fixtures { add_unchecked_hours, pm, sheet_of }
 import ./spans { Span }
 
 const gap = Visit { room: 1, span: Span { from: pm(4, 0), to: pm(4, 15) } }
@@ -45,4 +45,11 @@ test "cover that runs up to another part of a shift leaves one that could have b
   booked = copy sheet.staff[0].week[0].visits
   send_cover(edit sheet, :monday, gap)
   expect sheet.staff[0].week[0].visits == booked + [gap] and staff_warnings(sheet) == []
+}
+
+test "nobody is sent across two parts of a saved shift, since one may be a break" {
+  var sheet = sheet_of([], [("Ann", "Blue", "3-4:10")])
+  add_unchecked_hours(edit sheet, :monday, Span { from: pm(4, 10), to: pm(4, 20) })
+  send_cover(edit sheet, :monday, gap)
+  expect sheet.staff[0].week[0].visits == []
 }

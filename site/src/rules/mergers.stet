@@ -123,7 +123,8 @@ pub fn DayPlan.new(sheet: Sheet, day: Weekday) -> DayPlan {
 }
 
 spec fn DayPlan.allows(self, merger: Merger) -> Bool {
-  merger.guest < @rooms.size
+  not @is_in_doubt
+    and merger.guest < @rooms.size
     and merger.host < @rooms.size
     and merger.guest != merger.host
     and can_merge_at(@rooms[merger.guest], @rooms[merger.host], @ratios, merger.from)
@@ -145,7 +146,7 @@ fn DayPlan.next_merger(self, guest: Size, host: Size) -> Merger? {
     }
   }
 
-  if guest == host { return none }
+  if @is_in_doubt or guest == host { return none }
   not_before = @mergers.last()?.from else 0
   from = try earliest_merge(try @rooms.get(guest), try @rooms.get(host), @ratios, not_before)
   Merger { guest, host, from }

@@ -29,9 +29,11 @@ pub fn name_key(name: Str) -> Text {
 // Names also read alike if they differ only as keyboards and web pages make them differ.
 pub fn read_alike(a: Str, b: Str) -> Bool { reading_key(a) == reading_key(b) }
 
-pub fn reading_key(name: Str) -> Text {
+pub fn reading_key(name: Str) -> Text { plain_spelling(name_key(name)) }
+
+fn plain_spelling(name: Str) -> Text {
   var plain = ""
-  for letter in name_key(name).chars {
+  for letter in name.chars {
     match letter {
       '’' | '‘' | 'ʼ' => plain.add("'")
       '\u{2010}'..='\u{2014}' => plain.add("-")

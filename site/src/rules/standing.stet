@@ -1,7 +1,7 @@
 // How a day stands over all of its rooms, as its tab says.
 import ./mergers { DayPlan }
 
-pub type Standing = short(minutes: Int) | over_capacity | no_children | covered
+pub type Standing = short(minutes: Int) | over_capacity | no_children | in_doubt | covered
 
 pub fn standing_of(plan: DayPlan) -> Standing {
   spec is_short = plan.rooms.any(day => day.is_ever_short(plan.ratios))
@@ -12,12 +12,13 @@ pub fn standing_of(plan: DayPlan) -> Standing {
 
   spec looks_covered = has_children and not is_short and not is_crowded
   claim (result is :covered) == (looks_covered and not plan.is_in_doubt)
+  claim (result is :in_doubt) == (looks_covered and plan.is_in_doubt)
 
   minutes = plan.rooms.sum(day => day.shortages(plan.ratios).sum(span => span.length()))
   if minutes > 0 { return :short(minutes) }
   if plan.rooms.any(day => not day.overflows().is_empty()) { return :over_capacity }
   if plan.rooms.any(day => day.minutes.any(tally => tally.children > 0)) {
-    :covered
+    if plan.is_in_doubt { :in_doubt } else { :covered }
   } else {
     :no_children
   }

@@ -45,15 +45,18 @@ pub fn try_child(day: RoomDay, ratios: Ratios, age: Age, hours: [Span]) -> Verdi
 
 pub type Answer =
   | unasked(hint: Text)
+  | in_doubt
   | fits
   | does_not_fit(verdict: Verdict, other_rooms: List<Text>)
 
 pub fn answer_for(plan: DayPlan, position: Int, typed_age: Str, typed_hours: Str) -> Answer {
   claim if plan.is_in_doubt { result is not :fits | :does_not_fit(_, _) }
+  claim if result is :in_doubt { plan.is_in_doubt }
 
   found = read_hours(typed_hours) catch unclear { return :unasked(unclear.message()) }
   hours = found else return :unasked("Type hours like 3-5:30.")
   if hours.is_empty() { return :unasked("Not this day.") }
+  if plan.is_in_doubt { return :in_doubt }
   age = read_age(typed_age) catch _ { return :unasked("Type an age, up to 21.") }
 
   verdict = try_child(plan.rooms[position], plan.ratios, age, hours)
@@ -81,7 +84,7 @@ pub proof fn an_offer_holds(
 }
 
 fn has_place(sheet: Sheet, room: Room, waiting: Child, day: Weekday) -> Bool {
-  claim result == every minute in 0..minutes_in_day {
+  spec fits = every minute in 0..minutes_in_day {
     tally = tally_at(sheet, room.id, day, minute)
     limit = tally.adults * sheet.ratios.per_adult(min(tally.youngest, waiting.age))
     if is_within(minute, waiting.week[Int(day)]) {
@@ -89,6 +92,9 @@ fn has_place(sheet: Sheet, room: Room, waiting: Child, day: Weekday) -> Bool {
     }
   }
 
+  claim result == (fits and not is_in_doubt(sheet.staff, day))
+
+  if is_in_doubt(sheet.staff, day) { return false }
   try_child(room_day(sheet, room, day), sheet.ratios, waiting.age, waiting.week[Int(day)]).fits()
 }
 

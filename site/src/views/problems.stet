@@ -18,7 +18,17 @@ pub view Problems() {
       <p class="hint">"With the rooms merged as in the preview:"</p>
     }
     if @shortages.all(spans => spans.is_empty()) {
-      <p class="hint">"None. Every room has its adults at every minute."</p>
+      <p class="hint">
+        if shown.plan.is_in_doubt {
+          "Some may not show until {shown.day.label}'s shifts are mended. See the warning above."
+        } else {
+          "None. Every room has its adults at every minute."
+        }
+      </p>
+    } else if shown.plan.is_in_doubt {
+      <p class="hint">
+        "No cover is offered until {shown.day.label}'s shifts are mended. See the warning above."
+      </p>
     }
     <ul class="findings">
       for i, day in shown.plan.rooms key day.room.id {

@@ -27,6 +27,8 @@ pub view Suggestions() {
     <h2>"Rooms that could merge"</h2>
     <p class="hint">
       match @offered.size {
+        0
+          if shown.plan.is_in_doubt => "No merger is suggested until {shown.day.label}'s shifts are mended. See the warning above."
         0 => "No {if shown.is_preview { "more" } else { "two" }} rooms can share for the rest of the day."
         1 => "For the rest of the day, with their adults."
         else => "These are alternatives, each for the rest of the day. Preview one to see what could follow it."

@@ -25,6 +25,7 @@ input, select { width: 100%; min-width: 0; }
 }
 
 .yes { background: var(--success-soft); color: var(--success); }
+.in-doubt { background: var(--warning-soft); color: var(--warning); }
 .no { background: var(--destructive-soft); }
 .no .outcome { color: var(--destructive); }
 

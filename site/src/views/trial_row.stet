@@ -110,9 +110,15 @@ view WaitingChild() {
 }
 
 view DayAnswer(answer: Answer) {
-  <div class="answer" class.yes={answer is :fits} class.no={answer is :does_not_fit(_, _)}>
+  <div
+    class="answer"
+    class.in-doubt={answer is :in_doubt}
+    class.yes={answer is :fits}
+    class.no={answer is :does_not_fit(_, _)}
+  >
     match answer {
       :unasked(hint) => <p>{hint}</p>
+      :in_doubt => <p class="outcome"><Icon name={icons.triangle_alert}/>"Check shifts"</p>
       :fits => <p class="outcome"><Icon name={icons.check}/>"Has a place"</p>
       :does_not_fit(verdict, other_rooms) => {
         <p class="outcome"><Icon name={icons.x}/>"No place"</p>

@@ -39,6 +39,7 @@ view DaySummary(day: Weekday, plan: DayPlan, axis: Span) {
       :short(minutes) => <span class="day-status danger">"{length_text(minutes)} short"</span>
       :over_capacity => <span class="day-status warning">"Over capacity"</span>
       :no_children => <span class="day-status muted">"No children"</span>
+      :in_doubt => <span class="day-status warning">"Check shifts"</span>
       :covered => <span class="day-status success">"Covered"</span>
     }
   </span>
