@@ -264,3 +264,11 @@ test "the grid reports a change just when the sheet has changed, and its other n
 
   expect tab.is_visible("Age: This isn't in the right format.")
 }
+
+test "a printout of a search says that it leaves children out" {
+  set_time_limit(120s)
+  tab = open_tab("/")
+  tab.type("Find a child", "Ivy")
+  tab.set_printing(true)
+  expect tab.is_visible("Showing 1 of 34 children")
+}
