@@ -272,3 +272,33 @@ test "a printout of a search says that it leaves children out" {
   tab.set_printing(true)
   expect tab.is_visible("Showing 1 of 34 children")
 }
+
+fn toggle_filter(tab: BrowserTab, room: Str) {
+  tab.click("Filter by Room")
+  tab.click(role(:checkbox, room))
+  tab.press("escape")
+}
+
+// How many children the grid lists, and what it says above them.
+fn listing(tab: BrowserTab) -> (Int, Text) {
+  (tab.count(css(".children .room-name")), tab.texts(css(".showing")).join(""))
+}
+
+test "on screen and on paper, the list is either whole or says how much of it there is" {
+  set_time_limit(120s)
+  tab = open_tab("/")
+
+  // Each room joins those that are already in the filter.
+  for (search, room, listed) in [
+    ("", "", 34), ("Ivy", "", 1), ("zzz", "", 0), ("a", "", 34), ("", "Acorn", 9), ("2:30", "", 2),
+    ("", "Oak", 23), ("", "Maple", 34),
+  ] {
+    tab.type("Find a child", search)
+    if not room.is_empty() { toggle_filter(tab, room) }
+    notice = if listed == 34 { "" } else { "Showing {listed} of 34 children" }
+    for is_printing in [true, false] {
+      tab.set_printing(is_printing)
+      expect listing(tab) == (listed, notice)
+    }
+  }
+}
