@@ -18,8 +18,6 @@ Stet. Stet's pages are experimental, and this one has been tried only in Chromiu
 3. **Should a damaged saved sheet be offered as a download?** The page says that it can't be read,
    and shows the sample. The first edit moves it to the storage key `sheet.unread`, which nothing on
    the page opens.
-4. **Should a printout always list every child?** It follows the search and the room filter, and
-   doesn't say so.
 
 ## Using it
 
@@ -35,6 +33,8 @@ your rooms and ratios.
 - **Try a waiting child** to see which days have a place, and enroll her for those.
 
 The sheet is saved in this browser alone. The Sheet menu prints it, and downloads or opens a copy.
+A printout follows the search and the room filter. While they hide anyone, a line above the list
+says so, on screen and on paper: "Showing 9 of 34 children".
 
 ## The rules, and what's proved
 

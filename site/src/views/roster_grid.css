@@ -1,4 +1,5 @@
 .roster { margin-top: 0.6rem; padding-bottom: 0.4rem; }
+.showing { margin: 0 0 0.5rem; font-size: 0.85rem; font-weight: 600; break-after: avoid; }
 .room-name { color: var(--room); font-weight: 600; }
 .part { display: block; font-size: 0.85rem; line-height: 1.35; font-variant-numeric: tabular-nums; }
 

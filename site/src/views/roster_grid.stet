@@ -100,6 +100,11 @@ pub view RosterGrid(roster: Roster, children: view()) {
         </button>
       </div>
     </header>
+    if @table.total is some(listed) and listed < @lines.size {
+      <p class="showing" role="status">
+        "Showing {listed.with_commas()} of {@lines.size.with_noun("child", "children")}"
+      </p>
+    }
     <grid.Grid
       table={@table}
       cursor={@cursor}

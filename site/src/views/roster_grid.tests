@@ -274,7 +274,7 @@ test "a printout of a search says that it leaves children out" {
 }
 
 fn toggle_filter(tab: BrowserTab, room: Str) {
-  tab.click("Filter by Room")
+  tab.click(css(`button[aria-label^="Filter by Room"]`))
   tab.click(role(:checkbox, room))
   tab.press("escape")
 }
