@@ -302,3 +302,18 @@ test "on screen and on paper, the list is either whole or says how much of it th
     }
   }
 }
+
+fn rename_first_room(tab: BrowserTab, name: Str) {
+  tab.click("Rooms and ratios")
+  tab.type("Name of room 1", name)
+  tab.click("Save")
+}
+
+test "renaming the room that's being filtered on lists everybody again" {
+  set_time_limit(120s)
+  tab = open_tab("/")
+  toggle_filter(tab, "Acorn")
+  expect listing(tab) == (9, "Showing 9 of 34 children")
+  rename_first_room(tab, "Library")
+  expect listing(tab) == (34, "")
+}
