@@ -121,6 +121,7 @@ These are checked as the page runs:
 - A merger moves the children and the adults, and starts while both rooms have children. The
   suggestions are alternatives. A preview isn't saved, and the day tabs and trial row ignore it.
   If an edit rules out a previewed merger, it stays out until it's previewed again.
+- A name that's no longer a room's drops out of the room filter, and an undo doesn't put it back.
 - A day's "16 min short" adds up all of its rooms' uncovered stretches.
 - Ages are whole years, up to 21. A capacity or a ratio is at most 999.
 

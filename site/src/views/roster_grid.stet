@@ -1,7 +1,7 @@
 // A roster as a spreadsheet, with a column for each weekday.
 import fields
 import icons { Icon }
-import extra/data_table { Column, FilterOption, column }
+import extra/data_table { Column, FilterOption, Query, column }
 import extra/data_table/grid
 import widgets/toasts
 import ../rules/clock { parts_of }
@@ -62,18 +62,36 @@ fn columns_for(roster: Roster, rooms: [Room]) -> List<Column> {
 pub view RosterGrid(roster: Roster, children: view()) {
   var opened: Entry? = none
   var is_pasting = false
+  var query = Query {}
 
   // The grid says "Changed 1 cell" even of an edit that's refused here, so that line is hidden.
   var false_news: Text? = none
   live lines = roster.entries(store.sheet).map(line_of)
   live columns = columns_for(roster, store.sheet.rooms)
-  live table = data_table.table(@lines, line => "{line.id else 0}", @columns, is_paged: false)
+  live table = data_table.table(
+    @lines,
+    line => "{line.id else 0}",
+    @columns,
+    @query,
+    is_paged: false,
+    on.query: @query = value,
+  )
   live cursor = grid.cursor(
     @table,
     can_edit: (_, field) => field != "actions",
     on.edit: save(value),
     on.open: @opened = value.entry(),
   )
+
+  live lost_rooms =
+    @query.filter_values("room").filter(name => not store.sheet.rooms.any(it => it.name == name))
+
+  // The filter holds names, and one that's no longer a room's would match nobody.
+  task forget_lost_rooms {
+    run while not @lost_rooms.is_empty()
+
+    for name in copy @lost_rooms { @query = @query.with_filter("room", name, false) }
+  }
 
   fn save(edits: [grid.Edit<Line>]) {
     @false_news = none
