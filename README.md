@@ -9,16 +9,6 @@ Stet. Stet's pages are experimental, and this one has been tried only in Chromiu
     stet test           # runs the tests, most of the page's in Chromium
     stet release        # writes the site to site/dist
 
-## Open questions for the owner
-
-1. **Can an older age have a stricter ratio?** The youngest child's ratio would then leave an older
-   one short, so such a table is refused. The strictest ratio present could apply instead.
-2. **Should unfinished typing be kept?** Escape or a reload drops an open form or cell, and leaving
-   a cell drops hours that can't be read, with a notice. The page could ask first.
-3. **Should a damaged saved sheet be offered as a download?** The page says that it can't be read,
-   and shows the sample. The first edit moves it to the storage key `sheet.unread`, which nothing on
-   the page opens.
-
 ## Using it
 
 It opens on a sample week, whose ratios are made up. **Start your own** empties it, and asks for
@@ -42,7 +32,8 @@ These are proved for every sheet, of the functions in site/src/rules, for calls 
 proofs start from times that have been read, and stop at the values that the views draw.
 
 - **An adult never counts in two rooms at once, or during a break.** At any minute, the rooms'
-  adults add up to exactly those on duty. No two adults on a sheet have the same name.
+  adults add up to exactly those on duty. No adult can be given another's name, though a saved sheet
+  may have two spellings of one, which count as two adults.
 - **A typed shift is saved whole, or refused.** No part of it is dropped. Its unlabeled hours never
   overlap or touch, or lie inside a visit that reaches beyond the hours, so a break that lacks its
   label can't hide there. Each break is during work or just fills a gap in it, and no such break is
@@ -79,9 +70,11 @@ proofs start from times that have been read, and stop at the values that the vie
 These are only tested:
 
 - Reading typed times, labels, numbers and pasted rows, and whether two spellings are the same name.
+- Asking for am or pm, and that hours are shown in a form that reads back with the same meaning.
 - That a good entry, paste or setup form is accepted, that names are saved as they were typed, that
   a paste adds all its rows or none, and that editing a cell leaves the rest of its row alone.
-- The warnings about a saved shift or name that would now be refused.
+- The warnings about a saved shift or name that would now be refused, that a day is in doubt for no
+  other reason, and that sending cover never puts one in doubt.
 - A day's total of minutes short, a stretch's worst minute, the steps that count children, and the
   places and staff time that are quoted for a merger.
 - That each control hands the rules the right day, room and person, and that a preview is worked out
@@ -103,8 +96,8 @@ These are checked as the page runs:
 - Any other span that doesn't say is in the morning if it starts from 8 to 11:59, and otherwise in
   the afternoon. Each is read by itself, so **a start before 6am or from 8pm on has to say so, and
   the page doesn't ask:** in `3-9, Oak 8-8:30` the visit is at 8am.
-- Morning times always show "am", and spans that start from 6pm on show "pm". Hours can't run past
-  midnight.
+- Morning times always show "am", and evening hours show "pm", as in `6:00–6:30pm`. Hours can't run
+  past midnight.
 - A shift that names two rooms for one minute is refused, and so is a break outside its shift. A
   break may start just as one span of work ends, if it ends just as another starts, as in
   `12-4, break 4-4:15, 4:15-6`. A visit is work too.
@@ -124,6 +117,12 @@ These are checked as the page runs:
 - A name that's no longer a room's drops out of the room filter, and an undo doesn't put it back.
 - A day's "16 min short" adds up all of its rooms' uncovered stretches.
 - Ages are whole years, up to 21. A capacity or a ratio is at most 999.
+- A stricter ratio for an older age is refused, since the youngest child's ratio would then leave
+  an older one short.
+- Unfinished typing isn't kept. Escape or a reload drops an open form or cell, and leaving a cell
+  drops hours that can't be read, with a notice.
+- A damaged saved sheet isn't offered as a download. The page says that it can't be read, and shows
+  the sample. The first edit moves it to the storage key `sheet.unread`, which the page never opens.
 
 ## The code
 
