@@ -50,8 +50,8 @@ proofs start from times that have been read, and stop at the values that the vie
   is ever short or over its capacity, and it isn't in doubt.
 - **A day in doubt is never "Covered", and offers no place, cover or merger.** None can be
   previewed, and nobody is enrolled for it. A day is in doubt when one of its saved shifts would be
-  refused, or two rows with the same adult's name both work that day. On any other day, no two such
-  rows are on duty at once.
+  refused, or two rows with the same adult's name both work that day. On any other day, each shift
+  passes the checks that a typed one does, and no two such rows are on duty at once.
 - **A suggested merger never exceeds the room's capacity,** or leaves it short of adults, at any
   minute until midnight. That still holds when one merger follows another. Unless the day is in
   doubt, every pair of rooms that can merge is suggested, at its earliest time that isn't before the

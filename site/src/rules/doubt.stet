@@ -28,10 +28,12 @@ pub fn is_in_doubt(staff: [Adult], day: Weekday) -> Bool {
   staff.any(adult => would_be_refused(adult.week[Int(day)])) or has_adult_twice(staff, day)
 }
 
-// On any other day, nobody is on duty in two rows at once, and no break hides among the hours.
+// On any other day, each shift could have been typed, so no break hides among its hours, and nobody
+// is on duty in two rows at once.
 pub proof fn other_days_are_sound(staff: [Adult], day: Weekday, minute: Int) {
   require not is_in_doubt(staff, day)
 
+  claim every adult in staff { check_shift(adult.week[Int(day)]) succeeds }
   claim every adult in staff { has_gaps_between_hours(adult.week[Int(day)]) }
   claim every i, a in staff {
     every j, b in staff {
