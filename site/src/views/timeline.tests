@@ -70,7 +70,7 @@ test "each missing adult has a red bar, even in a room that never has one" {
 
 test "a one-minute shortage is wide enough to see, on a phone and in a long day" {
   set_time_limit(120s)
-  tab = open_with(sheet_of([(9, "Red", "7-6")], [("Ann", "Red", "7-6, break 4-4:01")]))
+  tab = open_with(sheet_of([(9, "Red", "7am-6")], [("Ann", "Red", "7am-6, break 4-4:01")]))
   tab.resize(360, 740)
   for bar in [".lane .missing", ".strip .short"] { expect tab.bounding_box(css(bar)).width >= 2.0 }
 }
