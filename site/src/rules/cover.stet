@@ -90,7 +90,12 @@ pub fn send_cover(edit sheet: Sheet, day: Weekday, visit: Visit) {
   claim keeps_every_break(old sheet.staff, sheet.staff)
 
   adult = spare_adult(sheet, day, visit) else return
-  sheet.put_adult(with_visit(adult, day, visit))
+  sent = with_visit(adult, day, visit)
+  sheet.put_adult(sent)
+
+  // Each count changes only by this one row.
+  prove (old sheet.staff).find(adult) is some(at)
+    and sheet.staff == (old sheet.staff).with_item_at(at, sent)
 }
 
 // The visited room has one more adult for just that stretch, `home` has one fewer, and every other
