@@ -20,11 +20,37 @@ your rooms and ratios.
 - **Pick a day** and move along its timeline to read any minute. Red is a missing adult. If another
   room can spare somebody for a whole uncovered stretch, one click puts that in their shift.
 - **Preview a merger** to see the rest of the day with it, and which rooms could merge next.
+- **Keep it** in that day's closing plan, or add one at a time of your own. The whole page then
+  follows the plan.
+- **See who can go home,** and end their shift early with one click.
 - **Try a waiting child** to see which days have a place, and enroll her for those.
 
 The sheet is saved in this browser alone. The Sheet menu prints it, and downloads or opens a copy.
 A printout follows the search and the room filter. While they hide anyone, a line above the list
-says so, on screen and on paper: "Showing 9 of 34 children".
+says so, on screen and on paper: "Showing 9 of 34 children". It has all five closing plans.
+
+## Closing plans
+
+Each weekday has a plan, which lists its kept mergers in order of time. Plans are saved and
+downloaded with the sheet, each change is one undo step, and an older sheet opens with none.
+
+- **From a kept merger's minute on, the guest room is closed.** Everybody who would be there counts
+  in the host, including later arrivals and visits, and moves on if the host closes too. The tabs,
+  timeline, stretches, cover, trial row and enrolling all follow the plan. Suggestions and previews
+  carry on from its last merger.
+- **Adding or retiming a merger is judged against the day's others.** Two different rooms must both
+  have children at that minute. No room may close twice, or be joined after it has closed. Until
+  midnight, the room that its people are in must never be over capacity or short. A time is read
+  like the start of a span. Removing a merger is always allowed.
+- **A kept merger never moves or disappears by itself,** and blocks no edit to people, ratios or
+  capacities. While its people's room is over capacity or short, it says "Check this merger". A
+  room that a plan names can be renamed, but not removed. Starting an empty sheet clears the plans.
+- **An adult on duty is needed** whenever their room can't spare them, or any room is short. They
+  could leave just after their last needed minute, if that saves at least 15 minutes on duty. The
+  offers are alternatives, with the most saved first and ties in staff order. There are none during
+  a preview, or on a day with no children.
+- **A day in doubt** still counts its kept mergers, and they can be removed. None can be added or
+  retimed, and nobody is offered an early leave.
 
 ## The rules, and what's proved
 
@@ -114,6 +140,9 @@ These are checked as the page runs:
 - A merger moves the children and the adults, and starts while both rooms have children. The
   suggestions are alternatives. A preview isn't saved, and the day tabs and trial row ignore it.
   If an edit rules out a previewed merger, it stays out until it's previewed again.
+- Mergers at the same minute happen in the order that they were kept. So "Maple joins Oak" can
+  follow "Acorn joins Maple" at 5:15, but once Maple closes at 5:15, no room can be added to it then.
+- Somebody who is never needed is listed only if they have at least 15 minutes on duty.
 - A name that's no longer a room's drops out of the room filter, and an undo doesn't put it back.
 - A day's "16 min short" adds up all of its rooms' uncovered stretches.
 - Ages are whole years, up to 21. A capacity or a ratio is at most 999.
