@@ -1,4 +1,5 @@
 // Small sheets for tests. Everybody in them comes on Monday alone, unless a test says otherwise.
+import ./closings { Closing }
 import ./entries { Entry, enter_adult, enter_child }
 import ./ratios { Band, Ratios }
 import ./rooms { Room }
@@ -64,3 +65,47 @@ pub fn add_unchecked_hours(edit sheet: Sheet, day: Weekday, span: Span) {
 
 // An afternoon time, in minutes from midnight.
 pub fn pm(hour: Int, minute: Int) -> Int { (hour + 12) * 60 + minute }
+
+// Three rooms with an adult each, and the same hours all week. The ratios are 1:4, and 1:8 from 6.
+pub fn three_rooms() -> Sheet {
+  rooms = [
+    Room { id: acorn, name: "Acorn", capacity: 6 },
+    Room { id: maple, name: "Maple", capacity: 7 },
+    Room { id: oak, name: "Oak", capacity: 10 },
+  ]
+  bands = [Band { from_age: 0, per_adult: 4 }, Band { from_age: 6, per_adult: 8 }]
+  groups = [
+    (3, "4", "Acorn", "3-4:30"), (1, "4", "Acorn", "3-5:30"),
+    (3, "7", "Maple", "3-5"), (3, "7", "Maple", "3-6"),
+    (6, "9", "Oak", "3-5:15"), (2, "9", "Oak", "3-6"),
+  ]
+
+  var sheet = Sheet("Test", Ratios(bands), rooms)
+  for (count, age, room, hours) in groups {
+    for _ in 0..count {
+      name = "Kid {sheet.children.size + 1}"
+      enter_child(edit sheet, Entry { name, age, room, days: List.filled(5, hours) })
+    }
+  }
+
+  for (name, room) in [("Ann", "Acorn"), ("Bo", "Maple"), ("Cy", "Oak")] {
+    enter_adult(edit sheet, Entry { name, room, days: List.filled(5, "3-6") })
+  }
+
+  sheet
+}
+
+// These ids aren't the rooms' positions, so that a test notices if one is taken for the other.
+pub const acorn = 30
+pub const maple = 10
+pub const oak = 20
+
+pub const acorn_joins_maple = Closing { guest: acorn, host: maple, from: 16 * 60 + 30 }
+pub const maple_joins_oak = Closing { guest: maple, host: oak, from: 17 * 60 + 15 }
+
+// The three rooms, with these mergers kept on Monday.
+pub fn closing_on_monday(closings: [Closing]) -> Sheet {
+  var sheet = three_rooms()
+  sheet.set_plan(:monday, closings)
+  sheet
+}

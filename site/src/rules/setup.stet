@@ -71,6 +71,7 @@ fn read_ratios(drafts: [BandDraft]) -> Ratios {
 pub fn apply_setup(edit sheet: Sheet, setup: Setup) {
   claim if fails { identical(sheet, old sheet) }
   claim sheet.children == old sheet.children and sheet.staff == old sheet.staff
+  claim sheet.plans == old sheet.plans
 
   // The ratios and capacities that are used are the director's own.
   claim if succeeds {

@@ -1,13 +1,17 @@
 // All that the director has entered, and the changes that can be made to it.
 import json { Json }
+import ./closings { Closing, is_in_order, names_only }
 import ./people { Adult, Child }
 import ./ratios { Ratios }
 import ./rooms { Id, Room, has_room, name_key, read_alike, unused_id }
+import ./spans { Weekday, Weekly }
 
 pub table Refusal | message: Str {
   no_rooms        | "There has to be at least one room."
   room_twice      | "Each room needs a name of its own."
   room_in_use     | "A room can't be removed while a child or an adult is placed in it."
+  room_in_plan    | "A room can't be removed while a closing plan names it."
+  out_of_order    | "A room can close only once, and can't be joined after that."
   no_such_room    | "That room is no longer on the sheet."
   adult_twice     | "That adult is already on the sheet. Keep all their hours in one row, so that they can't count in two rooms."
 }
@@ -18,6 +22,7 @@ pub type Sheet {
   pub readonly rooms: List<Room>,
   pub readonly children: List<Child> = [],
   pub readonly staff: List<Adult> = [],
+  pub readonly plans: Weekly<List<Closing>> = [[], [], [], [], []],
 }
   claim @rooms.size > 0 and are_distinct_rooms(@rooms)
   // Somebody in a room that isn't on the sheet would drop out of every count.
@@ -26,6 +31,7 @@ pub type Sheet {
   claim are_distinct_children(@children)
   // An adult who had two rows could count in two rooms.
   claim are_distinct_adults(@staff)
+  claim every closings in @plans { names_only(closings, @rooms) and is_in_order(closings) }
 
 pub Sheet is Json
 
@@ -62,7 +68,10 @@ pub fn Sheet.new(title: Str, take ratios: Ratios, take rooms: List<Room>) -> She
 }
 
 pub spec fn Sheet.has_setup_of(self, other: Sheet) -> Bool {
-  @title == other.title and @ratios == other.ratios and @rooms == other.rooms
+  @title == other.title
+    and @ratios == other.ratios
+    and @rooms == other.rooms
+    and @plans == other.plans
 }
 
 pub fn Sheet.remove_everyone(edit self) {
@@ -72,13 +81,43 @@ pub fn Sheet.remove_everyone(edit self) {
   @staff.clear()
 }
 
+pub fn Sheet.remove_plans(edit self) {
+  claim @plans.all(closings => closings.is_empty())
+  claim identical(self, Sheet { ..old self, plans: @plans })
+
+  @plans = [[], [], [], [], []]
+}
+
+pub spec fn Sheet.is_replanned(self, before: Sheet, day: Weekday, closings: [Closing]) -> Bool {
+  @plans[Int(day)] == closings
+    and (every other: Weekday {
+      other == day or @plans[Int(other)] == before.plans[Int(other)]
+    })
+    and @title == before.title
+    and @ratios == before.ratios
+    and @rooms == before.rooms
+    and @children == before.children
+    and @staff == before.staff
+}
+
+// This doesn't ask whether the rooms can hold everybody, since any later edit may change that.
+pub fn Sheet.set_plan(edit self, day: Weekday, closings: [Closing]) {
+  claim succeeds == (names_only(closings, old @rooms) and is_in_order(closings))
+  claim if fails { identical(self, old self) } else { @is_replanned(old self, day, closings) }
+
+  if not names_only(closings, @rooms) { fail Refusal.no_such_room }
+  if not is_in_order(closings) { fail Refusal.out_of_order }
+  @plans[Int(day)] = closings
+}
+
 pub fn Sheet.set_rooms(edit self, take rooms: List<Room>) {
   claim if fails { identical(self, old self) } else { @rooms == old rooms }
-  claim @children == old @children and @staff == old @staff
+  claim @children == old @children and @staff == old @staff and @plans == old @plans
 
   check_rooms(rooms)
   if not @children.all(child => has_room(rooms, child.room)) { fail Refusal.room_in_use }
   if not @staff.all(adult => adult.works_only_in(rooms)) { fail Refusal.room_in_use }
+  if not @plans.all(closings => names_only(closings, rooms)) { fail Refusal.room_in_plan }
   @rooms = rooms
 }
 

@@ -1,4 +1,7 @@
-import ./fixtures { sheet_of }
+import json
+import ./fixtures {
+  acorn, acorn_joins_maple, closing_on_monday, maple, maple_joins_oak, oak, sheet_of, three_rooms,
+}
 
 test "a room stays while anybody is placed in it, even for a visit" {
   var sheet = sheet_of([(6, "Red", "3-5")], [("Ann", "Blue", "3-5, Green 4-5")])
@@ -16,4 +19,37 @@ test "there's always a room, and no two share a name" {
   twins = [Room { id: 1, name: "Red", capacity: 4 }, Room { id: 2, name: "RED ", capacity: 4 }]
   expect sheet.set_rooms([]) fails Refusal.no_rooms
   expect sheet.set_rooms(twins) fails Refusal.room_twice
+}
+
+test "a room stays while a plan names it, as a guest or a host" {
+  var sheet = closing_on_monday([acorn_joins_maple])
+  sheet.remove_everyone()
+  sheet.set_rooms(sheet.rooms.filter(room => room.id != oak).reversed())
+  gone = each(acorn, maple)
+  expect sheet.set_rooms(sheet.rooms.filter(room => room.id != gone)) fails Refusal.room_in_plan
+
+  sheet.remove_plans()
+  sheet.set_rooms(sheet.rooms.filter(room => room.id != gone))
+  expect sheet.rooms.size == 1
+}
+
+test "plans are saved with the sheet, and an older sheet opens with none" {
+  planned = closing_on_monday([acorn_joins_maple, maple_joins_oak])
+  expect json.decode<Sheet>(json.encode(planned)) == planned
+  older = json.encode(planned).cut_text(`,"plans"`).0 + "}"
+  expect not older.contains("guest") and json.decode<Sheet>(older) == three_rooms()
+}
+
+test "a file is refused if its plan could lose somebody, or reopen a room" {
+  (good, bad) = each(
+    (`"host":20`, `"host":99`),
+    (`"guest":30`, `"guest":99`),
+    (`"host":20`, `"host":10`),
+    (`"host":20`, `"host":30`),
+    (`"guest":10`, `"guest":30`),
+    (`"host":20,"from":1035`, `"host":20,"from":989`),
+    (`"host":20,"from":1035`, `"host":20,"from":1440`),
+  )
+  saved = json.encode(closing_on_monday([acorn_joins_maple, maple_joins_oak]))
+  expect json.try_decode<Sheet>(saved.replace(good, bad)) is none
 }

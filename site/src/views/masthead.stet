@@ -73,7 +73,7 @@ fn download() {
 action start_over() {
   skip if running
 
-  detail = "This removes every child and adult. The rooms and ratios stay, for you to change."
+  detail = "This removes every child, adult and closing plan. The rooms and ratios stay, for you to change."
   if not await dialog.confirm(
     "Start an empty sheet?",
     detail: detail,
@@ -85,6 +85,7 @@ action start_over() {
 
   store.change(sheet => {
     sheet.remove_everyone()
+    sheet.remove_plans()
     if sheet.title == sample_title { sheet.title = "My program" }
   })
 
