@@ -70,9 +70,11 @@ pub fn RoomDay.worst_minute(self, span: Span, measure: fn(Tally) -> Int) -> Int 
 pub proof fn no_child_is_left_short(sheet: Sheet, room: Room, day: Weekday, minute: Minute) {
   require not is_within(minute, room_day(sheet, room, day).shortages(sheet.ratios))
 
-  spec children = sheet.children.count(child => child.is_in(room.id, day, minute))
-  spec adults = sheet.staff.count(adult => adult.room_at(day, minute) == room.id)
+  spec children = sheet.children.count(child => sheet.has_child_in(child, room.id, day, minute))
+  spec adults = sheet.staff.count(adult => sheet.place_of(adult, day, minute) == room.id)
   claim every child in sheet.children {
-    if child.is_in(room.id, day, minute) { children <= adults * sheet.ratios.per_adult(child.age) }
+    if sheet.has_child_in(child, room.id, day, minute) {
+      children <= adults * sheet.ratios.per_adult(child.age)
+    }
   }
 }

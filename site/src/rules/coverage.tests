@@ -1,5 +1,8 @@
 import ./clock { hours_text }
-import ./fixtures { add_unchecked_hours, pm, sheet_of }
+import ./entries { Entry, enter_adult, enter_child }
+import ./fixtures {
+  acorn_joins_maple, add_unchecked_hours, closing_on_monday, maple_joins_oak, pm, sheet_of,
+}
 
 fn red_shortages(sheet: Sheet, day: Weekday = :monday) -> Text {
   hours_text(room_days(sheet, day)[0].shortages(sheet.ratios))
@@ -47,4 +50,38 @@ test "a room that's just full isn't over its capacity" {
     [],
   )
   expect hours_text(room_days(sheet, :monday)[2].overflows()) == "4:59–5:00"
+}
+
+// Gives each room's children and adults.
+fn heads(sheet: Sheet, day: Weekday, minute: Int) -> Text {
+  room_days(sheet, day)
+    .map(it => "{it.minutes[minute].children}+{it.minutes[minute].adults}")
+    .join(" ")
+}
+
+test "a closed room's people count in its host, and move on with it, on that day alone" {
+  sheet = closing_on_monday([acorn_joins_maple, maple_joins_oak])
+  expect [pm(4, 29), pm(4, 30), pm(5, 14), pm(5, 15)].map(it => heads(sheet, :monday, it))
+    == ["4+1 6+1 8+1", "0+0 7+2 8+1", "0+0 4+2 8+1", "0+0 0+0 6+3"]
+  expect room_days(sheet, :monday)[2].minutes[pm(5, 15)].youngest == 4
+  expect heads(sheet, :tuesday, pm(5, 15)) == "1+1 3+1 2+1"
+}
+
+test "so do those who arrive or visit after it has closed" {
+  var sheet = closing_on_monday([acorn_joins_maple])
+  enter_child(edit sheet, Entry {
+    name: "Juno",
+    age: "9",
+    room: "Acorn",
+    days: List.filled(5, "4:45-4:46"),
+  })
+
+  enter_adult(edit sheet, Entry {
+    name: "Di",
+    room: "Oak",
+    days: List.filled(5, "3-6, Acorn 4:45-5"),
+  })
+
+  expect heads(sheet, :monday, pm(4, 45)) == "0+0 8+3 8+1"
+  expect hours_text(room_days(sheet, :monday)[1].overflows()) == "4:45–4:46"
 }

@@ -1,4 +1,5 @@
 // When one room can move in with another, children and adults alike, for the rest of the day.
+import ./closings { Closing, place_after, room_now }
 import ./coverage { RoomDay, room_day, room_days }
 import ./doubt { is_in_doubt }
 import ./people { Adult }
@@ -15,11 +16,17 @@ spec fn Merger.is_between(self, one: Int, other: Int) -> Bool {
   (@guest == one and @host == other) or (@guest == other and @host == one)
 }
 
-// A day's rooms as they'd be after some mergers, which happen one after another.
+spec fn Merger.among(self, rooms: [Room]) -> Closing? {
+  Closing { guest: (try rooms.get(@guest)).id, host: (try rooms.get(@host)).id, from: @from }
+}
+
+// A day's rooms under its closing plan, and then after any `mergers` that are being previewed.
+// `closings` has both kinds, in the order that they happen.
 pub type DayPlan {
   pub readonly ratios: Ratios,
   pub readonly rooms: List<RoomDay>,
   pub readonly mergers: List<Merger> = [],
+  pub readonly closings: List<Closing>,
   pub readonly is_in_doubt: Bool,
   day: Weekday,
   sheet: ProofOnly<Sheet>,
@@ -28,37 +35,30 @@ pub type DayPlan {
   claim every i, room in @sheet.rooms { @rooms[i].room == room }
   claim @is_in_doubt == is_in_doubt(@sheet.staff, @day)
   claim if @is_in_doubt { @mergers.is_empty() }
+  claim if @mergers.is_empty() {
+    @closings == @sheet.plans[Int(@day)]
+      and every i, room in @sheet.rooms { @rooms[i] == room_day(@sheet, room, @day) }
+  }
   // After any mergers, a room counts just the adults whom `room_of` shows in it.
-  claim every room in @rooms { counts_its_adults(room, @sheet, @day, @mergers) }
+  claim every room in @rooms { counts_its_adults(room, @sheet, @day, @closings) }
   // However many rooms move in, a host stays within its capacity and its ratio.
   claim every merger in @mergers {
     merger.host < @rooms.size and is_sound_from(@rooms[merger.host], @ratios, merger.from)
   }
 
-// Where the people who are scheduled in a room are at this minute, after these mergers.
-spec fn room_after(mergers: [Merger], rooms: [Room], scheduled: Id, minute: Int) -> Id {
-  last = mergers.last() else return scheduled
-  room = room_after(mergers[..mergers.size - 1], rooms, scheduled, minute)
-  if last.from <= minute and rooms.get(last.guest)?.id == room {
-    rooms.get(last.host)?.id else room
-  } else {
-    room
-  }
+spec fn adults_in(
+  room: Id,
+  sheet: Sheet,
+  day: Weekday,
+  closings: [Closing],
+  minute: Minute,
+) -> Int {
+  sheet.staff.count(adult => place_after(closings, adult.room_at(day, minute), minute) == room)
 }
 
-spec fn place_after(mergers: [Merger], rooms: [Room], scheduled: Id?, minute: Int) -> Id? {
-  room_after(mergers, rooms, try scheduled, minute)
-}
-
-spec fn adults_in(room: Id, sheet: Sheet, day: Weekday, mergers: [Merger], minute: Minute) -> Int {
-  sheet.staff.count(
-    adult => place_after(mergers, sheet.rooms, adult.room_at(day, minute), minute) == room
-  )
-}
-
-spec fn counts_its_adults(room: RoomDay, sheet: Sheet, day: Weekday, mergers: [Merger]) -> Bool {
+spec fn counts_its_adults(room: RoomDay, sheet: Sheet, day: Weekday, closings: [Closing]) -> Bool {
   every minute in 0..minutes_in_day {
-    room.minutes[minute].adults == adults_in(room.room.id, sheet, day, mergers, minute)
+    room.minutes[minute].adults == adults_in(room.room.id, sheet, day, closings, minute)
   }
 }
 
@@ -116,6 +116,7 @@ pub fn DayPlan.new(sheet: Sheet, day: Weekday) -> DayPlan {
   DayPlan {
     ratios: sheet.ratios,
     rooms: room_days(sheet, day),
+    closings: sheet.plans[Int(day)],
     is_in_doubt: is_in_doubt(sheet.staff, day),
     day,
     sheet: proof_only(sheet),
@@ -130,9 +131,9 @@ spec fn DayPlan.allows(self, merger: Merger) -> Bool {
     and can_merge_at(@rooms[merger.guest], @rooms[merger.host], @ratios, merger.from)
 }
 
-// Mergers happen in order, so one can't start before the last.
+// Mergers happen in order, so one can't start before the last, whether it's kept or previewed.
 spec fn DayPlan.could_be_next(self, merger: Merger) -> Bool {
-  @allows(merger) and merger.from >= (@mergers.last()?.from else 0)
+  @allows(merger) and merger.from >= (@closings.last()?.from else 0)
 }
 
 fn DayPlan.next_merger(self, guest: Size, host: Size) -> Merger? {
@@ -147,7 +148,7 @@ fn DayPlan.next_merger(self, guest: Size, host: Size) -> Merger? {
   }
 
   if @is_in_doubt or guest == host { return none }
-  not_before = @mergers.last()?.from else 0
+  not_before = @closings.last()?.from else 0
   from = try earliest_merge(try @rooms.get(guest), try @rooms.get(host), @ratios, not_before)
   Merger { guest, host, from }
 }
@@ -236,32 +237,44 @@ pub fn DayPlan.merge(edit self, guest: Size, host: Size) {
   claim every i, room in old @rooms { i == guest or i == host or @rooms[i] == room }
   claim @is_for(old @sheet, old @day)
   claim if (old self).next_merger(guest, host) is some(next) {
-    @mergers == old @mergers + [next] and has_moved(old @rooms, @rooms, next)
+    @mergers == old @mergers + [next]
+      and has_moved(old @rooms, @rooms, next)
+      and next.among(@sheet.rooms) is some(closing)
+      and @closings == old @closings + [closing]
   } else {
     identical(self, old self)
   }
 
   merger = @next_merger(guest, host) else return
+  closing = @closing_for(merger)
   @rooms[host] = joined(@rooms[guest], @rooms[host], merger.from)
   @rooms[guest] = emptied(@rooms[guest], merger.from)
-  proof adults_follow(@sheet, @day, @mergers, merger)
+  proof adults_follow(@sheet, @day, @closings, closing)
   @mergers.push(merger)
+  @closings.push(closing)
+}
+
+pub fn DayPlan.closing_for(self, merger: Merger) -> Closing {
+  claim merger.among(@sheet.rooms) == result
+
+  (guest, host) = (@rooms[merger.guest].room, @rooms[merger.host].room)
+  Closing { guest: guest.id, host: host.id, from: merger.from }
 }
 
 // One more merger moves all of the guest's adults to the host, and moves nobody else.
-proof fn adults_follow(sheet: Sheet, day: Weekday, mergers: [Merger], next: Merger) {
-  require next.guest < sheet.rooms.size and next.host < sheet.rooms.size and next.guest != next.host
+proof fn adults_follow(sheet: Sheet, day: Weekday, closings: [Closing], next: Closing) {
+  require next.guest != next.host
 
-  claim every i, room in sheet.rooms {
+  claim every room in sheet.rooms {
     every minute in 0..minutes_in_day {
-      had = adults_in(room.id, sheet, day, mergers, minute)
-      moving = adults_in(sheet.rooms[next.guest].id, sheet, day, mergers, minute)
-      adults_in(room.id, sheet, day, mergers + [next], minute)
+      had = adults_in(room.id, sheet, day, closings, minute)
+      moving = adults_in(next.guest, sheet, day, closings, minute)
+      adults_in(room.id, sheet, day, closings + [next], minute)
         == if minute < next.from {
           had
-        } else if i == next.guest {
+        } else if room.id == next.guest {
           0
-        } else if i == next.host {
+        } else if room.id == next.host {
           had + moving
         } else {
           had
@@ -290,26 +303,12 @@ fn emptied(guest: RoomDay, from: Minute) -> RoomDay {
   RoomDay { room: guest.room, minutes }
 }
 
-// Returns where the people who are scheduled in a room have moved to by this minute.
-fn DayPlan.room_now(self, scheduled: Id, minute: Int) -> Id {
-  claim result == room_after(@mergers, @sheet.rooms, scheduled, minute)
-
-  var room = scheduled
-  for merger in @mergers {
-    if merger.from <= minute and @rooms[merger.guest].room.id == room {
-      room = @rooms[merger.host].room.id
-    }
-  }
-
-  room
-}
-
 // Returns the room that an adult is shown in.
 pub fn DayPlan.room_of(self, adult: Adult, minute: Int) -> Id? {
   claim (result is not none) == adult.is_on_duty(@day, minute)
-  claim result == place_after(@mergers, @sheet.rooms, adult.room_at(@day, minute), minute)
+  claim result == place_after(@closings, adult.room_at(@day, minute), minute)
 
-  @room_now(try adult.room_at(@day, minute), minute)
+  room_now(@closings, try adult.room_at(@day, minute), minute)
 }
 
 // `minutes_freed` counts each adult's. It's negative if a young child's ratio costs more than

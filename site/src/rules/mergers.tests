@@ -1,5 +1,5 @@
 import ./clock { time_text }
-import ./fixtures { pm, sheet_of }
+import ./fixtures { acorn_joins_maple, closing_on_monday, maple, oak, pm, sheet_of }
 
 const all_afternoon = [("Ann", "Red", "3-6"), ("Bea", "Blue", "3-6"), ("Cy", "Green", "3-6")]
 
@@ -82,6 +82,17 @@ test "an adult follows each merger from its first minute, except on a break" {
   minutes = [pm(3, 59), pm(4, 0), pm(4, 59), pm(5, 0), pm(5, 10), pm(5, 20), pm(6, 0)]
   expect minutes.map(it => plan.room_of(sheet.staff[3], it) else 0) == [3, 1, 1, 2, 0, 2, 0]
   expect minutes.map(it => Int(plan.rooms[1].minutes[it].adults)) == [1, 1, 1, 4, 3, 4, 0]
+}
+
+test "suggestions and previews carry on from the last kept merger" {
+  sheet = closing_on_monday([acorn_joins_maple])
+  var plan = DayPlan(sheet, :monday)
+  expect described(plan) == ["Maple to Oak at 5:15"]
+  plan.merge(1, 2)
+  expect [pm(5, 14), pm(5, 15)].map(it => plan.room_of(sheet.staff[0], it) else 0) == [maple, oak]
+
+  late = closing_on_monday([Closing { ..acorn_joins_maple, from: pm(5, 20) }])
+  expect described(DayPlan(late, :monday)) == ["Maple to Oak at 5:20"]
 }
 
 // Random afternoons are a few minutes long, so that people often come and go together.

@@ -6,14 +6,14 @@ import ./spans { Span, Weekday, Weekly, is_within }
 
 pub data Child is Json { key id: Id, name: Name, age: Age, room: Id, week: Weekly<List<Span>> }
 
-pub fn Child.is_in(self, room: Id, day: Weekday, minute: Int) -> Bool {
-  @room == room and is_within(minute, @week[Int(day)])
+pub fn Child.is_present(self, day: Weekday, minute: Int) -> Bool {
+  is_within(minute, @week[Int(day)])
 }
 
-// The counts' claims are all stated through `is_in`, so this one spells it out.
-pub proof fn present_until_pickup(child: Child, room: Id, day: Weekday, minute: Int) {
-  claim child.is_in(room, day, minute)
-    == (child.room == room and any stay in child.week[Int(day)] { stay.from <= minute < stay.to })
+// The counts' claims are all stated through `is_present`, so this one spells it out.
+pub proof fn present_until_pickup(child: Child, day: Weekday, minute: Int) {
+  claim child.is_present(day, minute)
+    == any stay in child.week[Int(day)] { stay.from <= minute < stay.to }
 }
 
 // Time that an adult spends in a room that's named, in place of their usual one.
@@ -26,8 +26,8 @@ pub fn Shift.working_spans(self) -> List<Span> { @hours + @visits.map(visit => v
 
 pub data Adult is Json { key id: Id, name: Name, room: Id, week: Weekly<Shift> }
 
-// Returns the room that the adult counts in. Every count of adults goes through here, and there's
-// only one answer, so nobody counts in two rooms however their spans overlap.
+// Returns the room that the adult is scheduled in. Every count of adults goes through here, and
+// there's only one answer, so nobody counts in two rooms however their spans overlap.
 pub fn Adult.room_at(self, day: Weekday, minute: Int) -> Id? {
   spec today = @week[Int(day)]
   claim (result is not none) == @is_on_duty(day, minute)

@@ -1,6 +1,6 @@
 // All that the director has entered, and the changes that can be made to it.
 import json { Json }
-import ./closings { Closing, is_in_order, names_only }
+import ./closings { Closing, is_in_order, names_only, place_after, room_now }
 import ./people { Adult, Child }
 import ./ratios { Ratios }
 import ./rooms { Id, Room, has_room, name_key, read_alike, unused_id }
@@ -72,6 +72,21 @@ pub spec fn Sheet.has_setup_of(self, other: Sheet) -> Bool {
     and @ratios == other.ratios
     and @rooms == other.rooms
     and @plans == other.plans
+}
+
+// Returns the room that this room's people are in, which is another once it has closed.
+pub fn Sheet.room_for(self, scheduled: Id, day: Weekday, minute: Int) -> Id {
+  room_now(@plans[Int(day)], scheduled, minute)
+}
+
+pub fn Sheet.has_child_in(self, child: Child, room: Id, day: Weekday, minute: Int) -> Bool {
+  @room_for(child.room, day, minute) == room and child.is_present(day, minute)
+}
+
+pub fn Sheet.place_of(self, adult: Adult, day: Weekday, minute: Int) -> Id? {
+  claim result == place_after(@plans[Int(day)], adult.room_at(day, minute), minute)
+
+  @room_for(try adult.room_at(day, minute), day, minute)
 }
 
 pub fn Sheet.remove_everyone(edit self) {

@@ -1,5 +1,5 @@
-// Who is in one room at one minute, and how many adults that takes.
-import ./people { Adult }
+// Who is in one room at one minute under the day's closing plan, and how many adults that takes.
+import ./people { Child }
 import ./ratios { Age, Ratios, oldest_age }
 import ./rooms { Id, Room }
 import ./sheet { Sheet }
@@ -21,24 +21,28 @@ pub fn Tally.plus(self, other: Tally) -> Tally {
 }
 
 pub fn tally_at(sheet: Sheet, room: Id, day: Weekday, minute: Int) -> Tally {
-  claim result.children == sheet.children.count(child => child.is_in(room, day, minute))
+  claim result.children
+    == sheet.children.count(child => sheet.has_child_in(child, room, day, minute))
   claim every child in sheet.children {
-    if child.is_in(room, day, minute) { result.youngest <= child.age }
+    if sheet.has_child_in(child, room, day, minute) { result.youngest <= child.age }
   }
 
   claim if result.children == 0 {
     result.youngest == oldest_age
   } else {
     any child in sheet.children {
-      child.is_in(room, day, minute) and child.age == result.youngest
+      sheet.has_child_in(child, room, day, minute) and child.age == result.youngest
     }
   }
 
-  claim result.adults == sheet.staff.count(adult => adult.room_at(day, minute) == room)
+  claim result.adults == sheet.staff.count(adult => sheet.place_of(adult, day, minute) == room)
 
-  var tally = Tally { adults: sheet.staff.count(adult => adult.room_at(day, minute) == room) }
+  var tally = Tally {
+    adults: sheet.staff.count(adult => sheet.place_of(adult, day, minute) == room),
+  }
+
   for child in sheet.children {
-    if child.is_in(room, day, minute) {
+    if sheet.has_child_in(child, room, day, minute) {
       tally.children += 1
       tally.youngest = min(tally.youngest, child.age)
     }
@@ -52,23 +56,37 @@ pub proof fn adults_count_once(sheet: Sheet, day: Weekday, minute: Int) {
   claim sheet.rooms.sum(room => tally_at(sheet, room.id, day, minute).adults)
     == sheet.staff.count(adult => adult.is_on_duty(day, minute))
 
-  rooms_add_up(sheet.staff, sheet.rooms, day, minute)
+  rooms_add_up(sheet.staff, sheet.rooms, adult => sheet.place_of(adult, day, minute))
   prove every adult in sheet.staff {
-    is_among(adult, sheet.rooms, day, minute) == adult.is_on_duty(day, minute)
+    is_among(sheet.place_of(adult, day, minute), sheet.rooms) == adult.is_on_duty(day, minute)
   }
 }
 
-spec fn is_among(adult: Adult, rooms: [Room], day: Weekday, minute: Int) -> Bool {
-  rooms.any(room => adult.room_at(day, minute) == room.id)
+// So are the children who are present, whatever rooms have closed.
+pub proof fn children_count_once(sheet: Sheet, day: Weekday, minute: Int) {
+  claim sheet.rooms.sum(room => tally_at(sheet, room.id, day, minute).children)
+    == sheet.children.count(child => child.is_present(day, minute))
+
+  rooms_add_up(sheet.children, sheet.rooms, child => place_of_child(sheet, child, day, minute))
+  prove every child in sheet.children {
+    is_among(place_of_child(sheet, child, day, minute), sheet.rooms)
+      == child.is_present(day, minute)
+  }
 }
 
-proof fn rooms_add_up(staff: [Adult], rooms: [Room], day: Weekday, minute: Int) {
+spec fn place_of_child(sheet: Sheet, child: Child, day: Weekday, minute: Int) -> Id? {
+  if child.is_present(day, minute) { sheet.room_for(child.room, day, minute) } else { none }
+}
+
+spec fn is_among(place: Id?, rooms: [Room]) -> Bool { rooms.any(room => place == room.id) }
+
+proof fn rooms_add_up<T>(people: [T], rooms: [Room], place_of: fn(T) -> Id?) {
   require every i, a in rooms {
     every j, b in rooms { i == j or a.id != b.id }
   }
 
-  claim rooms.sum(room => staff.count(adult => adult.room_at(day, minute) == room.id))
-    == staff.count(adult => is_among(adult, rooms, day, minute))
+  claim rooms.sum(room => people.count(person => place_of(person) == room.id))
+    == people.count(person => is_among(place_of(person), rooms))
 
-  if rooms.size > 0 { rooms_add_up(staff, rooms[1..], day, minute) }
+  if rooms.size > 0 { rooms_add_up(people, rooms[1..], place_of) }
 }

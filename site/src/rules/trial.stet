@@ -78,7 +78,7 @@ pub proof fn an_offer_holds(
   require after.children == before.children + [child] and after.staff == before.staff
   require try_child(room_day(before, room, day), before.ratios, child.age, child.week[Int(day)])
     .fits()
-  require child.is_in(room.id, day, minute)
+  require child.room == room.id and child.is_present(day, minute)
   claim not room_day(after, room, day).minutes[minute].is_short(before.ratios)
   claim room_day(after, room, day).minutes[minute].children <= room.capacity
 }

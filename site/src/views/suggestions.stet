@@ -1,11 +1,10 @@
 // The mergers that the day allows, and a preview of those that are picked.
-import ../rules/clock { length_text, time_text }
+import ../rules/clock { length_text }
 import ../rules/mergers { DayPlan, Merger, Outcome }
 import ../shown
 
 fn title_of(merger: Merger, plan: DayPlan) -> Text {
-  (guest, host) = (plan.rooms[merger.guest].room, plan.rooms[merger.host].room)
-  "{guest.name} joins {host.name} at {time_text(merger.from)}"
+  plan.closing_for(merger).title(plan.rooms.map(day => day.room))
 }
 
 fn benefit_of(outcome: Outcome) -> Text {
