@@ -6,24 +6,28 @@ import ./sheet { Sheet }
 import ./spans { Minute, Weekday }
 import ./tally { tally_at }
 
-// The adult is in their usual room throughout, without being booked there, and it has one too many.
+// The adult is with their usual room throughout, without being booked there. Wherever that room's
+// people are, it isn't where the visit is, and it has one adult too many.
 spec fn is_spare(sheet: Sheet, adult: Adult, day: Weekday, visit: Visit) -> Bool {
-  adult.room != visit.room
-    and adult.week[Int(day)].visits.all(booked => not booked.span.overlaps(visit.span))
+  adult.week[Int(day)].visits.all(booked => not booked.span.overlaps(visit.span))
     and every minute in visit.span.from..visit.span.to {
-      home = tally_at(sheet, adult.room, day, minute)
-      adult.room_at(day, minute) == adult.room and home.adults > home.needed(sheet.ratios)
+      room = sheet.room_for(adult.room, day, minute)
+      home = tally_at(sheet, room, day, minute)
+      adult.room_at(day, minute) == adult.room
+        and room != sheet.room_for(visit.room, day, minute)
+        and home.adults > home.needed(sheet.ratios)
     }
 }
 
 fn can_spare(sheet: Sheet, adult: Adult, day: Weekday, visit: Visit) -> Bool {
   claim result == is_spare(sheet, adult, day, visit)
 
-  if adult.room == visit.room { return false }
   if adult.week[Int(day)].visits.any(booked => booked.span.overlaps(visit.span)) { return false }
   for minute in visit.span.from..visit.span.to {
     if adult.room_at(day, minute) != adult.room { return false }
-    home = tally_at(sheet, adult.room, day, minute)
+    room = sheet.room_for(adult.room, day, minute)
+    if room == sheet.room_for(visit.room, day, minute) { return false }
+    home = tally_at(sheet, room, day, minute)
     if home.adults <= home.needed(sheet.ratios) { return false }
   }
 
@@ -34,7 +38,7 @@ pub fn spare_adult(sheet: Sheet, day: Weekday, visit: Visit) -> Adult? {
   // Nobody is called back from a break, and the room that they leave keeps its ratio without them.
   claim if result is some(adult) {
     every minute in visit.span.from..visit.span.to {
-      home = tally_at(sheet, adult.room, day, minute)
+      home = tally_at(sheet, sheet.room_for(adult.room, day, minute), day, minute)
       adult.room_at(day, minute) == adult.room
         and home.children <= (home.adults - 1) * sheet.ratios.per_adult(home.youngest)
     }
@@ -98,13 +102,14 @@ pub fn send_cover(edit sheet: Sheet, day: Weekday, visit: Visit) {
     and sheet.staff == (old sheet.staff).with_item_at(at, sent)
 }
 
-// The visited room has one more adult for just that stretch, `home` has one fewer, and every other
-// count of the week is as it was.
+// The visited room has one more adult for just that stretch, the room that `home`'s people are in
+// has one fewer, and every other count of the week is as it was.
 spec fn moves_one_adult(before: Sheet, after: Sheet, home: Id, day: Weekday, visit: Visit) -> Bool {
   every room: Id {
     every weekday: Weekday {
       every minute: Minute {
-        change = if room == visit.room { 1 } else if room == home { -1 } else { 0 }
+        (to, from) = (before.room_for(visit.room, day, minute), before.room_for(home, day, minute))
+        change = if room == to { 1 } else if room == from { -1 } else { 0 }
         is_during = weekday == day and visit.span.has(minute)
         tally_at(after, room, weekday, minute).adults
           == tally_at(before, room, weekday, minute).adults + if is_during { change } else { 0 }

@@ -1,5 +1,7 @@
 import ./entries { adult_entry, staff_warnings }
-import ./fixtures { add_unchecked_hours, pm, sheet_of }
+import ./fixtures {
+  acorn_joins_maple, add_unchecked_hours, closing_on_monday, maple, oak, pm, sheet_of,
+}
 import ./spans { Span }
 
 const gap = Visit { room: 1, span: Span { from: pm(4, 0), to: pm(4, 15) } }
@@ -52,4 +54,21 @@ test "nobody is sent across two parts of a saved shift, since one may be a break
   add_unchecked_hours(edit sheet, :monday, Span { from: pm(4, 10), to: pm(4, 20) })
   send_cover(edit sheet, :monday, gap)
   expect sheet.staff[0].week[0].visits == []
+}
+
+test "an adult whose room has closed is spare only while its host can spare them" {
+  sheet = closing_on_monday([acorn_joins_maple])
+  spare = [pm(4, 59), pm(5, 0)].map(from => {
+    spare_adult(sheet, :monday, Visit { room: oak, span: Span { from, to: pm(5, 40) } })?.name
+      else "nobody"
+  })
+
+  expect spare == ["nobody", "Ann"]
+}
+
+test "nobody is sent to the room that they've already moved into" {
+  sheet = closing_on_monday([acorn_joins_maple])
+  visit = Visit { room: maple, span: Span { from: pm(5, 30), to: pm(5, 45) } }
+  expect spare_adult(sheet, :monday, visit) is none
+  expect spare_adult(sheet, :tuesday, visit)?.name == "Ann"
 }

@@ -1,6 +1,6 @@
 // Small sheets for tests. Everybody in them comes on Monday alone, unless a test says otherwise.
 import ./closings { Closing }
-import ./entries { Entry, enter_adult, enter_child }
+import ./entries { Entry, adult_entry, enter_adult, enter_child }
 import ./ratios { Band, Ratios }
 import ./rooms { Room }
 import ./sheet { Sheet }
@@ -108,4 +108,11 @@ pub fn closing_on_monday(closings: [Closing]) -> Sheet {
   var sheet = three_rooms()
   sheet.set_plan(:monday, closings)
   sheet
+}
+
+pub fn retype_shift(edit sheet: Sheet, name: Str, day: Weekday, shift: Str) {
+  adult = sheet.staff.first_where(it => it.name == name) else panic("there's no such adult")
+  var entry = adult_entry(adult, sheet.rooms)
+  entry.days[Int(day)] = shift
+  enter_adult(edit sheet, entry)
 }

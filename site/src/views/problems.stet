@@ -65,9 +65,10 @@ fn send(name: Str, day: Weekday, visit: Visit) {
 
 view CoverOffer(visit: Visit) {
   adult = spare_adult(store.sheet, shown.day, visit) else return
+  room = store.sheet.room_for(adult.room, shown.day, visit.span.from)
 
   <p class="offer">
-    "{room_name(store.sheet.rooms, adult.room)} can spare {adult.name}. "
+    "{room_name(store.sheet.rooms, room)} can spare {adult.name}. "
     // The next offer may slide under the pointer, so the rest of a double click is ignored.
     <button
       class="link screen-only"

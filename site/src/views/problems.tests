@@ -1,5 +1,5 @@
 import test_tabs { css, open_tab }
-import ../rules/fixtures { sheet_of }
+import ../rules/fixtures { acorn_joins_maple, closing_on_monday, retype_shift, sheet_of }
 import ./driving { open_with, show_day, statuses }
 
 with test_tabs
@@ -45,4 +45,20 @@ test "a stretch is described by its worst minute, and a crowded room is listed t
   expect tab.texts(css(".overflow .title")) == ["Green, 4:00–5:00"]
   expect tab.texts(css(".overflow .detail")) == ["At 4:30 it has 5 children, and holds 3."]
   expect statuses(tab)[..3] == ["3 h short", "Over capacity", "No children"]
+}
+
+test "cover comes from the room that an adult is really in" {
+  set_time_limit(120s)
+  var sheet = closing_on_monday([acorn_joins_maple])
+  retype_shift(edit sheet, "Cy", :monday, "3-6, break 5:10-5:20")
+  retype_shift(edit sheet, "Cy", :tuesday, "3-6, break 5:10-5:20")
+  tab = open_with(sheet)
+  show_day(tab, "Tuesday")
+  expect tab.texts(css(".shortage .title")) == ["Oak, 5:10–5:20"] and tab.count(css(".offer")) == 0
+
+  show_day(tab, "Monday")
+  expect statuses(tab)[0] == "10 min short"
+  expect tab.texts(css(".offer")) == ["Maple can spare Ann. Send Ann at 5:10"]
+  tab.click("Send Ann at 5:10")
+  expect statuses(tab)[0] == "Covered"
 }
