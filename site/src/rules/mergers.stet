@@ -1,5 +1,5 @@
 // When one room can move in with another, children and adults alike, for the rest of the day.
-import ./closings { Closing, place_after, room_now }
+import ./closings { Closing, place_after, room_after, room_now }
 import ./coverage { RoomDay, room_day, room_days }
 import ./doubt { is_in_doubt }
 import ./people { Adult }
@@ -301,6 +301,14 @@ fn emptied(guest: RoomDay, from: Minute) -> RoomDay {
   })
 
   RoomDay { room: guest.room, minutes }
+}
+
+// Returns the room that this room's people are in, which is another once it has closed.
+pub fn DayPlan.room_for(self, scheduled: Id, minute: Int) -> read RoomDay {
+  claim @rooms.has(result) and result.room.id == room_after(@closings, scheduled, minute)
+
+  id = room_now(@closings, scheduled, minute)
+  @rooms.first_where(day => day.room.id == id) else panic("there's no such room")
 }
 
 // Returns the room that an adult is shown in.

@@ -1,12 +1,12 @@
 // Whether a room could take one more child, with the adults that it already has.
 import ./clock { read_hours }
-import ./coverage { RoomDay, room_day }
+import ./coverage { room_day }
 import ./doubt { is_in_doubt }
 import ./entries { read_age }
 import ./mergers { DayPlan }
 import ./people { Child }
-import ./ratios { Age, Ratios }
-import ./rooms { Room, has_room }
+import ./ratios { Age }
+import ./rooms { Id, Room, has_room }
 import ./sheet { Refusal, Sheet }
 import ./spans { Minute, Span, Weekday, is_within, minutes_in_day, stretches }
 import ./tally { Tally, tally_at }
@@ -16,14 +16,17 @@ pub data Verdict { full: List<Span>, short: List<Span> }
 
 pub fn Verdict.fits(self) -> Bool { @full.is_empty() and @short.is_empty() }
 
-pub fn try_child(day: RoomDay, ratios: Ratios, age: Age, hours: [Span]) -> Verdict {
-  claim every minute, tally in day.minutes {
+// She moves with her room, so each minute is judged in the room that its people are in by then.
+pub fn try_child(plan: DayPlan, room: Id, age: Age, hours: [Span]) -> Verdict {
+  claim every minute in 0..minutes_in_day {
+    day = plan.room_for(room, minute)
     is_within(minute, result.full)
-      == (is_within(minute, hours) and tally.children >= day.room.capacity)
+      == (is_within(minute, hours) and day.minutes[minute].children >= day.room.capacity)
   }
 
-  claim every minute, tally in day.minutes {
-    limit = tally.adults * ratios.per_adult(min(tally.youngest, age))
+  claim every minute in 0..minutes_in_day {
+    tally = plan.room_for(room, minute).minutes[minute]
+    limit = tally.adults * plan.ratios.per_adult(min(tally.youngest, age))
     is_within(minute, result.short) == (is_within(minute, hours) and tally.children >= limit)
   }
 
@@ -31,13 +34,15 @@ pub fn try_child(day: RoomDay, ratios: Ratios, age: Age, hours: [Span]) -> Verdi
     not is_within(minute, result.full) and not is_within(minute, result.short)
   }
 
-  tallies = day.minutes.map(tally => tally.plus(Tally { children: 1, youngest: age }))
+  her = Tally { children: 1, youngest: age }
   is_full = List.filled_by(minutes_in_day, minute => {
-    is_within(minute, hours) and tallies[minute].children > day.room.capacity
+    day = plan.room_for(room, minute)
+    is_within(minute, hours) and day.minutes[minute].plus(her).children > day.room.capacity
   })
 
   is_short = List.filled_by(minutes_in_day, minute => {
-    is_within(minute, hours) and tallies[minute].is_short(ratios)
+    day = plan.room_for(room, minute)
+    is_within(minute, hours) and day.minutes[minute].plus(her).is_short(plan.ratios)
   })
 
   Verdict { full: stretches(is_full), short: stretches(is_short) }
@@ -59,14 +64,14 @@ pub fn answer_for(plan: DayPlan, position: Int, typed_age: Str, typed_hours: Str
   if plan.is_in_doubt { return :in_doubt }
   age = read_age(typed_age) catch _ { return :unasked("Type an age, up to 21.") }
 
-  verdict = try_child(plan.rooms[position], plan.ratios, age, hours)
+  verdict = try_child(plan, plan.rooms[position].room.id, age, hours)
   if verdict.fits() { return :fits }
-  others = plan.rooms.filter(day => try_child(day, plan.ratios, age, hours).fits())
+  others = plan.rooms.filter(day => try_child(plan, day.room.id, age, hours).fits())
   :does_not_fit(verdict, others.map(day => Text(day.room.name)))
 }
 
-// A family that's offered a day gets one: once the child is enrolled, her room is neither short
-// nor over its capacity at any minute that she's there.
+// A family that's offered a day gets one: once the child is enrolled, whichever room she's in is
+// neither short nor over its capacity at any minute that she's there.
 pub proof fn an_offer_holds(
   before: Sheet,
   after: Sheet,
@@ -76,41 +81,43 @@ pub proof fn an_offer_holds(
   minute: Minute,
 ) {
   require after.children == before.children + [child] and after.staff == before.staff
-  require try_child(room_day(before, room, day), before.ratios, child.age, child.week[Int(day)])
-    .fits()
-  require child.room == room.id and child.is_present(day, minute)
+  require after.has_setup_of(before) and before.rooms.has(room)
+  require try_child(DayPlan(before, day), child.room, child.age, child.week[Int(day)]).fits()
+  require after.has_child_in(child, room.id, day, minute)
   claim not room_day(after, room, day).minutes[minute].is_short(before.ratios)
   claim room_day(after, room, day).minutes[minute].children <= room.capacity
 }
 
-fn has_place(sheet: Sheet, room: Room, waiting: Child, day: Weekday) -> Bool {
-  spec fits = every minute in 0..minutes_in_day {
-    tally = tally_at(sheet, room.id, day, minute)
-    limit = tally.adults * sheet.ratios.per_adult(min(tally.youngest, waiting.age))
-    if is_within(minute, waiting.week[Int(day)]) {
-      tally.children < room.capacity and tally.children < limit
+fn has_place(sheet: Sheet, waiting: Child, day: Weekday) -> Bool {
+  spec fits = every room in sheet.rooms {
+    every minute in 0..minutes_in_day {
+      tally = tally_at(sheet, room.id, day, minute)
+      limit = tally.adults * sheet.ratios.per_adult(min(tally.youngest, waiting.age))
+      if sheet.has_child_in(waiting, room.id, day, minute) {
+        tally.children < room.capacity and tally.children < limit
+      }
     }
   }
 
   claim result == (fits and not is_in_doubt(sheet.staff, day))
 
   if is_in_doubt(sheet.staff, day) { return false }
-  try_child(room_day(sheet, room, day), sheet.ratios, waiting.age, waiting.week[Int(day)]).fits()
+  try_child(DayPlan(sheet, day), waiting.room, waiting.age, waiting.week[Int(day)]).fits()
 }
 
 // Returns the child under a new id, with her hours on just the days that have a place.
-fn offer_for(sheet: Sheet, room: Room, waiting: Child) -> Child {
+fn offer_for(sheet: Sheet, waiting: Child) -> Child {
   claim every other in sheet.children { other.id != result.id }
   claim result.name == waiting.name and result.age == waiting.age and result.room == waiting.room
   claim every day: Weekday {
-    if has_place(sheet, room, waiting, day) {
+    if has_place(sheet, waiting, day) {
       result.week[Int(day)] == waiting.week[Int(day)]
     } else {
       result.week[Int(day)].is_empty()
     }
   }
 
-  week = Weekday.all.map(day => if has_place(sheet, room, waiting, day) {
+  week = Weekday.all.map(day => if has_place(sheet, waiting, day) {
     waiting.week[Int(day)]
   } else {
     List<Span>()
@@ -124,10 +131,8 @@ pub fn enroll(edit sheet: Sheet, waiting: Child) {
   claim succeeds == has_room(old sheet.rooms, waiting.room)
   claim if fails { identical(sheet, old sheet) }
   claim sheet.staff == old sheet.staff and sheet.has_setup_of(old sheet)
-  claim every room in sheet.rooms {
-    if room.id == waiting.room {
-      sheet.children == old sheet.children + [offer_for(old sheet, room, waiting)]
-    }
+  claim if succeeds {
+    sheet.children == old sheet.children + [offer_for(old sheet, waiting)]
   }
 
   claim every day: Weekday {
@@ -143,8 +148,8 @@ pub fn enroll(edit sheet: Sheet, waiting: Child) {
     }
   }
 
-  room = sheet.rooms.first_where(it => it.id == waiting.room) else fail Refusal.no_such_room
-  child = offer_for(sheet, room, waiting)
+  if not has_room(sheet.rooms, waiting.room) { fail Refusal.no_such_room }
+  child = offer_for(sheet, waiting)
   sheet.put_child(child)
 }
 

@@ -1,9 +1,11 @@
 import ./clock { hours_text }
 import ./entries { read_day }
-import ./fixtures { sheet_of }
+import ./fixtures {
+  acorn, acorn_joins_maple, closing_on_monday, maple_joins_oak, retype_shift, sheet_of,
+}
 
 fn in_red(sheet: Sheet, age: Age, hours: Str) -> Text {
-  verdict = try_child(room_day(sheet, sheet.rooms[0], :monday), sheet.ratios, age, read_day(hours))
+  verdict = try_child(DayPlan(sheet, :monday), sheet.rooms[0].id, age, read_day(hours))
   if verdict.fits() { return "fits" }
   "full {hours_text(verdict.full)}; short {hours_text(verdict.short)}"
 }
@@ -41,4 +43,25 @@ test "enrolling adds a row, whatever id she comes with, for just the days that h
 
   expect sheet.children[..2] == before
   expect sheet.children[2].week.map(it => hours_text(it)) == ["3:00–5:00", "", "3:00–5:00", "", ""]
+}
+
+test "a waiting child is judged in each room that she'd move to" {
+  var sheet = closing_on_monday([acorn_joins_maple, maple_joins_oak])
+  for name in ["Ann", "Bo"] { retype_shift(edit sheet, name, :monday, "3-5:20") }
+  verdict = try_child(DayPlan(sheet, :monday), acorn, 4, read_day("4-6"))
+  expect hours_text(verdict.full) == "4:30–5:00"
+  expect hours_text(verdict.short) == "4:00–4:30, 5:20–6:00"
+}
+
+test "she isn't enrolled for a day on which her room's host is full" {
+  var sheet = closing_on_monday([acorn_joins_maple])
+  enroll(edit sheet, Child {
+    id: 1,
+    name: "Juno",
+    age: 4,
+    room: acorn,
+    week: List.filled(5, read_day("4:30-6")),
+  })
+
+  expect sheet.children[18].week.map(it => Int(it.size)) == [0, 1, 1, 1, 1]
 }

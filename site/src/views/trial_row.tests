@@ -1,5 +1,5 @@
 import test_tabs { BrowserTab, css, open_tab }
-import ../rules/fixtures { oak_and_maple }
+import ../rules/fixtures { acorn_joins_maple, closing_on_monday, oak_and_maple }
 import ./driving { open_with, row_of, statuses }
 
 with test_tabs
@@ -67,4 +67,17 @@ test "a merger that's only previewed doesn't change the answers" {
   before = answers_shown(tab)
   tab.click("Preview Acorn joins Oak at 4:40")
   expect answers_shown(tab) == before
+}
+
+test "a waiting child moves with her room" {
+  set_time_limit(120s)
+  tab = open_with(closing_on_monday([acorn_joins_maple]))
+  tab.type("Every day", "5-6")
+  expect answers_shown(tab) == List<Text>.filled(5, "Has a place")
+  tab.type("Every day", "4:30-6")
+  expect answers_shown(tab) == ["No place. Full 4:30–5:00"] + List<Text>.filled(4, "Has a place")
+  tab.type("Waiting child's name", "Juno")
+  tab.click("Enroll for Tue, Wed, Thu, Fri")
+  tab.type("Find a child", "Juno")
+  expect row_of(tab, "Juno") == "Juno|4|Acorn||4:30–6:00|4:30–6:00|4:30–6:00|4:30–6:00|"
 }
