@@ -1,7 +1,7 @@
 // Times as people type and read them. Nobody at an after-school program writes "pm", so a bare
 // start from 12 to 5:59 is in the afternoon, and a bare end is the first such time after its start.
 import unicode
-import ./spans { Span, minutes_in_day }
+import ./spans { Minute, Span, minutes_in_day }
 
 const noon = 12 * 60
 const earliest_bare_start = 7 * 60
@@ -45,12 +45,16 @@ fn read_time(text: Str, says_am_or_pm: Bool) -> Time? {
   if is_24_hour { :exact(hour * 60 + minute) } else { :bare(hour % 12 * 60 + minute) }
 }
 
+fn bare_start(time: Int) -> Int {
+  if time < earliest_bare_start { time + noon } else { time }
+}
+
 fn span_between(start: Time, end: Time) -> Span? {
   from = match (start, end) {
     (:exact(time), _) => time
     (:bare(time), :exact(until)) if until == 0 or time + noon < until => time + noon
     (:bare(time), :exact(until)) if until <= noon => time
-    (:bare(time), _) => if time < earliest_bare_start { time + noon } else { time }
+    (:bare(time), _) => bare_start(time)
   }
 
   to = match end {
@@ -62,14 +66,19 @@ fn span_between(start: Time, end: Time) -> Span? {
   if 0 <= from < to <= minutes_in_day { Span { from, to } } else { none }
 }
 
-// Reads a span such as "3-5:30", "7am to 8:15" or "15:00–17:30". It returns none if the text isn't
-// a span, and fails if it's one such as "6:30-8", which doesn't say when it is.
-pub fn read_span(text: Str) -> Span? {
+fn plain_spelling(text: Str) -> Text {
   var plain = unicode.words(text).join(" ").lower_ascii()
   for (spelling, usual) in [("–", "-"), ("—", "-"), ("to", "-"), (".m.", "m")] {
     plain = plain.replace(spelling, usual)
   }
 
+  plain
+}
+
+// Reads a span such as "3-5:30", "7am to 8:15" or "15:00–17:30". It returns none if the text isn't
+// a span, and fails if it's one such as "6:30-8", which doesn't say when it is.
+pub fn read_span(text: Str) -> Span? {
+  plain = plain_spelling(text)
   (start, some(end)) = plain.cut('-') else return none
   says_am_or_pm = plain.has('a') or plain.has('p')
   from = try read_time(start.trim(), says_am_or_pm)
@@ -79,6 +88,15 @@ pub fn read_span(text: Str) -> Span? {
   }
 
   span_between(from, to)
+}
+
+// Reads one time, as if it started a span whose end said nothing more.
+pub fn read_start(text: Str) -> Minute? {
+  match try read_time(plain_spelling(text), false) {
+    :exact(time) => Minute.of(time)
+    :bare(time) if could_be_either_half(time) => fail NeedsAmOrPm { typed: text.trim() }
+    :bare(time) => Minute.of(bare_start(time))
+  }
 }
 
 // Returns what's between the commas of a cell. A day off has nothing.
@@ -110,6 +128,12 @@ pub fn span_text(span: Span) -> Text {
   has_bare_end = noon <= span.to < evening
   needs_pm = has_bare_end and (span.from < noon or could_be_either_half(span.from))
   "{time_text(span.from)}–{time_text(span.to)}{if needs_pm { "pm" } else { "" }}"
+}
+
+// Writes a time so that `read_start` needn't ask about it.
+pub fn start_text(minute: Minute) -> Text {
+  needs_pm = noon <= minute < evening and could_be_either_half(minute)
+  "{time_text(minute)}{if needs_pm { "pm" } else { "" }}"
 }
 
 pub fn hours_text(hours: [Span]) -> Text { hours.map(span_text).join(", ") }

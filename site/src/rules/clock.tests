@@ -87,5 +87,23 @@ test "so does each span of whole half hours" {
   }
 }
 
+fn start_as(text: Str) -> Text {
+  found = read_start(text) catch _ { return "needs am or pm" }
+  minute = found else return "refused"
+  "{minute / 60}:{(minute % 60).zero_pad(2)}"
+}
+
+test "one time is read like the start of a span" {
+  expect ["4:30", " 430 ", "4.30 P.M.", "04:30 pm", "16:30"].all(it => start_as(it) == "16:30")
+  expect ["5:59", "8", "11:59", "12", "06:15", "6:15pm", "12am"].map(it => start_as(it))
+    == ["17:59", "8:00", "11:59", "12:00", "6:15", "18:15", "0:00"]
+  expect ["6", "6:15", "7:59"].all(it => start_as(it) == "needs am or pm")
+  expect ["", "soon", "4:60", "4-5", "24:00", "13pm"].all(it => start_as(it) == "refused")
+}
+
+test "every minute reads back as it's written" {
+  for minute in 0..minutes_in_day { expect read_start(start_text(minute)) == minute }
+}
+
 expect span_text(Span { from: 450, to: 1080 }) == "7:30am–6:00pm"
 expect [1, 60, 135].map(length_text) == ["1 min", "1 h", "2 h 15 min"]
