@@ -5,6 +5,7 @@ import widgets/toasts
 import widgets/tooltips
 import ./rules/entries { staff_warnings }
 import ./store
+import ./views/closing_plan { ClosingPlan, PrintedPlans }
 import ./views/masthead { Masthead }
 import ./views/problems { Problems }
 import ./views/roster_grid { RosterGrid }
@@ -17,6 +18,11 @@ type Shortcut = undo | redo
 
 view Page() {
   var listener = shortcuts.Listener()
+
+  // A plan can outlast its people, and has to stay in reach to be removed.
+  live is_blank = store.sheet.children.is_empty()
+    and store.sheet.staff.is_empty()
+    and store.sheet.plans.all(closings => closings.is_empty())
 
   fn press(key: KeyEvent) {
     commands = [
@@ -41,13 +47,14 @@ view Page() {
     }
     <WeekTabs/>
     <tabs.Panel id="days" class="day">
-      if store.sheet.children.is_empty() and store.sheet.staff.is_empty() {
+      if @is_blank {
         <FirstSteps/>
       } else {
         <div class="panel"><PreviewNotice/><Timeline/></div>
-        <aside><Problems/><Suggestions/></aside>
+        <aside><ClosingPlan/><Problems/><Suggestions/></aside>
       }
     </tabs.Panel>
+    <PrintedPlans/>
     <People/>
     <dialog.ConfirmDialog/>
     <toasts.ToastList/>

@@ -20,3 +20,5 @@ pub fn statuses(tab: BrowserTab) -> List<Text> { tab.texts(css(".day-status")) }
 pub fn row_of(tab: BrowserTab, name: Str) -> Text {
   tab.texts(in_row(name, css(".roster td"))).join("|")
 }
+
+pub fn kept(tab: BrowserTab) -> List<Text> { tab.texts(css(".kept .title")) }

@@ -1,7 +1,10 @@
 // The mergers that the day allows, and a preview of those that are picked.
+import widgets/toasts
 import ../rules/clock { length_text }
+import ../rules/keeping { keep }
 import ../rules/mergers { DayPlan, Merger, Outcome }
 import ../shown
+import ../store
 
 fn title_of(merger: Merger, plan: DayPlan) -> Text {
   plan.closing_for(merger).title(plan.rooms.map(day => day.room))
@@ -65,11 +68,25 @@ view Suggestion(merger: Merger, plan: DayPlan) {
   </li>
 }
 
+fn keep_preview() {
+  day = copy shown.day
+  closings = shown.plan.mergers.map(merger => shown.plan.closing_for(merger))
+  store.change(sheet => {
+    for closing in closings { keep(edit sheet, day, closing) }
+  }) catch mistake {
+    return toasts.show("Not kept. {mistake.message}", kind: :error, duration: 10s)
+  }
+
+  shown.end_preview()
+  toasts.show("That's now in {day.label}'s closing plan.", kind: :success)
+}
+
 pub view PreviewNotice() {
   if shown.is_preview {
     steps = shown.plan.mergers.map(merger => title_of(merger, shown.plan)).join(", then ")
     <div class="preview">
       <p role="status"><strong>"Preview: "</strong>"{steps}. The sheet hasn't changed."</p>
+      <button class="primary small screen-only" on.click={keep_preview()}>"Keep"</button>
       <button class="small screen-only" on.click={shown.end_preview()}>"End preview"</button>
     </div>
   }
