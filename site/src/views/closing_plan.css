@@ -1,3 +1,4 @@
+header { display: flex; flex-wrap: wrap; align-items: center; justify-content: space-between; gap: 0.25rem; }
 .kept { --tone: var(--primary); }
 .kept:has(.mark) { --tone: var(--warning-mark); }
 .actions { display: flex; }

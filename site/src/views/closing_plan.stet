@@ -6,20 +6,45 @@ import ../rules/keeping { remove_closing, trouble_with }
 import ../rules/spans { Weekday }
 import ../shown
 import ../store
+import ./closing_dialog { ClosingDialog }
 
 pub view ClosingPlan() {
+  var is_adding = false
+  var retimed: Closing? = none
   live closings = store.sheet.plans[Int(shown.day)]
 
   <section class="panel closing-plan screen-only" tabindex="-1">
-    <h2>"Closing plan"</h2>
-    if @closings.is_empty() {
+    <header>
+      <h2>"Closing plan"</h2>
+      <button class="small" disabled={shown.plan.is_in_doubt} on.click={@is_adding = true}>
+        <Icon name={icons.plus}/>"Add a merger"
+      </button>
+    </header>
+    if shown.plan.is_in_doubt {
       <p class="hint">
-        "No room closes early on {shown.day.label}. Preview a merger, and keep it."
+        "No merger can be added or retimed until {shown.day.label}'s shifts are mended."
+      </p>
+    } else if @closings.is_empty() {
+      <p class="hint">
+        "No room closes early on {shown.day.label}. Add a merger, or preview one and keep it."
       </p>
     }
     <ul class="findings">
-      for closing in @closings { <KeptMerger day={shown.day} closing={closing}/> }
+      for closing in @closings {
+        <KeptMerger day={shown.day} closing={closing} on.retime={@retimed = closing}/>
+      }
     </ul>
+    if @is_adding or @retimed is not none {
+      <ClosingDialog
+        key={@retimed?.guest}
+        day={shown.day}
+        original={@retimed}
+        on.close={
+          @is_adding = false
+          @retimed = none
+        }
+      />
+    }
   </section>
 }
 
@@ -27,12 +52,21 @@ fn remove(day: Weekday, closing: Closing) {
   store.change(sheet => remove_closing(edit sheet, day, closing))
 }
 
-view KeptMerger(day: Weekday, closing: Closing) {
+view KeptMerger(day: Weekday, closing: Closing, on.retime) {
   live title = closing.title(store.sheet.rooms)
 
   <li class="kept">
     <button class="plain title" on.click={shown.show_minute(closing.from)}>{@title}</button>
     <div class="actions">
+      <button
+        class="ghost icon small"
+        aria-label="Change the time of {@title}"
+        data-tip="Change the time"
+        disabled={shown.plan.is_in_doubt}
+        on.click={on.retime()}
+      >
+        <Icon name={icons.pencil}/>
+      </button>
       // The next merger may slide under the pointer, so the rest of a double click is ignored.
       <button
         class="ghost icon small"
