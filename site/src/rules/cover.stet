@@ -118,7 +118,7 @@ spec fn moves_one_adult(before: Sheet, after: Sheet, home: Id, day: Weekday, vis
   }
 }
 
-spec fn makes_no_shortage(before: Sheet, after: Sheet) -> Bool {
+pub spec fn makes_no_shortage(before: Sheet, after: Sheet) -> Bool {
   every room: Id {
     every day: Weekday {
       every minute: Minute {

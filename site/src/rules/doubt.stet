@@ -5,7 +5,7 @@ import ./rooms { read_alike, reading_key }
 import ./shift_text { check_shift, has_gaps_between_hours }
 import ./spans { Weekday }
 
-fn would_be_refused(shift: Shift) -> Bool {
+pub fn would_be_refused(shift: Shift) -> Bool {
   check_shift(shift) catch _ { return true }
   false
 }

@@ -123,6 +123,10 @@ pub fn DayPlan.new(sheet: Sheet, day: Weekday) -> DayPlan {
   }
 }
 
+pub fn DayPlan.has_children(self) -> Bool {
+  @rooms.any(day => day.minutes.any(tally => tally.children > 0))
+}
+
 spec fn DayPlan.allows(self, merger: Merger) -> Bool {
   not @is_in_doubt
     and merger.guest < @rooms.size

@@ -17,7 +17,7 @@ pub fn standing_of(plan: DayPlan) -> Standing {
   minutes = plan.rooms.sum(day => day.shortages(plan.ratios).sum(span => span.length()))
   if minutes > 0 { return :short(minutes) }
   if plan.rooms.any(day => not day.overflows().is_empty()) { return :over_capacity }
-  if plan.rooms.any(day => day.minutes.any(tally => tally.children > 0)) {
+  if plan.has_children() {
     if plan.is_in_doubt { :in_doubt } else { :covered }
   } else {
     :no_children
