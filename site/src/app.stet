@@ -6,6 +6,7 @@ import widgets/tooltips
 import ./rules/entries { staff_warnings }
 import ./store
 import ./views/closing_plan { ClosingPlan, PrintedPlans }
+import ./views/early_leaves { EarlyLeaves }
 import ./views/masthead { Masthead }
 import ./views/problems { Problems }
 import ./views/roster_grid { RosterGrid }
@@ -51,7 +52,7 @@ view Page() {
         <FirstSteps/>
       } else {
         <div class="panel"><PreviewNotice/><Timeline/></div>
-        <aside><ClosingPlan/><Problems/><Suggestions/></aside>
+        <aside><ClosingPlan/><Problems/><EarlyLeaves/><Suggestions/></aside>
       }
     </tabs.Panel>
     <PrintedPlans/>
