@@ -94,28 +94,16 @@ main { max-width: 88rem; margin: 0 auto; padding: 0 clamp(0.6rem, 2.2vw, 2rem) 3
 
 .panel-heading .row { --gap: 0.4rem; }
 
-.day {
-  display: grid;
-  grid-template-columns: minmax(0, 1fr) 21rem;
-  align-items: start;
-  gap: 0.6rem;
-  margin: 0.1rem 0 0;
-  padding: 0;
-}
+.day { display: flex; flex-direction: column; gap: 0.6rem; margin: 0.1rem 0 0; padding: 0; }
+.day-layout { display: grid; grid-template-columns: minmax(0, 1fr); gap: 0.6rem; }
 
-.day aside {
-  display: grid;
-  grid-template-columns: repeat(auto-fit, minmax(17rem, 1fr));
-  gap: 0.6rem;
-}
-
-.day aside .panel { padding: 0.85rem 1rem; }
-.first-steps { grid-column: 1 / -1; }
+.day aside { display: flex; flex-wrap: wrap; gap: 0.6rem; }
+.day aside .panel { flex: 1 1 17rem; padding: 0.85rem 1rem; }
 .first-steps ol { margin: 0.6rem 0; }
 h2 { margin: 0; font-size: 1.25rem; }
 .hint { margin: 0.15rem 0 0; font-size: 0.82rem; color: var(--muted-foreground); }
 
-/* The lists of shortages and mergers. */
+/* The lists of shortages, mergers and early leaves. */
 .findings { margin: 0; padding: 0; list-style: none; }
 
 .findings li {
@@ -146,8 +134,21 @@ h2 { margin: 0; font-size: 1.25rem; }
 .shortage { --tone: var(--short); }
 .overflow { --tone: var(--warning-mark); }
 
-@media (max-width: 66rem) {
-  .day { grid-template-columns: minmax(0, 1fr); }
+/* The side takes its height from the timeline and the suggestions, so that no list can leave a hole
+   under them. If its lists don't fit, the last gives up its room first. */
+@media screen and (width > 66rem) {
+  .day-layout { grid-template: auto 1fr / minmax(0, 1fr) 21rem; }
+
+  .day aside {
+    grid-area: 1 / 2 / span 2;
+    flex-flow: column;
+    min-height: 32rem;
+    contain: size;
+  }
+
+  .day aside .panel { flex: initial; overflow-y: auto; scrollbar-width: thin; }
+  .day aside .closing-plan { flex: none; }
+  .day aside .early-leaves { flex: 1 1 0; min-height: 11rem; }
 }
 
 @media screen and (max-width: 48rem) {

@@ -51,8 +51,12 @@ view Page() {
       if @is_blank {
         <FirstSteps/>
       } else {
-        <div class="panel"><PreviewNotice/><Timeline/></div>
-        <aside><ClosingPlan/><Problems/><EarlyLeaves/><Suggestions/></aside>
+        <div class="day-layout">
+          <div class="panel"><Timeline/></div>
+          <aside><ClosingPlan/><Problems/><EarlyLeaves/></aside>
+          <Suggestions/>
+        </div>
+        <PreviewNotice/>
       }
     </tabs.Panel>
     <PrintedPlans/>

@@ -116,3 +116,17 @@ pub fn retype_shift(edit sheet: Sheet, name: Str, day: Weekday, shift: Str) {
   entry.days[Int(day)] = shift
   enter_adult(edit sheet, entry)
 }
+
+// Five rooms, any two of which could merge on Monday. Each has two children and two adults.
+pub fn five_rooms(shift: Str) -> Sheet {
+  names = ["Kindergarten", "Acorn", "Maple", "Oak", "Willow"]
+  rooms = List.filled_by(5, i => Room { id: i, name: names[i], capacity: 20 })
+  var sheet = Sheet("Test", Ratios([Band { from_age: 0, per_adult: 10 }]), rooms)
+  for i in 0..10 {
+    room = names[i / 2]
+    enter_child(edit sheet, Entry { name: "Kid {i + 1}", age: "7", room, days: days_of("3-6") })
+    enter_adult(edit sheet, Entry { name: "Adult {i + 1}", room, days: days_of(shift) })
+  }
+
+  sheet
+}

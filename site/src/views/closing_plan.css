@@ -4,9 +4,10 @@ header { display: flex; flex-wrap: wrap; align-items: center; justify-content: s
 .actions { display: flex; }
 
 .printed-plans { margin-top: 0.6rem; break-inside: avoid; }
-dl { display: grid; grid-template-columns: repeat(5, minmax(0, 1fr)); gap: 0.75rem; margin: 0.4rem 0 0; }
+dl { display: block; margin: 0; font-size: 0.85rem; }
+dl > div { display: grid; grid-template-columns: 7rem minmax(0, 1fr); margin-top: 0.35rem; }
 dt { font-weight: 700; }
-dd, dd p { margin: 0.2rem 0 0; font-size: 0.75rem; overflow-wrap: anywhere; }
-dd .badge { white-space: normal; }
+dd { grid-column: 2; margin: 0; }
+dd p { display: inline; margin-left: 0.5rem; }
 
 @media screen { .printed-plans { display: none; } }

@@ -25,13 +25,13 @@ fn benefit_of(outcome: Outcome) -> Text {
 pub view Suggestions() {
   live offered = shown.plan.suggestions()
 
-  <section class="panel" tabindex="-1">
+  <section class="panel suggestions" tabindex="-1">
     <h2>"Rooms that could merge"</h2>
     <p class="hint">
       match @offered.size {
         0
           if shown.plan.is_in_doubt => "No merger is suggested until {shown.day.label}'s shifts are mended. See the warning above."
-        0 => "No {if shown.is_preview { "more" } else { "two" }} rooms can share for the rest of the day."
+        0 => "No {if shown.plan.closings.is_empty() { "two" } else { "more" }} rooms can share for the rest of the day."
         1 => "For the rest of the day, with their adults."
         else => "These are alternatives, each for the rest of the day. Preview one to see what could follow it."
       }
@@ -86,8 +86,19 @@ pub view PreviewNotice() {
     steps = shown.plan.mergers.map(merger => title_of(merger, shown.plan)).join(", then ")
     <div class="preview">
       <p role="status"><strong>"Preview: "</strong>"{steps}. The sheet hasn't changed."</p>
-      <button class="primary small screen-only" on.click={keep_preview()}>"Keep"</button>
-      <button class="small screen-only" on.click={shown.end_preview()}>"End preview"</button>
+      // This may appear under the pointer, so the rest of a double click on Preview is ignored.
+      <button
+        class="primary small screen-only"
+        on.click={if event.click_count <= 1 { keep_preview() }}
+      >
+        "Keep"
+      </button>
+      <button
+        class="small screen-only"
+        on.click={if event.click_count <= 1 { shown.end_preview() }}
+      >
+        "End preview"
+      </button>
     </div>
   }
 }
