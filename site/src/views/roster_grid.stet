@@ -52,7 +52,7 @@ fn columns_for(roster: Roster, rooms: [Room]) -> List<Column> {
   options = rooms.map(room => FilterOption { value: room.name, label: room.name })
   var columns: List<Column> = [
     column("name", "Name", width: 140),
-    column("room", "Room", options: options, width: 100),
+    column("room", "Room", options: options),
   ]
   if roster == :children { columns.insert(1, column("age", "Age", width: 76)) }
   days = Weekday.all.map(day => column(day.name, day.label, sortable: false, cell_class: "wrap"))

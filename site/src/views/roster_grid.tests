@@ -1,5 +1,5 @@
 import test_tabs { BrowserTab, css, open_tab, role, wait }
-import ../rules/fixtures { add_unchecked_hours, oak_and_maple, pm, sheet_of }
+import ../rules/fixtures { add_unchecked_hours, five_rooms, oak_and_maple, pm, sheet_of }
 import ../rules/spans { Span }
 import ./driving { open_with, row_of, save_in_other_tab, statuses }
 
@@ -344,5 +344,23 @@ test "however a name stops being a room's, it leaves the filter for good, and th
     tab.click(button)
     expect tab.texts(css(".children .room-name")) == ["Blue"]
     expect tab.is_visible("Filter by Room (1)")
+  }
+}
+
+test "a long room name isn't cut off, on a desktop, a phone or paper" {
+  set_time_limit(120s)
+  tab = open_with(five_rooms("3-6"))
+  for (width, is_printing) in [(1400, false), (360, false), (720, true)] {
+    tab.resize(width, 900)
+    tab.set_printing(is_printing)
+    expect not tab.overflows_horizontally(css("html"))
+    cells = tab.bounding_boxes(css(".roster td:has(.room-0)"))
+    expect cells.size == 4
+    for i, name in tab.bounding_boxes(css(".roster td .room-0")) {
+      (left, right) = (name.x - cells[i].x, cells[i].x + cells[i].width - name.x - name.width)
+
+      // A name that reaches into the cell's padding ends in "…".
+      expect right > left - 1.0
+    }
   }
 }
