@@ -37,12 +37,12 @@ pub fn tally_at(sheet: Sheet, room: Id, day: Weekday, minute: Int) -> Tally {
 
   claim result.adults == sheet.staff.count(adult => sheet.place_of(adult, day, minute) == room)
 
-  var tally = Tally {
-    adults: sheet.staff.count(adult => sheet.place_of(adult, day, minute) == room),
-  }
-
+  // The plan is followed once for each room, since doing so for each person is much slower.
+  gathered = sheet.rooms.map(it => it.id).filter(id => sheet.room_for(id, day, minute) == room)
+  adults = sheet.staff.count(adult => adult.room_at(day, minute) is some(id) and gathered.has(id))
+  var tally = Tally { adults }
   for child in sheet.children {
-    if sheet.has_child_in(child, room, day, minute) {
+    if gathered.has(child.room) and child.is_present(day, minute) {
       tally.children += 1
       tally.youngest = min(tally.youngest, child.age)
     }
