@@ -69,4 +69,11 @@ pub proof fn people_follow_the_plan(closings: [Closing], room: Id, minute: Int) 
           == room_after(closings, closing.host, minute)
     }
   }
+
+  if closings.last() is some(last) {
+    earlier = closings[..closings.size - 1]
+    people_follow_the_plan(earlier, room, minute)
+    people_follow_the_plan(earlier, last.guest, minute)
+    people_follow_the_plan(earlier, last.host, minute)
+  }
 }

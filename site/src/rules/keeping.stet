@@ -26,15 +26,18 @@ spec fn is_sound_at(day: RoomDay, ratios: Ratios, minute: Minute) -> Bool {
 
 // Returns the first minute, from the merger's on, at which its people's room breaks a rule.
 pub fn trouble_with(plan: DayPlan, closing: Closing) -> Trouble? {
-  claim every minute in closing.from..(result?.minute else minutes_in_day) {
-    is_sound_at(plan.room_for(closing.guest, minute), plan.ratios, minute)
+  claim every day in plan.rooms {
+    every minute in closing.from..(result?.minute else minutes_in_day) {
+      if plan.puts_in(day, closing.guest, minute) { is_sound_at(day, plan.ratios, minute) }
+    }
   }
 
   claim if result is some(trouble) {
-    day = plan.room_for(closing.guest, trouble.minute)
-    closing.from <= trouble.minute
-      and trouble.room == day.room
-      and not is_sound_at(day, plan.ratios, trouble.minute)
+    closing.from <= trouble.minute and any day in plan.rooms {
+      day.room == trouble.room
+        and plan.puts_in(day, closing.guest, trouble.minute)
+        and not is_sound_at(day, plan.ratios, trouble.minute)
+    }
   }
 
   for minute in closing.from..minutes_in_day {
@@ -141,6 +144,14 @@ spec fn is_safe(sheet: Sheet, day: Weekday, closing: Closing) -> Bool {
   }
 }
 
+fn check_until_midnight(planned: Sheet, day: Weekday, closing: Closing) {
+  claim succeeds == is_safe(planned, day, closing)
+
+  if trouble_with(DayPlan(planned, day), closing) is some(Trouble { room, minute, fault }) {
+    fail Mistake { message: "{room.name} would be {fault.label} at {time_text(minute)}." }
+  }
+}
+
 pub fn keep(edit sheet: Sheet, day: Weekday, closing: Closing) {
   claim succeeds
     == (could_start(old sheet, day, closing)
@@ -152,10 +163,7 @@ pub fn keep(edit sheet: Sheet, day: Weekday, closing: Closing) {
 
   check_start(sheet, day, closing)
   planned = with_closing(sheet, day, closing)
-  if trouble_with(DayPlan(planned, day), closing) is some(Trouble { room, minute, fault }) {
-    fail Mistake { message: "{room.name} would be {fault.label} at {time_text(minute)}." }
-  }
-
+  check_until_midnight(planned, day, closing)
   sheet = planned
 }
 

@@ -10,10 +10,11 @@ import ./spans { Minute, Span, Weekday, is_within, minutes_in_day, stretches }
 import ./tally { tally_at }
 
 const least_saving = 15
+const no_longer_offered = Mistake { message: "The sheet has changed since that was offered." }
 
 // `at` is just after the adult's last needed minute, so it's 0 for one who is never needed.
 pub data Leave { key adult: Id, name: Text, at: Int, minutes_saved: Int }
-  where 0 <= at <= minutes_in_day
+  where 0 <= at <= minutes_in_day and 0 <= minutes_saved <= minutes_in_day
 
 // The adult is on duty, and either their room would be short without them, or some room already is.
 spec fn must_stay(plan: DayPlan, adult: Adult, minute: Minute) -> Bool {
@@ -42,23 +43,39 @@ fn earliest_leave(plan: DayPlan, adult: Adult) -> Leave {
   claim result.minutes_saved == range_list(result.at, minutes_in_day)
     .count(minute => plan.room_of(adult, minute) is not none)
 
-  var at = minutes_in_day, minutes_saved = 0
-  while at > 0 and not is_needed(plan, adult, at - 1) {
-    at -= 1
-    if plan.room_of(adult, at) is not none { minutes_saved += 1 }
+  var at = 0, minutes_saved = 0
+  for minute in 0..minutes_in_day {
+    invariant at <= minute
+      and minutes_saved == range_list(at, minute).count(it => plan.room_of(adult, it) is not none)
+
+    if is_needed(plan, adult, minute) {
+      (at, minutes_saved) = (minute + 1, 0)
+    } else if plan.room_of(adult, minute) is not none {
+      minutes_saved += 1
+    }
   }
 
   Leave { adult: adult.id, name: adult.name, at, minutes_saved }
 }
 
+spec fn is_offered(plan: DayPlan, adult: Adult, leave: Leave) -> Bool {
+  not plan.is_in_doubt
+    and plan.mergers.is_empty()
+    and plan.has_children()
+    and leave == earliest_leave(plan, adult)
+    and leave.minutes_saved >= 15
+}
+
 // Returns the offers, with the most saved first and ties in staff order. They're alternatives,
 // since a room that can spare either of two adults may not spare both.
 pub fn early_leaves(plan: DayPlan, staff: [Adult]) -> List<Leave> {
-  spec offers = staff.map(adult => earliest_leave(plan, adult)).filter(it => it.minutes_saved >= 15)
-  claim if plan.is_in_doubt or not plan.mergers.is_empty() or not plan.has_children() {
-    result.is_empty()
-  } else {
-    is_permutation(result, offers)
+  claim every leave in result {
+    any adult in staff { is_offered(plan, adult, leave) }
+  }
+
+  claim every adult in staff {
+    leave = earliest_leave(plan, adult)
+    if is_offered(plan, adult, leave) { result.has(leave) }
   }
 
   claim every i in 1..result.size { result[i - 1].minutes_saved >= result[i].minutes_saved }
@@ -74,7 +91,28 @@ fn part_before(span: Span, end: Int) -> Span? {
   if span.from < end { Span { from: span.from, to: min(span.to, end) } } else { none }
 }
 
+// Until `end` both have the same breaks, visits and work, and from then on `left` has no work.
+spec fn is_cut_from(left: Shift, shift: Shift, end: Int) -> Bool {
+  every minute in 0..minutes_in_day {
+    visited = visit_at(left, minute)
+    if minute < end {
+      is_within(minute, left.breaks) == is_within(minute, shift.breaks)
+        and visited == visit_at(shift, minute)
+        and (visited is not none or is_within(minute, left.hours) == is_within(minute, shift.hours))
+    } else {
+      visited is none and not is_within(minute, left.hours)
+    }
+  }
+}
+
+spec fn visit_at(shift: Shift, minute: Int) -> Id? {
+  shift.visits.first_where(visit => visit.span.has(minute))?.room
+}
+
 fn cut_short(shift: Shift, end: Int) -> Shift {
+  claim is_cut_from(result, shift, end)
+  claim every visit in result.visits { shift.visits.any(it => it.room == visit.room) }
+
   Shift {
     hours: shift.hours.filter_map(span => part_before(span, end)),
     visits: shift.visits.filter_map(it => Visit {
@@ -86,6 +124,11 @@ fn cut_short(shift: Shift, end: Int) -> Shift {
 }
 
 fn hours_between_visits(shift: Shift) -> List<Span> {
+  claim every minute in 0..minutes_in_day {
+    is_within(minute, result)
+      == (is_within(minute, shift.hours) and visit_at(shift, minute) is none)
+  }
+
   stretches(List.filled_by(minutes_in_day, minute => {
     is_within(minute, shift.hours) and not shift.visits.any(visit => visit.span.has(minute))
   }))
@@ -94,12 +137,18 @@ fn hours_between_visits(shift: Shift) -> List<Span> {
 // Cut at 4:30, "3-6, Oak 2-4" would have hours that run into a longer visit, and look like a break
 // with no label. "4-4:30, Oak 2-4" means the same, and can be typed.
 fn shift_until(shift: Shift, end: Int) -> Shift {
+  claim is_cut_from(result, shift, end)
+  claim every visit in result.visits { shift.visits.any(it => it.room == visit.room) }
+
   left = cut_short(shift, end)
   if would_be_refused(left) { Shift { ..left, hours: hours_between_visits(left) } } else { left }
 }
 
 fn gone_home(adult: Adult, day: Weekday, at: Int) -> Adult {
   claim has_left(adult, result, day, at)
+  claim every visit in result.week[Int(day)].visits {
+    adult.week[Int(day)].visits.any(it => it.room == visit.room)
+  }
 
   var sent = adult
   sent.week[Int(day)] = shift_until(adult.week[Int(day)], at)
@@ -108,24 +157,87 @@ fn gone_home(adult: Adult, day: Weekday, at: Int) -> Adult {
 
 // The offer is worked out again here, so that no caller can send home somebody who is needed.
 pub fn send_home(edit sheet: Sheet, day: Weekday, leave: Leave) {
-  claim succeeds == early_leaves(DayPlan(old sheet, day), old sheet.staff).has(leave)
+  claim succeeds
+    == any adult in old sheet.staff { is_offered(DayPlan(old sheet, day), adult, leave) }
   claim if fails { identical(sheet, old sheet) }
   claim sheet.children == old sheet.children and sheet.has_setup_of(old sheet)
   claim if succeeds { ends_one_day(old sheet.staff, sheet.staff, day, leave) }
   claim makes_no_shortage(old sheet, sheet)
-  claim every room: Id {
-    every minute in 0..leave.at {
-      tally_at(sheet, room, day, minute) == tally_at(old sheet, room, day, minute)
+  claim changes_nothing_before(old sheet, sheet, day, leave.at)
+
+  plan = DayPlan(sheet, day)
+  adult = copy sheet.staff.first_where(it => it.id == leave.adult) else fail no_longer_offered
+  prove every other in sheet.staff {
+    if is_offered(plan, other, leave) { identical(other, adult) }
+  }
+
+  if not early_leaves(plan, [adult]).has(leave) { fail no_longer_offered }
+  proof is_spare_from(sheet, day, plan, adult, leave.at)
+  sent = gone_home(adult, day, leave.at)
+  prove sent.works_only_in(sheet.rooms)
+  sheet.put_adult(sent) catch refusal { fail Mistake { message: refusal.message } }
+
+  // Each count changes only by this one row.
+  prove (old sheet.staff).find(adult) is some(at)
+    and sheet.staff == (old sheet.staff).with_item_at(at, sent)
+  prove ends_one_day(old sheet.staff, sheet.staff, day, leave)
+  proof leaving_is_safe(old sheet, sheet, day, adult, sent, leave.at)
+}
+
+spec fn can_be_spared(sheet: Sheet, day: Weekday, adult: Adult, from: Int) -> Bool {
+  every minute in from..minutes_in_day {
+    if sheet.place_of(adult, day, minute) is some(room) {
+      tally = tally_at(sheet, room, day, minute)
+      tally.children <= (tally.adults - 1) * sheet.ratios.per_adult(tally.youngest)
     }
   }
+}
 
-  if not early_leaves(DayPlan(sheet, day), sheet.staff).has(leave) {
-    fail Mistake { message: "The sheet has changed since that was offered." }
+proof fn is_spare_from(sheet: Sheet, day: Weekday, plan: DayPlan, adult: Adult, from: Int) {
+  require plan.is_for(sheet, day) and plan.shows(sheet, day) and sheet.staff.has(adult)
+  require from >= 0 and every minute in from..minutes_in_day { not must_stay(plan, adult, minute) }
+
+  claim can_be_spared(sheet, day, adult, from)
+}
+
+proof fn leaving_is_safe(
+  before: Sheet,
+  after: Sheet,
+  day: Weekday,
+  adult: Adult,
+  sent: Adult,
+  from: Int,
+) {
+  require after.children == before.children and after.has_setup_of(before)
+  require before.staff.find(adult) is some(at)
+    and after.staff == before.staff.with_item_at(at, sent)
+  require 0 <= from <= minutes_in_day
+    and has_left(adult, sent, day, from)
+    and can_be_spared(before, day, adult, from)
+
+  claim makes_no_shortage(before, after)
+  claim changes_nothing_before(before, after, day, from)
+
+  prove every room: Id {
+    every weekday: Weekday {
+      every minute: Minute {
+        had = tally_at(before, room, weekday, minute)
+        has = tally_at(after, room, weekday, minute)
+        has_gone = weekday == day and minute >= from and before.place_of(adult, day, minute) == room
+        has.children == had.children
+          and has.youngest == had.youngest
+          and has.adults == had.adults - if has_gone { 1 } else { 0 }
+      }
+    }
   }
+}
 
-  adult = sheet.staff.first_where(it => it.id == leave.adult) else panic("only staff are offered")
-  sent = gone_home(adult, day, leave.at)
-  sheet.put_adult(sent) catch refusal { fail Mistake { message: refusal.message } }
+spec fn changes_nothing_before(before: Sheet, after: Sheet, day: Weekday, end: Int) -> Bool {
+  every room: Id {
+    every minute in 0..end {
+      tally_at(after, room, day, minute) == tally_at(before, room, day, minute)
+    }
+  }
 }
 
 // That adult is off from then on. Until then, and on other days, they're where they were, and
@@ -141,6 +253,8 @@ spec fn ends_one_day(before: [Adult], after: [Adult], day: Weekday, leave: Leave
 }
 
 spec fn has_left(before: Adult, after: Adult, day: Weekday, at: Int) -> Bool {
+  opaque
+
   after.id == before.id
     and after.name == before.name
     and after.room == before.room

@@ -7,7 +7,7 @@ import ./ratios { Ratios }
 import ./rooms { Id, Room }
 import ./sheet { Sheet }
 import ./spans { Minute, Weekday, minutes_in_day }
-import ./tally { Tally }
+import ./tally { Tally, tally_at }
 
 // `guest` and `host` are positions among the day's rooms.
 pub data Merger { guest: Size, host: Size, from: Minute }
@@ -35,10 +35,6 @@ pub type DayPlan {
   claim every i, room in @sheet.rooms { @rooms[i].room == room }
   claim @is_in_doubt == is_in_doubt(@sheet.staff, @day)
   claim if @is_in_doubt { @mergers.is_empty() }
-  claim if @mergers.is_empty() {
-    @closings == @sheet.plans[Int(@day)]
-      and every i, room in @sheet.rooms { @rooms[i] == room_day(@sheet, room, @day) }
-  }
   // After any mergers, a room counts just the adults whom `room_of` shows in it.
   claim every room in @rooms { counts_its_adults(room, @sheet, @day, @closings) }
   // However many rooms move in, a host stays within its capacity and its ratio.
@@ -108,10 +104,23 @@ pub spec fn DayPlan.is_for(self, sheet: Sheet, day: Weekday) -> Bool {
   identical(@sheet, sheet) and @day == day
 }
 
+// It has just the sheet's own counts, with nothing previewed.
+pub spec fn DayPlan.shows(self, sheet: Sheet, day: Weekday) -> Bool {
+  @ratios == sheet.ratios
+    and @closings == sheet.plans[Int(day)]
+    and @rooms.size == sheet.rooms.size
+    and every i, room in sheet.rooms {
+      @rooms[i].room == room and every minute in 0..minutes_in_day {
+        @rooms[i].minutes[minute] == tally_at(sheet, room.id, day, minute)
+      }
+    }
+}
+
 pub fn DayPlan.new(sheet: Sheet, day: Weekday) -> DayPlan {
   claim result.ratios == sheet.ratios and result.rooms.size == sheet.rooms.size
   claim result.mergers.is_empty() and result.is_for(sheet, day)
   claim every i, room in sheet.rooms { result.rooms[i] == room_day(sheet, room, day) }
+  claim result.shows(sheet, day)
 
   DayPlan {
     ratios: sheet.ratios,
@@ -307,9 +316,17 @@ fn emptied(guest: RoomDay, from: Minute) -> RoomDay {
   RoomDay { room: guest.room, minutes }
 }
 
+// `day` is the room that this room's people are in at this minute.
+pub spec fn DayPlan.puts_in(self, day: RoomDay, scheduled: Id, minute: Int) -> Bool {
+  day.room.id == room_after(@closings, scheduled, minute)
+}
+
 // Returns the room that this room's people are in, which is another once it has closed.
 pub fn DayPlan.room_for(self, scheduled: Id, minute: Int) -> read RoomDay {
-  claim @rooms.has(result) and result.room.id == room_after(@closings, scheduled, minute)
+  claim @rooms.has(result) and @puts_in(result, scheduled, minute)
+  claim every day in @rooms {
+    if @puts_in(day, scheduled, minute) { day == result }
+  }
 
   id = room_now(@closings, scheduled, minute)
   @rooms.first_where(day => day.room.id == id) else panic("there's no such room")

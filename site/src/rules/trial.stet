@@ -16,36 +16,58 @@ pub data Verdict { full: List<Span>, short: List<Span> }
 
 pub fn Verdict.fits(self) -> Bool { @full.is_empty() and @short.is_empty() }
 
+spec fn is_full(plan: DayPlan, room: Id, minute: Minute) -> Bool {
+  any day in plan.rooms {
+    plan.puts_in(day, room, minute) and day.minutes[minute].children >= day.room.capacity
+  }
+}
+
+spec fn is_at_limit(plan: DayPlan, room: Id, age: Age, minute: Minute) -> Bool {
+  any day in plan.rooms {
+    tally = day.minutes[minute]
+    limit = tally.adults * plan.ratios.per_adult(min(tally.youngest, age))
+    plan.puts_in(day, room, minute) and tally.children >= limit
+  }
+}
+
+fn would_overfill(plan: DayPlan, room: Id, minute: Minute) -> Bool {
+  claim result == is_full(plan, room, minute)
+
+  day = plan.room_for(room, minute)
+  day.minutes[minute].children + 1 > day.room.capacity
+}
+
+fn would_be_short(plan: DayPlan, room: Id, age: Age, minute: Minute) -> Bool {
+  claim result == is_at_limit(plan, room, age, minute)
+
+  tally = plan.room_for(room, minute).minutes[minute]
+  tally.plus(Tally { children: 1, youngest: age }).is_short(plan.ratios)
+}
+
 // She moves with her room, so each minute is judged in the room that its people are in by then.
 pub fn try_child(plan: DayPlan, room: Id, age: Age, hours: [Span]) -> Verdict {
   claim every minute in 0..minutes_in_day {
-    day = plan.room_for(room, minute)
-    is_within(minute, result.full)
-      == (is_within(minute, hours) and day.minutes[minute].children >= day.room.capacity)
+    is_within(minute, result.full) == (is_within(minute, hours) and is_full(plan, room, minute))
   }
 
   claim every minute in 0..minutes_in_day {
-    tally = plan.room_for(room, minute).minutes[minute]
-    limit = tally.adults * plan.ratios.per_adult(min(tally.youngest, age))
-    is_within(minute, result.short) == (is_within(minute, hours) and tally.children >= limit)
+    is_within(minute, result.short)
+      == (is_within(minute, hours) and is_at_limit(plan, room, age, minute))
   }
 
   claim result.fits() == every minute in 0..minutes_in_day {
     not is_within(minute, result.full) and not is_within(minute, result.short)
   }
 
-  her = Tally { children: 1, youngest: age }
-  is_full = List.filled_by(minutes_in_day, minute => {
-    day = plan.room_for(room, minute)
-    is_within(minute, hours) and day.minutes[minute].plus(her).children > day.room.capacity
+  full = List.filled_by(minutes_in_day, minute => {
+    is_within(minute, hours) and would_overfill(plan, room, minute)
   })
 
-  is_short = List.filled_by(minutes_in_day, minute => {
-    day = plan.room_for(room, minute)
-    is_within(minute, hours) and day.minutes[minute].plus(her).is_short(plan.ratios)
+  short = List.filled_by(minutes_in_day, minute => {
+    is_within(minute, hours) and would_be_short(plan, room, age, minute)
   })
 
-  Verdict { full: stretches(is_full), short: stretches(is_short) }
+  Verdict { full: stretches(full), short: stretches(short) }
 }
 
 pub type Answer =
@@ -86,6 +108,13 @@ pub proof fn an_offer_holds(
   require after.has_child_in(child, room.id, day, minute)
   claim not room_day(after, room, day).minutes[minute].is_short(before.ratios)
   claim room_day(after, room, day).minutes[minute].children <= room.capacity
+
+  (had, has) = (tally_at(before, room.id, day, minute), tally_at(after, room.id, day, minute))
+  prove has == had.plus(Tally { children: 1, youngest: child.age })
+  prove not is_full(DayPlan(before, day), child.room, minute)
+  prove not is_at_limit(DayPlan(before, day), child.room, child.age, minute)
+  prove had.children < room.capacity
+  prove had.children < had.adults * before.ratios.per_adult(min(had.youngest, child.age))
 }
 
 fn has_place(sheet: Sheet, waiting: Child, day: Weekday) -> Bool {
