@@ -1,11 +1,14 @@
 // Who could go home early, and what's left of their shift if they do.
 import ./cover { makes_no_shortage }
-import ./doubt { would_be_refused }
+import ./doubt { other_days_are_sound, would_be_refused }
 import ./entries { Mistake }
 import ./mergers { DayPlan }
 import ./people { Adult, Shift, Visit }
 import ./rooms { Id }
 import ./sheet { Sheet }
+import ./shift_text {
+  are_apart, check_shift, has_gaps_between_hours, has_no_overlap, interrupts_work,
+}
 import ./spans { Minute, Span, Weekday, is_within, minutes_in_day, stretches }
 import ./tally { tally_at }
 
@@ -109,9 +112,29 @@ spec fn visit_at(shift: Shift, minute: Int) -> Id? {
   shift.visits.first_where(visit => visit.span.has(minute))?.room
 }
 
+spec fn is_at_work(shift: Shift, minute: Int) -> Bool {
+  is_within(minute, shift.hours) or shift.visits.any(visit => visit.span.has(minute))
+}
+
+spec fn is_never_refused(shift: Shift) -> Bool {
+  if would_be_refused(shift) returns is_refused { not is_refused }
+}
+
+spec fn ends_on_duty(shift: Shift, end: Int) -> Bool {
+  end == 0
+    or (0 < end <= minutes_in_day
+      and is_at_work(shift, end - 1)
+      and not is_within(end - 1, shift.breaks))
+}
+
 fn cut_short(shift: Shift, end: Int) -> Shift {
   claim is_cut_from(result, shift, end)
   claim every visit in result.visits { shift.visits.any(it => it.room == visit.room) }
+
+  claim if are_apart(shift.visits) { are_apart(result.visits) }
+  claim if ends_on_duty(shift, end) {
+    every rest in result.breaks { shift.breaks.has(rest) and rest.to < end }
+  }
 
   Shift {
     hours: shift.hours.filter_map(span => part_before(span, end)),
@@ -129,6 +152,9 @@ fn hours_between_visits(shift: Shift) -> List<Span> {
       == (is_within(minute, shift.hours) and visit_at(shift, minute) is none)
   }
 
+  claim has_gaps_between_hours(Shift { ..shift, hours: result })
+  claim has_no_overlap(Shift { ..shift, hours: result })
+
   stretches(List.filled_by(minutes_in_day, minute => {
     is_within(minute, shift.hours) and not shift.visits.any(visit => visit.span.has(minute))
   }))
@@ -139,15 +165,57 @@ fn hours_between_visits(shift: Shift) -> List<Span> {
 fn shift_until(shift: Shift, end: Int) -> Shift {
   claim is_cut_from(result, shift, end)
   claim every visit in result.visits { shift.visits.any(it => it.room == visit.room) }
+  claim if check_shift(shift) succeeds and ends_on_duty(shift, end) { is_never_refused(result) }
 
   left = cut_short(shift, end)
-  if would_be_refused(left) { Shift { ..left, hours: hours_between_visits(left) } } else { left }
+  if not would_be_refused(left) { return left }
+  plain = Shift { ..left, hours: hours_between_visits(left) }
+  prove every rest in plain.breaks {
+    if interrupts_work(rest, shift) and rest.to < end <= minutes_in_day {
+      interrupts_work(rest, plain)
+    }
+  } by {
+    break_stays_in_shift(rest, shift, plain, end)
+  }
+
+  prove has_gaps_between_hours(plain) and has_no_overlap(plain)
+  prove if check_shift(shift) succeeds { are_apart(plain.visits) }
+  prove if check_shift(shift) succeeds and ends_on_duty(shift, end) {
+    plain.breaks.all(rest => interrupts_work(rest, plain))
+  }
+
+  plain
+}
+
+proof fn break_stays_in_shift(rest: Span, shift: Shift, left: Shift, end: Int) {
+  require interrupts_work(rest, shift)
+    and rest.to < end <= minutes_in_day
+    and is_cut_from(left, shift, end)
+
+  claim interrupts_work(rest, left)
+
+  prove every minute in 0..end { is_at_work(left, minute) == is_at_work(shift, minute) }
+  prove every span in shift.hours {
+    if span.overlaps(rest) { is_at_work(left, max(span.from, rest.from)) }
+  }
+
+  prove every visit in shift.visits {
+    if visit.span.overlaps(rest) { is_at_work(left, max(visit.span.from, rest.from)) }
+  }
+
+  prove (any minute in rest.from..rest.to { is_at_work(left, minute) })
+    or (is_at_work(left, rest.from - 1) and is_at_work(left, rest.to))
 }
 
 fn gone_home(adult: Adult, day: Weekday, at: Int) -> Adult {
   claim has_left(adult, result, day, at)
   claim every visit in result.week[Int(day)].visits {
     adult.week[Int(day)].visits.any(it => it.room == visit.room)
+  }
+
+  spec shift = adult.week[Int(day)]
+  claim if check_shift(shift) succeeds and ends_on_duty(shift, at) {
+    is_never_refused(result.week[Int(day)])
   }
 
   var sent = adult
@@ -165,6 +233,11 @@ pub fn send_home(edit sheet: Sheet, day: Weekday, leave: Leave) {
   claim makes_no_shortage(old sheet, sheet)
   claim changes_nothing_before(old sheet, sheet, day, leave.at)
 
+  // What's left passes the checks that a typed shift does.
+  claim every adult in sheet.staff {
+    if succeeds and adult.id == leave.adult { is_never_refused(adult.week[Int(day)]) }
+  }
+
   plan = DayPlan(sheet, day)
   adult = copy sheet.staff.first_where(it => it.id == leave.adult) else fail no_longer_offered
   prove every other in sheet.staff {
@@ -173,6 +246,8 @@ pub fn send_home(edit sheet: Sheet, day: Weekday, leave: Leave) {
 
   if not early_leaves(plan, [adult]).has(leave) { fail no_longer_offered }
   proof is_spare_from(sheet, day, plan, adult, leave.at)
+  proof other_days_are_sound(sheet.staff, day, 0)
+  prove ends_on_duty(adult.week[Int(day)], leave.at)
   sent = gone_home(adult, day, leave.at)
   prove sent.works_only_in(sheet.rooms)
   sheet.put_adult(sent) catch refusal { fail Mistake { message: refusal.message } }

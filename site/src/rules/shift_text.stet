@@ -84,7 +84,7 @@ spec fn has_work(shift: Shift, is_wanted: fn(Span) -> Bool) -> Bool {
   shift.hours.any(span => is_wanted(span)) or shift.visits.any(visit => is_wanted(visit.span))
 }
 
-spec fn interrupts_work(rest: Span, shift: Shift) -> Bool {
+pub spec fn interrupts_work(rest: Span, shift: Shift) -> Bool {
   has_work(shift, it => it.from < rest.to and rest.from < it.to)
     or (has_work(shift, it => it.to == rest.from) and has_work(shift, it => it.from == rest.to))
 }
@@ -97,12 +97,16 @@ spec fn hides_no_hours(shift: Shift, visit: Span) -> Bool {
   }
 }
 
-spec fn are_apart(visits: [Visit]) -> Bool {
+pub spec fn are_apart(visits: [Visit]) -> Bool {
   every i, a in visits {
     every j, b in visits {
       i == j or a.span.to <= b.span.from or b.span.to <= a.span.from
     }
   }
+}
+
+pub spec fn has_no_overlap(shift: Shift) -> Bool {
+  shift.visits.all(visit => shift.hours.all(span => not visit.span.overlaps(span)))
 }
 
 pub fn check_shift(shift: Shift) {
@@ -111,8 +115,9 @@ pub fn check_shift(shift: Shift) {
   claim if succeeds { shift.breaks.all(rest => interrupts_work(rest, shift)) }
   claim if fails :stray_break(rest) { not interrupts_work(rest, shift) }
 
-  // The usual shift, whole or split, is never refused with breaks in or between its spans.
-  claim if has_gaps_between_hours(shift) and shift.visits.is_empty() {
+  // The usual shift, whole or split, is never refused with breaks in or between its spans. Nor is
+  // one whose visits all lie outside its hours.
+  claim if has_gaps_between_hours(shift) and are_apart(shift.visits) and has_no_overlap(shift) {
     succeeds == shift.breaks.all(rest => interrupts_work(rest, shift))
   }
 
