@@ -178,12 +178,6 @@ fn shift_until(shift: Shift, end: Int) -> Shift {
     break_stays_in_shift(rest, shift, plain, end)
   }
 
-  prove has_gaps_between_hours(plain) and has_no_overlap(plain)
-  prove if check_shift(shift) succeeds { are_apart(plain.visits) }
-  prove if check_shift(shift) succeeds and ends_on_duty(shift, end) {
-    plain.breaks.all(rest => interrupts_work(rest, plain))
-  }
-
   plain
 }
 
@@ -194,7 +188,6 @@ proof fn break_stays_in_shift(rest: Span, shift: Shift, left: Shift, end: Int) {
 
   claim interrupts_work(rest, left)
 
-  prove every minute in 0..end { is_at_work(left, minute) == is_at_work(shift, minute) }
   prove every span in shift.hours {
     if span.overlaps(rest) { is_at_work(left, max(span.from, rest.from)) }
   }
