@@ -5,6 +5,7 @@ import ./fixtures {
   sheet_of, three_rooms,
 }
 import ./shift_text { write_shift }
+import ./spans { Span }
 
 fn on_monday(sheet: Sheet) -> List<Leave> { early_leaves(DayPlan(sheet, :monday), sheet.staff) }
 

@@ -15,6 +15,10 @@ pub fn standing_of(plan: DayPlan) -> Standing {
   claim (result is :in_doubt) == (looks_covered and plan.is_in_doubt)
 
   minutes = plan.rooms.sum(day => day.shortages(plan.ratios).sum(span => span.length()))
+  prove every day in plan.rooms {
+    (day.shortages(plan.ratios).sum(span => span.length()) > 0) == day.is_ever_short(plan.ratios)
+  }
+
   if minutes > 0 { return :short(minutes) }
   if plan.rooms.any(day => not day.overflows().is_empty()) { return :over_capacity }
   if plan.has_children() {

@@ -180,6 +180,21 @@ pub fn enroll(edit sheet: Sheet, waiting: Child) {
   if not has_room(sheet.rooms, waiting.room) { fail Refusal.no_such_room }
   child = offer_for(sheet, waiting)
   sheet.put_child(child)
+
+  // Each count changes only by this one child.
+  prove every room in sheet.rooms {
+    every day: Weekday {
+      every minute: Minute {
+        had = tally_at(old sheet, room.id, day, minute)
+        tally_at(sheet, room.id, day, minute)
+          == if sheet.has_child_in(child, room.id, day, minute) {
+            had.plus(Tally { children: 1, youngest: child.age })
+          } else {
+            had
+          }
+      }
+    }
+  }
 }
 
 spec fn is_sound_or_same(
