@@ -79,14 +79,12 @@ pub fn Sheet.room_for(self, scheduled: Id, day: Weekday, minute: Int) -> Id {
   room_now(@plans[Int(day)], scheduled, minute)
 }
 
-pub fn Sheet.has_child_in(self, child: Child, room: Id, day: Weekday, minute: Int) -> Bool {
+pub spec fn Sheet.has_child_in(self, child: Child, room: Id, day: Weekday, minute: Int) -> Bool {
   @room_for(child.room, day, minute) == room and child.is_present(day, minute)
 }
 
-pub fn Sheet.place_of(self, adult: Adult, day: Weekday, minute: Int) -> Id? {
-  claim result == place_after(@plans[Int(day)], adult.room_at(day, minute), minute)
-
-  @room_for(try adult.room_at(day, minute), day, minute)
+pub spec fn Sheet.place_of(self, adult: Adult, day: Weekday, minute: Int) -> Id? {
+  place_after(@plans[Int(day)], adult.room_at(day, minute), minute)
 }
 
 pub fn Sheet.remove_everyone(edit self) {
