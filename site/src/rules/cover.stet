@@ -100,6 +100,18 @@ pub fn send_cover(edit sheet: Sheet, day: Weekday, visit: Visit) {
   // Each count changes only by this one row.
   prove (old sheet.staff).find(adult) is some(at)
     and sheet.staff == (old sheet.staff).with_item_at(at, sent)
+  prove every weekday: Weekday {
+    every minute: Minute {
+      (was, now) = (sheet.place_of(adult, weekday, minute), sheet.place_of(sent, weekday, minute))
+      if weekday == day and visit.span.has(minute) {
+        was == sheet.room_for(adult.room, day, minute)
+          and now == sheet.room_for(visit.room, day, minute)
+          and was != now
+      } else {
+        was == now
+      }
+    }
+  }
 }
 
 // The visited room has one more adult for just that stretch, the room that `home`'s people are in

@@ -16,9 +16,11 @@ pub fn standing_of(plan: DayPlan) -> Standing {
 
   minutes = plan.rooms.sum(day => day.shortages(plan.ratios).sum(span => span.length()))
   prove every day in plan.rooms {
-    (day.shortages(plan.ratios).sum(span => span.length()) > 0) == day.is_ever_short(plan.ratios)
+    length = day.shortages(plan.ratios).sum(span => span.length())
+    length >= 0 and (length > 0) == day.is_ever_short(plan.ratios)
   }
 
+  prove (minutes > 0) == is_short
   if minutes > 0 { return :short(minutes) }
   if plan.rooms.any(day => not day.overflows().is_empty()) { return :over_capacity }
   if plan.has_children() {
