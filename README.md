@@ -71,27 +71,43 @@ proofs start from times that have been read, and stop at the values that the vie
   need is rounded up.** That many adults are enough, and one fewer isn't.
 - **Even a one-minute shortage is found.** A minute is in an uncovered stretch exactly when the room
   is short then. At any other minute, the room also meets the ratio for each child's own age.
+- **With any plan, each child who is present and each adult on duty counts in exactly one room.** A
+  room's people stay in it until it closes. From then on it's empty, and they're wherever its
+  host's people are. Every count in this list goes by the plan.
 - **The red bars cover just the uncovered stretches,** with one for each missing adult, and the
   timeline takes in every child's hours. A day is "Covered" exactly when it has children, no room
   is ever short or over its capacity, and it isn't in doubt.
-- **A day in doubt is never "Covered", and offers no place, cover or merger.** None can be
-  previewed, and nobody is enrolled for it. A day is in doubt when one of its saved shifts would be
-  refused, or two rows with the same adult's name both work that day. On any other day, each shift
-  passes the checks that a typed one does, and no two such rows are on duty at once.
+- **A day in doubt is never "Covered", and offers no place, cover, merger or early leave.** No
+  merger can be previewed, kept or retimed, and nobody is enrolled for it. A day is in doubt when
+  one of its saved shifts would be refused, or two rows with the same adult's name both work that
+  day. On any other day, each shift passes the checks that a typed one does, and no two such rows
+  are on duty at once.
 - **A suggested merger never exceeds the room's capacity,** or leaves it short of adults, at any
   minute until midnight. That still holds when one merger follows another. Unless the day is in
   doubt, every pair of rooms that can merge is suggested, at its earliest time that isn't before the
-  last previewed merger.
+  last kept or previewed merger.
 - **A preview moves everybody from the merger's minute on, and changes nothing before it.** Nobody
   is lost or counted twice. After any mergers, a room counts as many adults as are placed in it.
-- **The trial row's verdict is exact.** It has just the minutes at which the room would be too full
-  or short. Enrolling adds the child on just those of her days that have a place, changes nobody
-  else, and never puts her in a room that's too full or short.
-- **Adding, editing, pasting or removing people changes nobody else,** and nor does changing the
-  rooms and ratios. Somebody new never takes an id that's in use.
+- **Adding or retiming a merger never leaves its people's room short or over capacity,** at any
+  minute until midnight. A new one is accepted exactly when it meets the rules above, and removing
+  one always succeeds. None of the three changes any other merger, or anybody's hours. A plan is
+  always in order of time, and names only rooms that are on the sheet.
+- **A kept merger's trouble is found exactly when its people's room is short or over capacity,**
+  with that room and the first such minute. The mark and the refusal both show it.
+- **The trial row's verdict is exact.** It has just the minutes at which the room that she'd be in
+  would be too full or short. Enrolling adds the child on just those of her days that have a place,
+  changes nobody else, and never puts her in a room that's too full or short.
+- **Adding, editing, pasting or removing people changes nobody else, and no plan.** Nor does
+  changing the rooms and ratios. Somebody new never takes an id that's in use.
+- **An early leave is offered to just those whom the rule above allows,** at the right minute and
+  with the right saving, and the most saved comes first.
+- **Sending somebody home makes no room short, and changes no count before they leave.** They're
+  off from then on, their other days and everybody else are as they were, and what's left of the
+  shift passes the checks that a typed one does.
 - **Cover gives the short room one more adult for the whole stretch, and makes no room short.**
   Nobody's breaks or time on duty change. Unless the day is in doubt, it's offered whenever an adult
-  is in their usual room throughout, isn't booked there by name, and can be spared.
+  is with their usual room throughout, isn't booked anywhere by name, and can be spared from the
+  other room that they're really in.
 
 These are only tested:
 
@@ -103,6 +119,9 @@ These are only tested:
   other reason, and that sending cover never puts one in doubt.
 - A day's total of minutes short, a stretch's worst minute, the steps that count children, and the
   places and staff time that are quoted for a merger.
+- That a good new time is accepted for a kept merger, that a preview can be kept and then counts as
+  it was shown, the order of mergers at one minute and of equal savings, and the words of a
+  refusal. Random afternoons compare all but the words with a slow model.
 - That each control hands the rules the right day, room and person, and that a preview is worked out
   again when the sheet changes.
 - All that's drawn, and saving, undo and files. Page tests read back the figures and lists, and
@@ -111,7 +130,7 @@ These are only tested:
 These are checked as the page runs:
 
 - A saved sheet or a file is checked against a sheet's rules as it's read, and refused if it breaks
-  one, as with an adult who's there twice or a child in no room.
+  one, as with an adult who's there twice, a child in no room or a room that closes twice.
 - Any index or sum that isn't proved safe is guarded. It isn't proved that the page never panics.
 
 ## Where the brief was silent
@@ -138,11 +157,15 @@ These are checked as the page runs:
 - A day in doubt says "Check shifts" in place of "Covered", and so does the trial row if the child
   has hours that day. Shortages and crowded rooms still show, though there may be more shortages.
 - A merger moves the children and the adults, and starts while both rooms have children. The
-  suggestions are alternatives. A preview isn't saved, and the day tabs and trial row ignore it.
-  If an edit rules out a previewed merger, it stays out until it's previewed again.
+  suggestions are alternatives. Until a preview is kept, the day tabs, the trial row and the plan's
+  marks ignore it, and it isn't saved. If an edit rules out a previewed merger, it stays out until
+  it's previewed again.
 - Mergers at the same minute happen in the order that they were kept. So "Maple joins Oak" can
-  follow "Acorn joins Maple" at 5:15, but once Maple closes at 5:15, no room can be added to it then.
+  follow "Acorn joins Maple" at 5:15. In the other order, Maple has closed and can't be joined.
 - Somebody who is never needed is listed only if they have at least 15 minutes on duty.
+- If a shortened shift would be refused as typed, its hours are given around its visits. So
+  `3-6, Oak 2-4`, ended at 4:30, becomes `4-4:30, Oak 2-4`.
+- If a spare adult's room closes during a stretch, the offer names the room that they start it in.
 - A name that's no longer a room's drops out of the room filter, and an undo doesn't put it back.
 - A day's "16 min short" adds up all of its rooms' uncovered stretches.
 - Ages are whole years, up to 21. A capacity or a ratio is at most 999.
@@ -161,4 +184,4 @@ what's being looked at, and views/ draws them.
 The page uses Stet's look, data_table and its grid, undo, uploads, icons, dialog, toasts, tabs,
 menus, tooltips and shortcuts. The trial row isn't a data_table, since it's one form that answers at
 each key, where a grid's cell answers when it's left. A room is picked in a plain select, since
-there are only a few.
+there are only a few. Plans and early leaves are short lists, like the stretches, and not tables.
