@@ -27,7 +27,7 @@ your rooms and ratios.
 
 The sheet is saved in this browser alone. The Sheet menu prints it, and downloads or opens a copy.
 A printout follows the search and the room filter. While they hide anyone, a line above the list
-says so, on screen and on paper: "Showing 9 of 34 children". It has all five closing plans.
+says so, on screen and on paper: "Showing 9 of 34 children". A printout has all five closing plans.
 
 ## Closing plans
 
@@ -92,8 +92,8 @@ proofs start from times that have been read, and stop at the values that the vie
   minute until midnight. A new one is accepted exactly when it meets the rules above, and removing
   one always succeeds. None of the three changes any other merger, or anybody's hours. A plan is
   always in order of time, and names only rooms that are on the sheet.
-- **A kept merger's trouble is found exactly when its people's room is short or over capacity,**
-  with that room and the first such minute. The mark and the refusal both show it.
+- **"Check this merger" applies exactly when its people's room is short or over capacity** at some
+  minute from the merger's on, and it has that room and the first such minute.
 - **The trial row's verdict is exact.** It has just the minutes at which the room that she'd be in
   would be too full or short. Enrolling adds the child on just those of her days that have a place,
   changes nobody else, and never puts her in a room that's too full or short.
