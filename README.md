@@ -9,6 +9,13 @@ Stet. Stet's pages are experimental, and this one has been tried only in Chromiu
     stet test           # runs the tests, most of the page's in Chromium
     stet release        # writes the site to site/dist
 
+## An open question
+
+**Should a plan be copied to a day that it doesn't fit?** The ticket for copying doesn't say what
+happens when the days differ. Two older rules say that a merger is never kept if it leaves its
+people's room short or over capacity, or on a day in doubt. They win, so such a day keeps its own
+plan, and a notice says why. The other choice is to copy anyway, and mark it "Check this merger".
+
 ## Using it
 
 It opens on a sample week, whose ratios are made up. **Start your own** empties it, and asks for
@@ -21,7 +28,7 @@ your rooms and ratios.
   room can spare somebody for a whole uncovered stretch, one click puts that in their shift.
 - **Preview a merger** to see the rest of the day with it, and which rooms could merge next.
 - **Keep it** in that day's closing plan, or add one at a time of your own. The whole page then
-  follows the plan.
+  follows the plan. **Copy to other days** gives the rest of the week the same one.
 - **See who can go home,** and end their shift early with one click.
 - **Try a waiting child** to see which days have a place, and enroll her for those.
 
@@ -37,11 +44,19 @@ downloaded with the sheet, each change is one undo step, and an older sheet open
 - **From a kept merger's minute on, the guest room is closed.** Everybody who would be there counts
   in the host, including later arrivals and visits, and moves on if the host closes too. The tabs,
   timeline, stretches, cover, trial row and enrolling all follow the plan. Suggestions and previews
-  carry on from its last merger.
+  carry on from its last merger. On the timeline, a room that's closed by a kept or previewed merger
+  says "Closed. Joined Maple at 4:30", even after Maple has closed too.
 - **Adding or retiming a merger is judged against the day's others.** Two different rooms must both
   have children at that minute. No room may close twice, or be joined after it has closed. Until
   midnight, the room that its people are in must never be over capacity or short. A time is read
   like the start of a span. Removing a merger is always allowed.
+- **Copying gives each other weekday the shown day's kept mergers,** in their order, in place of its
+  own. It's one undo step, or none if nothing changes, and a preview stays open and isn't copied. A
+  notice names the days that got it, and leaves out any that already had it.
+- **A day keeps its own plan if it's in doubt, or the copy doesn't fit it.** The copy is judged as a
+  whole, with that day's people: no merger's people may be in a room that's over capacity or short.
+  A second notice names each such day and the reason, and the other days still get the copy. Unlike
+  a merger that's added by hand, a copied one doesn't need children in both rooms.
 - **A kept merger never moves or disappears by itself,** and blocks no edit to people, ratios or
   capacities. While its people's room is over capacity or short, it says "Check this merger". A
   room that a plan names can be renamed, but not removed. Starting an empty sheet clears the plans.
@@ -50,7 +65,7 @@ downloaded with the sheet, each change is one undo step, and an older sheet open
   offers are alternatives, with the most saved first and ties in staff order. There are none during
   a preview, or on a day with no children.
 - **A day in doubt** still counts its kept mergers, and they can be removed. None can be added or
-  retimed, and nobody is offered an early leave.
+  retimed, and nobody is offered an early leave. Its plan can be copied to the days that aren't.
 
 ## The rules, and what's proved
 
