@@ -52,6 +52,16 @@ pub fn room_now(closings: [Closing], scheduled: Id, minute: Int) -> Id {
   room
 }
 
+// Returns the merger that has closed this room by this minute, or none if it's still open.
+pub fn closed_by(closings: [Closing], room: Id, minute: Int) -> Closing? {
+  claim (result is none) == closings.all(it => it.guest != room or minute < it.from)
+  claim if result is some(closing) {
+    closings.has(closing) and closing.guest == room and closing.from <= minute
+  }
+
+  closings.first_where(it => it.guest == room and it.from <= minute)
+}
+
 // The counts' claims are all stated through `room_after`, so this one spells it out.
 pub proof fn people_follow_the_plan(closings: [Closing], room: Id, minute: Int) {
   require is_in_order(closings)

@@ -214,6 +214,9 @@ fn expect_as_modeled(sheet: Sheet) {
       (tally, heads) = (day.minutes[minute_of(slot)], model_heads(sheet, kept, day.room.id, slot))
       expect tally.children == heads.children and tally.adults == heads.adults
       expect tally.adults - tally.needed(sheet.ratios) == heads.spare
+
+      is_open = model_room(kept, day.room.id, slot) == day.room.id
+      expect (closed_by(plan.closings, day.room.id, minute_of(slot)) is none) == is_open
     }
   }
 

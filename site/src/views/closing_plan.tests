@@ -22,7 +22,8 @@ test "a kept merger outlasts a reload, and the day follows it" {
   tab.type("Minute to read", "{pm(4, 29)}")
   expect tab.texts(css(".present"))[0] == "4 children at 1:4 (youngest 4)"
   tab.click(first)
-  expect tab.texts(css(".present"))[..2] == ["No children", "7 children at 1:4 (youngest 4)"]
+  expect tab.texts(css(".present"))[..2]
+    == ["Closed. Joined Maple at 4:30", "7 children at 1:4 (youngest 4)"]
   expect tab.texts(css(".need"))[1] == "Needs 2, has 2"
   expect tab.texts(css(".whereabouts")) == ["in Maple", "in Maple", "in Oak"]
   expect tab.texts(css(".merger .title")) == [second]

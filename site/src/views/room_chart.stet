@@ -1,16 +1,24 @@
 // A room's children as steps, over a lane for each adult that it needs or has.
 import ../rules/chart { headcounts, lanes }
+import ../rules/clock { time_text }
+import ../rules/closings { Closing, closed_by }
 import ../rules/coverage { RoomDay }
 import ../rules/ratios { Ratios }
+import ../rules/rooms { room_name }
 import ../rules/tally { Tally }
 import ../shown
+import ../store
 import ./bar { Bar }
 
 pub view RoomChart(day: RoomDay, ratios: Ratios, ...section) {
   <section class="track-row room-chart" aria-label={day.room.name} ...>
     <div class="about">
       <h3>{day.room.name} <small>"holds {day.room.capacity}"</small></h3>
-      <Readout tally={day.minutes[shown.minute]} ratios={ratios}/>
+      <Readout
+        tally={day.minutes[shown.minute]}
+        ratios={ratios}
+        closed={closed_by(shown.plan.closings, day.room.id, shown.minute)}
+      />
     </div>
     <div class="drawing" aria-hidden="true">
       <Headcounts day={day}/>
@@ -19,9 +27,11 @@ pub view RoomChart(day: RoomDay, ratios: Ratios, ...section) {
   </section>
 }
 
-view Readout(tally: Tally, ratios: Ratios) {
+view Readout(tally: Tally, ratios: Ratios, closed: Closing?) {
   <p class="present">
-    if tally.children == 0 {
+    if closed is some(closing) {
+      "Closed. Joined {room_name(store.sheet.rooms, closing.host)} at {time_text(closing.from)}"
+    } else if tally.children == 0 {
       "No children"
     } else {
       children = tally.children.with_noun("child", "children")

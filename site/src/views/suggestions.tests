@@ -23,7 +23,8 @@ test "a preview moves children and adults, and offers only what can follow it" {
   set_time_limit(120s)
   tab = open_tab("/")
   tab.click("Preview Acorn joins Maple at 4:45")
-  expect tab.texts(css(".present"))[..2] == ["No children", "12 children at 1:8 (youngest 5)"]
+  expect tab.texts(css(".present"))[..2]
+    == ["Closed. Joined Maple at 4:45", "12 children at 1:8 (youngest 5)"]
   expect tab.texts(css(".need"))[..2] == ["Needs 0, has 0", "Needs 2, has 3"]
   expect tab.texts(css(".whereabouts"))[5] == "in Maple"
   expect tab.texts(css(".merger .title")) == ["Maple joins Oak at 5:15"]
@@ -35,6 +36,7 @@ test "a preview moves children and adults, and offers only what can follow it" {
   expect tab.is_visible("No more rooms can share for the rest of the day.")
   tab.click("End preview")
   expect tab.count(css(".merger")) == 3
+  expect not tab.has_text(css(".tracks"), "Closed")
 }
 
 test "a shortage that a preview covers is still on the sheet, and another day ends the preview" {

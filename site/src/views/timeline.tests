@@ -1,6 +1,6 @@
 import test_tabs { BrowserTab, css, open_tab }
-import ../rules/fixtures { sheet_of }
-import ./driving { open_with }
+import ../rules/fixtures { acorn_joins_maple, closing_on_monday, maple_joins_oak, pm, sheet_of }
+import ./driving { open_with, show_day }
 
 with test_tabs
 
@@ -35,6 +35,25 @@ test "the cursor reads out each room and each adult" {
   expect tab.texts(css(".present"))[0] == "5 children at 1:8 (youngest 5)"
   expect tab.texts(css(".whereabouts"))
     == ["on a break", "off", "in Maple", "in Maple", "in Oak", "in Acorn"]
+}
+
+fn present_at(tab: BrowserTab, minute: Int) -> List<Text> {
+  tab.type("Minute to read", "{minute}")
+  tab.texts(css(".present"))
+}
+
+test "a closed room names the room that it joined, even after that one has closed" {
+  set_time_limit(120s)
+  tab = open_with(closing_on_monday([acorn_joins_maple, maple_joins_oak]))
+  expect present_at(tab, pm(4, 29))[0] == "4 children at 1:4 (youngest 4)"
+  expect present_at(tab, pm(4, 30))[0] == "Closed. Joined Maple at 4:30"
+  expect present_at(tab, pm(5, 15)) == [
+    "Closed. Joined Maple at 4:30",
+    "Closed. Joined Oak at 5:15",
+    "6 children at 1:4 (youngest 4)",
+  ]
+  show_day(tab, "Tuesday")
+  expect present_at(tab, pm(5, 30))[0] == "No children"
 }
 
 test "the cursor follows the pointer" {
