@@ -1,5 +1,6 @@
 // Random afternoons, judged by a slow model that's written from the rules in README.md. It shares
 // no code with them. An afternoon is twelve slots of five minutes, so that times often tie.
+import ./copying { copy_plan }
 import ./cover { send_cover }
 import ./doubt { would_be_refused }
 import ./entries { read_workday }
@@ -23,6 +24,7 @@ type Step =
   | move(which: Slot, slot: Slot)
   | remove(which: Slot)
   | keep_suggestion(which: Slot)
+  | copy_from_friday(mergers: List<(Place, Place, Slot)>)
   | go_home(which: Slot)
   | cover(Stay)
   | enroll(Stay)
@@ -177,6 +179,26 @@ fn take_step(edit sheet: Sheet, step: Step) -> List<Closing> {
       keep(edit sheet, :monday, preview.closing_for(merger))
       expect DayPlan(sheet, :monday).rooms == preview.rooms
       return preview.closings
+    }
+    :copy_from_friday(mergers) => {
+      var wanted = List<Closing>()
+      for (guest, host, slot) in mergers.sorted_by(it => it.2) {
+        if guest != host and wanted.all(it => it.guest != guest and it.guest != host) {
+          wanted.push(Closing { guest, host, from: minute_of(slot) })
+        }
+      }
+
+      sheet.set_plan(:friday, wanted)
+      outcome = copy copy_plan(edit sheet, :friday)[0]
+      troubles = wanted.filter_map(it => model_trouble(before, wanted, it))
+      if outcome is :does_not_fit(trouble) {
+        expect troubles.has((trouble.room.id, trouble.minute))
+        expect troubles.all(it => it.1 >= trouble.minute)
+      }
+
+      // Nobody comes on the other days, so any plan fits them.
+      expect sheet.plans[1..].all(it => it == wanted)
+      if troubles.is_empty() { return wanted }
     }
     :go_home(which) => {
       leave = pick(early_leaves(DayPlan(sheet, :monday), sheet.staff), which) else return kept

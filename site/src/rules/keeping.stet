@@ -132,7 +132,7 @@ spec fn adds_only(before: Sheet, after: Sheet, day: Weekday, closing: Closing) -
 }
 
 // Until midnight, whichever room the merger's people are in is within its capacity and its ratio.
-spec fn is_safe(sheet: Sheet, day: Weekday, closing: Closing) -> Bool {
+pub spec fn is_safe(sheet: Sheet, day: Weekday, closing: Closing) -> Bool {
   every room in sheet.rooms {
     every minute in closing.from..minutes_in_day {
       tally = tally_at(sheet, room.id, day, minute)

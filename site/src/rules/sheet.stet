@@ -106,7 +106,11 @@ pub spec fn Sheet.is_replanned(self, before: Sheet, day: Weekday, closings: [Clo
     and (every other: Weekday {
       other == day or @plans[Int(other)] == before.plans[Int(other)]
     })
-    and @title == before.title
+    and @is_same_but_for_plans(before)
+}
+
+pub spec fn Sheet.is_same_but_for_plans(self, before: Sheet) -> Bool {
+  @title == before.title
     and @ratios == before.ratios
     and @rooms == before.rooms
     and @children == before.children

@@ -1,0 +1,75 @@
+// Copying one day's closing plan to the rest of the week.
+import ./closings { Closing }
+import ./doubt { is_in_doubt }
+import ./keeping { Trouble, is_safe, trouble_with }
+import ./mergers { DayPlan }
+import ./sheet { Sheet }
+import ./spans { Weekday, Weekly }
+
+// What a copy does to one day.
+pub type Copying = copied | had_it | in_doubt | does_not_fit(Trouble)
+
+// The mergers are judged together, since a later one may bring the adults that an earlier one
+// needs.
+fn first_trouble(planned: Sheet, day: Weekday) -> Trouble? {
+  claim (result is none) == is_all_safe(planned, day)
+
+  plan = DayPlan(planned, day)
+  plan.closings.filter_map(closing => trouble_with(plan, closing)).min_by(it => it.minute)
+}
+
+spec fn is_all_safe(sheet: Sheet, day: Weekday) -> Bool {
+  every closing in sheet.plans[Int(day)] { is_safe(sheet, day, closing) }
+}
+
+fn with_plan_of(sheet: Sheet, source: Weekday, day: Weekday) -> Sheet {
+  claim result.is_replanned(sheet, day, sheet.plans[Int(source)])
+
+  var planned = sheet
+  planned.set_plan(day, sheet.plans[Int(source)]) catch _ { panic("a kept plan suits any day") }
+  planned
+}
+
+fn judge_copy(sheet: Sheet, source: Weekday, day: Weekday) -> Copying {
+  if sheet.plans[Int(day)] == sheet.plans[Int(source)] { return :had_it }
+  if is_in_doubt(sheet.staff, day) { return :in_doubt }
+  trouble = first_trouble(with_plan_of(sheet, source, day), day) else return :copied
+  :does_not_fit(trouble)
+}
+
+// As with any merger, a day doesn't get the plan if it's in doubt, or if that would put people in a
+// room that's short or over capacity.
+pub fn copy_plan(edit sheet: Sheet, source: Weekday) -> Weekly<Copying> {
+  spec wanted = old sheet.plans[Int(source)]
+  claim every day: Weekday {
+    (result[Int(day)] is :had_it) == (old sheet.plans[Int(day)] == wanted)
+  }
+
+  claim every day: Weekday {
+    (result[Int(day)] is :copied)
+      == (old sheet.plans[Int(day)] != wanted
+        and not is_in_doubt(old sheet.staff, day)
+        and is_all_safe(with_plan_of(old sheet, source, day), day))
+  }
+
+  claim every day: Weekday {
+    sheet.plans[Int(day)]
+      == if result[Int(day)] is :copied { wanted } else { old sheet.plans[Int(day)] }
+  }
+
+  claim sheet.plans[Int(source)] == wanted and sheet.is_same_but_for_plans(old sheet)
+
+  // No day is left with a new plan that overfills a room, leaves it short or can't be relied on.
+  claim every day: Weekday {
+    if sheet.plans[Int(day)] != old sheet.plans[Int(day)] {
+      is_all_safe(sheet, day) and not is_in_doubt(sheet.staff, day)
+    }
+  }
+
+  outcomes = Weekday.all.map(day => judge_copy(sheet, source, day))
+  for day in Weekday.all {
+    if outcomes[Int(day)] is :copied { sheet = with_plan_of(sheet, source, day) }
+  }
+
+  outcomes
+}
