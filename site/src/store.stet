@@ -21,14 +21,14 @@ pub live can_redo = @history.can_redo()
 pub live week = Weekday.all.map(day => DayPlan(@sheet, day))
 
 // Saves a change as one step to undo. If it fails partway, none of it is kept.
-pub fn change<E>(make_change: pure fn(edit Sheet) fails E) fails E {
-  before = @saved.change(newest => {
+pub fn change<R: Owned, E>(make_change: pure fn(edit Sheet) -> R fails E) -> R fails E {
+  (before, answer) = @saved.change(newest => {
     unchanged = copy newest
-    make_change(edit newest)
-    unchanged
+    (unchanged, make_change(edit newest))
   })
 
   if before != @sheet { @history.record(before) }
+  answer
 }
 
 pub fn enter(roster: Roster, entry: Entry) { change(newest => roster.enter(edit newest, entry)) }

@@ -22,12 +22,12 @@ spec fn is_all_safe(sheet: Sheet, day: Weekday) -> Bool {
   every closing in sheet.plans[Int(day)] { is_safe(sheet, day, closing) }
 }
 
-fn with_plan_of(sheet: Sheet, source: Weekday, day: Weekday) -> Sheet {
-  claim result.is_replanned(sheet, day, sheet.plans[Int(source)])
+fn with_plan_of(take sheet: Sheet, source: Weekday, day: Weekday) -> Sheet {
+  claim result.is_replanned(old sheet, day, old sheet.plans[Int(source)])
 
-  var planned = sheet
-  planned.set_plan(day, sheet.plans[Int(source)]) catch _ { panic("a kept plan suits any day") }
-  planned
+  closings = copy sheet.plans[Int(source)]
+  sheet.set_plan(day, closings) catch _ { panic("a kept plan is in order, and names no lost room") }
+  sheet
 }
 
 fn judge_copy(sheet: Sheet, source: Weekday, day: Weekday) -> Copying {

@@ -1,26 +1,13 @@
-import test_tabs { BrowserTab, css, role }
+import test_tabs { css }
 import ../rules/fixtures {
   acorn_joins_maple, add_unchecked_hours, closing_on_monday, pm, three_rooms,
 }
 import ../rules/spans { Span }
-import ./driving { kept, open_with, save_in_other_tab, statuses }
+import ./driving { choose_rooms, kept, open_with, save_in_other_tab, save_time, statuses }
 
 with test_tabs
 
 const first = "Acorn joins Maple at 4:30"
-
-// Returns the reason for a refusal, which is empty if there's none.
-fn save_time(tab: BrowserTab, time: Str) -> Text {
-  tab.type(role(:field, "Time"), time)
-  tab.click("Save")
-  tab.texts(css("dialog .alert")).join("")
-}
-
-fn choose_rooms(tab: BrowserTab, guest: Str, host: Str) {
-  tab.click("Add a merger")
-  tab.type("Room that closes", guest)
-  tab.type("Room that it joins", host)
-}
 
 test "a new time is refused with its reason, or saved as one step" {
   set_time_limit(120s)

@@ -2,6 +2,7 @@ header { display: flex; flex-wrap: wrap; align-items: center; justify-content: s
 .kept { --tone: var(--primary); }
 .kept:has(.mark) { --tone: var(--warning-mark); }
 .actions { display: flex; }
+.copy { margin-top: 0.65rem; }
 
 .printed-plans { margin-top: 0.6rem; break-inside: avoid; }
 dl { display: block; margin: 0; font-size: 0.85rem; }

@@ -7,6 +7,7 @@ import ../rules/spans { Weekday }
 import ../shown
 import ../store
 import ./closing_dialog { ClosingDialog }
+import ./copy_button { CopyButton }
 
 pub view ClosingPlan() {
   var is_adding = false
@@ -34,6 +35,7 @@ pub view ClosingPlan() {
         <KeptMerger day={shown.day} closing={closing} on.retime={@retimed = closing}/>
       }
     </ul>
+    <CopyButton class="copy" day={shown.day}/>
     if @is_adding or @retimed is not none {
       <ClosingDialog
         key={@retimed?.guest}

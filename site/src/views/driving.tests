@@ -1,5 +1,5 @@
 import json
-import test_tabs { BrowserTab, css, in_row, open_tab }
+import test_tabs { BrowserTab, css, in_row, open_tab, role }
 import ../rules/sheet { Sheet }
 
 pub fn save_in_other_tab(tab: BrowserTab, sheet: Sheet) {
@@ -22,3 +22,16 @@ pub fn row_of(tab: BrowserTab, name: Str) -> Text {
 }
 
 pub fn kept(tab: BrowserTab) -> List<Text> { tab.texts(css(".kept .title")) }
+
+pub fn choose_rooms(tab: BrowserTab, guest: Str, host: Str) {
+  tab.click("Add a merger")
+  tab.type("Room that closes", guest)
+  tab.type("Room that it joins", host)
+}
+
+// Returns the reason for a refusal, which is empty if there's none.
+pub fn save_time(tab: BrowserTab, time: Str) -> Text {
+  tab.type(role(:field, "Time"), time)
+  tab.click("Save")
+  tab.texts(css("dialog .alert")).join("")
+}
