@@ -3,8 +3,10 @@ import ./closings { Closing }
 import ./doubt { is_in_doubt }
 import ./keeping { Trouble, is_safe, trouble_with }
 import ./mergers { DayPlan }
+import ./rooms { Id }
 import ./sheet { Sheet }
-import ./spans { Weekday, Weekly }
+import ./spans { Weekday, Weekly, minutes_in_day }
+import ./tally { tally_at }
 
 // What a copy does to one day.
 pub type Copying = copied | had_it | in_doubt | does_not_fit(Trouble)
@@ -15,11 +17,45 @@ fn first_trouble(planned: Sheet, day: Weekday) -> Trouble? {
   claim (result is none) == is_all_safe(planned, day)
 
   plan = DayPlan(planned, day)
-  plan.closings.filter_map(closing => trouble_with(plan, closing)).min_by(it => it.minute)
+  var troubles = List<Trouble>()
+  for at, closing in plan.closings {
+    invariant troubles.is_empty() == plan.closings[..at].all(it => is_safe(planned, day, it))
+
+    found = trouble_with(plan, closing)
+    prove (found is none) == is_safe(planned, day, closing)
+    if found is some(trouble) { troubles.push(trouble) }
+  }
+
+  troubles.min_by(it => it.minute)
 }
 
 spec fn is_all_safe(sheet: Sheet, day: Weekday) -> Bool {
   every closing in sheet.plans[Int(day)] { is_safe(sheet, day, closing) }
+}
+
+// A day's counts don't depend on the other days' plans.
+proof fn counts_ignore_other_plans(a: Sheet, b: Sheet, day: Weekday, room: Id, minute: Int) {
+  require a.is_same_but_for_plans(b) and a.plans[Int(day)] == b.plans[Int(day)]
+
+  claim tally_at(a, room, day, minute) == tally_at(b, room, day, minute)
+}
+
+proof fn stays_safe(judged: Sheet, saved: Sheet, day: Weekday) {
+  claim if judged.is_same_but_for_plans(saved)
+      and judged.plans[Int(day)] == saved.plans[Int(day)]
+      and is_all_safe(judged, day) {
+    is_all_safe(saved, day)
+  }
+
+  if judged.is_same_but_for_plans(saved) and judged.plans[Int(day)] == saved.plans[Int(day)] {
+    prove every room in saved.rooms {
+      every minute in 0..minutes_in_day {
+        tally_at(judged, room.id, day, minute) == tally_at(saved, room.id, day, minute)
+      }
+    } by {
+      counts_ignore_other_plans(judged, saved, day, room.id, minute)
+    }
+  }
 }
 
 fn with_plan_of(take sheet: Sheet, source: Weekday, day: Weekday) -> Sheet {
@@ -69,6 +105,12 @@ pub fn copy_plan(edit sheet: Sheet, source: Weekday) -> Weekly<Copying> {
   outcomes = Weekday.all.map(day => judge_copy(sheet, source, day))
   for day in Weekday.all {
     if outcomes[Int(day)] is :copied { sheet = with_plan_of(sheet, source, day) }
+  }
+
+  prove every day: Weekday {
+    if outcomes[Int(day)] is :copied { is_all_safe(sheet, day) }
+  } by {
+    stays_safe(with_plan_of(old sheet, source, day), sheet, day)
   }
 
   outcomes

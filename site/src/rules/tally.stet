@@ -1,4 +1,5 @@
 // Who is in one room at one minute under the day's closing plan, and how many adults that takes.
+import ./closings { closed_by, people_follow_the_plan, room_after }
 import ./people { Child }
 import ./ratios { Age, Ratios, oldest_age }
 import ./rooms { Id, Room }
@@ -49,6 +50,17 @@ pub fn tally_at(sheet: Sheet, room: Id, day: Weekday, minute: Int) -> Tally {
   }
 
   tally
+}
+
+// Calling a room closed, in place of giving its count, never hides anybody.
+pub proof fn closed_room_is_empty(sheet: Sheet, room: Id, day: Weekday, minute: Int) {
+  require closed_by(sheet.plans[Int(day)], room, minute) is not none
+
+  claim tally_at(sheet, room, day, minute) == Tally {}
+
+  prove every scheduled: Id { room_after(sheet.plans[Int(day)], scheduled, minute) != room } by {
+    people_follow_the_plan(sheet.plans[Int(day)], scheduled, minute)
+  }
 }
 
 // Added up over all the rooms, the adults who are counted are exactly those on duty, once each.
