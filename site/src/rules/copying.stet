@@ -3,7 +3,6 @@ import ./closings { Closing }
 import ./doubt { is_in_doubt }
 import ./keeping { Trouble, is_safe, trouble_with }
 import ./mergers { DayPlan }
-import ./rooms { Id }
 import ./sheet { Sheet }
 import ./spans { Weekday, Weekly, minutes_in_day }
 import ./tally { tally_at }
@@ -31,31 +30,6 @@ fn first_trouble(planned: Sheet, day: Weekday) -> Trouble? {
 
 spec fn is_all_safe(sheet: Sheet, day: Weekday) -> Bool {
   every closing in sheet.plans[Int(day)] { is_safe(sheet, day, closing) }
-}
-
-// A day's counts don't depend on the other days' plans.
-proof fn counts_ignore_other_plans(a: Sheet, b: Sheet, day: Weekday, room: Id, minute: Int) {
-  require a.is_same_but_for_plans(b) and a.plans[Int(day)] == b.plans[Int(day)]
-
-  claim tally_at(a, room, day, minute) == tally_at(b, room, day, minute)
-}
-
-proof fn stays_safe(judged: Sheet, saved: Sheet, day: Weekday) {
-  claim if judged.is_same_but_for_plans(saved)
-      and judged.plans[Int(day)] == saved.plans[Int(day)]
-      and is_all_safe(judged, day) {
-    is_all_safe(saved, day)
-  }
-
-  if judged.is_same_but_for_plans(saved) and judged.plans[Int(day)] == saved.plans[Int(day)] {
-    prove every room in saved.rooms {
-      every minute in 0..minutes_in_day {
-        tally_at(judged, room.id, day, minute) == tally_at(saved, room.id, day, minute)
-      }
-    } by {
-      counts_ignore_other_plans(judged, saved, day, room.id, minute)
-    }
-  }
 }
 
 fn with_plan_of(take sheet: Sheet, source: Weekday, day: Weekday) -> Sheet {
@@ -95,7 +69,7 @@ pub fn copy_plan(edit sheet: Sheet, source: Weekday) -> Weekly<Copying> {
 
   claim sheet.plans[Int(source)] == wanted and sheet.is_same_but_for_plans(old sheet)
 
-  // No day is left with a new plan that overfills a room, leaves it short or can't be relied on.
+  // Nobody is sent to a room that's too full or short, or whose adults can't be relied on.
   claim every day: Weekday {
     if sheet.plans[Int(day)] != old sheet.plans[Int(day)] {
       is_all_safe(sheet, day) and not is_in_doubt(sheet.staff, day)
@@ -110,8 +84,24 @@ pub fn copy_plan(edit sheet: Sheet, source: Weekday) -> Weekly<Copying> {
   prove every day: Weekday {
     if outcomes[Int(day)] is :copied { is_all_safe(sheet, day) }
   } by {
-    stays_safe(with_plan_of(old sheet, source, day), sheet, day)
+    if outcomes[Int(day)] is :copied {
+      stays_safe(with_plan_of(old sheet, source, day), sheet, day)
+    }
   }
 
   outcomes
+}
+
+// A day that was judged safe stays so, whatever plans the other days get.
+proof fn stays_safe(judged: Sheet, saved: Sheet, day: Weekday) {
+  require judged.is_same_but_for_plans(saved) and judged.plans[Int(day)] == saved.plans[Int(day)]
+  require is_all_safe(judged, day)
+
+  claim is_all_safe(saved, day)
+
+  prove every room in saved.rooms {
+    every minute in 0..minutes_in_day {
+      tally_at(judged, room.id, day, minute) == tally_at(saved, room.id, day, minute)
+    }
+  }
 }
