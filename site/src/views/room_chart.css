@@ -11,7 +11,7 @@
 .about > * { margin: 0; }
 h3 { color: var(--room); font-size: 1.2rem; overflow-wrap: anywhere; }
 h3 small { margin-left: 0.5rem; font: 0.75rem var(--font-sans); white-space: nowrap; }
-.present { font-size: 0.8rem; color: var(--muted-foreground); }
+.present { font-size: 0.8rem; color: var(--muted-foreground); overflow-wrap: anywhere; }
 
 .need {
   padding: 0.1rem 0.5rem;
