@@ -93,10 +93,10 @@ proofs start from times that have been read, and stop at the values that the vie
   timeline takes in every child's hours. A day is "Covered" exactly when it has children, no room
   is ever short or over its capacity, and it isn't in doubt.
 - **A day in doubt is never "Covered", and offers no place, cover, merger or early leave.** No
-  merger can be previewed, kept or retimed, and nobody is enrolled for it. A day is in doubt when
-  one of its saved shifts would be refused, or two rows with the same adult's name both work that
-  day. On any other day, each shift passes the checks that a typed one does, and no two such rows
-  are on duty at once.
+  merger can be previewed, kept or retimed, no plan is copied to it, and nobody is enrolled for it.
+  A day is in doubt when one of its saved shifts would be refused, or two rows with the same adult's
+  name both work that day. On any other day, each shift passes the checks that a typed one does, and
+  no two such rows are on duty at once.
 - **A suggested merger never exceeds the room's capacity,** or leaves it short of adults, at any
   minute until midnight. That still holds when one merger follows another. Unless the day is in
   doubt, every pair of rooms that can merge is suggested, at its earliest time that isn't before the
@@ -107,6 +107,12 @@ proofs start from times that have been read, and stop at the values that the vie
   minute until midnight. A new one is accepted exactly when it meets the rules above, and removing
   one always succeeds. None of the three changes any other merger, or anybody's hours. A plan is
   always in order of time, and names only rooms that are on the sheet.
+- **A day that gets a copy has exactly the shown day's mergers, in their order,** and none of them
+  leaves its people's room short or over capacity. A day gets it exactly when its plan differs, it
+  isn't in doubt, and the copy fits. Nothing else changes: not the shown day's plan, any other
+  day's, or anybody's hours.
+- **A room is called closed from just its merger's minute on.** If the merger is kept, nobody then
+  counts in the room. That the same goes for a preview is only tested.
 - **"Check this merger" applies exactly when its people's room is short or over capacity** at some
   minute from the merger's on, and it has that room and the first such minute.
 - **The trial row's verdict is exact.** It has just the minutes at which the room that she'd be in
@@ -137,6 +143,8 @@ These are only tested:
 - That a good new time is accepted for a kept merger, that a preview can be kept and then counts as
   it was shown, the order of mergers at one minute and of equal savings, and the words of a
   refusal. Random afternoons compare all but the words with a slow model.
+- That one undo puts back every plan that a copy replaced, the words of its notices, and which room
+  and minute they give for a day that it doesn't fit.
 - That each control hands the rules the right day, room and person, and that a preview is worked out
   again when the sheet changes.
 - All that's drawn, and saving, undo and files. Page tests read back the figures and lists, and
@@ -171,10 +179,10 @@ These are checked as the page runs:
   differ in such marks. It's counted as it stands, under a warning that stays until it's mended.
 - A day in doubt says "Check shifts" in place of "Covered", and so does the trial row if the child
   has hours that day. Shortages and crowded rooms still show, though there may be more shortages.
-- A merger moves the children and the adults, and starts while both rooms have children. The
-  suggestions are alternatives. Until a preview is kept, the day tabs, the trial row and the plan's
-  marks ignore it, and it isn't saved. If an edit rules out a previewed merger, it stays out until
-  it's previewed again.
+- A merger moves the children and the adults. Unless it's a copy, it starts while both rooms have
+  children. The suggestions are alternatives. Until a preview is kept, the day tabs, the trial row
+  and the plan's marks ignore it, and it isn't saved. If an edit rules out a previewed merger, it
+  stays out until it's previewed again.
 - Mergers at the same minute happen in the order that they were kept. So "Maple joins Oak" can
   follow "Acorn joins Maple" at 5:15. In the other order, Maple has closed and can't be joined.
 - Somebody who is never needed is listed only if they have at least 15 minutes on duty.
