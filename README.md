@@ -69,17 +69,21 @@ downloaded with the sheet, each change is one undo step, and an older sheet open
 
 ## The rules, and what's proved
 
-These are proved for every sheet, of the functions in site/src/rules, for calls that return. The
-proofs start from times that have been read, and stop at the values that the views draw.
+These are proved for every sheet. The proofs cover the working out, in site/src/rules. Reading
+what's typed and drawing the answers are only tested.
+
+**A merger is checked only from its own minute until midnight, and only in the room that its people
+are in.** So if a new time or a copied plan keeps a room open for longer, that room may be left
+short. The page shows that like any other shortage, but doesn't refuse the change.
 
 - **An adult never counts in two rooms at once, or during a break.** At any minute, the rooms'
   adults add up to exactly those on duty. No adult can be given another's name, though a saved sheet
   may have two spellings of one, which count as two adults.
-- **A typed shift is saved whole, or refused.** No part of it is dropped. Its unlabeled hours never
-  overlap or touch, or lie inside a visit that reaches beyond the hours, so a break that lacks its
-  label can't hide there. Each break is during work or just fills a gap in it, and no such break is
-  refused as outside its shift. Splitting the cell and reading each part's label and times are only
-  tested, and so is catching an unlabeled break across the end of a visit.
+- **A typed shift is saved whole, or refused.** Each break overlaps the work or just fills a gap in
+  it, and no such break is refused as outside its shift.
+- **A break that lacks its label is refused** if it overlaps or touches other unlabeled hours, or is
+  inside a longer visit. Catching one across the end of a visit is only tested, and one that just
+  fills the gap between two visits counts as work.
 - **What's accepted is saved as it was read:** a child's age, room and hours, an adult's room, and
   the ratios and capacities. An edit never adds a row.
 - **A child counts from her arrival until her pickup. The youngest present sets the ratio, and the
@@ -97,42 +101,44 @@ proofs start from times that have been read, and stop at the values that the vie
   A day is in doubt when one of its saved shifts would be refused, or two rows with the same adult's
   name both work that day. On any other day, each shift passes the checks that a typed one does, and
   no two such rows are on duty at once.
-- **A suggested merger never exceeds the room's capacity,** or leaves it short of adults, at any
-  minute until midnight. That still holds when one merger follows another. Unless the day is in
-  doubt, every pair of rooms that can merge is suggested, at its earliest time that isn't before the
-  last kept or previewed merger.
+- **A suggested merger never exceeds the room's capacity,** or leaves it short of adults, even when
+  it follows another. Unless the day is in doubt, every pair of rooms that can merge is suggested,
+  at its earliest time that isn't before the last kept or previewed merger.
 - **A preview moves everybody from the merger's minute on, and changes nothing before it.** Nobody
   is lost or counted twice. After any mergers, a room counts as many adults as are placed in it.
-- **Adding or retiming a merger never leaves its people's room short or over capacity,** at any
-  minute until midnight. A new one is accepted exactly when it meets the rules above, and removing
-  one always succeeds. None of the three changes any other merger, or anybody's hours. A plan is
-  always in order of time, and names only rooms that are on the sheet.
-- **A day that gets a copy has exactly the shown day's mergers, in their order,** and none of them
-  leaves its people's room short or over capacity. A day gets it exactly when its plan differs, it
-  isn't in doubt, and the copy fits. Nothing else changes: not the shown day's plan, any other
-  day's, or anybody's hours.
+- **A merger is added, retimed or copied only if its people's room won't be short or over
+  capacity.** A new one is accepted exactly when it meets the rules under "Closing plans".
+- **Adding, retiming or removing a merger changes no other, and nobody's hours.** Removing one
+  always succeeds. A plan is always in order of time, and names only rooms that are on the sheet.
+- **A day that gets a copy has exactly the shown day's mergers, in their order.** A day gets it
+  exactly when its plan differs, it isn't in doubt, and the copy fits. Nothing else changes: not the
+  shown day's plan, any other day's, or anybody's hours.
 - **A room is called closed from just its merger's minute on.** If the merger is kept, nobody then
   counts in the room. That the same goes for a preview is only tested.
 - **"Check this merger" applies exactly when its people's room is short or over capacity** at some
-  minute from the merger's on, and it has that room and the first such minute.
-- **The trial row's verdict is exact.** It has just the minutes at which the room that she'd be in
-  would be too full or short. Enrolling adds the child on just those of her days that have a place,
-  changes nobody else, and never puts her in a room that's too full or short.
-- **Adding, editing, pasting or removing people changes nobody else, and no plan.** Nor does
-  changing the rooms and ratios. Somebody new never takes an id that's in use.
-- **An early leave is offered to just those whom the rule above allows,** at the right minute and
-  with the right saving, and the most saved comes first.
+  minute from the merger's on. It names that room and the first such minute.
+- **Enrolling never puts a waiting child in a room that's too full or short.** It adds her on just
+  those of her days that have a place, and changes nobody else. The minutes at which her room
+  couldn't take her are found exactly. Turning those into the trial row's "Has a place", "No place"
+  and "Would fit in" is only tested.
+- **Adding, editing or removing a person changes nobody else, and no plan.** Nor does pasting new
+  rows, or changing the rooms and ratios. That the grids' cells and the Remove button change only
+  the people who were picked is only tested.
+- **An early leave is offered to just those who could save at least 15 minutes on duty** after their
+  last needed minute, apart from on a day in doubt, a day with no children or during a preview. Its
+  time and its saving are right, and the most saved comes first.
 - **Sending somebody home makes no room short, and changes no count before they leave.** They're
   off from then on, their other days and everybody else are as they were, and what's left of the
   shift passes the checks that a typed one does.
 - **Cover gives the short room one more adult for the whole stretch, and makes no room short.**
-  Nobody's breaks or time on duty change. Unless the day is in doubt, it's offered whenever an adult
-  is with their usual room throughout, isn't booked anywhere by name, and can be spared from the
-  other room that they're really in.
+  Nobody's breaks or time on duty change. Unless the day is in doubt, it's offered whenever another
+  room can spare an adult throughout. Only adults who are on duty with their usual room count, and
+  not those whose shift names a room for part of the stretch.
 
 These are only tested:
 
-- Reading typed times, labels, numbers and pasted rows, and whether two spellings are the same name.
+- Splitting a cell into its parts, reading times, labels, numbers and pasted rows, and whether two
+  spellings are the same name.
 - Asking for am or pm, and that hours are shown in a form that reads back with the same meaning.
 - That a good entry, paste or setup form is accepted, that names are saved as they were typed, that
   a paste adds all its rows or none, and that editing a cell leaves the rest of its row alone.
@@ -145,6 +151,7 @@ These are only tested:
   refusal. Random afternoons compare all but the words with a slow model.
 - That one undo puts back every plan that a copy replaced, the words of its notices, and which room
   and minute they give for a day that it doesn't fit.
+- Whether a notice about a merger says "short of adults" or "over capacity".
 - That each control hands the rules the right day, room and person, and that a preview is worked out
   again when the sheet changes.
 - All that's drawn, and saving, undo and files. Page tests read back the figures and lists, and
