@@ -54,3 +54,58 @@ These follow the rules as they're written, but could hurt somebody.
 5. **Pasting the same children twice adds them twice,** with no warning.
 6. **A damaged saved sheet can't be got back from the page,** and after the first edit even the
    warning goes. This was settled before, and is listed only because it loses a week's work.
+
+## 2027-01-08, at 686b1d6
+
+The code is the same as in the review above, so its bugs still stand. This time I looked at how the
+grids take keys and clicks, in the released page in headless Chromium. Three more bugs turned up.
+The first two save something that wasn't meant, and can leave a short day saying "Covered".
+
+These held up:
+- Typing ahead on a slowed processor, odd ages, quoted names and Windows line ends in a paste,
+  deleting a block of a search's results, and filtering on room names with `%`, `:` and quotes.
+- With 250 children: scrolling while a cell is open, copying a whole column, and downloading the
+  sheet and opening it again.
+- Ctrl+Z with a form open, coming Back to the page after another tab's edit, killing the browser
+  just after an edit, and printing long names in dark mode.
+
+### Bugs
+
+**1. Typing a room's name in a Room cell saves a different room.**
+- Input: on the sample, click Sam Okafor's Room cell, which says Oak. Type `Maple`, and press Enter.
+- Right: he's in Maple, since that's what was typed, and it's the name of a room.
+- Seen: he's saved in **Acorn**, with no notice. The cell shows Maple after the `M`, and Acorn from
+  the `a` on. Typing `Oak` gives Acorn too, at any speed, and so does the Staff grid. With rooms
+  called Room 1, Room 2 and Room 3, typing `Room 3` moved a child from Room 2 to Room 1.
+- On the ticket's sheet, typing `Maple` for a 4-year-old leaves her in Acorn, and every day says
+  "Covered". With her in Maple, every day is 1 h 30 min short.
+- Pasting the name works, and so does pressing F2 before typing it.
+
+**2. Finishing a cell by clicking the next person can send the next entry to the wrong person.**
+- Input: on the ticket's sheet, click Ann's Monday and type `3-6, break 4-4:15, break 5-5:15`.
+  Without pressing Enter, click the middle of Bo's Monday, just below. Type `2:30-6`, and Enter.
+- Right: Ann has her two breaks, Bo works 2:30–6:00, and Monday is "30 min short". README.md says
+  that the cells change only the people who were picked.
+- Seen: **Ann's** Monday becomes `2:30–6:00`, her breaks are gone, Bo is unchanged, and Monday says
+  "Covered". There's no notice. The click, with the mouse held still, selects both cells and makes
+  Ann's the current one. Delete at that point clears both shifts. Undo does bring them back.
+- It happens on the sample too, with Marcus and Luis on Tuesday. It didn't with just one break, or
+  with Enter before the click.
+- The Children grid does the same when it's sorted. Sort by age, type `10` as the first child's age,
+  click the fifth child's Monday and type hours. The sixth child gets them.
+
+**3. After a look at another browser tab in the middle of a cell, the grid ignores the keyboard.**
+- Input: type `3-5` in Ann's Monday, switch to another tab and back, and type `:30` and Enter.
+- Right: the cell is still open and becomes `3:00–5:30`, or at least the grid answers the keys.
+- Seen: `3:00–5:00` is saved. The cell is still the current one, but typing, Enter and the down
+  arrow do nothing until a cell is clicked. Switching tabs with no cell open does no harm.
+
+### For the owner to decide
+
+1. **Under the room filter, moving a child and tabbing on edits the next child.** Filter on Acorn,
+   and in the first Room cell type `M`, Tab, `3-6` and Enter. She moves to Maple and leaves the
+   list, and the child who was below her gets the hours.
+2. **Tab can't skip a day.** It moves to the next day only from an open cell. After `3-4`, Tab, Tab,
+   the focus is on the Name heading, and the rest of the week's typing is dropped with no notice.
+3. **Long names are cut off on screen, even in a wide window.** Maria Fernanda Rodriguez and Maria
+   Fernanda Gonzalez are both "Maria Fernanda …" in the grid. The printout has them in full.
