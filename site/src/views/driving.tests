@@ -21,6 +21,27 @@ pub fn row_of(tab: BrowserTab, name: Str) -> Text {
   tab.texts(in_row(name, css(".roster td"))).join("|")
 }
 
+pub fn cell_of(name: Str, heading: Str) -> Text {
+  in_row(name, css(".roster td[data-label={heading}]"))
+}
+
+// Types a key at a time, wherever the focus is.
+pub fn press_keys(tab: BrowserTab, text: Str) {
+  for letter in text.chars {
+    tab.press(match letter {
+      '\n' => "enter"
+      '\t' => "tab"
+      ' ' => "space"
+      else => "{letter}"
+    })
+  }
+}
+
+pub fn type_in(tab: BrowserTab, name: Str, heading: Str, text: Str) {
+  tab.click(cell_of(name, heading))
+  press_keys(tab, text)
+}
+
 pub fn kept(tab: BrowserTab) -> List<Text> { tab.texts(css(".kept .title")) }
 
 pub fn choose_rooms(tab: BrowserTab, guest: Str, host: Str) {
