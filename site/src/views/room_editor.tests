@@ -1,8 +1,8 @@
-import test_tabs { BrowserTab, css }
+import test_tabs { BrowserTab, css, open_tab }
 import ../rules/fixtures { three_rooms }
 import ../rules/rooms { Room }
 import ../rules/sheet { Sheet }
-import ./driving { cell_of, open_with, statuses, type_in }
+import ./driving { cell_of, open_with, press_keys, save_in_other_tab, statuses, type_in }
 
 with test_tabs
 
@@ -44,4 +44,50 @@ test "a whole name is its own room's, though it begins another's" {
     type_in(tab, "Bo", "Room", "{name}\n")
     expect room_of(tab, "Bo") == name
   }
+}
+
+test "however a Room cell is opened and left, it saves the room that was meant, or says it didn't" {
+  set_time_limit(240s)
+  (name, opening, ending) = each(
+    ("Kid 11", "", "\n"),
+    ("Cy", "", "click"),
+    ("Cy", "f2", "\t"),
+    ("Kid 11", "enter", "leave"),
+  )
+  sheet = with_room_names(["Art room", "Art", "A"])
+  tab = open_tab("/")
+
+  // Both start in A, which is the last room and begins the others.
+  for (typed, meant) in [
+    ("art", "Art"), ("ART ROOM", "Art room"), ("Art r", "Art room"), ("a", "A"),
+    ("Ar", ""), ("Art rooms", ""), ("room", ""), ("xArt", ""),
+  ] {
+    save_in_other_tab(tab, sheet)
+    tab.click(cell_of(name, "Room"))
+    if not opening.is_empty() { tab.press(opening) }
+    press_keys(tab, typed)
+    match ending {
+      "click" => tab.click(cell_of(name, "Friday"))
+      "leave" => tab.click("Find a child")
+      else => press_keys(tab, ending)
+    }
+
+    expect room_of(tab, name) == if meant.is_empty() { "A" } else { meant }
+    expect tab.count(css(".toast", showing: "“{typed}”")) == if meant.is_empty() { 1 } else { 0 }
+  }
+}
+
+test "a room can be pasted or chosen from the list, and Escape gives up what was typed" {
+  set_time_limit(120s)
+  tab = open_with(three_rooms())
+  type_in(tab, "Kid 1", "Room", "Oa")
+  tab.press("escape")
+  expect room_of(tab, "Kid 1") == "Acorn" and tab.count(css(".toast")) == 0
+
+  for key in ["enter", "down", "enter"] { tab.press(key) }
+  tab.paste(css(":focus"), "oak")
+  tab.double_click(cell_of("Kid 3", "Room"))
+  tab.type(css("td select"), "Maple")
+  tab.press("tab")
+  expect ["Kid 1", "Kid 2", "Kid 3"].map(it => room_of(tab, it)) == ["Maple", "Oak", "Maple"]
 }
