@@ -36,6 +36,12 @@ The sheet is saved in this browser alone. The Sheet menu prints it, and download
 A printout follows the search and the room filter. While they hide anyone, a line above the list
 says so, on screen and on paper: "Showing 9 of 34 children". A printout has all five closing plans.
 
+## Typing in the grids
+
+- **A Room cell takes a room's whole name, or a beginning that fits only one room,** capitals or
+  not. Any other text changes nothing: a notice says so, and the cursor stays on the cell. Enter or
+  a double click opens a list of the rooms. A pasted name has to be whole.
+
 ## Closing plans
 
 Each weekday has a plan, which lists its kept mergers in order of time. Plans are saved and
@@ -86,6 +92,8 @@ short. The page shows that like any other shortage, but doesn't refuse the chang
   fills the gap between two visits counts as work.
 - **What's accepted is saved as it was read:** a child's age, room and hours, an adult's room, and
   the ratios and capacities. An edit never adds a row.
+- **Text means a room exactly when it's that room's whole name, or else begins no other's.** It
+  has to begin that room's name, and can't be blank. That a Room cell saves that room is only tested.
 - **A child counts from her arrival until her pickup. The youngest present sets the ratio, and the
   need is rounded up.** That many adults are enough, and one fewer isn't.
 - **Even a one-minute shortage is found.** A minute is in an uncovered stretch exactly when the room
@@ -214,4 +222,5 @@ what's being looked at, and views/ draws them.
 The page uses Stet's look, data_table and its grid, undo, uploads, icons, dialog, toasts, tabs,
 menus, tooltips and shortcuts. The trial row isn't a data_table, since it's one form that answers at
 each key, where a grid's cell answers when it's left. A room is picked in a plain select, since
-there are only a few. Plans and early leaves are short lists, like the stretches, and not tables.
+there are only a few. A Room cell turns into a text field at the first letter, and isn't a combobox,
+whose arrow keys wouldn't start from the room that's there. Plans and early leaves are short lists, like the stretches, and not tables.

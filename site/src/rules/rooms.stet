@@ -55,6 +55,24 @@ pub fn room_named(rooms: [Room], name: Str) -> Room? {
   rooms.first_where(room => name_key(room.name) == wanted)
 }
 
+fn Room.begins_with(self, text: Str) -> Bool {
+  not name_key(text).is_empty() and name_key(@name).starts_with(name_key(text))
+}
+
+// Returns the room that has this whole name, or else the only one whose name begins so.
+pub fn room_meant(rooms: [Room], text: Str) -> Room? {
+  spec is_whole_name = any room in rooms { name_key(room.name) == name_key(text) }
+  claim (result is not none) == (is_whole_name or rooms.count(it => it.begins_with(text)) == 1)
+  claim if result is some(room) {
+    rooms.has(room)
+      and if is_whole_name { name_key(room.name) == name_key(text) } else { room.begins_with(text) }
+  }
+
+  if room_named(rooms, text) is some(room) { return room }
+  [only] = rooms.filter(it => it.begins_with(text)) else return none
+  only
+}
+
 pub fn room_name(rooms: [Room], id: Id) -> Text {
   rooms.first_where(room => room.id == id)?.name else panic("there's no such room")
 }

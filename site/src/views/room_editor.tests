@@ -40,10 +40,10 @@ test "a whole name is its own room's, though it begins another's" {
   tab = open_with(with_room_names(["Room 10", "Room 2", "Room 1"]))
   type_in(tab, "Bo", "Room", "Room\n")
   expect room_of(tab, "Bo") == "Room 2" and tab.has_text(css(".toast"), "“Room”")
-  for name in ["Room 1", "Room 10"] {
-    type_in(tab, "Bo", "Room", "{name}\n")
-    expect room_of(tab, "Bo") == name
-  }
+  press_keys(tab, "Room 1\n")
+  expect room_of(tab, "Bo") == "Room 1"
+  type_in(tab, "Bo", "Room", "Room 10\n")
+  expect room_of(tab, "Bo") == "Room 10"
 }
 
 test "however a Room cell is opened and left, it saves the room that was meant, or says it didn't" {
@@ -67,12 +67,13 @@ test "however a Room cell is opened and left, it saves the room that was meant, 
     if not opening.is_empty() { tab.press(opening) }
     press_keys(tab, typed)
     match ending {
-      "click" => tab.click(cell_of(name, "Friday"))
+      "click" => tab.click(cell_of(name, "Monday"))
       "leave" => tab.click("Find a child")
       else => press_keys(tab, ending)
     }
 
     expect room_of(tab, name) == if meant.is_empty() { "A" } else { meant }
+    expect ending != "leave" or tab.is_focused("Find a child")
     expect tab.count(css(".toast", showing: "“{typed}”")) == if meant.is_empty() { 1 } else { 0 }
   }
 }

@@ -1,4 +1,5 @@
 // A roster as a spreadsheet, with a column for each weekday.
+import browser
 import fields
 import icons { Icon }
 import extra/data_table { Column, FilterOption, Query, column }
@@ -12,6 +13,7 @@ import ../rules/spans { Weekday }
 import ../store
 import ./entry_dialog { EntryDialog }
 import ./paste_dialog { PasteDialog }
+import ./room_editor { RoomEditor, room_typing }
 
 // The grid needs a field for each column. `age` is a number so that it sorts as one.
 data Line {
@@ -82,6 +84,7 @@ pub view RosterGrid(roster: Roster, children: view()) {
     on.edit: save(value),
     on.open: @opened = value.entry(),
   )
+  live typed_room = room_typing(@table, @cursor)
 
   live lost_rooms =
     @query.filter_values("room").filter(name => not store.sheet.rooms.any(it => it.name == name))
@@ -101,7 +104,11 @@ pub view RosterGrid(roster: Roster, children: view()) {
     }
   }
 
-  <section class="panel roster {roster.name}" class.refused={@cursor.news == @false_news}>
+  <section
+    class="panel roster {roster.name}"
+    class.refused={@cursor.news == @false_news}
+    on.mount={@typed_room.listen(element)}
+  >
     <header class="panel-heading">
       <div>
         <h2>{roster.title}</h2>
@@ -155,6 +162,8 @@ pub view RosterGrid(roster: Roster, children: view()) {
             text={editing.text}
             aria-label="{editing.record.name}, {day.label}"
           />
+        } else if @typed_room.text is not none {
+          <RoomEditor cursor={@cursor} typing={@typed_room}/>
         } else {
           <grid.Editor cursor={@cursor} editing={editing}/>
         }
