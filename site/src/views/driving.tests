@@ -42,6 +42,12 @@ pub fn type_in(tab: BrowserTab, name: Str, heading: Str, text: Str) {
   press_keys(tab, text)
 }
 
+pub fn toggle_filter(tab: BrowserTab, room: Str) {
+  tab.click(css(`button[aria-label^="Filter by Room"]`))
+  tab.click(role(:checkbox, room))
+  tab.press("escape")
+}
+
 pub fn kept(tab: BrowserTab) -> List<Text> { tab.texts(css(".kept .title")) }
 
 pub fn choose_rooms(tab: BrowserTab, guest: Str, host: Str) {

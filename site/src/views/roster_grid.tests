@@ -1,7 +1,7 @@
 import test_tabs { BrowserTab, css, open_tab, role, wait }
 import ../rules/fixtures { add_unchecked_hours, five_rooms, oak_and_maple, pm, sheet_of }
 import ../rules/spans { Span }
-import ./driving { open_with, row_of, save_in_other_tab, statuses }
+import ./driving { open_with, row_of, save_in_other_tab, statuses, toggle_filter }
 
 with test_tabs
 
@@ -271,12 +271,6 @@ test "a printout of a search says that it leaves children out" {
   tab.type("Find a child", "Ivy")
   tab.set_printing(true)
   expect tab.is_visible("Showing 1 of 34 children")
-}
-
-fn toggle_filter(tab: BrowserTab, room: Str) {
-  tab.click(css(`button[aria-label^="Filter by Room"]`))
-  tab.click(role(:checkbox, room))
-  tab.press("escape")
 }
 
 // How many children the grid lists, and what it says above them.
