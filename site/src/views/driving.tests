@@ -1,6 +1,8 @@
 import json
 import test_tabs { BrowserTab, css, in_row, open_tab, role }
+import ../rules/roster { Roster }
 import ../rules/sheet { Sheet }
+import ../rules/spans { Weekday }
 
 pub fn save_in_other_tab(tab: BrowserTab, sheet: Sheet) {
   tab.store(:unsent, "sheet", json.encode(sheet))
@@ -10,6 +12,26 @@ pub fn open_with(sheet: Sheet) -> BrowserTab {
   tab = open_tab("/")
   save_in_other_tab(tab, sheet)
   tab
+}
+
+pub fn saved_sheet(tab: BrowserTab) -> Sheet {
+  json.decode<Sheet>(tab.stored(:unsent, "sheet") else panic("nothing is saved"))
+}
+
+// Makes the change that typing in this cell should make, without the page.
+pub fn set_cell(edit sheet: Sheet, name: Str, heading: Str, text: Str) {
+  roster = if sheet.staff.any(it => it.name == name) { Roster.staff } else { Roster.children }
+  row = roster.entries(sheet).first_where(it => it.name == name) else panic("there's no such row")
+  day = Weekday.all.find_where(it => it.label == heading)
+  var entry = copy row
+  match heading {
+    "Name" => entry.name = text
+    "Age" => entry.age = text
+    "Room" => entry.room = text
+    else => entry.days[day else panic("there's no such column")] = text
+  }
+
+  roster.enter(edit sheet, entry)
 }
 
 pub fn show_day(tab: BrowserTab, day: Str) { tab.click(css("[role=tab] strong", text: day)) }

@@ -1,6 +1,9 @@
 import test_tabs { BrowserTab, css, role, wait }
 import ../rules/fixtures { three_rooms }
-import ./driving { cell_of, open_with, press_keys, row_of, statuses, toggle_filter, type_in }
+import ./driving {
+  cell_of, open_with, press_keys, row_of, save_in_other_tab, saved_sheet, set_cell, statuses,
+  toggle_filter, type_in,
+}
 
 with test_tabs
 
@@ -55,4 +58,120 @@ test "after Tab takes a child out of the list, the next child doesn't get her ho
   toggle_filter(tab, "Acorn")
   expect row_of(tab, "Kid 1").starts_with("Kid 1|4|Maple|")
     and monday_of(tab, "Kid 2") == "3:00–4:30"
+}
+
+// Lists the children by age, on Acorn alone, or as the search for 4:30 finds them.
+fn arranged(how: Str) -> BrowserTab {
+  tab = open_with(three_rooms())
+  tab.resize(1400, 900)
+  match how {
+    "sorted" => tab.click(css(".children th button", text: "Age"))
+    "filtered" => toggle_filter(tab, "Acorn")
+    "searched" => tab.type("Find a child", "4:30")
+    else => tab.scroll_by(css("h1"), 0.0, 5000.0)
+  }
+
+  tab
+}
+
+test "however saving moves the rows, the next entry goes to just the cells that were pressed" {
+  set_time_limit(400s)
+  (how, name, heading, typed, next) = each(
+    ("as typed", "Ann", "Monday", two_breaks, "Bo"),
+    ("sorted", "Kid 1", "Age", "10", "Kid 5"),
+    ("filtered", "Kid 1", "Room", "Oak", "Kid 2"),
+    ("searched", "Kid 1", "Friday", "3-4", "Kid 2"),
+  )
+  tab = arranged(how)
+  for gesture in ["click", "slip", "double click", "drag"] {
+    var sheet = three_rooms()
+    save_in_other_tab(tab, sheet)
+    type_in(tab, name, heading, typed)
+    set_cell(edit sheet, name, heading, typed)
+    cell = cell_of(next, "Monday")
+    before = tab.bounding_box(cell)
+    if gesture == "double click" {
+      tab.double_click(cell)
+      expect tab.is_focused("{next}, Monday")
+      tab.press("escape")
+    } else {
+      press_on(tab, cell)
+      now = tab.bounding_box(cell)
+      if gesture == "slip" {
+        tab.point_at(cell, before.width / 2.0 + 6.0, before.y - now.y + before.height / 2.0 + 2.0)
+      } else if gesture == "drag" {
+        tab.point_at(cell_of(next, "Tuesday"), 20.0, 10.0)
+        set_cell(edit sheet, next, "Tuesday", "")
+      }
+
+      tab.pointer_up()
+    }
+
+    tab.press("delete")
+    set_cell(edit sheet, next, "Monday", "")
+    expect saved_sheet(tab) == sheet
+  }
+}
+
+test "dragging selects a block, in either direction" {
+  set_time_limit(120s)
+  tab = open_with(three_rooms())
+  var sheet = three_rooms()
+  for (from, to, names) in [("Kid 1", "Kid 3", [1, 2, 3]), ("Kid 7", "Kid 5", [5, 6, 7])] {
+    tab.drag(cell_of(from, "Monday"), cell_of(to, "Tuesday"))
+    tab.hover(cell_of("Kid 4", "Friday"))
+    tab.press("delete")
+    for number in names {
+      for day in ["Monday", "Tuesday"] { set_cell(edit sheet, "Kid {number}", day, "") }
+    }
+
+    expect saved_sheet(tab) == sheet
+  }
+}
+
+test "however the picked child leaves the list, nobody is changed until another is picked" {
+  set_time_limit(400s)
+  way = each("tab", "shift+tab", "enter", "click", "paste", "other tab")
+  tab = arranged("filtered")
+
+  // She's the last in the list, so Enter has nobody to move on to.
+  var sheet = three_rooms()
+  set_cell(edit sheet, "Kid 4", "Room", "Oak")
+  tab.click(cell_of("Kid 4", "Room"))
+  if way is not "paste" | "other tab" { press_keys(tab, "o") }
+  match way {
+    "click" => click_slowly(tab, cell_of("Kid 4", "Monday"))
+    "paste" => tab.paste(css(":focus"), "Oak")
+    "other tab" => save_in_other_tab(tab, sheet)
+    else => tab.press(way)
+  }
+
+  // Each of these suits one column or another.
+  for (step, text) in [("home", "Zed"), ("right", "9"), ("right", "Maple"), ("right", "1-2")] {
+    tab.press(step)
+    press_keys(tab, "{text}\n")
+    tab.paste(css(":focus"), text)
+    tab.press("delete")
+  }
+
+  expect saved_sheet(tab) == sheet and tab.count(css("dialog[open]")) == 0
+  expect tab.has_text(css(".children"), "Nobody is picked")
+  tab.press("up")
+  expect not tab.has_text(css(".children"), "Nobody is picked")
+  press_keys(tab, "1-2\n")
+  set_cell(edit sheet, "Kid 2", "Monday", "1-2")
+  expect saved_sheet(tab) == sheet
+}
+
+test "Enter goes on to the next child, and Tab stays with one whom the sort has moved" {
+  set_time_limit(120s)
+  (how, heading, keys, changes) = each(
+    ("filtered", "Room", "m\no\n", [("Kid 1", "Room", "Maple"), ("Kid 2", "Room", "Oak")]),
+    ("sorted", "Age", "10\to\n", [("Kid 1", "Age", "10"), ("Kid 1", "Room", "Oak")]),
+  )
+  tab = arranged(how)
+  type_in(tab, "Kid 1", heading, keys)
+  var sheet = three_rooms()
+  for (name, changed, text) in changes { set_cell(edit sheet, name, changed, text) }
+  expect saved_sheet(tab) == sheet
 }
