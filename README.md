@@ -41,6 +41,11 @@ says so, on screen and on paper: "Showing 9 of 34 children". A printout has all 
 - **A Room cell takes a room's whole name, or a beginning that fits only one room,** capitals or
   not. Any other text changes nothing: a notice says so, and the cursor stays on the cell. Enter or
   a double click opens a list of the rooms. A pasted name has to be whole.
+- **A click picks the cell that was under the pointer at the press,** however saving moves the rows.
+  It becomes a drag once the pointer leaves the place where that cell was.
+- **If the picked row leaves the list, nobody is picked,** and typing, pasting and Delete change
+  nothing. A line says so until a click, or the up or down arrow, picks somebody. Enter still goes
+  on to the next row, if there is one.
 
 ## Closing plans
 

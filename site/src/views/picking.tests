@@ -113,6 +113,14 @@ test "however saving moves the rows, the next entry goes to just the cells that 
   }
 }
 
+test "a click on a pencil opens that person's form, though it moves their row" {
+  set_time_limit(120s)
+  tab = arranged("sorted")
+  type_in(tab, "Kid 1", "Age", "10")
+  click_slowly(tab, "Edit or remove Kid 5")
+  expect tab.is_visible("Edit Kid 5")
+}
+
 test "dragging selects a block, in either direction" {
   set_time_limit(120s)
   tab = open_with(three_rooms())
@@ -131,16 +139,18 @@ test "dragging selects a block, in either direction" {
 
 test "however the picked child leaves the list, nobody is changed until another is picked" {
   set_time_limit(400s)
-  way = each("tab", "shift+tab", "enter", "click", "paste", "other tab")
+  way = each("tab", "shift+tab", "enter", "click", "double click", "paste", "other tab")
   tab = arranged("filtered")
 
-  // She's the last in the list, so Enter has nobody to move on to.
+  // Enter has nobody to move on to from the last child, and a click needs a row to take her place.
+  name = if way.ends_with("click") { "Kid 3" } else { "Kid 4" }
   var sheet = three_rooms()
-  set_cell(edit sheet, "Kid 4", "Room", "Oak")
-  tab.click(cell_of("Kid 4", "Room"))
+  set_cell(edit sheet, name, "Room", "Oak")
+  tab.click(cell_of(name, "Room"))
   if way is not "paste" | "other tab" { press_keys(tab, "o") }
   match way {
-    "click" => click_slowly(tab, cell_of("Kid 4", "Monday"))
+    "click" => click_slowly(tab, cell_of(name, "Monday"))
+    "double click" => tab.double_click(cell_of(name, "Monday"))
     "paste" => tab.paste(css(":focus"), "Oak")
     "other tab" => save_in_other_tab(tab, sheet)
     else => tab.press(way)

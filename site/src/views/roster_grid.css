@@ -6,7 +6,13 @@
 .sheet-grid :global(:is(td, th)) { padding-inline: 0.6rem; vertical-align: middle; }
 .sheet-grid :global(td.wrap) { padding-block: 0.3rem; border-left: 1px solid var(--border); }
 .sheet-grid :global(td.wrap:has(input)) { padding: 0; }
-.refused :global(.grid-news) { visibility: hidden; }
+.refused :global(.grid-news), .unpicked :global(.grid-news) { visibility: hidden; }
+.unpicked :global(td.is-current) { outline: none; }
+
+/* This lies over the grid's own line, so that nothing moves as it comes and goes. */
+.unpicked { position: relative; }
+.unpicked-note { position: absolute; bottom: 0.4rem; margin: 0; font-size: 0.85rem; font-weight: 600; }
+.unpicked:not(:focus-within) .unpicked-note { display: none; }
 
 /* A click gives the grid the focus. If that scrolled it into view, the click would become a drag
    to another row. With this margin it already fills the window, so nothing moves. */

@@ -13,6 +13,7 @@ import ../rules/spans { Weekday }
 import ../store
 import ./entry_dialog { EntryDialog }
 import ./paste_dialog { PasteDialog }
+import ./picking { chosen_row, steady_press }
 import ./room_editor { RoomEditor, room_typing }
 
 // The grid needs a field for each column. `age` is a number so that it sorts as one.
@@ -65,6 +66,7 @@ pub view RosterGrid(roster: Roster, children: view()) {
   var opened: Entry? = none
   var is_pasting = false
   var query = Query {}
+  var is_nobody_picked = false
 
   // The grid says "Changed 1 cell" even of an edit that's refused here, so that line is hidden.
   var false_news: Text? = none
@@ -76,14 +78,16 @@ pub view RosterGrid(roster: Roster, children: view()) {
     @columns,
     @query,
     is_paged: false,
-    on.query: @query = value,
+    on.query: show(value),
   )
   live cursor = grid.cursor(
     @table,
-    can_edit: (_, field) => field != "actions",
+    can_edit: (_, field) => field != "actions" and not @is_nobody_picked,
     on.edit: save(value),
-    on.open: @opened = value.entry(),
+    on.open: if not @is_nobody_picked { @opened = value.entry() },
   )
+  live chosen = chosen_row(@table, @cursor, on.lost: @is_nobody_picked = value)
+  live pointer = steady_press(@cursor)
   live typed_room = room_typing(@table, @cursor)
 
   live lost_rooms =
@@ -94,6 +98,17 @@ pub view RosterGrid(roster: Roster, children: view()) {
     run while not @lost_rooms.is_empty()
 
     for name in copy @lost_rooms { @query = @query.with_filter("room", name, false) }
+  }
+
+  fn show(next: Query) {
+    @query = next
+    @chosen.choose(none)
+  }
+
+  fn listen(section: HTMLElement) {
+    @pointer.listen(section)
+    @chosen.listen(section)
+    @typed_room.listen(section)
   }
 
   fn save(edits: [grid.Edit<Line>]) {
@@ -107,7 +122,9 @@ pub view RosterGrid(roster: Roster, children: view()) {
   <section
     class="panel roster {roster.name}"
     class.refused={@cursor.news == @false_news}
-    on.mount={@typed_room.listen(element)}
+    class.unpicked={@is_nobody_picked}
+    on.mount={listen(element)}
+    on.pointermove={@pointer.move(event)}
   >
     <header class="panel-heading">
       <div>
@@ -169,6 +186,11 @@ pub view RosterGrid(roster: Roster, children: view()) {
         }
       }
     </grid.Grid>
+    if @is_nobody_picked and @cursor.cell is not none {
+      <p class="unpicked-note screen-only" role="status">
+        "Nobody is picked. Click a cell, or press ↑ or ↓."
+      </p>
+    }
   </section>
   if @is_pasting {
     <PasteDialog roster={roster} on.close={@is_pasting = false}/>
