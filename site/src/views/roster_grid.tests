@@ -297,6 +297,20 @@ test "on screen and on paper, the list is either whole or says how much of it th
   }
 }
 
+test "whatever is open when printing starts, the printout has everybody and nothing over them" {
+  set_time_limit(240s)
+  tab = open_with(oak_and_maple(List.filled(150, ("Kim", "Oak", "3-4")), [("Ann", "Oak", "3-6")]))
+  for button in ["Add a child", "Paste staff", "Rooms and ratios", "Add a merger", "Sheet"] {
+    tab.click(button)
+    tab.set_printing(true)
+    expect listing(tab) == (150, "") and tab.count(css(".staff .room-name")) == 1
+    expect not tab.is_visible(css("dialog"))
+    tab.set_printing(false)
+    expect button == "Sheet" or tab.is_visible(css("dialog"))
+    tab.press("escape")
+  }
+}
+
 fn rename_first_room(tab: BrowserTab, name: Str) {
   tab.click("Rooms and ratios")
   tab.type("Name of room 1", name)
