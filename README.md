@@ -33,8 +33,9 @@ your rooms and ratios.
 - **Try a waiting child** to see which days have a place, and enroll her for those.
 
 The sheet is saved in this browser alone. The Sheet menu prints it, and downloads or opens a copy.
-A printout follows the search and the room filter. While they hide anyone, a line above the list
-says so, on screen and on paper: "Showing 9 of 34 children". A printout has all five closing plans.
+However it's started, a printout lists every adult, and every child that the search and the room
+filter let through. While they hide anyone, a line above the list says so, on screen and on paper:
+"Showing 9 of 34 children". A printout has all five closing plans, and leaves out any open form.
 
 ## Typing in the grids
 

@@ -160,5 +160,9 @@ h2 { margin: 0; font-size: 1.25rem; }
   :root { --paper: white; print-color-adjust: exact; }
   main { padding: 0; }
   .screen-only { display: none; }
+
+  /* An open form would blank out the whole sheet. */
+  dialog[open] { display: none; }
+
   .day .panel { break-inside: avoid; }
 }

@@ -57,7 +57,8 @@ view SheetMenu() {
 
   <menus.Menu>
     view label() { "Sheet" <Icon name={icons.chevron_down}/> }
-    <menus.MenuItem on.click={Window.print()}>"Print"</menus.MenuItem>
+    // With Stet's Window.print, a long grid would draw the rest of its rows too late for the paper.
+    <menus.MenuItem on.click={window.print()}>"Print"</menus.MenuItem>
     <menus.MenuItem on.click={download()}>"Download a copy"</menus.MenuItem>
     <menus.MenuItem on.click={@is_opening = true}>"Open a copy…"</menus.MenuItem>
     <menus.MenuItem on.click={start_over()}>"Start an empty sheet…"</menus.MenuItem>
