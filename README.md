@@ -47,6 +47,11 @@ filter let through. While they hide anyone, a line above the list says so, on sc
 - **If the picked row leaves the list, nobody is picked,** and typing, pasting and Delete change
   nothing. A line says so until a click, or the up or down arrow, picks somebody. Enter still goes
   on to the next row, if there is one.
+- **Going to another tab or window saves nothing, and the cell stays open.** Finishing it changes
+  only that cell, whatever another tab did meanwhile. Under a search or a filter, its row is shown
+  as it was until then. If the person is gone, the cell closes with a notice.
+- **A person is known by their id.** So if another tab opens a sheet with the same title, an open
+  cell stays with whoever has that id there, as it would after a change of name.
 
 ## Closing plans
 

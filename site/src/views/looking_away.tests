@@ -63,6 +63,19 @@ test "whatever another tab does to her row or the others, finishing changes just
   expect tab.count(css(".children .room-name")) == sheet.children.count(it => it.room == acorn)
 }
 
+test "her cell stays open though another tab takes her out of the search" {
+  set_time_limit(120s)
+  tab = open_with(three_rooms())
+  tab.type("Find a child", "Acorn")
+  type_in(tab, "Kid 2", "Name", "Ann")
+  var sheet = three_rooms()
+  set_cell(edit sheet, "Kid 2", "Room", "Oak")
+  look_away(tab, [sheet])
+  press_keys(tab, "ie\n")
+  set_cell(edit sheet, "Kid 2", "Name", "Annie")
+  expect saved_sheet(tab) == sheet and tab.is_visible("Showing 3 of 18 children")
+}
+
 test "if she's gone when the tab is come back to, the rest of the entry goes to nobody" {
   set_time_limit(240s)
   var removed = three_rooms()

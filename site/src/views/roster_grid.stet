@@ -6,7 +6,7 @@ import extra/data_table { Column, FilterOption, Query, column }
 import extra/data_table/grid
 import widgets/toasts
 import ../rules/clock { parts_of }
-import ../rules/entries { Entry }
+import ../rules/entries { Entry, Mistake, row_is_gone }
 import ../rules/rooms { Id, Room }
 import ../rules/roster { Roster }
 import ../rules/spans { Weekday }
@@ -18,6 +18,7 @@ import ./room_editor { RoomEditor, room_typing }
 
 // The grid needs a field for each column. `age` is a number so that it sorts as one.
 data Line {
+  sheet_title: Text,
   id: Id?,
   name: Text,
   age: Int?,
@@ -31,9 +32,10 @@ data Line {
 
 Line is fields.Fields
 
-fn line_of(entry: Entry) -> Line {
+fn line_of(entry: Entry, sheet_title: Str) -> Line {
   [monday, tuesday, wednesday, thursday, friday] = entry.days else panic("a week has five days")
   Line {
+    sheet_title,
     id: entry.id,
     name: entry.name,
     age: entry.age.to_int(),
@@ -51,6 +53,11 @@ fn Line.entry(self) -> Entry {
   Entry { id: @id, name: @name, age: @age.map(years => "{years}") else "", room: @room, days }
 }
 
+// Another sheet may give the same id to somebody else.
+fn Line.is_same_person(self, other: Line) -> Bool {
+  @id == other.id and (@name == other.name or @sheet_title == other.sheet_title)
+}
+
 fn columns_for(roster: Roster, rooms: [Room]) -> List<Column> {
   options = rooms.map(room => FilterOption { value: room.name, label: room.name })
   var columns: List<Column> = [
@@ -62,6 +69,10 @@ fn columns_for(roster: Roster, rooms: [Room]) -> List<Column> {
   columns + days + [data_table.actions_column("Edit")]
 }
 
+fn report(mistake: Mistake) {
+  toasts.show("Not changed. {mistake.message}", kind: :error, duration: 10s)
+}
+
 pub view RosterGrid(roster: Roster, children: view()) {
   var opened: Entry? = none
   var is_pasting = false
@@ -70,7 +81,18 @@ pub view RosterGrid(roster: Roster, children: view()) {
 
   // The grid says "Changed 1 cell" even of an edit that's refused here, so that line is hidden.
   var false_news: Text? = none
-  live lines = roster.entries(store.sheet).map(line_of)
+
+  // The row of an open cell, as it was when that opened.
+  var open_row: Line? = none
+  live saved_lines = roster.entries(store.sheet).map(it => line_of(it, store.sheet.title))
+
+  // Otherwise another tab's change could take that row out of the search or the filter.
+  live lines = if @query.is_filtered() and @open_row is some(row) {
+    @saved_lines.map(it => if it.id == row.id { row } else { it })
+  } else {
+    @saved_lines
+  }
+
   live columns = columns_for(roster, store.sheet.rooms)
   live table = data_table.table(
     @lines,
@@ -100,6 +122,21 @@ pub view RosterGrid(roster: Roster, children: view()) {
     for name in copy @lost_rooms { @query = @query.with_filter("room", name, false) }
   }
 
+  live is_open_row_gone =
+    @open_row is some(row) and not @saved_lines.any(it => it.is_same_person(row))
+
+  task follow_open_row {
+    restart on @cursor.editing?.row_id, @is_open_row_gone
+
+    if @is_open_row_gone {
+      @cursor.cancel()
+      @is_nobody_picked = true
+      report(row_is_gone)
+    }
+
+    @open_row = @cursor.editing?.record
+  }
+
   fn show(next: Query) {
     @query = next
     @chosen.choose(none)
@@ -109,13 +146,19 @@ pub view RosterGrid(roster: Roster, children: view()) {
     @pointer.listen(section)
     @chosen.listen(section)
     @typed_room.listen(section)
+
+    // A cell is saved on blur. If it's still the focused element, only the window has been left.
+    section.on_blur(
+      event => if document.active_element?.id == @cursor.editor_id { event.stop_propagation() },
+      capture: true,
+    )
   }
 
   fn save(edits: [grid.Edit<Line>]) {
-    @false_news = none
+    (@false_news, @open_row) = (none, none)
     store.amend(roster, edits.map(it => (it.before.entry(), it.after.entry()))) catch mistake {
       if not @cursor.news.is_empty() { @false_news = @cursor.news }
-      toasts.show("Not changed. {mistake.message}", kind: :error, duration: 10s)
+      report(mistake)
     }
   }
 
