@@ -38,6 +38,17 @@ test "care before school isn't put in the evening" {
     == ["17:59 18:30", "8:00 9:00", "18:00 18:30"]
 }
 
+fn shown_as(text: Str) -> Text { read_span(text).map(it => span_text(it)) else "refused" }
+
+test "a start at 6-something is in the morning if it can't be in the evening" {
+  expect ["6:30-5:30pm", "6:30-17:30"].all(it => shown_as(it) == "6:30am–5:30pm")
+  expect ["6:30-2pm", "6:30-12:30pm", "6-6pm"].map(it => shown_as(it))
+    == ["6:30am–2:00pm", "6:30am–12:30pm", "6:00am–6:00pm"]
+  expect ["6-6:30pm", "7-5:30pm", "5:30-4pm"].map(it => shown_as(it))
+    == ["6:00–6:30pm", "7:00am–5:30pm", "refused"]
+  expect read_as("6:30-5:30") == "needs am or pm"
+}
+
 test "a padded afternoon from a spreadsheet doesn't start before dawn" {
   expect read_as("03:00-05:30 PM") == "15:00 17:30"
 }

@@ -1,7 +1,9 @@
 import test_tabs { BrowserTab, css, open_tab, role, wait }
-import ../rules/fixtures { add_unchecked_hours, five_rooms, oak_and_maple, pm, sheet_of }
+import ../rules/fixtures {
+  add_unchecked_hours, five_rooms, oak_and_maple, pm, sheet_of, three_rooms,
+}
 import ../rules/spans { Span }
-import ./driving { open_with, row_of, save_in_other_tab, statuses, toggle_filter }
+import ./driving { cell_of, open_with, row_of, save_in_other_tab, statuses, toggle_filter, type_in }
 
 with test_tabs
 
@@ -100,6 +102,18 @@ test "an evening visit is held until it says pm, and then leaves the usual room 
     .contains("“7-7:30” could be morning or evening. Add am or pm.")
   retype(tab, "3-8, Oak 7-7:30pm")
   expect statuses(tab)[0] == "30 min short"
+}
+
+test "a whole day from 6:30 is counted, for a child, a shift, a break and a visit" {
+  set_time_limit(120s)
+  tab = open_with(three_rooms())
+  type_in(tab, "Kid 1", "Monday", "6:30-5:30pm\n")
+  expect tab.texts(cell_of("Kid 1", "Monday")) == ["6:30am–5:30pm"]
+  expect statuses(tab)[0] == "8 h 30 min short"
+  type_in(tab, "Ann", "Monday", "6-6pm, break 6:30-12:30pm\n")
+  expect statuses(tab)[0] == "6 h short"
+  type_in(tab, "Bo", "Monday", "3-6, Acorn 6:45-13:00\n")
+  expect statuses(tab)[0] == "15 min short"
 }
 
 test "evening hours that were already saved get no warning, and outlast an edit of their row" {

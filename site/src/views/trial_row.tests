@@ -1,5 +1,5 @@
 import test_tabs { BrowserTab, css, open_tab }
-import ../rules/fixtures { acorn_joins_maple, closing_on_monday, oak_and_maple }
+import ../rules/fixtures { acorn_joins_maple, closing_on_monday, oak_and_maple, three_rooms }
 import ./driving { open_with, row_of, statuses }
 
 with test_tabs
@@ -80,4 +80,11 @@ test "a waiting child moves with her room" {
   tab.click("Enroll for Tue, Wed, Thu, Fri")
   tab.type("Find a child", "Juno")
   expect row_of(tab, "Juno") == "Juno|4|Acorn||4:30–6:00|4:30–6:00|4:30–6:00|4:30–6:00|"
+}
+
+test "a waiting child can be tried from 6:30 in the morning to the afternoon" {
+  set_time_limit(120s)
+  tab = open_with(three_rooms())
+  tab.type("Every day", "6:30-2pm")
+  expect answers_shown(tab)[0] == "No place. Too few adults 6:30am–2:00pm"
 }
