@@ -50,6 +50,17 @@ fn bare_start(time: Int) -> Int {
 }
 
 fn span_between(start: Time, end: Time) -> Span? {
+  claim if start is :bare(time) and end is :exact(until) and 0 <= time < noon <= until <= 24 * 60 {
+    if time + noon < until {
+      result is some(span) and span.from == time + noon and span.to == until
+    } else if time >= 6 * 60 or until == noon {
+      result is some(span) and span.from == time and span.to == until
+    } else {
+      // A span that's backward isn't moved to before dawn.
+      result is none
+    }
+  }
+
   from = match (start, end) {
     (:exact(time), _) => time
     (:bare(time), :exact(until)) if until == 0 or time + noon < until => time + noon

@@ -49,6 +49,19 @@ test "a start at 6-something is in the morning if it can't be in the evening" {
   expect read_as("6:30-5:30") == "needs am or pm"
 }
 
+test "a start from 6:00 to 7:59 is read with any end from noon on, and is as late as it can be" {
+  for start in 6 * 60..8 * 60 {
+    for end in 12 * 60..24 * 60 by 5 {
+      from = if start + 12 * 60 < end { start + 12 * 60 } else { start }
+      (begun, minute) = ("{start / 60}:{(start % 60).zero_pad(2)}", (end % 60).zero_pad(2))
+      expect read_span("{begun}-{(end / 60 - 1) % 12 + 1}:{minute}pm") == Span { from, to: end }
+      if end >= 13 * 60 {
+        expect read_span("{begun}-{end / 60}:{minute}") == Span { from, to: end }
+      }
+    }
+  }
+}
+
 test "a padded afternoon from a spreadsheet doesn't start before dawn" {
   expect read_as("03:00-05:30 PM") == "15:00 17:30"
 }
