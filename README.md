@@ -105,6 +105,9 @@ short. The page shows that like any other shortage, but doesn't refuse the chang
   the ratios and capacities. An edit never adds a row.
 - **Text means a room exactly when it's that room's whole name, or else begins no other's.** It
   has to begin that room's name, and can't be blank. That a Room cell saves that room is only tested.
+- **A start from 6:00 to 7:59 that doesn't say is accepted with any end that's given as noon or
+  later.** It's in the evening exactly when that comes before the end. Reading the digits, the "pm"
+  and an end of "12am" is only tested.
 - **A child counts from her arrival until her pickup. The youngest present sets the ratio, and the
   need is rounded up.** That many adults are enough, and one fewer isn't.
 - **Even a one-minute shortage is found.** A minute is in an uncovered stretch exactly when the room
@@ -186,7 +189,8 @@ These are checked as the page runs:
 
 - A pickup at 5:00 counts through 4:59, and so does a shift that ends then.
 - A span that starts from 6:00 to 7:59 is refused, unless one end says am or pm or is on a 24-hour
-  clock. A leading zero means that clock, unless the span says am or pm.
+  clock. A leading zero means that clock, unless the span says am or pm. If only the end says, the
+  start is in the evening if that comes before the end, and otherwise in the morning.
 - Any other span that doesn't say is in the morning if it starts from 8 to 11:59, and otherwise in
   the afternoon. Each is read by itself, so **a start before 6am or from 8pm on has to say so, and
   the page doesn't ask:** in `3-9, Oak 8-8:30` the visit is at 8am.

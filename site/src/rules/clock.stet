@@ -64,7 +64,7 @@ fn span_between(start: Time, end: Time) -> Span? {
   from = match (start, end) {
     (:exact(time), _) => time
     (:bare(time), :exact(until)) if until == 0 or time + noon < until => time + noon
-    (:bare(time), :exact(until)) if until <= noon => time
+    (:bare(time), :exact(until)) if until <= noon or could_be_either_half(time) => time
     (:bare(time), _) => bare_start(time)
   }
 
