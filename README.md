@@ -7,14 +7,8 @@ Stet. Stet's pages are experimental, and this one has been tried only in Chromiu
     stet run --watch    # serves it at http://127.0.0.1:8080, and needs Node 22.15 or later
     stet prove          # proves the claims
     stet test           # runs the tests, most of the page's in Chromium
+    stet test --scripts # also prints and switches tabs in the built site, and needs Python 3.10
     stet release        # writes the site to site/dist
-
-## An open question
-
-**Should a plan be copied to a day that it doesn't fit?** The ticket for copying doesn't say what
-happens when the days differ. Two older rules say that a merger is never kept if it leaves its
-people's room short or over capacity, or on a day in doubt. They win, so such a day keeps its own
-plan, and a notice says why. The other choice is to copy anyway, and mark it "Check this merger".
 
 ## Using it
 
@@ -103,8 +97,8 @@ short. The page shows that like any other shortage, but doesn't refuse the chang
   fills the gap between two visits counts as work.
 - **What's accepted is saved as it was read:** a child's age, room and hours, an adult's room, and
   the ratios and capacities. An edit never adds a row.
-- **Text means a room exactly when it's that room's whole name, or else begins no other's.** It
-  has to begin that room's name, and can't be blank. That a Room cell saves that room is only tested.
+- **Text means the room whose whole name it is, or else the only one whose name it begins.** Any
+  other text means none. Ignoring capitals, and that a Room cell saves that room, are only tested.
 - **A start from 6:00 to 7:59 that doesn't say is accepted with any end that's given as noon or
   later.** It's in the evening exactly when that comes before the end. Reading the digits, the "pm"
   and an end of "12am" is only tested.
@@ -176,6 +170,9 @@ These are only tested:
 - Whether a notice about a merger says "short of adults" or "over capacity".
 - That each control hands the rules the right day, room and person, and that a preview is worked out
   again when the sheet changes.
+- What's under "Typing in the grids", apart from which room a text means, and who is in a printout.
+  The scripts in site/test switch real tabs, and start real prints of up to 400 children. Stet
+  prints at most 10,000 rows of a grid.
 - All that's drawn, and saving, undo and files. Page tests read back the figures and lists, and
   measure the bars.
 
@@ -232,10 +229,12 @@ These are checked as the page runs:
 ## The code
 
 site/src/rules has the rules, with no vars or views. store.stet keeps the sheet, shown.stet keeps
-what's being looked at, and views/ draws them.
+what's being looked at, and views/ draws them. picking.stet and room_editor.stet hear some keys and
+presses before Stet's grid does, so check them when the toolchain changes.
 
 The page uses Stet's look, data_table and its grid, undo, uploads, icons, dialog, toasts, tabs,
 menus, tooltips and shortcuts. The trial row isn't a data_table, since it's one form that answers at
 each key, where a grid's cell answers when it's left. A room is picked in a plain select, since
 there are only a few. A Room cell turns into a text field at the first letter, and isn't a combobox,
-whose arrow keys wouldn't start from the room that's there. Plans and early leaves are short lists, like the stretches, and not tables.
+whose arrow keys wouldn't start from the room that's there. Plans and early leaves are short lists,
+like the stretches, and not tables.

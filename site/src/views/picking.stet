@@ -1,6 +1,5 @@
 // Saving a cell can resize, reorder or remove rows. The grid would then pick whoever has moved
-// under the pointer or into the cursor's place, so these helpers keep it to the person who was
-// chosen.
+// under the pointer or into the cursor's place, so these helpers keep it to the chosen person.
 import browser
 import fields
 import extra/data_table
@@ -55,6 +54,7 @@ pub helper steady_press<T: fields.Fields + Owned + Copy>(cursor: grid.cursor<T>)
     @place = cell_element(event)?.get_bounding_client_rect()
   }
 
+  // The grid drags as the pointer enters a cell, and it may have entered this one while in place.
   pub fn move(event: PointerEvent) {
     if @place is none or is_in_place(event.client_x, event.client_y) { return }
     @place = none
@@ -102,6 +102,7 @@ pub helper chosen_row<T: fields.Fields + Owned + Copy>(
     line = cursor.cell?.line else return
     focused = document.active_element?.id
     if focused == cursor.editor_id {
+      // Enter chooses the next row, if there is one.
       step = if event.key != "Enter" { 0 } else if event.shift_key { -1 } else { 1 }
       choose(id_at(line + step) else @current)
     } else if focused == cursor.id and event.key is "ArrowUp" | "ArrowDown" {

@@ -143,6 +143,7 @@ pub view RosterGrid(roster: Roster, children: view()) {
   }
 
   fn listen(section: HTMLElement) {
+    // The pointer comes first, since it keeps a double click's second press from the others.
     @pointer.listen(section)
     @chosen.listen(section)
     @typed_room.listen(section)
