@@ -89,7 +89,7 @@ pub fn three_rooms() -> Sheet {
   }
 
   for (name, room) in [("Ann", "Acorn"), ("Bo", "Maple"), ("Cy", "Oak")] {
-    enter_adult(edit sheet, Entry { name, room, days: List.filled(5, "3-6") })
+    add_adult(edit sheet, name, room, "3-6")
   }
 
   sheet
@@ -108,6 +108,10 @@ pub fn closing_on_monday(closings: [Closing]) -> Sheet {
   var sheet = three_rooms()
   sheet.set_plan(:monday, closings)
   sheet
+}
+
+pub fn add_adult(edit sheet: Sheet, name: Str, room: Str, shift: Str) {
+  enter_adult(edit sheet, Entry { name, room, days: List.filled(5, shift) })
 }
 
 pub fn retype_shift(edit sheet: Sheet, name: Str, day: Weekday, shift: Str) {

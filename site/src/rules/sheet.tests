@@ -40,6 +40,21 @@ test "plans are saved with the sheet, and an older sheet opens with none" {
   expect not older.contains("guest") and json.decode<Sheet>(older) == three_rooms()
 }
 
+test "a copy that was downloaded in January 2027 still opens, and is written the same" {
+  saved = [
+    `{"title":"Test","ratios":{"bands":[{"from_age":0,"per_adult":4}]},`,
+    `"rooms":[{"id":30,"name":"Acorn","capacity":6},{"id":10,"name":"Maple","capacity":7}],`,
+    `"children":[{"id":1,"name":"Kim","age":4,"room":30,`,
+    `"week":[[{"from":900,"to":1020}],[],[],[],[]]}],`,
+    `"staff":[{"id":1,"name":"Ann","room":10,"week":[{"hours":[{"from":900,"to":1080}],`,
+    `"visits":[{"room":30,"span":{"from":900,"to":960}}],"breaks":[{"from":960,"to":975}]}`,
+    `,{"hours":[],"visits":[],"breaks":[]}`.repeat(4),
+    `]}],"plans":[[{"guest":30,"host":10,"from":990}],[],[],[],[]]}`,
+  ].join("")
+  sheet = json.decode<Sheet>(saved)
+  expect sheet.plans[0] == [acorn_joins_maple] and json.encode(sheet) == saved
+}
+
 test "a file is refused if its plan could lose somebody, or reopen a room" {
   (good, bad) = each(
     (`"host":20`, `"host":99`),

@@ -1,10 +1,10 @@
 import test_tabs { BrowserTab, css }
 import ../rules/fixtures {
-  acorn_joins_maple, add_unchecked_hours, closing_on_monday, pm, retype_shift, sheet_of,
+  acorn_joins_maple, add_adult, add_unchecked_hours, closing_on_monday, pm, retype_shift, sheet_of,
   three_rooms,
 }
 import ../rules/spans { Span }
-import ./driving { kept, open_with, row_of, save_in_other_tab, show_day, statuses }
+import ./driving { kept, open_with, row_of, save_in_other_tab, show_day, statuses, type_in }
 
 with test_tabs
 
@@ -66,4 +66,18 @@ test "a break goes with the rest of the day, and a day in doubt has no offers" {
   add_unchecked_hours(edit sheet, :monday, Span { from: pm(4, 0), to: pm(4, 15) })
   save_in_other_tab(tab, sheet)
   expect offers(tab) == [] and hint(tab).starts_with("Nobody is offered until Monday's")
+}
+
+test "nobody is offered for less than 15 minutes, even somebody who is never needed" {
+  set_time_limit(120s)
+  nobody = "Nobody can be spared for their last 15 minutes on duty."
+  var sheet = three_rooms()
+  retype_shift(edit sheet, "Ann", :monday, "3-5:30")
+  tab = open_with(sheet)
+  expect offers(tab) == [] and hint(tab) == nobody
+  add_adult(edit sheet, "Di", "Oak", "5:46-6")
+  save_in_other_tab(tab, sheet)
+  expect offers(tab) == [] and hint(tab) == nobody
+  type_in(tab, "Di", "Monday", "5:45-6\n")
+  expect offers(tab) == ["Cy could leave at 5:45. Saves 15 min.", "Di isn't needed. Saves 15 min."]
 }

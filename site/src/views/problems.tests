@@ -1,5 +1,7 @@
 import test_tabs { css, open_tab }
-import ../rules/fixtures { acorn_joins_maple, closing_on_monday, retype_shift, sheet_of }
+import ../rules/fixtures {
+  acorn_joins_maple, add_adult, closing_on_monday, retype_shift, sheet_of, three_rooms,
+}
 import ./driving { open_with, show_day, statuses }
 
 with test_tabs
@@ -61,4 +63,17 @@ test "cover comes from the room that an adult is really in" {
   expect tab.texts(css(".offer")) == ["Maple can spare Ann. Send Ann at 5:10"]
   tab.click("Send Ann at 5:10")
   expect statuses(tab)[0] == "Covered"
+}
+
+test "a double click sends cover once, though the next offer slides under the pointer" {
+  set_time_limit(120s)
+  var sheet = three_rooms()
+  add_adult(edit sheet, "Di", "Oak", "3-6")
+  retype_shift(edit sheet, "Ann", :monday, "3-6, break 3:30-3:40, break 4-4:10")
+  tab = open_with(sheet)
+  expect statuses(tab)[0] == "20 min short"
+  tab.double_click("Send Cy at 3:30")
+  expect statuses(tab)[0] == "10 min short"
+  tab.click("Undo")
+  expect statuses(tab)[0] == "20 min short" and tab.is_disabled("Undo")
 }

@@ -92,3 +92,17 @@ test "a room can be pasted or chosen from the list, and Escape gives up what was
   tab.press("tab")
   expect ["Kid 1", "Kid 2", "Kid 3"].map(it => room_of(tab, it)) == ["Maple", "Oak", "Maple"]
 }
+
+test "the start of a name can be typed but not pasted, and the move is undone and redone by key" {
+  set_time_limit(120s)
+  tab = open_with(three_rooms())
+  tab.click(cell_of("Kid 1", "Room"))
+  tab.paste(css(":focus"), "Map")
+  expect room_of(tab, "Kid 1") == "Acorn" and tab.is_disabled("Undo")
+  press_keys(tab, "Map\n")
+  expect room_of(tab, "Kid 1") == "Maple"
+  tab.press("ctrl+z")
+  expect room_of(tab, "Kid 1") == "Acorn"
+  tab.press("ctrl+shift+z")
+  expect room_of(tab, "Kid 1") == "Maple"
+}

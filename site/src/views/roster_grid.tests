@@ -116,6 +116,18 @@ test "a whole day from 6:30 is counted, for a child, a shift, a break and a visi
   expect statuses(tab)[0] == "15 min short"
 }
 
+test "when only the end says am or pm, the start is as late as it can be" {
+  set_time_limit(120s)
+  tab = open_with(three_rooms())
+  for (typed, shown) in [
+    ("8-5pm", "8:00am–5:00pm"), ("8-9pm", "8:00pm–9:00pm"),
+    ("5:30-9am", "5:30am–9:00am"), ("7-12am", "7:00pm–12:00am"),
+  ] {
+    type_in(tab, "Kid 1", "Monday", "{typed}\n")
+    expect tab.texts(cell_of("Kid 1", "Monday")) == [shown]
+  }
+}
+
 test "evening hours that were already saved get no warning, and outlast an edit of their row" {
   set_time_limit(120s)
   tab = open_with(oak_and_maple([("Kim", "Maple", "18:00-18:30")], [("Ann", "Maple", "3-6:30")]))

@@ -1,5 +1,5 @@
 import test_tabs { BrowserTab, css, open_tab }
-import ../rules/fixtures { sheet_of }
+import ../rules/fixtures { sheet_of, three_rooms }
 import ./driving { open_with, row_of, statuses }
 
 with test_tabs
@@ -68,4 +68,25 @@ test "ratios that another tab has changed can't be overwritten" {
   second.type("Children per adult in ratio 1", "1")
   second.click("Save")
   expect first.is_disabled("Save")
+}
+
+test "a blank title, or a name that a room can't have, keeps the form open and changes nothing" {
+  set_time_limit(120s)
+  unfit = "Each room needs a name, other than “break”, with no comma or semicolon."
+  tab = open_with(three_rooms())
+  tab.click("Rooms and ratios")
+  tab.type("Title", "")
+  expect refusal(tab) == "The sheet needs a title."
+  tab.type("Title", "Spring")
+  for (name, reason) in [
+    ("Break", unfit),
+    ("Art, music", unfit),
+    ("oak", "Each room needs a name of its own."),
+  ] {
+    tab.type("Name of room 2", name)
+    expect refusal(tab) == reason
+  }
+
+  tab.click("Cancel")
+  expect tab.count(css("dialog")) == 0 and tab.is_disabled("Undo")
 }

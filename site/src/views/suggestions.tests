@@ -1,7 +1,7 @@
 import test_tabs { css, open_tab }
-import ../rules/fixtures { add_unchecked_hours, pm, sheet_of }
+import ../rules/fixtures { add_adult, add_unchecked_hours, pm, sheet_of, three_rooms }
 import ../rules/spans { Span }
-import ./driving { open_with, save_in_other_tab, show_day, statuses }
+import ./driving { open_with, save_in_other_tab, show_day, statuses, type_in }
 
 with test_tabs
 
@@ -113,4 +113,33 @@ test "however a previewed merger lapses, only a click brings it back, and the ot
 
     if not left.is_empty() { tab.click("End preview") }
   }
+}
+
+test "a suggestion says when it would take more staff time" {
+  set_time_limit(120s)
+  var sheet = three_rooms()
+  add_adult(edit sheet, "Di", "Oak", "3-6")
+  tab = open_with(sheet)
+  tab.click("Rooms and ratios")
+  tab.type("Capacity of room 3", "20")
+  tab.click("Save")
+  expect tab.texts(css(".merger .title"))[0] == "Acorn joins Oak at 3:00"
+  expect tab.texts(css(".merger .detail"))[0] == "Fills 12 of 20 places. Takes 2 h more staff time."
+}
+
+test "a suggestion says when it would free no staff time" {
+  set_time_limit(120s)
+  tab = open_with(three_rooms())
+  type_in(tab, "Kid 4", "Monday", "3-5\n")
+  expect tab.texts(css(".merger .title"))[0] == "Acorn joins Maple at 4:30"
+  expect tab.texts(css(".merger .detail"))[0] == "Fills 7 of 7 places. Frees no staff time."
+}
+
+test "a double click on Preview previews one merger, and keeps none" {
+  set_time_limit(120s)
+  tab = open_with(three_rooms())
+  tab.double_click("Preview Acorn joins Maple at 4:30")
+  expect tab.texts(css(".preview p"))
+    == ["Preview: Acorn joins Maple at 4:30. The sheet hasn't changed."]
+  expect tab.is_disabled("Undo")
 }
