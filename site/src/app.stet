@@ -9,7 +9,7 @@ import ./views/closing_plan { ClosingPlan, PrintedPlans }
 import ./views/early_leaves { EarlyLeaves }
 import ./views/masthead { Masthead }
 import ./views/problems { Problems }
-import ./views/roster_grid { RosterGrid }
+import ./views/roster_panel { RosterPanel }
 import ./views/suggestions { PreviewNotice, Suggestions }
 import ./views/timeline { Timeline }
 import ./views/trial_row { TrialRow }
@@ -68,16 +68,16 @@ view Page() {
 }
 
 view People() {
-  <RosterGrid roster={:children}>
+  <RosterPanel roster={:children}>
     "Pick a cell and type the arrival and pickup, like "
     <code>"3-5:30"</code>
     ". Cells copy and paste as in a spreadsheet."
-  </RosterGrid>
+  </RosterPanel>
   <TrialRow/>
-  <RosterGrid roster={:staff}>
+  <RosterPanel roster={:staff}>
     "Type a shift, then any breaks or time in another room, like "
     <code>"2:30-6, break 4-4:15, {store.sheet.rooms[0].name} 5-5:30"</code> "."
-  </RosterGrid>
+  </RosterPanel>
 }
 
 view FirstSteps() {

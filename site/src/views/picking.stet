@@ -1,112 +1,101 @@
-// Saving a cell can resize, reorder or remove rows. The grid would then pick whoever has moved
-// under the pointer or into the cursor's place, so these helpers keep it to the chosen person.
-import browser
-import fields
-import extra/data_table
-import extra/data_table/cells { Cell }
+// Who is picked in a roster's grid. Saving a cell, or a change in another tab, can reorder or
+// remove rows. The grid's cursor would then be on whoever has moved into its place, and they'd get
+// the next entry. So if the picked person leaves the list, nobody is picked until another is
+// chosen.
+import extra/data_table { Query }
 import extra/data_table/grid
+import widgets/toasts
+import ../rules/entries { Entry, row_is_gone }
+import ../rules/roster { Roster }
+import ../store
+import ./roster_lines { Line, columns_for, lines_of }
 
-fn cell_element(event: Event) -> HTMLTableCellElement? {
-  (try event.target?.as<Element>()).closest("td")
-}
-
-fn cell_for<T: fields.Fields + Owned + Copy>(cursor: grid.cursor<T>, event: Event) -> Cell? {
-  element = try cell_element(event)
-  column = try Size.of(element.cell_index)
-  for line in 0..cursor.lines.size {
-    if cursor.id_of(Cell { line, column }) == element.id { return Cell { line, column } }
-  }
-
-  none
-}
-
-// A press picks one cell, until the pointer leaves the place where that cell was.
-pub helper steady_press<T: fields.Fields + Owned + Copy>(cursor: grid.cursor<T>) {
-  var place: DOMRect? = none
-
-  fn is_in_place(x: F64, y: F64) -> Bool {
-    @place is some(box) and box.left <= x <= box.right and box.top <= y <= box.bottom
-  }
-
-  pub fn listen(section: HTMLElement) {
-    section.on_mousedown(event => press(event), capture: true)
-
-    // A row's button still gets its click if the row moves away before the pointer is let go.
-    section.on_pointerdown(event => {
-      button = event.target?.as<Element>()?.closest("td button") else return
-      button.set_pointer_capture(event.pointer_id)
-    })
-
-    section.on_pointerenter(
-      event => if @place is not none and cell_element(event) is not none {
-        event.stop_propagation()
-      },
-      capture: true,
-    )
-  }
-
-  fn press(event: MouseEvent) {
-    // The first press of a double click has picked the cell.
-    if event.detail > 1 and is_in_place(event.client_x, event.client_y) {
-      return event.stop_immediate_propagation()
-    }
-
-    @place = cell_element(event)?.get_bounding_client_rect()
-  }
-
-  // The grid drags as the pointer enters a cell, and it may have entered this one while in place.
-  pub fn move(event: PointerEvent) {
-    if @place is none or is_in_place(event.client_x, event.client_y) { return }
-    @place = none
-    cell = cell_for(cursor, browser.event_of(event.handle) else return) else return
-    cursor.drag_to(cell, event)
-  }
-}
-
-// If the chosen row leaves the list, nobody is picked until a click or a key chooses another.
-pub helper chosen_row<T: fields.Fields + Owned + Copy>(
-  table: data_table.table<T>,
-  cursor: grid.cursor<T>,
-  on.lost: Bool,
+// This makes the table and its cursor, since what they list and allow depends on who is picked.
+pub helper picking(
+  roster: Roster,
+  query: Query,
+  on.query: Query,
+  on.edit: List<grid.Edit<Line>>,
+  on.open: Entry,
 ) {
-  var chosen: Text? = none
-  live current = if cursor.cell is some(cell) { id_at(cell.line) } else { none }
+  pub var is_nobody = false
 
-  fn id_at(line: Int) -> Text? { table.id_at(try cursor.lines.get(line)?.position()) }
+  // The row that the cursor is meant to be on.
+  var picked_id: Text? = none
+
+  // The row of an open cell, as it was when that opened.
+  var open_row: Line? = none
+
+  live saved_lines = lines_of(roster, store.sheet)
+
+  // Otherwise another tab's change could take the open row out of the search or the filter.
+  pub live lines = if query.is_filtered() and @open_row is some(row) {
+    @saved_lines.map(it => if it.id == row.id { row } else { it })
+  } else {
+    @saved_lines
+  }
+
+  live columns = columns_for(roster, store.sheet.rooms)
+
+  pub live table = data_table.table(
+    @lines,
+    line => "{line.id else 0}",
+    @columns,
+    query,
+    is_paged: false,
+    on.query: list_for(value),
+  )
+
+  pub live cursor = grid.cursor(
+    @table,
+    can_edit: (_, field) => field != "actions" and not @is_nobody,
+    on.edit: finish(value),
+    on.open: if not @is_nobody { on.open(value.entry()) },
+  )
+
+  live id_at_cursor = if @cursor.cell is some(cell) { id_at(cell.line) } else { none }
+
+  live is_open_row_gone =
+    @open_row is some(row) and not @saved_lines.any(it => it.is_same_person(row))
+
+  fn id_at(line: Int) -> Text? { @table.id_at(try @cursor.lines.get(line)?.position()) }
+
+  // Picks whoever is on this line now, before a save can move them. Past either end of the list,
+  // it picks whoever has the cursor.
+  pub fn pick(line: Int) {
+    (@picked_id, @is_nobody) = (id_at(line) else @id_at_cursor, false)
+  }
+
+  // Somebody whom a new search leaves out hasn't been lost.
+  fn list_for(next: Query) {
+    on.query(next)
+    (@picked_id, @is_nobody) = (none, false)
+  }
+
+  fn finish(edits: List<grid.Edit<Line>>) {
+    @open_row = none
+    on.edit(edits)
+  }
 
   task follow_cursor {
-    restart on @current
+    restart on @id_at_cursor
 
-    if @chosen is some(id) and not table.positions.any(it => table.id_at(it) == id) {
-      on.lost(true)
+    if @picked_id is some(id) and not @table.positions.any(it => @table.id_at(it) == id) {
+      @is_nobody = true
     }
 
-    @chosen = @current
+    @picked_id = @id_at_cursor
   }
 
-  pub fn choose(id: Text?) {
-    @chosen = id
-    on.lost(false)
-  }
+  task follow_open_row {
+    restart on @cursor.editing?.row_id, @is_open_row_gone
 
-  // The choice is noted before the grid saves anything.
-  pub fn listen(section: HTMLElement) {
-    section.on_mousedown(
-      event => if cell_for(cursor, event) is some(cell) { choose(id_at(cell.line)) },
-      capture: true,
-    )
-    section.on_keydown(event => press(event), capture: true)
-  }
-
-  fn press(event: KeyboardEvent) {
-    line = cursor.cell?.line else return
-    focused = document.active_element?.id
-    if focused == cursor.editor_id {
-      // Enter chooses the next row, if there is one.
-      step = if event.key != "Enter" { 0 } else if event.shift_key { -1 } else { 1 }
-      choose(id_at(line + step) else @current)
-    } else if focused == cursor.id and event.key is "ArrowUp" | "ArrowDown" {
-      choose(@current)
+    if @is_open_row_gone {
+      @cursor.cancel()
+      @is_nobody = true
+      toasts.show("Not changed. {row_is_gone.message}", kind: :error, duration: 10s)
     }
+
+    @open_row = @cursor.editing?.record
   }
 }

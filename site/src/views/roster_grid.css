@@ -1,18 +1,9 @@
-.roster { margin-top: 0.6rem; padding-bottom: 0.4rem; }
-.showing { margin: 0 0 0.5rem; font-size: 0.85rem; font-weight: 600; break-after: avoid; }
 .room-name { color: var(--room); font-weight: 600; }
 .part { display: block; font-size: 0.85rem; line-height: 1.35; font-variant-numeric: tabular-nums; }
 
 .sheet-grid :global(:is(td, th)) { padding-inline: 0.6rem; vertical-align: middle; }
 .sheet-grid :global(td.wrap) { padding-block: 0.3rem; border-left: 1px solid var(--border); }
 .sheet-grid :global(td.wrap:has(input)) { padding: 0; }
-.refused :global(.grid-news), .unpicked :global(.grid-news) { visibility: hidden; }
-.unpicked :global(td.is-current) { outline: none; }
-
-/* This lies over the grid's own line, so that nothing moves as it comes and goes. */
-.unpicked { position: relative; }
-.unpicked-note { position: absolute; bottom: 0.4rem; margin: 0; font-size: 0.85rem; font-weight: 600; }
-.unpicked:not(:focus-within) .unpicked-note { display: none; }
 
 /* A click gives the grid the focus. If that scrolled it into view, the click would become a drag
    to another row. With this margin it already fills the window, so nothing moves. */
