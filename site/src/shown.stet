@@ -1,6 +1,6 @@
 // What's being looked at. None of it is saved.
 import ./rules/axis { axis_for }
-import ./rules/mergers { DayPlan, Merger }
+import ./rules/mergers { DayCounts, Merger }
 import ./rules/rooms { Id }
 import ./rules/spans { Weekday }
 import ./store
@@ -13,10 +13,10 @@ var tried_mergers = List<(Id, Id)>()
 
 pub live axis = axis_for(store.sheet, [@day])
 pub live minute = @wanted_minute.clamp(@axis.from, @axis.to - 1)
-pub live plan = with_mergers(store.week[Int(@day)], @tried_mergers)
-pub live is_preview = not @plan.mergers.is_empty()
+pub live counts = with_mergers(store.week[Int(@day)], @tried_mergers)
+pub live is_preview = not @counts.mergers.is_empty()
 
-fn with_mergers(take merged: DayPlan, pairs: [(Id, Id)]) -> DayPlan {
+fn with_mergers(take merged: DayCounts, pairs: [(Id, Id)]) -> DayCounts {
   for (guest_id, host_id) in pairs {
     guest = merged.rooms.find_where(it => it.room.id == guest_id) else continue
     host = merged.rooms.find_where(it => it.room.id == host_id) else continue
@@ -34,17 +34,17 @@ pub fn show_day(chosen: Weekday) {
 pub fn show_minute(chosen: Int) { @wanted_minute = chosen }
 
 fn try_mergers(mergers: [Merger]) {
-  ids = @plan.rooms.map(it => it.room.id)
+  ids = @counts.rooms.map(it => it.room.id)
   @tried_mergers = mergers.map(merger => (ids[merger.guest], ids[merger.host]))
 }
 
-pub fn preview(next: Merger) { try_mergers(@plan.mergers + [next]) }
+pub fn preview(next: Merger) { try_mergers(@counts.mergers + [next]) }
 
 // Otherwise a merger that one edit had ruled out would come back unasked after another.
 task forget_lapsed_mergers {
-  run while @plan.mergers.size < @tried_mergers.size
+  run while @counts.mergers.size < @tried_mergers.size
 
-  try_mergers(@plan.mergers)
+  try_mergers(@counts.mergers)
 }
 
 pub fn end_preview() { @tried_mergers = [] }

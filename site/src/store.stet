@@ -3,7 +3,7 @@ import storage
 import extra/undo
 import ./rules/entries { Entry }
 import ./rules/roster { Roster }
-import ./rules/mergers { DayPlan }
+import ./rules/mergers { DayCounts }
 import ./rules/sample { sample_sheet }
 import ./rules/sheet { Sheet }
 import ./rules/spans { Weekday }
@@ -18,7 +18,7 @@ pub live sheet = @saved.value
 pub live is_unreadable = @saved.is_unreadable
 pub live can_undo = @history.can_undo()
 pub live can_redo = @history.can_redo()
-pub live week = Weekday.all.map(day => DayPlan(@sheet, day))
+pub live week = Weekday.all.map(day => DayCounts(@sheet, day))
 
 // Saves a change as one step to undo. If it fails partway, none of it is kept.
 pub fn change<R: Owned, E>(make_change: pure fn(edit Sheet) -> R fails E) -> R fails E {

@@ -1,5 +1,5 @@
 // The shapes that a room's chart is drawn from.
-import ./coverage { RoomDay }
+import ./coverage { RoomCounts }
 import ./ratios { Ratios }
 import ./spans { Span, is_within }
 
@@ -7,8 +7,8 @@ import ./spans { Span, is_within }
 // needed and missing, or there to spare.
 pub data Lane { key number: Int, covered: List<Span>, missing: List<Span>, spare: List<Span> }
 
-spec fn is_true_to(lane: Lane, day: RoomDay, ratios: Ratios) -> Bool {
-  every minute, tally in day.minutes {
+spec fn is_true_to(lane: Lane, room_counts: RoomCounts, ratios: Ratios) -> Bool {
+  every minute, tally in room_counts.minutes {
     (is_needed, is_there) = (lane.number <= tally.needed(ratios), lane.number <= tally.adults)
     is_within(minute, lane.covered) == (is_needed and is_there)
       and is_within(minute, lane.missing) == (is_needed and not is_there)
@@ -16,26 +16,34 @@ spec fn is_true_to(lane: Lane, day: RoomDay, ratios: Ratios) -> Bool {
   }
 }
 
-pub fn lanes(day: RoomDay, ratios: Ratios) -> List<Lane> {
+pub fn lanes(room_counts: RoomCounts, ratios: Ratios) -> List<Lane> {
   // There's a red bar at just the minutes of the uncovered stretches.
-  claim every minute, _ in day.minutes {
-    result.any(lane => is_within(minute, lane.missing)) == is_within(minute, day.shortages(ratios))
+  claim every minute, _ in room_counts.minutes {
+    result.any(lane => is_within(minute, lane.missing))
+      == is_within(minute, room_counts.shortages(ratios))
   }
 
   // Each adult who is needed or there has a lane, which says which.
-  claim every tally in day.minutes { max(tally.adults, tally.needed(ratios)) <= result.size }
-  claim every i, lane in result { lane.number == i + 1 and is_true_to(lane, day, ratios) }
+  claim every tally in room_counts.minutes {
+    max(tally.adults, tally.needed(ratios)) <= result.size
+  }
 
-  most = day.minutes.map(tally => max(tally.adults, tally.needed(ratios))).max() else 0
+  claim every i, lane in result {
+    lane.number == i + 1 and is_true_to(lane, room_counts, ratios)
+  }
+
+  most = room_counts.minutes.map(tally => max(tally.adults, tally.needed(ratios))).max() else 0
   found = List.filled_by(most, below => Lane {
     number: below + 1,
-    covered: day.stretches_where(tally => tally.adults > below and tally.needed(ratios) > below),
-    missing: day.stretches_where(tally => tally.adults <= below < tally.needed(ratios)),
-    spare: day.stretches_where(tally => tally.needed(ratios) <= below < tally.adults),
+    covered: room_counts.stretches_where(
+      tally => tally.adults > below and tally.needed(ratios) > below
+    ),
+    missing: room_counts.stretches_where(tally => tally.adults <= below < tally.needed(ratios)),
+    spare: room_counts.stretches_where(tally => tally.needed(ratios) <= below < tally.adults),
   })
 
   // A short room's first red bar is in the lane after its last adult's.
-  prove every minute, tally in day.minutes {
+  prove every minute, tally in room_counts.minutes {
     if tally.is_short(ratios) {
       tally.adults < most and is_within(minute, found[tally.adults].missing)
     }
@@ -48,10 +56,10 @@ pub fn lanes(day: RoomDay, ratios: Ratios) -> List<Lane> {
 pub data Headcount { span: Span, children: Int }
 
 // Returns them in order, leaving out the times when the room is empty.
-pub fn headcounts(day: RoomDay) -> List<Headcount> {
+pub fn headcounts(room_counts: RoomCounts) -> List<Headcount> {
   var found = List<Headcount>(), from = 0
-  for minute, tally in day.minutes {
-    if day.minutes.get(minute + 1)?.children == tally.children { continue }
+  for minute, tally in room_counts.minutes {
+    if room_counts.minutes.get(minute + 1)?.children == tally.children { continue }
     if tally.children > 0 {
       found.push(Headcount { span: Span { from, to: minute + 1 }, children: tally.children })
     }

@@ -7,7 +7,7 @@ import ./entries { read_workday }
 import ./fixtures { empty_sheet }
 import ./keeping { keep, remove_closing, retime, trouble_with }
 import ./leaving { early_leaves, send_home }
-import ./mergers { DayPlan }
+import ./mergers { DayCounts }
 import ./people { Adult, Child, Shift, Visit }
 import ./sheet { Sheet }
 import ./shift_text { write_shift }
@@ -173,11 +173,11 @@ fn take_step(edit sheet: Sheet, step: Step) -> List<Closing> {
       return kept.filter(it => it != closing)
     }
     :keep_suggestion(which) => {
-      var preview = DayPlan(sheet, :monday)
+      var preview = DayCounts(sheet, :monday)
       merger = pick(preview.suggestions(), which) else return kept
       preview.merge(merger.guest, merger.host)
       keep(edit sheet, :monday, preview.closing_for(merger))
-      expect DayPlan(sheet, :monday).rooms == preview.rooms
+      expect DayCounts(sheet, :monday).rooms == preview.rooms
       return preview.closings
     }
     :copy_from_friday(mergers) => {
@@ -201,7 +201,7 @@ fn take_step(edit sheet: Sheet, step: Step) -> List<Closing> {
       if troubles.is_empty() { return wanted }
     }
     :go_home(which) => {
-      leave = pick(early_leaves(DayPlan(sheet, :monday), sheet.staff), which) else return kept
+      leave = pick(early_leaves(DayCounts(sheet, :monday), sheet.staff), which) else return kept
       send_home(edit sheet, :monday, leave)
       for i, adult in before.staff {
         for slot in 0..12 {
@@ -230,24 +230,25 @@ fn take_step(edit sheet: Sheet, step: Step) -> List<Closing> {
 }
 
 fn expect_as_modeled(sheet: Sheet) {
-  (plan, kept) = (DayPlan(sheet, :monday), sheet.plans[0])
-  for day in plan.rooms {
+  (counts, kept) = (DayCounts(sheet, :monday), sheet.plans[0])
+  for room_counts in counts.rooms {
     for slot in 0..12 {
-      (tally, heads) = (day.minutes[minute_of(slot)], model_heads(sheet, kept, day.room.id, slot))
+      (tally, heads) =
+        (room_counts.minutes[minute_of(slot)], model_heads(sheet, kept, room_counts.room.id, slot))
       expect tally.children == heads.children and tally.adults == heads.adults
       expect tally.adults - tally.needed(sheet.ratios) == heads.spare
 
-      is_open = model_room(kept, day.room.id, slot) == day.room.id
-      expect (closed_by(plan.closings, day.room.id, minute_of(slot)) is none) == is_open
+      is_open = model_room(kept, room_counts.room.id, slot) == room_counts.room.id
+      expect (closed_by(counts.closings, room_counts.room.id, minute_of(slot)) is none) == is_open
     }
   }
 
   for closing in kept {
-    expect trouble_with(plan, closing).map(it => (it.room.id, Int(it.minute)))
+    expect trouble_with(counts, closing).map(it => (it.room.id, Int(it.minute)))
       == model_trouble(sheet, kept, closing)
   }
 
-  expect early_leaves(plan, sheet.staff).map(it => (it.adult, it.at, it.minutes_saved))
+  expect early_leaves(counts, sheet.staff).map(it => (it.adult, it.at, it.minutes_saved))
     == model_leaves(sheet)
   for adult in sheet.staff {
     expect read_workday(write_shift(adult.week[0], sheet.rooms), sheet.rooms) == adult.week[0]

@@ -2,7 +2,7 @@
 import ./closings { Closing }
 import ./doubt { is_in_doubt }
 import ./keeping { Trouble, is_safe, trouble_with }
-import ./mergers { DayPlan }
+import ./mergers { DayCounts }
 import ./sheet { Sheet }
 import ./spans { Weekday, Weekly, minutes_in_day }
 import ./tally { tally_at }
@@ -15,12 +15,12 @@ pub type Copying = copied | had_it | in_doubt | does_not_fit(Trouble)
 fn first_trouble(planned: Sheet, day: Weekday) -> Trouble? {
   claim (result is none) == is_all_safe(planned, day)
 
-  plan = DayPlan(planned, day)
+  counts = DayCounts(planned, day)
   var troubles = List<Trouble>()
-  for at, closing in plan.closings {
-    invariant troubles.is_empty() == plan.closings[..at].all(it => is_safe(planned, day, it))
+  for at, closing in counts.closings {
+    invariant troubles.is_empty() == counts.closings[..at].all(it => is_safe(planned, day, it))
 
-    found = trouble_with(plan, closing)
+    found = trouble_with(counts, closing)
     prove (found is none) == is_safe(planned, day, closing)
     if found is some(trouble) { troubles.push(trouble) }
   }

@@ -5,14 +5,14 @@ import ./fixtures {
 }
 
 fn red_shortages(sheet: Sheet, day: Weekday = :monday) -> Text {
-  hours_text(room_days(sheet, day)[0].shortages(sheet.ratios))
+  hours_text(count_rooms(sheet, day)[0].shortages(sheet.ratios))
 }
 
 test "the youngest child sets the ratio only while she's there" {
   sheet =
     sheet_of([(9, "Red", "3-6"), (4, "Red", "4-4:30"), (9, "Red", "3-6")], [("Ann", "Red", "3-6")])
   expect red_shortages(sheet) == "4:00–4:30"
-  expect room_days(sheet, :monday)[0].minutes[pm(4, 0)]
+  expect count_rooms(sheet, :monday)[0].minutes[pm(4, 0)]
     == Tally { children: 3, youngest: 4, adults: 1 }
 }
 
@@ -29,13 +29,13 @@ test "an adult who is on a break or in another room covers nobody here" {
     [("Ann", "Red", "3-6, break 4-4:15, Blue 5-5:30")],
   )
   expect red_shortages(sheet) == "4:00–4:15, 5:00–5:30"
-  expect hours_text(room_days(sheet, :monday)[1].shortages(sheet.ratios)) == "5:30–6:00"
+  expect hours_text(count_rooms(sheet, :monday)[1].shortages(sheet.ratios)) == "5:30–6:00"
 }
 
 test "spans that overlap count a person once" {
   var sheet = sheet_of([(6, "Red", "4-6, 3-5")], [("Ann", "Red", "3-5, Red 4-5")])
   add_unchecked_hours(edit sheet, :monday, Span { from: pm(4, 0), to: pm(6, 0) })
-  expect room_days(sheet, :monday)[0].minutes[pm(4, 30)]
+  expect count_rooms(sheet, :monday)[0].minutes[pm(4, 30)]
     == Tally { children: 1, youngest: 6, adults: 1 }
 }
 
@@ -49,12 +49,12 @@ test "a room that's just full isn't over its capacity" {
     [(9, "Green", "3-6"), (9, "Green", "3-6"), (9, "Green", "3-5"), (9, "Green", "4:59-6")],
     [],
   )
-  expect hours_text(room_days(sheet, :monday)[2].overflows()) == "4:59–5:00"
+  expect hours_text(count_rooms(sheet, :monday)[2].overflows()) == "4:59–5:00"
 }
 
 // Gives each room's children and adults.
 fn heads(sheet: Sheet, day: Weekday, minute: Int) -> Text {
-  room_days(sheet, day)
+  count_rooms(sheet, day)
     .map(it => "{it.minutes[minute].children}+{it.minutes[minute].adults}")
     .join(" ")
 }
@@ -63,7 +63,7 @@ test "a closed room's people count in its host, and move on with it, on that day
   sheet = closing_on_monday([acorn_joins_maple, maple_joins_oak])
   expect [pm(4, 29), pm(4, 30), pm(5, 14), pm(5, 15)].map(it => heads(sheet, :monday, it))
     == ["4+1 6+1 8+1", "0+0 7+2 8+1", "0+0 4+2 8+1", "0+0 0+0 6+3"]
-  expect room_days(sheet, :monday)[2].minutes[pm(5, 15)].youngest == 4
+  expect count_rooms(sheet, :monday)[2].minutes[pm(5, 15)].youngest == 4
   expect heads(sheet, :tuesday, pm(5, 15)) == "1+1 3+1 2+1"
 }
 
@@ -83,5 +83,5 @@ test "so do those who arrive or visit after it has closed" {
   })
 
   expect heads(sheet, :monday, pm(4, 45)) == "0+0 8+3 8+1"
-  expect hours_text(room_days(sheet, :monday)[1].overflows()) == "4:45–4:46"
+  expect hours_text(count_rooms(sheet, :monday)[1].overflows()) == "4:45–4:46"
 }

@@ -1,10 +1,10 @@
 // Adding a merger to a day's closing plan, changing its time and removing it.
 import ./clock { read_start, time_text }
 import ./closings { Closing }
-import ./coverage { RoomDay }
+import ./coverage { RoomCounts }
 import ./doubt { is_in_doubt }
 import ./entries { Mistake }
-import ./mergers { DayPlan }
+import ./mergers { DayCounts }
 import ./ratios { Ratios }
 import ./rooms { Room, has_room, room_name }
 import ./sheet { Refusal, Sheet }
@@ -18,33 +18,35 @@ pub table Fault | label: Str {
 
 pub data Trouble { room: Room, minute: Minute, fault: Fault }
 
-spec fn is_sound_at(day: RoomDay, ratios: Ratios, minute: Minute) -> Bool {
-  tally = day.minutes[minute]
-  tally.children <= day.room.capacity
+spec fn is_sound_at(room_counts: RoomCounts, ratios: Ratios, minute: Minute) -> Bool {
+  tally = room_counts.minutes[minute]
+  tally.children <= room_counts.room.capacity
     and tally.children <= tally.adults * ratios.per_adult(tally.youngest)
 }
 
 // Returns the first minute, from the merger's on, at which its people's room breaks a rule.
-pub fn trouble_with(plan: DayPlan, closing: Closing) -> Trouble? {
-  claim every day in plan.rooms {
+pub fn trouble_with(counts: DayCounts, closing: Closing) -> Trouble? {
+  claim every room_counts in counts.rooms {
     every minute in closing.from..(result?.minute else minutes_in_day) {
-      if plan.puts_in(day, closing.guest, minute) { is_sound_at(day, plan.ratios, minute) }
+      if counts.puts_in(room_counts, closing.guest, minute) {
+        is_sound_at(room_counts, counts.ratios, minute)
+      }
     }
   }
 
   claim if result is some(trouble) {
-    closing.from <= trouble.minute and any day in plan.rooms {
-      day.room == trouble.room
-        and plan.puts_in(day, closing.guest, trouble.minute)
-        and not is_sound_at(day, plan.ratios, trouble.minute)
+    closing.from <= trouble.minute and any room_counts in counts.rooms {
+      room_counts.room == trouble.room
+        and counts.puts_in(room_counts, closing.guest, trouble.minute)
+        and not is_sound_at(room_counts, counts.ratios, trouble.minute)
     }
   }
 
   for minute in closing.from..minutes_in_day {
-    day = plan.room_for(closing.guest, minute)
-    (room, tally) = (day.room, day.minutes[minute])
+    room_counts = counts.room_for(closing.guest, minute)
+    (room, tally) = (room_counts.room, room_counts.minutes[minute])
     if tally.children > room.capacity { return Trouble { room, minute, fault: :crowded } }
-    if tally.is_short(plan.ratios) { return Trouble { room, minute, fault: :short } }
+    if tally.is_short(counts.ratios) { return Trouble { room, minute, fault: :short } }
   }
 
   none
@@ -147,7 +149,7 @@ pub spec fn is_safe(sheet: Sheet, day: Weekday, closing: Closing) -> Bool {
 fn check_until_midnight(planned: Sheet, day: Weekday, closing: Closing) {
   claim succeeds == is_safe(planned, day, closing)
 
-  if trouble_with(DayPlan(planned, day), closing) is some(Trouble { room, minute, fault }) {
+  if trouble_with(DayCounts(planned, day), closing) is some(Trouble { room, minute, fault }) {
     fail Mistake { message: "{room.name} would be {fault.label} at {time_text(minute)}." }
   }
 }

@@ -2,7 +2,7 @@
 import ./cover { makes_no_shortage }
 import ./doubt { other_days_are_sound }
 import ./entries { Mistake }
-import ./mergers { DayPlan }
+import ./mergers { DayCounts }
 import ./people { Adult }
 import ./rooms { Id }
 import ./sheet { Sheet }
@@ -19,40 +19,40 @@ pub data Leave { key adult: Id, name: Text, at: Int, minutes_saved: Int }
   where 0 <= at <= minutes_in_day and 0 <= minutes_saved <= minutes_in_day
 
 // The adult is on duty, and either their room would be short without them, or some room already is.
-spec fn must_stay(plan: DayPlan, adult: Adult, minute: Minute) -> Bool {
-  plan.room_of(adult, minute) is some(room) and any day in plan.rooms {
-    tally = day.minutes[minute]
-    others = if day.room.id == room { tally.adults - 1 } else { tally.adults }
-    tally.children > others * plan.ratios.per_adult(tally.youngest)
+spec fn must_stay(counts: DayCounts, adult: Adult, minute: Minute) -> Bool {
+  counts.room_of(adult, minute) is some(room) and any room_counts in counts.rooms {
+    tally = room_counts.minutes[minute]
+    others = if room_counts.room.id == room { tally.adults - 1 } else { tally.adults }
+    tally.children > others * counts.ratios.per_adult(tally.youngest)
   }
 }
 
-fn is_needed(plan: DayPlan, adult: Adult, minute: Minute) -> Bool {
-  claim result == must_stay(plan, adult, minute)
+fn is_needed(counts: DayCounts, adult: Adult, minute: Minute) -> Bool {
+  claim result == must_stay(counts, adult, minute)
 
-  room = plan.room_of(adult, minute) else return false
-  plan.rooms.any(day => {
-    tally = day.minutes[minute]
-    tally.is_short(plan.ratios)
-      or (day.room.id == room and tally.adults == tally.needed(plan.ratios))
+  room = counts.room_of(adult, minute) else return false
+  counts.rooms.any(room_counts => {
+    tally = room_counts.minutes[minute]
+    tally.is_short(counts.ratios)
+      or (room_counts.room.id == room and tally.adults == tally.needed(counts.ratios))
   })
 }
 
-fn earliest_leave(plan: DayPlan, adult: Adult) -> Leave {
+fn earliest_leave(counts: DayCounts, adult: Adult) -> Leave {
   claim result.adult == adult.id and result.name == adult.name
-  claim result.at == 0 or must_stay(plan, adult, result.at - 1)
-  claim every minute in result.at..minutes_in_day { not must_stay(plan, adult, minute) }
+  claim result.at == 0 or must_stay(counts, adult, result.at - 1)
+  claim every minute in result.at..minutes_in_day { not must_stay(counts, adult, minute) }
   claim result.minutes_saved == range_list(result.at, minutes_in_day)
-    .count(minute => plan.room_of(adult, minute) is not none)
+    .count(minute => counts.room_of(adult, minute) is not none)
 
   var at = 0, minutes_saved = 0
   for minute in 0..minutes_in_day {
     invariant at <= minute
-      and minutes_saved == range_list(at, minute).count(it => plan.room_of(adult, it) is not none)
+      and minutes_saved == range_list(at, minute).count(it => counts.room_of(adult, it) is not none)
 
-    if is_needed(plan, adult, minute) {
+    if is_needed(counts, adult, minute) {
       (at, minutes_saved) = (minute + 1, 0)
-    } else if plan.room_of(adult, minute) is not none {
+    } else if counts.room_of(adult, minute) is not none {
       minutes_saved += 1
     }
   }
@@ -60,31 +60,31 @@ fn earliest_leave(plan: DayPlan, adult: Adult) -> Leave {
   Leave { adult: adult.id, name: adult.name, at, minutes_saved }
 }
 
-spec fn is_offered(plan: DayPlan, adult: Adult, leave: Leave) -> Bool {
-  not plan.is_in_doubt
-    and plan.mergers.is_empty()
-    and plan.has_children()
-    and leave == earliest_leave(plan, adult)
+spec fn is_offered(counts: DayCounts, adult: Adult, leave: Leave) -> Bool {
+  not counts.is_in_doubt
+    and counts.mergers.is_empty()
+    and counts.has_children()
+    and leave == earliest_leave(counts, adult)
     and leave.minutes_saved >= 15
 }
 
 // Returns the offers, with the most saved first and ties in staff order. They're alternatives,
 // since a room that can spare either of two adults may not spare both.
-pub fn early_leaves(plan: DayPlan, staff: [Adult]) -> List<Leave> {
+pub fn early_leaves(counts: DayCounts, staff: [Adult]) -> List<Leave> {
   claim every leave in result {
-    any adult in staff { is_offered(plan, adult, leave) }
+    any adult in staff { is_offered(counts, adult, leave) }
   }
 
   claim every adult in staff {
-    leave = earliest_leave(plan, adult)
-    if is_offered(plan, adult, leave) { result.has(leave) }
+    leave = earliest_leave(counts, adult)
+    if is_offered(counts, adult, leave) { result.has(leave) }
   }
 
   claim every i in 1..result.size { result[i - 1].minutes_saved >= result[i].minutes_saved }
 
-  if plan.is_in_doubt or not plan.mergers.is_empty() or not plan.has_children() { return [] }
+  if counts.is_in_doubt or not counts.mergers.is_empty() or not counts.has_children() { return [] }
   staff
-    .map(adult => earliest_leave(plan, adult))
+    .map(adult => earliest_leave(counts, adult))
     .filter(leave => leave.minutes_saved >= least_saving)
     .sorted_by(leave => -leave.minutes_saved)
 }
@@ -108,7 +108,7 @@ fn gone_home(adult: Adult, day: Weekday, at: Int) -> Adult {
 // The offer is worked out again here, so that no caller can send home somebody who is needed.
 pub fn send_home(edit sheet: Sheet, day: Weekday, leave: Leave) {
   claim succeeds
-    == any adult in old sheet.staff { is_offered(DayPlan(old sheet, day), adult, leave) }
+    == any adult in old sheet.staff { is_offered(DayCounts(old sheet, day), adult, leave) }
   claim if fails { identical(sheet, old sheet) }
   claim sheet.children == old sheet.children and sheet.has_setup_of(old sheet)
   claim if succeeds { ends_one_day(old sheet.staff, sheet.staff, day, leave) }
@@ -120,14 +120,14 @@ pub fn send_home(edit sheet: Sheet, day: Weekday, leave: Leave) {
     if succeeds and adult.id == leave.adult { is_never_refused(adult.week[Int(day)]) }
   }
 
-  plan = DayPlan(sheet, day)
+  counts = DayCounts(sheet, day)
   adult = copy sheet.staff.first_where(it => it.id == leave.adult) else fail no_longer_offered
   prove every other in sheet.staff {
-    if is_offered(plan, other, leave) { identical(other, adult) }
+    if is_offered(counts, other, leave) { identical(other, adult) }
   }
 
-  if not early_leaves(plan, [adult]).has(leave) { fail no_longer_offered }
-  proof is_spare_from(sheet, day, plan, adult, leave.at)
+  if not early_leaves(counts, [adult]).has(leave) { fail no_longer_offered }
+  proof is_spare_from(sheet, day, counts, adult, leave.at)
   proof other_days_are_sound(sheet.staff, day, 0)
   prove ends_on_duty(adult.week[Int(day)], leave.at)
   sent = gone_home(adult, day, leave.at)
@@ -150,9 +150,10 @@ spec fn can_be_spared(sheet: Sheet, day: Weekday, adult: Adult, from: Int) -> Bo
   }
 }
 
-proof fn is_spare_from(sheet: Sheet, day: Weekday, plan: DayPlan, adult: Adult, from: Int) {
-  require plan.is_for(sheet, day) and plan.shows(sheet, day) and sheet.staff.has(adult)
-  require from >= 0 and every minute in from..minutes_in_day { not must_stay(plan, adult, minute) }
+proof fn is_spare_from(sheet: Sheet, day: Weekday, counts: DayCounts, adult: Adult, from: Int) {
+  require counts.is_for(sheet, day) and counts.shows(sheet, day) and sheet.staff.has(adult)
+  require from >= 0
+    and every minute in from..minutes_in_day { not must_stay(counts, adult, minute) }
 
   claim can_be_spared(sheet, day, adult, from)
 }

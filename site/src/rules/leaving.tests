@@ -7,7 +7,7 @@ import ./fixtures {
 import ./shift_text { write_shift }
 import ./spans { Span }
 
-fn on_monday(sheet: Sheet) -> List<Leave> { early_leaves(DayPlan(sheet, :monday), sheet.staff) }
+fn on_monday(sheet: Sheet) -> List<Leave> { early_leaves(DayCounts(sheet, :monday), sheet.staff) }
 
 fn offers(sheet: Sheet) -> List<Text> {
   on_monday(sheet).map(it => "{it.name} {time_text(it.at)} {it.minutes_saved}")
@@ -37,7 +37,7 @@ test "an offer saves at least 15 minutes, which leaves out breaks" {
 }
 
 test "nobody is offered in a preview, on a day in doubt or on one with no children" {
-  var previewed = DayPlan(three_rooms(), :monday)
+  var previewed = DayCounts(three_rooms(), :monday)
   previewed.merge(0, 1)
   expect early_leaves(previewed, three_rooms().staff) == []
 

@@ -1,6 +1,6 @@
 // When one room can move in with another, children and adults alike, for the rest of the day.
 import ./closings { Closing, place_after, room_after, room_now }
-import ./coverage { RoomDay, room_day, room_days }
+import ./coverage { RoomCounts, count_room, count_rooms }
 import ./doubt { is_in_doubt }
 import ./people { Adult }
 import ./ratios { Ratios }
@@ -22,9 +22,9 @@ spec fn Merger.among(self, rooms: [Room]) -> Closing? {
 
 // A day's rooms under its closing plan, and then after any `mergers` that are being previewed.
 // `closings` has both kinds, in the order that they happen.
-pub type DayPlan {
+pub type DayCounts {
   pub readonly ratios: Ratios,
-  pub readonly rooms: List<RoomDay>,
+  pub readonly rooms: List<RoomCounts>,
   pub readonly mergers: List<Merger> = [],
   pub readonly closings: List<Closing>,
   pub readonly is_in_doubt: Bool,
@@ -52,13 +52,18 @@ spec fn adults_in(
   sheet.staff.count(adult => place_after(closings, adult.room_at(day, minute), minute) == room)
 }
 
-spec fn counts_its_adults(room: RoomDay, sheet: Sheet, day: Weekday, closings: [Closing]) -> Bool {
+spec fn counts_its_adults(
+  room: RoomCounts,
+  sheet: Sheet,
+  day: Weekday,
+  closings: [Closing],
+) -> Bool {
   every minute in 0..minutes_in_day {
     room.minutes[minute].adults == adults_in(room.room.id, sheet, day, closings, minute)
   }
 }
 
-spec fn is_sound_from(host: RoomDay, ratios: Ratios, from: Minute) -> Bool {
+spec fn is_sound_from(host: RoomCounts, ratios: Ratios, from: Minute) -> Bool {
   every minute in from..minutes_in_day {
     tally = host.minutes[minute]
     tally.children <= host.room.capacity
@@ -66,7 +71,7 @@ spec fn is_sound_from(host: RoomDay, ratios: Ratios, from: Minute) -> Bool {
   }
 }
 
-spec fn fit_together(guest: RoomDay, host: RoomDay, ratios: Ratios, minute: Minute) -> Bool {
+spec fn fit_together(guest: RoomCounts, host: RoomCounts, ratios: Ratios, minute: Minute) -> Bool {
   (a, b) = (guest.minutes[minute], host.minutes[minute])
   a.children + b.children <= host.room.capacity
     and a.children + b.children
@@ -74,13 +79,18 @@ spec fn fit_together(guest: RoomDay, host: RoomDay, ratios: Ratios, minute: Minu
 }
 
 // It's only a merger if both rooms have children when it starts.
-spec fn can_merge_at(guest: RoomDay, host: RoomDay, ratios: Ratios, from: Minute) -> Bool {
+spec fn can_merge_at(guest: RoomCounts, host: RoomCounts, ratios: Ratios, from: Minute) -> Bool {
   guest.minutes[from].children > 0
     and host.minutes[from].children > 0
     and every minute in from..minutes_in_day { fit_together(guest, host, ratios, minute) }
 }
 
-fn earliest_merge(guest: RoomDay, host: RoomDay, ratios: Ratios, not_before: Minute) -> Minute? {
+fn earliest_merge(
+  guest: RoomCounts,
+  host: RoomCounts,
+  ratios: Ratios,
+  not_before: Minute,
+) -> Minute? {
   claim if result is some(from) {
     not_before <= from and can_merge_at(guest, host, ratios, from)
   }
@@ -100,12 +110,12 @@ fn earliest_merge(guest: RoomDay, host: RoomDay, ratios: Ratios, not_before: Min
   earliest
 }
 
-pub spec fn DayPlan.is_for(self, sheet: Sheet, day: Weekday) -> Bool {
+pub spec fn DayCounts.is_for(self, sheet: Sheet, day: Weekday) -> Bool {
   identical(@sheet, sheet) and @day == day
 }
 
 // It has just the sheet's own counts, with nothing previewed.
-pub spec fn DayPlan.shows(self, sheet: Sheet, day: Weekday) -> Bool {
+pub spec fn DayCounts.shows(self, sheet: Sheet, day: Weekday) -> Bool {
   @ratios == sheet.ratios
     and @closings == sheet.plans[Int(day)]
     and @rooms.size == sheet.rooms.size
@@ -116,15 +126,15 @@ pub spec fn DayPlan.shows(self, sheet: Sheet, day: Weekday) -> Bool {
     }
 }
 
-pub fn DayPlan.new(sheet: Sheet, day: Weekday) -> DayPlan {
+pub fn DayCounts.new(sheet: Sheet, day: Weekday) -> DayCounts {
   claim result.ratios == sheet.ratios and result.rooms.size == sheet.rooms.size
   claim result.mergers.is_empty() and result.is_for(sheet, day)
-  claim every i, room in sheet.rooms { result.rooms[i] == room_day(sheet, room, day) }
+  claim every i, room in sheet.rooms { result.rooms[i] == count_room(sheet, room, day) }
   claim result.shows(sheet, day)
 
-  DayPlan {
+  DayCounts {
     ratios: sheet.ratios,
-    rooms: room_days(sheet, day),
+    rooms: count_rooms(sheet, day),
     closings: sheet.plans[Int(day)],
     is_in_doubt: is_in_doubt(sheet.staff, day),
     day,
@@ -132,11 +142,11 @@ pub fn DayPlan.new(sheet: Sheet, day: Weekday) -> DayPlan {
   }
 }
 
-pub fn DayPlan.has_children(self) -> Bool {
-  @rooms.any(day => day.minutes.any(tally => tally.children > 0))
+pub fn DayCounts.has_children(self) -> Bool {
+  @rooms.any(it => it.minutes.any(tally => tally.children > 0))
 }
 
-spec fn DayPlan.allows(self, merger: Merger) -> Bool {
+spec fn DayCounts.allows(self, merger: Merger) -> Bool {
   not @is_in_doubt
     and merger.guest < @rooms.size
     and merger.host < @rooms.size
@@ -145,11 +155,11 @@ spec fn DayPlan.allows(self, merger: Merger) -> Bool {
 }
 
 // Mergers happen in order, so one can't start before the last, whether it's kept or previewed.
-spec fn DayPlan.could_be_next(self, merger: Merger) -> Bool {
+spec fn DayCounts.could_be_next(self, merger: Merger) -> Bool {
   @allows(merger) and merger.from >= (@closings.last()?.from else 0)
 }
 
-fn DayPlan.next_merger(self, guest: Size, host: Size) -> Merger? {
+fn DayCounts.next_merger(self, guest: Size, host: Size) -> Merger? {
   claim if result is some(merger) {
     merger.guest == guest and merger.host == host and @could_be_next(merger)
   }
@@ -167,7 +177,7 @@ fn DayPlan.next_merger(self, guest: Size, host: Size) -> Merger? {
 }
 
 // Of the two ways round, the earlier is better, and then the one into the larger room.
-fn DayPlan.best_merger(self, first: Size, second: Size) -> Merger? {
+fn DayCounts.best_merger(self, first: Size, second: Size) -> Merger? {
   claim if result is some(merger) { merger.is_between(first, second) and @could_be_next(merger) }
   claim every other: Merger {
     if other.is_between(first, second) and @could_be_next(other) {
@@ -188,7 +198,7 @@ spec fn has_as_early(mergers: [Merger], other: Merger) -> Bool {
 
 // Returns the mergers that could come next, earliest first. They're alternatives, since two that
 // each fit a room may not fit it together.
-pub fn DayPlan.suggestions(self) -> List<Merger> {
+pub fn DayCounts.suggestions(self) -> List<Merger> {
   claim every merger in result { @could_be_next(merger) }
   claim if @is_in_doubt { result.is_empty() }
 
@@ -214,14 +224,14 @@ pub fn DayPlan.suggestions(self) -> List<Merger> {
   found.sorted_by(merger => merger.from)
 }
 
-spec fn heads(one: RoomDay, other: RoomDay, minute: Minute) -> (Int, Int, Int) {
+spec fn heads(one: RoomCounts, other: RoomCounts, minute: Minute) -> (Int, Int, Int) {
   (a, b) = (one.minutes[minute], other.minutes[minute])
   (a.children + b.children, min(a.youngest, b.youngest), a.adults + b.adults)
 }
 
 // Both rooms are as they were until the merger. From then on the guest's is empty, and the host's
 // has everybody.
-spec fn has_moved(before: [RoomDay], after: [RoomDay], merger: Merger) -> Bool {
+spec fn has_moved(before: [RoomCounts], after: [RoomCounts], merger: Merger) -> Bool {
   (guest, host) = (merger.guest, merger.host)
   if max(guest, host) >= before.size or after.size != before.size { return false }
   after[guest].room == before[guest].room
@@ -238,7 +248,7 @@ spec fn has_moved(before: [RoomDay], after: [RoomDay], merger: Merger) -> Bool {
 }
 
 // Merges two rooms as early as they can be, or does nothing if they can't.
-pub fn DayPlan.merge(edit self, guest: Size, host: Size) {
+pub fn DayCounts.merge(edit self, guest: Size, host: Size) {
   // Nobody is lost or counted twice on the way, and the other rooms are left alone.
   claim @rooms.size == old @rooms.size
   claim if guest < @rooms.size and host < @rooms.size {
@@ -267,7 +277,7 @@ pub fn DayPlan.merge(edit self, guest: Size, host: Size) {
   @closings.push(closing)
 }
 
-pub fn DayPlan.closing_for(self, merger: Merger) -> Closing {
+pub fn DayCounts.closing_for(self, merger: Merger) -> Closing {
   claim merger.among(@sheet.rooms) == result
 
   (guest, host) = (@rooms[merger.guest].room, @rooms[merger.host].room)
@@ -296,7 +306,7 @@ proof fn adults_follow(sheet: Sheet, day: Weekday, closings: [Closing], next: Cl
   }
 }
 
-fn joined(guest: RoomDay, host: RoomDay, from: Minute) -> RoomDay {
+fn joined(guest: RoomCounts, host: RoomCounts, from: Minute) -> RoomCounts {
   minutes = List.filled_by(minutes_in_day, minute => {
     if minute < from {
       host.minutes[minute]
@@ -305,35 +315,35 @@ fn joined(guest: RoomDay, host: RoomDay, from: Minute) -> RoomDay {
     }
   })
 
-  RoomDay { room: host.room, minutes }
+  RoomCounts { room: host.room, minutes }
 }
 
-fn emptied(guest: RoomDay, from: Minute) -> RoomDay {
+fn emptied(guest: RoomCounts, from: Minute) -> RoomCounts {
   minutes = List.filled_by(minutes_in_day, minute => {
     if minute < from { guest.minutes[minute] } else { Tally {} }
   })
 
-  RoomDay { room: guest.room, minutes }
+  RoomCounts { room: guest.room, minutes }
 }
 
-// `day` is the room that this room's people are in at this minute.
-pub spec fn DayPlan.puts_in(self, day: RoomDay, scheduled: Id, minute: Int) -> Bool {
-  day.room.id == room_after(@closings, scheduled, minute)
+// These are the counts of the room that the `scheduled` room's people are in at this minute.
+pub spec fn DayCounts.puts_in(self, room_counts: RoomCounts, scheduled: Id, minute: Int) -> Bool {
+  room_counts.room.id == room_after(@closings, scheduled, minute)
 }
 
 // Returns the room that this room's people are in, which is another once it has closed.
-pub fn DayPlan.room_for(self, scheduled: Id, minute: Int) -> read RoomDay {
+pub fn DayCounts.room_for(self, scheduled: Id, minute: Int) -> read RoomCounts {
   claim @rooms.has(result) and @puts_in(result, scheduled, minute)
-  claim every day in @rooms {
-    if @puts_in(day, scheduled, minute) { day == result }
+  claim every room_counts in @rooms {
+    if @puts_in(room_counts, scheduled, minute) { room_counts == result }
   }
 
   id = room_now(@closings, scheduled, minute)
-  @rooms.first_where(day => day.room.id == id) else panic("there's no such room")
+  @rooms.first_where(it => it.room.id == id) else panic("there's no such room")
 }
 
 // Returns the room that an adult is shown in.
-pub fn DayPlan.room_of(self, adult: Adult, minute: Int) -> Id? {
+pub fn DayCounts.room_of(self, adult: Adult, minute: Int) -> Id? {
   claim (result is not none) == adult.is_on_duty(@day, minute)
   claim result == place_after(@closings, adult.room_at(@day, minute), minute)
 
@@ -344,7 +354,7 @@ pub fn DayPlan.room_of(self, adult: Adult, minute: Int) -> Id? {
 // sharing saves.
 pub data Outcome { most_children: Int = 0, minutes_freed: Int = 0, covers_shortage: Bool = false }
 
-pub fn DayPlan.outcome(self, merger: Merger) -> Outcome {
+pub fn DayCounts.outcome(self, merger: Merger) -> Outcome {
   var found = Outcome {}
   for minute in merger.from..minutes_in_day {
     (moving, staying) = (@rooms[merger.guest].minutes[minute], @rooms[merger.host].minutes[minute])

@@ -3,56 +3,58 @@ import ./fixtures { acorn_joins_maple, closing_on_monday, maple, oak, pm, sheet_
 
 const all_afternoon = [("Ann", "Red", "3-6"), ("Bea", "Blue", "3-6"), ("Cy", "Green", "3-6")]
 
-fn described(plan: DayPlan) -> List<Text> {
-  plan.suggestions().map(it => {
-    "{plan.rooms[it.guest].room.name} to {plan.rooms[it.host].room.name} at {time_text(it.from)}"
+fn described(counts: DayCounts) -> List<Text> {
+  counts.suggestions().map(it => {
+    "{counts.rooms[it.guest].room.name} to {counts.rooms[it.host].room.name} at {time_text(it.from)}"
   })
 }
 
 // Each group is how many children there are, and their age, room and hours.
-fn plan_of(groups: [(Int, Int, Str, Str)], staff: [(Str, Str, Str)]) -> DayPlan {
+fn counts_of(groups: [(Int, Int, Str, Str)], staff: [(Str, Str, Str)]) -> DayCounts {
   var children = List<(Int, Str, Str)>()
   for (count, age, room, hours) in groups { children.grow_by(count, (age, room, hours)) }
-  DayPlan(sheet_of(children, staff), :monday)
+  DayCounts(sheet_of(children, staff), :monday)
 }
 
 test "rooms merge into the larger one at the minute that it's just full" {
-  plan =
-    plan_of([(2, 9, "Red", "3-6"), (4, 9, "Blue", "3-6"), (1, 9, "Blue", "3-4:47")], all_afternoon)
-  expect described(plan) == ["Red to Blue at 4:47"]
-  expect plan.outcome(plan.suggestions()[0]) == Outcome { most_children: 6 }
+  counts = counts_of(
+    [(2, 9, "Red", "3-6"), (4, 9, "Blue", "3-6"), (1, 9, "Blue", "3-4:47")],
+    all_afternoon,
+  )
+  expect described(counts) == ["Red to Blue at 4:47"]
+  expect counts.outcome(counts.suggestions()[0]) == Outcome { most_children: 6 }
 }
 
 test "a child who comes late, even for a minute, puts the merger off" {
-  plan = plan_of(
+  counts = counts_of(
     [(2, 9, "Red", "3-6"), (4, 9, "Blue", "3-6"), (1, 9, "Red", "5:30-5:31")],
     all_afternoon,
   )
-  expect described(plan) == ["Red to Blue at 5:31"]
+  expect described(counts) == ["Red to Blue at 5:31"]
 }
 
 test "the youngest child of either room sets the merged ratio" {
-  plan =
-    plan_of([(1, 4, "Red", "3-6"), (3, 9, "Blue", "3-6"), (1, 9, "Blue", "3-5")], all_afternoon)
-  expect described(plan) == ["Red to Blue at 5:00"]
+  counts =
+    counts_of([(1, 4, "Red", "3-6"), (3, 9, "Blue", "3-6"), (1, 9, "Blue", "3-5")], all_afternoon)
+  expect described(counts) == ["Red to Blue at 5:00"]
 }
 
 test "rooms that never have children at the same time aren't merged" {
-  expect described(plan_of([(1, 9, "Red", "3-4"), (1, 9, "Blue", "4-6")], all_afternoon)) == []
-  expect described(plan_of([], all_afternoon)) == []
+  expect described(counts_of([(1, 9, "Red", "3-4"), (1, 9, "Blue", "4-6")], all_afternoon)) == []
+  expect described(counts_of([], all_afternoon)) == []
 }
 
 test "nor are rooms that would end the day uncovered" {
-  expect described(plan_of([(1, 9, "Red", "3-6"), (1, 9, "Blue", "3-6:01")], all_afternoon)) == []
+  expect described(counts_of([(1, 9, "Red", "3-6"), (1, 9, "Blue", "3-6:01")], all_afternoon)) == []
 }
 
 test "a merger can free an adult, and cover for one who has left" {
-  plan = plan_of(
+  counts = counts_of(
     [(1, 9, "Red", "4-5:30"), (2, 9, "Blue", "3-6")],
     [("Ann", "Red", "3-5"), ("Bea", "Blue", "3-6")],
   )
-  expect described(plan) == ["Red to Blue at 4:00"]
-  outcome = plan.outcome(plan.suggestions()[0])
+  expect described(counts) == ["Red to Blue at 4:00"]
+  outcome = counts.outcome(counts.suggestions()[0])
   expect outcome == Outcome { most_children: 3, minutes_freed: 90, covers_shortage: true }
 }
 
@@ -60,39 +62,40 @@ test "a second merger counts the children of the first" {
   groups = [
     (2, 9, "Red", "3-6"), (2, 9, "Blue", "3-6"), (1, 9, "Blue", "3-5"), (2, 9, "Green", "3-6"),
   ]
-  var plan = plan_of(groups, all_afternoon)
-  expect described(plan) == ["Red to Blue at 3:00", "Green to Red at 3:00", "Green to Blue at 3:00"]
+  var counts = counts_of(groups, all_afternoon)
+  expect described(counts)
+    == ["Red to Blue at 3:00", "Green to Red at 3:00", "Green to Blue at 3:00"]
 
-  plan.merge(0, 1)
-  expect described(plan) == ["Green to Blue at 5:00"]
-  plan.merge(2, 1)
-  plan.merge(2, 1)
-  expect plan.mergers.size == 2
-  expect plan.rooms.map(it => it.minutes[pm(4, 59)].children) == [0, 5, 2]
-  expect plan.rooms.map(it => it.minutes[pm(5, 0)].children) == [0, 6, 0]
-  expect plan.rooms.map(it => it.minutes[pm(5, 0)].adults) == [0, 3, 0]
+  counts.merge(0, 1)
+  expect described(counts) == ["Green to Blue at 5:00"]
+  counts.merge(2, 1)
+  counts.merge(2, 1)
+  expect counts.mergers.size == 2
+  expect counts.rooms.map(it => it.minutes[pm(4, 59)].children) == [0, 5, 2]
+  expect counts.rooms.map(it => it.minutes[pm(5, 0)].children) == [0, 6, 0]
+  expect counts.rooms.map(it => it.minutes[pm(5, 0)].adults) == [0, 3, 0]
 }
 
 test "an adult follows each merger from its first minute, except on a break" {
   children = [(9, "Red", "4-6"), (9, "Green", "3-6"), (9, "Blue", "5-6")]
   sheet = sheet_of(children, all_afternoon + [("Di", "Green", "3-6, break 5:10-5:20")])
-  var plan = DayPlan(sheet, :monday)
-  plan.merge(2, 0)
-  plan.merge(0, 1)
+  var counts = DayCounts(sheet, :monday)
+  counts.merge(2, 0)
+  counts.merge(0, 1)
   minutes = [pm(3, 59), pm(4, 0), pm(4, 59), pm(5, 0), pm(5, 10), pm(5, 20), pm(6, 0)]
-  expect minutes.map(it => plan.room_of(sheet.staff[3], it) else 0) == [3, 1, 1, 2, 0, 2, 0]
-  expect minutes.map(it => Int(plan.rooms[1].minutes[it].adults)) == [1, 1, 1, 4, 3, 4, 0]
+  expect minutes.map(it => counts.room_of(sheet.staff[3], it) else 0) == [3, 1, 1, 2, 0, 2, 0]
+  expect minutes.map(it => Int(counts.rooms[1].minutes[it].adults)) == [1, 1, 1, 4, 3, 4, 0]
 }
 
 test "suggestions and previews carry on from the last kept merger" {
   sheet = closing_on_monday([acorn_joins_maple])
-  var plan = DayPlan(sheet, :monday)
-  expect described(plan) == ["Maple to Oak at 5:15"]
-  plan.merge(1, 2)
-  expect [pm(5, 14), pm(5, 15)].map(it => plan.room_of(sheet.staff[0], it) else 0) == [maple, oak]
+  var counts = DayCounts(sheet, :monday)
+  expect described(counts) == ["Maple to Oak at 5:15"]
+  counts.merge(1, 2)
+  expect [pm(5, 14), pm(5, 15)].map(it => counts.room_of(sheet.staff[0], it) else 0) == [maple, oak]
 
   late = closing_on_monday([Closing { ..acorn_joins_maple, from: pm(5, 20) }])
-  expect described(DayPlan(late, :monday)) == ["Maple to Oak at 5:20"]
+  expect described(DayCounts(late, :monday)) == ["Maple to Oak at 5:20"]
 }
 
 // Random afternoons are a few minutes long, so that people often come and go together.
@@ -151,7 +154,7 @@ test "every pair that can merge is suggested, at its earliest" (
     typed_staff.push((names[i], room_names[it.room], adult_hours[i]))
   }
 
-  found = DayPlan(sheet_of(typed_children, typed_staff), :monday).suggestions()
+  found = DayCounts(sheet_of(typed_children, typed_staff), :monday).suggestions()
   for (a, b) in [(0, 1), (0, 2), (1, 2)] {
     starts =
       [(a, b), (b, a)].filter_map(((guest, host)) => model_start(children, adults, guest, host))

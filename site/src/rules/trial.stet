@@ -1,9 +1,9 @@
 // Whether a room could take one more child, with the adults that it already has.
 import ./clock { read_hours }
-import ./coverage { room_day }
+import ./coverage { count_room }
 import ./doubt { is_in_doubt }
 import ./entries { read_age }
-import ./mergers { DayPlan }
+import ./mergers { DayCounts }
 import ./people { Child }
 import ./ratios { Age }
 import ./rooms { Id, Room, has_room }
@@ -16,43 +16,44 @@ pub data Verdict { full: List<Span>, short: List<Span> }
 
 pub fn Verdict.fits(self) -> Bool { @full.is_empty() and @short.is_empty() }
 
-spec fn is_full(plan: DayPlan, room: Id, minute: Minute) -> Bool {
-  any day in plan.rooms {
-    plan.puts_in(day, room, minute) and day.minutes[minute].children >= day.room.capacity
+spec fn is_full(counts: DayCounts, room: Id, minute: Minute) -> Bool {
+  any room_counts in counts.rooms {
+    counts.puts_in(room_counts, room, minute)
+      and room_counts.minutes[minute].children >= room_counts.room.capacity
   }
 }
 
-spec fn is_at_limit(plan: DayPlan, room: Id, age: Age, minute: Minute) -> Bool {
-  any day in plan.rooms {
-    tally = day.minutes[minute]
-    limit = tally.adults * plan.ratios.per_adult(min(tally.youngest, age))
-    plan.puts_in(day, room, minute) and tally.children >= limit
+spec fn is_at_limit(counts: DayCounts, room: Id, age: Age, minute: Minute) -> Bool {
+  any room_counts in counts.rooms {
+    tally = room_counts.minutes[minute]
+    limit = tally.adults * counts.ratios.per_adult(min(tally.youngest, age))
+    counts.puts_in(room_counts, room, minute) and tally.children >= limit
   }
 }
 
-fn would_overfill(plan: DayPlan, room: Id, minute: Minute) -> Bool {
-  claim result == is_full(plan, room, minute)
+fn would_overfill(counts: DayCounts, room: Id, minute: Minute) -> Bool {
+  claim result == is_full(counts, room, minute)
 
-  day = plan.room_for(room, minute)
-  day.minutes[minute].children + 1 > day.room.capacity
+  room_counts = counts.room_for(room, minute)
+  room_counts.minutes[minute].children + 1 > room_counts.room.capacity
 }
 
-fn would_be_short(plan: DayPlan, room: Id, age: Age, minute: Minute) -> Bool {
-  claim result == is_at_limit(plan, room, age, minute)
+fn would_be_short(counts: DayCounts, room: Id, age: Age, minute: Minute) -> Bool {
+  claim result == is_at_limit(counts, room, age, minute)
 
-  tally = plan.room_for(room, minute).minutes[minute]
-  tally.plus(Tally { children: 1, youngest: age }).is_short(plan.ratios)
+  tally = counts.room_for(room, minute).minutes[minute]
+  tally.plus(Tally { children: 1, youngest: age }).is_short(counts.ratios)
 }
 
 // She moves with her room, so each minute is judged in the room that its people are in by then.
-pub fn try_child(plan: DayPlan, room: Id, age: Age, hours: [Span]) -> Verdict {
+pub fn try_child(counts: DayCounts, room: Id, age: Age, hours: [Span]) -> Verdict {
   claim every minute in 0..minutes_in_day {
-    is_within(minute, result.full) == (is_within(minute, hours) and is_full(plan, room, minute))
+    is_within(minute, result.full) == (is_within(minute, hours) and is_full(counts, room, minute))
   }
 
   claim every minute in 0..minutes_in_day {
     is_within(minute, result.short)
-      == (is_within(minute, hours) and is_at_limit(plan, room, age, minute))
+      == (is_within(minute, hours) and is_at_limit(counts, room, age, minute))
   }
 
   claim result.fits() == every minute in 0..minutes_in_day {
@@ -60,11 +61,11 @@ pub fn try_child(plan: DayPlan, room: Id, age: Age, hours: [Span]) -> Verdict {
   }
 
   full = List.filled_by(minutes_in_day, minute => {
-    is_within(minute, hours) and would_overfill(plan, room, minute)
+    is_within(minute, hours) and would_overfill(counts, room, minute)
   })
 
   short = List.filled_by(minutes_in_day, minute => {
-    is_within(minute, hours) and would_be_short(plan, room, age, minute)
+    is_within(minute, hours) and would_be_short(counts, room, age, minute)
   })
 
   Verdict { full: stretches(full), short: stretches(short) }
@@ -76,20 +77,20 @@ pub type Answer =
   | fits
   | does_not_fit(verdict: Verdict, other_rooms: List<Text>)
 
-pub fn answer_for(plan: DayPlan, position: Int, typed_age: Str, typed_hours: Str) -> Answer {
-  claim if plan.is_in_doubt { result is not :fits | :does_not_fit(_, _) }
-  claim if result is :in_doubt { plan.is_in_doubt }
+pub fn answer_for(counts: DayCounts, position: Int, typed_age: Str, typed_hours: Str) -> Answer {
+  claim if counts.is_in_doubt { result is not :fits | :does_not_fit(_, _) }
+  claim if result is :in_doubt { counts.is_in_doubt }
 
   found = read_hours(typed_hours) catch unclear { return :unasked(unclear.message()) }
   hours = found else return :unasked("Type hours like 3-5:30.")
   if hours.is_empty() { return :unasked("Not this day.") }
-  if plan.is_in_doubt { return :in_doubt }
+  if counts.is_in_doubt { return :in_doubt }
   age = read_age(typed_age) catch _ { return :unasked("Type an age, up to 21.") }
 
-  verdict = try_child(plan, plan.rooms[position].room.id, age, hours)
+  verdict = try_child(counts, counts.rooms[position].room.id, age, hours)
   if verdict.fits() { return :fits }
-  others = plan.rooms.filter(day => try_child(plan, day.room.id, age, hours).fits())
-  :does_not_fit(verdict, others.map(day => Text(day.room.name)))
+  others = counts.rooms.filter(it => try_child(counts, it.room.id, age, hours).fits())
+  :does_not_fit(verdict, others.map(it => Text(it.room.name)))
 }
 
 // A family that's offered a day gets one: once the child is enrolled, whichever room she's in is
@@ -104,15 +105,15 @@ pub proof fn an_offer_holds(
 ) {
   require after.children == before.children + [child] and after.staff == before.staff
   require after.has_setup_of(before) and before.rooms.has(room)
-  require try_child(DayPlan(before, day), child.room, child.age, child.week[Int(day)]).fits()
+  require try_child(DayCounts(before, day), child.room, child.age, child.week[Int(day)]).fits()
   require after.has_child_in(child, room.id, day, minute)
-  claim not room_day(after, room, day).minutes[minute].is_short(before.ratios)
-  claim room_day(after, room, day).minutes[minute].children <= room.capacity
+  claim not count_room(after, room, day).minutes[minute].is_short(before.ratios)
+  claim count_room(after, room, day).minutes[minute].children <= room.capacity
 
   (had, has) = (tally_at(before, room.id, day, minute), tally_at(after, room.id, day, minute))
   prove has == had.plus(Tally { children: 1, youngest: child.age })
-  prove not is_full(DayPlan(before, day), child.room, minute)
-  prove not is_at_limit(DayPlan(before, day), child.room, child.age, minute)
+  prove not is_full(DayCounts(before, day), child.room, minute)
+  prove not is_at_limit(DayCounts(before, day), child.room, child.age, minute)
   prove had.children < room.capacity
   prove had.children < had.adults * before.ratios.per_adult(min(had.youngest, child.age))
 }
@@ -131,7 +132,7 @@ fn has_place(sheet: Sheet, waiting: Child, day: Weekday) -> Bool {
   claim result == (fits and not is_in_doubt(sheet.staff, day))
 
   if is_in_doubt(sheet.staff, day) { return false }
-  try_child(DayPlan(sheet, day), waiting.room, waiting.age, waiting.week[Int(day)]).fits()
+  try_child(DayCounts(sheet, day), waiting.room, waiting.age, waiting.week[Int(day)]).fits()
 }
 
 // Returns the child under a new id, with her hours on just the days that have a place.

@@ -5,7 +5,7 @@ import ./fixtures {
 }
 
 fn in_red(sheet: Sheet, age: Age, hours: Str) -> Text {
-  verdict = try_child(DayPlan(sheet, :monday), sheet.rooms[0].id, age, read_day(hours))
+  verdict = try_child(DayCounts(sheet, :monday), sheet.rooms[0].id, age, read_day(hours))
   if verdict.fits() { return "fits" }
   "full {hours_text(verdict.full)}; short {hours_text(verdict.short)}"
 }
@@ -48,7 +48,7 @@ test "enrolling adds a row, whatever id she comes with, for just the days that h
 test "a waiting child is judged in each room that she'd move to" {
   var sheet = closing_on_monday([acorn_joins_maple, maple_joins_oak])
   for name in ["Ann", "Bo"] { retype_shift(edit sheet, name, :monday, "3-5:20") }
-  verdict = try_child(DayPlan(sheet, :monday), acorn, 4, read_day("4-6"))
+  verdict = try_child(DayCounts(sheet, :monday), acorn, 4, read_day("4-6"))
   expect hours_text(verdict.full) == "4:30–5:00"
   expect hours_text(verdict.short) == "4:00–4:30, 5:20–6:00"
 }

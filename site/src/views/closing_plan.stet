@@ -17,11 +17,11 @@ pub view ClosingPlan() {
   <section class="panel closing-plan screen-only" tabindex="-1">
     <header>
       <h2>"Closing plan"</h2>
-      <button class="small" disabled={shown.plan.is_in_doubt} on.click={@is_adding = true}>
+      <button class="small" disabled={shown.counts.is_in_doubt} on.click={@is_adding = true}>
         <Icon name={icons.plus}/>"Add a merger"
       </button>
     </header>
-    if shown.plan.is_in_doubt {
+    if shown.counts.is_in_doubt {
       <p class="hint">
         "No merger can be added or retimed until {shown.day.label}'s shifts are mended."
       </p>
@@ -64,7 +64,7 @@ view KeptMerger(day: Weekday, closing: Closing, on.retime) {
         class="ghost icon small"
         aria-label="Change the time of {@title}"
         data-tip="Change the time"
-        disabled={shown.plan.is_in_doubt}
+        disabled={shown.counts.is_in_doubt}
         on.click={on.retime()}
       >
         <Icon name={icons.pencil}/>

@@ -7,16 +7,16 @@ import ../shown
 import ../store
 
 pub view EarlyLeaves() {
-  live offered = early_leaves(shown.plan, store.sheet.staff)
+  live offered = early_leaves(shown.counts, store.sheet.staff)
 
   <section class="panel early-leaves" tabindex="-1">
     <h2>"Who can go home"</h2>
     <p class="hint">
-      if shown.plan.is_in_doubt {
+      if shown.counts.is_in_doubt {
         "Nobody is offered until {shown.day.label}'s shifts are mended. See the warning above."
       } else if shown.is_preview {
         "Keep or end the preview to see who can."
-      } else if not shown.plan.has_children() {
+      } else if not shown.counts.has_children() {
         "No children come on {shown.day.label}, so nobody is offered."
       } else if @offered.is_empty() {
         "Nobody can be spared for their last 15 minutes on duty."

@@ -2,7 +2,7 @@
 import widgets/toasts
 import ../rules/clock { length_text, span_text, time_text }
 import ../rules/cover { send_cover, spare_adult }
-import ../rules/coverage { RoomDay }
+import ../rules/coverage { RoomCounts }
 import ../rules/people { Visit }
 import ../rules/rooms { room_name }
 import ../rules/spans { Span, Weekday }
@@ -10,7 +10,7 @@ import ../shown
 import ../store
 
 pub view Problems() {
-  live shortages = shown.plan.rooms.map(day => day.shortages(shown.plan.ratios))
+  live shortages = shown.counts.rooms.map(it => it.shortages(shown.counts.ratios))
 
   <section class="panel" tabindex="-1">
     <h2>"Uncovered stretches"</h2>
@@ -19,42 +19,48 @@ pub view Problems() {
     }
     if @shortages.all(spans => spans.is_empty()) {
       <p class="hint">
-        if shown.plan.is_in_doubt {
+        if shown.counts.is_in_doubt {
           "Some may not show until {shown.day.label}'s shifts are mended. See the warning above."
         } else {
           "None. Every room has its adults at every minute."
         }
       </p>
-    } else if shown.plan.is_in_doubt {
+    } else if shown.counts.is_in_doubt {
       <p class="hint">
         "No cover is offered until {shown.day.label}'s shifts are mended. See the warning above."
       </p>
     }
     <ul class="findings">
-      for i, day in shown.plan.rooms key day.room.id {
-        for span in @shortages[i] key span.from { <Shortage day={day} span={span}/> }
-        for span in day.overflows() key span.from { <Overflow day={day} span={span}/> }
+      for i, room_counts in shown.counts.rooms key room_counts.room.id {
+        for span in @shortages[i] key span.from {
+          <Shortage room_counts={room_counts} span={span}/>
+        }
+        for span in room_counts.overflows() key span.from {
+          <Overflow room_counts={room_counts} span={span}/>
+        }
       }
     </ul>
   </section>
 }
 
-view Shortage(day: RoomDay, span: Span) {
-  live worst = day.worst_minute(span, it => it.needed(shown.plan.ratios) - it.adults)
-  live tally = day.minutes[@worst]
-  live needed = @tally.needed(shown.plan.ratios).with_noun("adult", "adults")
+view Shortage(room_counts: RoomCounts, span: Span) {
+  live worst = room_counts.worst_minute(span, it => it.needed(shown.counts.ratios) - it.adults)
+  live tally = room_counts.minutes[@worst]
+  live needed = @tally.needed(shown.counts.ratios).with_noun("adult", "adults")
   live children = @tally.children.with_noun("child", "children")
 
   <li class="shortage">
     <button class="plain title" on.click={shown.show_minute(@worst)}>
-      "{day.room.name}, {span_text(span)}"
+      "{room_counts.room.name}, {span_text(span)}"
     </button>
     <span class="badge danger">{length_text(span.length())}</span>
     <p class="detail">
       "At {time_text(@worst)} it needs {@needed} for {@children}, and has {@tally.adults}."
     </p>
     // An adult who is spare on the sheet may be needed after a merger.
-    if not shown.is_preview { <CoverOffer visit={Visit { room: day.room.id, span }}/> }
+    if not shown.is_preview {
+      <CoverOffer visit={Visit { room: room_counts.room.id, span }}/>
+    }
   </li>
 }
 
@@ -79,16 +85,16 @@ view CoverOffer(visit: Visit) {
   </p>
 }
 
-view Overflow(day: RoomDay, span: Span) {
-  live worst = day.worst_minute(span, tally => tally.children)
+view Overflow(room_counts: RoomCounts, span: Span) {
+  live worst = room_counts.worst_minute(span, tally => tally.children)
 
   <li class="overflow">
     <button class="plain title" on.click={shown.show_minute(@worst)}>
-      "{day.room.name}, {span_text(span)}"
+      "{room_counts.room.name}, {span_text(span)}"
     </button>
     <span class="badge warning">"Over capacity"</span>
     <p class="detail">
-      "At {time_text(@worst)} it has {day.minutes[@worst].children} children, and holds {day.room.capacity}."
+      "At {time_text(@worst)} it has {room_counts.minutes[@worst].children} children, and holds {room_counts.room.capacity}."
     </p>
   </li>
 }

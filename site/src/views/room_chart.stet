@@ -2,7 +2,7 @@
 import ../rules/chart { headcounts, lanes }
 import ../rules/clock { time_text }
 import ../rules/closings { Closing, closed_by }
-import ../rules/coverage { RoomDay }
+import ../rules/coverage { RoomCounts }
 import ../rules/ratios { Ratios }
 import ../rules/rooms { room_name }
 import ../rules/tally { Tally }
@@ -10,19 +10,19 @@ import ../shown
 import ../store
 import ./bar { Bar }
 
-pub view RoomChart(day: RoomDay, ratios: Ratios, ...section) {
-  <section class="track-row room-chart" aria-label={day.room.name} ...>
+pub view RoomChart(room_counts: RoomCounts, ratios: Ratios, ...section) {
+  <section class="track-row room-chart" aria-label={room_counts.room.name} ...>
     <div class="about">
-      <h3>{day.room.name} <small>"holds {day.room.capacity}"</small></h3>
+      <h3>{room_counts.room.name} <small>"holds {room_counts.room.capacity}"</small></h3>
       <Readout
-        tally={day.minutes[shown.minute]}
+        tally={room_counts.minutes[shown.minute]}
         ratios={ratios}
-        closed={closed_by(shown.plan.closings, day.room.id, shown.minute)}
+        closed={closed_by(shown.counts.closings, room_counts.room.id, shown.minute)}
       />
     </div>
     <div class="drawing" aria-hidden="true">
-      <Headcounts day={day}/>
-      <Lanes day={day} ratios={ratios}/>
+      <Headcounts room_counts={room_counts}/>
+      <Lanes room_counts={room_counts} ratios={ratios}/>
     </div>
   </section>
 }
@@ -43,15 +43,15 @@ view Readout(tally: Tally, ratios: Ratios, closed: Closing?) {
   </p>
 }
 
-view Headcounts(day: RoomDay) {
-  live steps = headcounts(day)
-  live top = max(day.room.capacity, @steps.map(step => step.children).max() else 0)
+view Headcounts(room_counts: RoomCounts) {
+  live steps = headcounts(room_counts)
+  live top = max(room_counts.room.capacity, @steps.map(step => step.children).max() else 0)
 
   <div class="steps">
     for step in @steps key step.span.from {
       <Bar
         class="headcount"
-        class.over={step.children > day.room.capacity}
+        class.over={step.children > room_counts.room.capacity}
         span={step.span}
         axis={shown.axis}
         style.height="{step.children * 100 / @top}%"
@@ -62,8 +62,8 @@ view Headcounts(day: RoomDay) {
   </div>
 }
 
-view Lanes(day: RoomDay, ratios: Ratios) {
-  for lane in lanes(day, ratios) {
+view Lanes(room_counts: RoomCounts, ratios: Ratios) {
+  for lane in lanes(room_counts, ratios) {
     <div class="lane">
       for span in lane.spare key span.from { <Bar class="spare" span={span} axis={shown.axis}/> }
       for span in lane.covered key span.from {

@@ -7,7 +7,7 @@ import ../store
 import ./bar { Bar }
 
 fn time_in(adult: Adult, room: Id) -> List<Span> {
-  stretches(List.filled_by(minutes_in_day, minute => shown.plan.room_of(adult, minute) == room))
+  stretches(List.filled_by(minutes_in_day, minute => shown.counts.room_of(adult, minute) == room))
 }
 
 pub view StaffLane(adult: Adult) {
@@ -17,7 +17,7 @@ pub view StaffLane(adult: Adult) {
     <p>
       <span>{adult.name}</span>
       <small class="whereabouts">
-        match shown.plan.room_of(adult, shown.minute) {
+        match shown.counts.room_of(adult, shown.minute) {
           some(room) => "in {room_name(store.sheet.rooms, room)}"
           none => if is_within(shown.minute, @breaks) { "on a break" } else { "off" }
         }

@@ -2,12 +2,12 @@
 import widgets/toasts
 import ../rules/clock { length_text }
 import ../rules/keeping { keep }
-import ../rules/mergers { DayPlan, Merger, Outcome }
+import ../rules/mergers { DayCounts, Merger, Outcome }
 import ../shown
 import ../store
 
-fn title_of(merger: Merger, plan: DayPlan) -> Text {
-  plan.closing_for(merger).title(plan.rooms.map(day => day.room))
+fn title_of(merger: Merger, counts: DayCounts) -> Text {
+  counts.closing_for(merger).title(counts.rooms.map(it => it.room))
 }
 
 fn benefit_of(outcome: Outcome) -> Text {
@@ -23,31 +23,31 @@ fn benefit_of(outcome: Outcome) -> Text {
 }
 
 pub view Suggestions() {
-  live offered = shown.plan.suggestions()
+  live offered = shown.counts.suggestions()
 
   <section class="panel suggestions" tabindex="-1">
     <h2>"Rooms that could merge"</h2>
     <p class="hint">
       match @offered.size {
         0
-          if shown.plan.is_in_doubt => "No merger is suggested until {shown.day.label}'s shifts are mended. See the warning above."
-        0 => "No {if shown.plan.closings.is_empty() { "two" } else { "more" }} rooms can share for the rest of the day."
+          if shown.counts.is_in_doubt => "No merger is suggested until {shown.day.label}'s shifts are mended. See the warning above."
+        0 => "No {if shown.counts.closings.is_empty() { "two" } else { "more" }} rooms can share for the rest of the day."
         1 => "For the rest of the day, with their adults."
         else => "These are alternatives, each for the rest of the day. Preview one to see what could follow it."
       }
     </p>
     <ul class="findings">
       for merger in @offered key "{merger.guest} {merger.host}" {
-        <Suggestion merger={merger} plan={shown.plan}/>
+        <Suggestion merger={merger} counts={shown.counts}/>
       }
     </ul>
   </section>
 }
 
-view Suggestion(merger: Merger, plan: DayPlan) {
-  live title = title_of(merger, plan)
-  live outcome = plan.outcome(merger)
-  live capacity = plan.rooms[merger.host].room.capacity
+view Suggestion(merger: Merger, counts: DayCounts) {
+  live title = title_of(merger, counts)
+  live outcome = counts.outcome(merger)
+  live capacity = counts.rooms[merger.host].room.capacity
 
   <li class="merger">
     <button class="plain title" on.click={shown.show_minute(merger.from)}>{@title}</button>
@@ -70,7 +70,7 @@ view Suggestion(merger: Merger, plan: DayPlan) {
 
 fn keep_preview() {
   day = copy shown.day
-  closings = shown.plan.mergers.map(merger => shown.plan.closing_for(merger))
+  closings = shown.counts.mergers.map(merger => shown.counts.closing_for(merger))
   store.change(sheet => {
     for closing in closings { keep(edit sheet, day, closing) }
   }) catch mistake {
@@ -83,7 +83,7 @@ fn keep_preview() {
 
 pub view PreviewNotice() {
   if shown.is_preview {
-    steps = shown.plan.mergers.map(merger => title_of(merger, shown.plan)).join(", then ")
+    steps = shown.counts.mergers.map(merger => title_of(merger, shown.counts)).join(", then ")
     <div class="preview">
       <p role="status"><strong>"Preview: "</strong>"{steps}. The sheet hasn't changed."</p>
       // This may appear under the pointer, so the rest of a double click on Preview is ignored.

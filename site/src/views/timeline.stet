@@ -10,8 +10,8 @@ pub view Timeline() {
   <div class="timeline">
     <Ruler/>
     <div class="tracks">
-      for i, day in shown.plan.rooms key day.room.id {
-        <RoomChart class="room-{i % 6}" day={day} ratios={shown.plan.ratios}/>
+      for i, room_counts in shown.counts.rooms key room_counts.room.id {
+        <RoomChart class="room-{i % 6}" room_counts={room_counts} ratios={shown.counts.ratios}/>
       }
       <div class="staff-lanes">
         for adult in store.sheet.staff { <StaffLane adult={adult}/> }

@@ -2,7 +2,7 @@
 import widgets/tabs
 import ../rules/axis { axis_for }
 import ../rules/clock { length_text }
-import ../rules/mergers { DayPlan }
+import ../rules/mergers { DayCounts }
 import ../rules/spans { Span, Weekday }
 import ../rules/standing { standing_of }
 import ../shown
@@ -21,16 +21,16 @@ pub view WeekTabs() {
     on.select={shown.show_day(value)}
   >
     view label(day) {
-      <DaySummary day={day} plan={store.week[Int(day)]} axis={@axis}/>
+      <DaySummary day={day} counts={store.week[Int(day)]} axis={@axis}/>
     }
   </tabs.Tabs>
 }
 
-view DaySummary(day: Weekday, plan: DayPlan, axis: Span) {
-  live shortages = plan.rooms.map(room => room.shortages(plan.ratios))
-  live overflows = plan.rooms.map(room => room.overflows())
-  live in_use = plan.rooms.map(room => room.stretches_where(tally => tally.children > 0))
-  live standing = standing_of(plan)
+view DaySummary(day: Weekday, counts: DayCounts, axis: Span) {
+  live shortages = counts.rooms.map(room => room.shortages(counts.ratios))
+  live overflows = counts.rooms.map(room => room.overflows())
+  live in_use = counts.rooms.map(room => room.stretches_where(tally => tally.children > 0))
+  live standing = standing_of(counts)
 
   <span class="heading">
     <strong class="wide-only">{day.label}</strong>
