@@ -3,7 +3,7 @@ import storage
 import extra/undo
 import ./rules/entries { Entry }
 import ./rules/roster { Roster }
-import ./rules/mergers { DayCounts }
+import ./rules/day_counts { DayCounts }
 import ./rules/sample { sample_sheet }
 import ./rules/sheet { Sheet }
 import ./rules/spans { Weekday }

@@ -7,11 +7,13 @@ import ./entries { read_workday }
 import ./fixtures { empty_sheet }
 import ./keeping { keep, remove_closing, retime, trouble_with }
 import ./leaving { early_leaves, send_home }
-import ./mergers { DayCounts }
+import ./day_counts { DayCounts }
 import ./people { Adult, Child, Shift, Visit }
+import ./preview { preview_merger }
 import ./sheet { Sheet }
 import ./shift_text { write_shift }
 import ./spans { Span }
+import ./suggestions { suggestions }
 import ./trial { enroll }
 
 type Slot = Int where 0 <= it <= 11
@@ -174,9 +176,9 @@ fn take_step(edit sheet: Sheet, step: Step) -> List<Closing> {
     }
     :keep_suggestion(which) => {
       var preview = DayCounts(sheet, :monday)
-      merger = pick(preview.suggestions(), which) else return kept
-      preview.merge(merger.guest, merger.host)
-      keep(edit sheet, :monday, preview.closing_for(merger))
+      merger = pick(suggestions(preview), which) else return kept
+      preview_merger(edit preview, merger.guest, merger.host)
+      keep(edit sheet, :monday, merger)
       expect DayCounts(sheet, :monday).rooms == preview.rooms
       return preview.closings
     }

@@ -2,7 +2,7 @@
 import ./closings { Closing }
 import ./doubt { is_in_doubt }
 import ./keeping { Trouble, is_safe, trouble_with }
-import ./mergers { DayCounts }
+import ./day_counts { DayCounts }
 import ./sheet { Sheet }
 import ./spans { Weekday, Weekly, minutes_in_day }
 import ./tally { tally_at }

@@ -6,6 +6,10 @@ import ./rooms { Room }
 import ./sheet { Sheet }
 import ./spans { Span, Weekday, Weekly }
 
+pub const red = 1
+pub const blue = 2
+pub const green = 3
+
 // One adult may have 2 children under 5, 3 from age 5, or 5 from age 8.
 pub fn empty_sheet() -> Sheet {
   bands = [
@@ -14,9 +18,9 @@ pub fn empty_sheet() -> Sheet {
     Band { from_age: 8, per_adult: 5 },
   ]
   rooms = [
-    Room { id: 1, name: "Red", capacity: 4 },
-    Room { id: 2, name: "Blue", capacity: 6 },
-    Room { id: 3, name: "Green", capacity: 3 },
+    Room { id: red, name: "Red", capacity: 4 },
+    Room { id: blue, name: "Blue", capacity: 6 },
+    Room { id: green, name: "Green", capacity: 3 },
   ]
   Sheet("Test", Ratios(bands), rooms)
 }

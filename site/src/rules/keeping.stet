@@ -4,7 +4,7 @@ import ./closings { Closing }
 import ./coverage { RoomCounts }
 import ./doubt { is_in_doubt }
 import ./entries { Mistake }
-import ./mergers { DayCounts }
+import ./day_counts { DayCounts }
 import ./ratios { Ratios }
 import ./rooms { Room, has_room, room_name }
 import ./sheet { Refusal, Sheet }

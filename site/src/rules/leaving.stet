@@ -2,7 +2,7 @@
 import ./cover { makes_no_shortage }
 import ./doubt { other_days_are_sound }
 import ./entries { Mistake }
-import ./mergers { DayCounts }
+import ./day_counts { DayCounts }
 import ./people { Adult }
 import ./rooms { Id }
 import ./sheet { Sheet }
@@ -62,7 +62,7 @@ fn earliest_leave(counts: DayCounts, adult: Adult) -> Leave {
 
 spec fn is_offered(counts: DayCounts, adult: Adult, leave: Leave) -> Bool {
   not counts.is_in_doubt
-    and counts.mergers.is_empty()
+    and not counts.is_preview()
     and counts.has_children()
     and leave == earliest_leave(counts, adult)
     and leave.minutes_saved >= 15
@@ -82,7 +82,7 @@ pub fn early_leaves(counts: DayCounts, staff: [Adult]) -> List<Leave> {
 
   claim every i in 1..result.size { result[i - 1].minutes_saved >= result[i].minutes_saved }
 
-  if counts.is_in_doubt or not counts.mergers.is_empty() or not counts.has_children() { return [] }
+  if counts.is_in_doubt or counts.is_preview() or not counts.has_children() { return [] }
   staff
     .map(adult => earliest_leave(counts, adult))
     .filter(leave => leave.minutes_saved >= least_saving)

@@ -1,9 +1,10 @@
 import ./clock { time_text }
 import ./entries { read_workday }
 import ./fixtures {
-  acorn_joins_maple, add_unchecked_hours, closing_on_monday, maple_joins_oak, pm, retype_shift,
-  sheet_of, three_rooms,
+  acorn, maple, acorn_joins_maple, add_unchecked_hours, closing_on_monday, maple_joins_oak, pm,
+  retype_shift, sheet_of, three_rooms,
 }
+import ./preview { preview_merger }
 import ./shift_text { write_shift }
 import ./spans { Span }
 
@@ -38,7 +39,7 @@ test "an offer saves at least 15 minutes, which leaves out breaks" {
 
 test "nobody is offered in a preview, on a day in doubt or on one with no children" {
   var previewed = DayCounts(three_rooms(), :monday)
-  previewed.merge(0, 1)
+  preview_merger(edit previewed, acorn, maple)
   expect early_leaves(previewed, three_rooms().staff) == []
 
   var in_doubt = three_rooms()

@@ -1,5 +1,5 @@
 // How a day stands over all of its rooms, as its tab says.
-import ./mergers { DayCounts }
+import ./day_counts { DayCounts }
 
 pub type Standing = short(minutes: Int) | over_capacity | no_children | in_doubt | covered
 

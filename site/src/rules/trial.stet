@@ -3,7 +3,7 @@ import ./clock { read_hours }
 import ./coverage { count_room }
 import ./doubt { is_in_doubt }
 import ./entries { read_age }
-import ./mergers { DayCounts }
+import ./day_counts { DayCounts }
 import ./people { Child }
 import ./ratios { Age }
 import ./rooms { Id, Room, has_room }

@@ -1,14 +1,12 @@
 // The mergers that the day allows, and a preview of those that are picked.
 import widgets/toasts
 import ../rules/clock { length_text }
+import ../rules/closings { Closing }
+import ../rules/day_counts { DayCounts }
 import ../rules/keeping { keep }
-import ../rules/mergers { DayCounts, Merger, Outcome }
+import ../rules/suggestions { Outcome, outcome_of, suggestions }
 import ../shown
 import ../store
-
-fn title_of(merger: Merger, counts: DayCounts) -> Text {
-  counts.closing_for(merger).title(counts.rooms.map(it => it.room))
-}
 
 fn benefit_of(outcome: Outcome) -> Text {
   staffing = if outcome.minutes_freed > 0 {
@@ -23,7 +21,7 @@ fn benefit_of(outcome: Outcome) -> Text {
 }
 
 pub view Suggestions() {
-  live offered = shown.counts.suggestions()
+  live offered = suggestions(shown.counts)
 
   <section class="panel suggestions" tabindex="-1">
     <h2>"Rooms that could merge"</h2>
@@ -44,10 +42,9 @@ pub view Suggestions() {
   </section>
 }
 
-view Suggestion(merger: Merger, counts: DayCounts) {
-  live title = title_of(merger, counts)
-  live outcome = counts.outcome(merger)
-  live capacity = counts.rooms[merger.host].room.capacity
+view Suggestion(merger: Closing, counts: DayCounts) {
+  live title = merger.title(store.sheet.rooms)
+  live outcome = outcome_of(counts, merger)
 
   <li class="merger">
     <button class="plain title" on.click={shown.show_minute(merger.from)}>{@title}</button>
@@ -63,14 +60,14 @@ view Suggestion(merger: Merger, counts: DayCounts) {
       "Preview"
     </button>
     <p class="detail">
-      "Fills {@outcome.most_children} of {@capacity} places. {benefit_of(@outcome)}"
+      "Fills {@outcome.most_children} of {@outcome.places} places. {benefit_of(@outcome)}"
     </p>
   </li>
 }
 
 fn keep_preview() {
   day = copy shown.day
-  closings = shown.counts.mergers.map(merger => shown.counts.closing_for(merger))
+  closings = copy shown.counts.previewed()
   store.change(sheet => {
     for closing in closings { keep(edit sheet, day, closing) }
   }) catch mistake {
@@ -83,7 +80,7 @@ fn keep_preview() {
 
 pub view PreviewNotice() {
   if shown.is_preview {
-    steps = shown.counts.mergers.map(merger => title_of(merger, shown.counts)).join(", then ")
+    steps = shown.counts.previewed().map(merger => merger.title(store.sheet.rooms)).join(", then ")
     <div class="preview">
       <p role="status"><strong>"Preview: "</strong>"{steps}. The sheet hasn't changed."</p>
       // This may appear under the pointer, so the rest of a double click on Preview is ignored.

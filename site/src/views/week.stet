@@ -2,7 +2,7 @@
 import widgets/tabs
 import ../rules/axis { axis_for }
 import ../rules/clock { length_text }
-import ../rules/mergers { DayCounts }
+import ../rules/day_counts { DayCounts }
 import ../rules/spans { Span, Weekday }
 import ../rules/standing { standing_of }
 import ../shown

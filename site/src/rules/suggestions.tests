@@ -1,11 +1,16 @@
 import ./clock { time_text }
-import ./fixtures { acorn_joins_maple, closing_on_monday, maple, oak, pm, sheet_of }
+import ./fixtures {
+  acorn_joins_maple, closing_on_monday, blue, green, maple, oak, pm, red, sheet_of,
+}
+import ./preview { preview_merger }
+import ./rooms { room_name }
 
 const all_afternoon = [("Ann", "Red", "3-6"), ("Bea", "Blue", "3-6"), ("Cy", "Green", "3-6")]
 
 fn described(counts: DayCounts) -> List<Text> {
-  counts.suggestions().map(it => {
-    "{counts.rooms[it.guest].room.name} to {counts.rooms[it.host].room.name} at {time_text(it.from)}"
+  rooms = counts.rooms.map(it => it.room)
+  suggestions(counts).map(it => {
+    "{room_name(rooms, it.guest)} to {room_name(rooms, it.host)} at {time_text(it.from)}"
   })
 }
 
@@ -22,7 +27,7 @@ test "rooms merge into the larger one at the minute that it's just full" {
     all_afternoon,
   )
   expect described(counts) == ["Red to Blue at 4:47"]
-  expect counts.outcome(counts.suggestions()[0]) == Outcome { most_children: 6 }
+  expect outcome_of(counts, suggestions(counts)[0]) == Outcome { places: 6, most_children: 6 }
 }
 
 test "a child who comes late, even for a minute, puts the merger off" {
@@ -54,8 +59,9 @@ test "a merger can free an adult, and cover for one who has left" {
     [("Ann", "Red", "3-5"), ("Bea", "Blue", "3-6")],
   )
   expect described(counts) == ["Red to Blue at 4:00"]
-  outcome = counts.outcome(counts.suggestions()[0])
-  expect outcome == Outcome { most_children: 3, minutes_freed: 90, covers_shortage: true }
+  outcome = outcome_of(counts, suggestions(counts)[0])
+  expect outcome
+    == Outcome { places: 6, most_children: 3, minutes_freed: 90, covers_shortage: true }
 }
 
 test "a second merger counts the children of the first" {
@@ -66,11 +72,11 @@ test "a second merger counts the children of the first" {
   expect described(counts)
     == ["Red to Blue at 3:00", "Green to Red at 3:00", "Green to Blue at 3:00"]
 
-  counts.merge(0, 1)
+  preview_merger(edit counts, red, blue)
   expect described(counts) == ["Green to Blue at 5:00"]
-  counts.merge(2, 1)
-  counts.merge(2, 1)
-  expect counts.mergers.size == 2
+  preview_merger(edit counts, green, blue)
+  preview_merger(edit counts, green, blue)
+  expect counts.previewed().size == 2
   expect counts.rooms.map(it => it.minutes[pm(4, 59)].children) == [0, 5, 2]
   expect counts.rooms.map(it => it.minutes[pm(5, 0)].children) == [0, 6, 0]
   expect counts.rooms.map(it => it.minutes[pm(5, 0)].adults) == [0, 3, 0]
@@ -80,8 +86,8 @@ test "an adult follows each merger from its first minute, except on a break" {
   children = [(9, "Red", "4-6"), (9, "Green", "3-6"), (9, "Blue", "5-6")]
   sheet = sheet_of(children, all_afternoon + [("Di", "Green", "3-6, break 5:10-5:20")])
   var counts = DayCounts(sheet, :monday)
-  counts.merge(2, 0)
-  counts.merge(0, 1)
+  preview_merger(edit counts, green, red)
+  preview_merger(edit counts, red, blue)
   minutes = [pm(3, 59), pm(4, 0), pm(4, 59), pm(5, 0), pm(5, 10), pm(5, 20), pm(6, 0)]
   expect minutes.map(it => counts.room_of(sheet.staff[3], it) else 0) == [3, 1, 1, 2, 0, 2, 0]
   expect minutes.map(it => Int(counts.rooms[1].minutes[it].adults)) == [1, 1, 1, 4, 3, 4, 0]
@@ -91,7 +97,7 @@ test "suggestions and previews carry on from the last kept merger" {
   sheet = closing_on_monday([acorn_joins_maple])
   var counts = DayCounts(sheet, :monday)
   expect described(counts) == ["Maple to Oak at 5:15"]
-  counts.merge(1, 2)
+  preview_merger(edit counts, maple, oak)
   expect [pm(5, 14), pm(5, 15)].map(it => counts.room_of(sheet.staff[0], it) else 0) == [maple, oak]
 
   late = closing_on_monday([Closing { ..acorn_joins_maple, from: pm(5, 20) }])
@@ -104,6 +110,7 @@ type RoomNumber = Int where 0 <= it <= 2
 data Stay { room: RoomNumber, start: Few, extra: Few, years: Few }
 
 const room_names = ["Red", "Blue", "Green"]
+const room_ids = [red, blue, green]
 const capacities = [4, 6, 3]
 
 fn Stay.hours(self) -> Text { "3:0{@start}-3:{(@start + @extra + 1).zero_pad(2)}" }
@@ -154,11 +161,12 @@ test "every pair that can merge is suggested, at its earliest" (
     typed_staff.push((names[i], room_names[it.room], adult_hours[i]))
   }
 
-  found = DayCounts(sheet_of(typed_children, typed_staff), :monday).suggestions()
+  found = suggestions(DayCounts(sheet_of(typed_children, typed_staff), :monday))
   for (a, b) in [(0, 1), (0, 2), (1, 2)] {
     starts =
       [(a, b), (b, a)].filter_map(((guest, host)) => model_start(children, adults, guest, host))
-    suggested = found.first_where(it => (min(it.guest, it.host), max(it.guest, it.host)) == (a, b))
+    pair = [room_ids[a], room_ids[b]]
+    suggested = found.first_where(it => pair.has(it.guest) and pair.has(it.host))
     expect suggested?.from == starts.min()
   }
 }
