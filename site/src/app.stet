@@ -23,7 +23,7 @@ view Page() {
   // A plan can outlast its people, and has to stay in reach to be removed.
   live is_blank = store.sheet.children.is_empty()
     and store.sheet.staff.is_empty()
-    and store.sheet.plans.all(closings => closings.is_empty())
+    and store.sheet.plans.all(mergers => mergers.is_empty())
 
   fn press(key: KeyEvent) {
     commands = [

@@ -1,6 +1,6 @@
 // What's being looked at. None of it is saved.
 import ./rules/axis { axis_for }
-import ./rules/closings { Closing }
+import ./rules/mergers { Merger }
 import ./rules/preview { with_preview }
 import ./rules/spans { Weekday }
 import ./store
@@ -9,7 +9,7 @@ pub var day = Weekday.monday
 var wanted_minute = 16 * 60 + 5
 
 // The mergers that were picked to preview. `counts` has those that still fit, at their times now.
-var picked_mergers = List<Closing>()
+var picked_mergers = List<Merger>()
 
 pub live axis = axis_for(store.sheet, [@day])
 pub live minute = @wanted_minute.clamp(@axis.from, @axis.to - 1)
@@ -23,7 +23,7 @@ pub fn show_day(chosen: Weekday) {
 
 pub fn show_minute(chosen: Int) { @wanted_minute = chosen }
 
-pub fn preview(next: Closing) { @picked_mergers = @counts.previewed() + [next] }
+pub fn preview(next: Merger) { @picked_mergers = @counts.previewed() + [next] }
 
 // Otherwise a merger that one edit had ruled out would come back unasked after another.
 task forget_lapsed_mergers {

@@ -1,5 +1,5 @@
 // Copying one day's closing plan to the rest of the week.
-import ./closings { Closing }
+import ./mergers { Merger }
 import ./doubt { is_in_doubt }
 import ./keeping { Trouble, is_safe, trouble_with }
 import ./day_counts { DayCounts }
@@ -17,11 +17,11 @@ fn first_trouble(planned: Sheet, day: Weekday) -> Trouble? {
 
   counts = DayCounts(planned, day)
   var troubles = List<Trouble>()
-  for at, closing in counts.closings {
-    invariant troubles.is_empty() == counts.closings[..at].all(it => is_safe(planned, day, it))
+  for at, merger in counts.mergers {
+    invariant troubles.is_empty() == counts.mergers[..at].all(it => is_safe(planned, day, it))
 
-    found = trouble_with(counts, closing)
-    prove (found is none) == is_safe(planned, day, closing)
+    found = trouble_with(counts, merger)
+    prove (found is none) == is_safe(planned, day, merger)
     if found is some(trouble) { troubles.push(trouble) }
   }
 
@@ -29,14 +29,14 @@ fn first_trouble(planned: Sheet, day: Weekday) -> Trouble? {
 }
 
 spec fn is_all_safe(sheet: Sheet, day: Weekday) -> Bool {
-  every closing in sheet.plans[Int(day)] { is_safe(sheet, day, closing) }
+  every merger in sheet.plans[Int(day)] { is_safe(sheet, day, merger) }
 }
 
 fn with_plan_of(take sheet: Sheet, source: Weekday, day: Weekday) -> Sheet {
   claim result.is_replanned(old sheet, day, old sheet.plans[Int(source)])
 
-  closings = copy sheet.plans[Int(source)]
-  sheet.set_plan(day, closings) catch _ { panic("a kept plan is in order, and names no lost room") }
+  mergers = copy sheet.plans[Int(source)]
+  sheet.set_plan(day, mergers) catch _ { panic("a kept plan is in order, and names no lost room") }
   sheet
 }
 

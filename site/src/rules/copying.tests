@@ -1,12 +1,12 @@
 import ./entries { Entry, enter_child }
 import ./fixtures {
-  acorn, acorn_joins_maple, add_unchecked_hours, closing_on_monday, maple_joins_oak, oak, pm,
+  acorn, acorn_joins_maple, add_unchecked_hours, kept_on_monday, maple_joins_oak, oak, pm,
   retype_shift,
 }
 import ./spans { Span }
 
-const first: List<Closing> = [acorn_joins_maple]
-const both: List<Closing> = [acorn_joins_maple, maple_joins_oak]
+const first: List<Merger> = [acorn_joins_maple]
+const both: List<Merger> = [acorn_joins_maple, maple_joins_oak]
 
 fn trouble_in(outcome: Copying) -> (Text, Int, Text)? {
   :does_not_fit(trouble) = outcome else return none
@@ -14,7 +14,7 @@ fn trouble_in(outcome: Copying) -> (Text, Int, Text)? {
 }
 
 test "a copy replaces the other days' plans, and a second one changes nothing" {
-  var sheet = closing_on_monday([maple_joins_oak])
+  var sheet = kept_on_monday([maple_joins_oak])
   for day in [Weekday.wednesday, :friday] { sheet.set_plan(day, both) }
   expect copy_plan(edit sheet, :wednesday) == [:copied, :copied, :had_it, :copied, :had_it]
   expect sheet.plans == List.filled(5, both)
@@ -22,16 +22,16 @@ test "a copy replaces the other days' plans, and a second one changes nothing" {
 }
 
 test "mergers at one minute are copied in their order, even to a day that has them in another" {
-  var sheet = closing_on_monday([])
-  tied = [maple_joins_oak, Closing { guest: acorn, host: oak, from: pm(5, 15) }]
+  var sheet = kept_on_monday([])
+  tied = [maple_joins_oak, Merger { guest: acorn, host: oak, from: pm(5, 15) }]
   sheet.set_plan(:monday, tied)
   sheet.set_plan(:tuesday, tied.reversed())
   expect copy_plan(edit sheet, :monday)[1] == :copied
-  expect sheet.plans.all(closings => closings == tied)
+  expect sheet.plans.all(mergers => mergers == tied)
 }
 
 test "a day that the copy would overfill or leave short, even for a minute, keeps its own plan" {
-  var sheet = closing_on_monday(both)
+  var sheet = kept_on_monday(both)
   enter_child(edit sheet, Entry {
     name: "Juno",
     age: "7",
@@ -48,7 +48,7 @@ test "a day that the copy would overfill or leave short, even for a minute, keep
 }
 
 test "the copy is judged as a whole, and not a merger at a time" {
-  var sheet = closing_on_monday(first)
+  var sheet = kept_on_monday(first)
   for name in ["Ann", "Bo"] { retype_shift(edit sheet, name, :tuesday, "3-5:45") }
   expect trouble_in(copy_plan(edit sheet, :monday)[1]) == ("Maple", pm(5, 45), "short")
   sheet.set_plan(:monday, both)
@@ -56,7 +56,7 @@ test "the copy is judged as a whole, and not a merger at a time" {
 }
 
 test "a shortage that the mergers have no part in doesn't stop a copy" {
-  var sheet = closing_on_monday(first)
+  var sheet = kept_on_monday(first)
   retype_shift(edit sheet, "Cy", :tuesday, "")
   retype_shift(edit sheet, "Bo", :wednesday, "4:30-6")
   _ = copy_plan(edit sheet, :monday)
@@ -64,7 +64,7 @@ test "a shortage that the mergers have no part in doesn't stop a copy" {
 }
 
 test "a day in doubt gets no copy, though its own plan can be copied" {
-  var sheet = closing_on_monday(first)
+  var sheet = kept_on_monday(first)
   for day in [Weekday.monday, :friday] {
     add_unchecked_hours(edit sheet, day, Span { from: pm(4, 0), to: pm(4, 15) })
   }
@@ -74,7 +74,7 @@ test "a day in doubt gets no copy, though its own plan can be copied" {
 }
 
 test "a day with no children gets the copy" {
-  var sheet = closing_on_monday(both)
+  var sheet = kept_on_monday(both)
   sheet.remove_everyone()
   _ = copy_plan(edit sheet, :monday)
   expect sheet.plans == List.filled(5, both)

@@ -1,6 +1,6 @@
 import ./entries { adult_entry, staff_warnings }
 import ./fixtures {
-  acorn_joins_maple, add_unchecked_hours, closing_on_monday, maple, oak, pm, sheet_of,
+  acorn_joins_maple, add_unchecked_hours, kept_on_monday, maple, oak, pm, sheet_of,
 }
 import ./spans { Span }
 
@@ -57,7 +57,7 @@ test "nobody is sent across two parts of a saved shift, since one may be a break
 }
 
 test "an adult whose room has closed is spare only while its host can spare them" {
-  sheet = closing_on_monday([acorn_joins_maple])
+  sheet = kept_on_monday([acorn_joins_maple])
   spare = [pm(4, 59), pm(5, 0)].map(from => {
     spare_adult(sheet, :monday, Visit { room: oak, span: Span { from, to: pm(5, 40) } })?.name
       else "nobody"
@@ -67,7 +67,7 @@ test "an adult whose room has closed is spare only while its host can spare them
 }
 
 test "nobody is sent to the room that they've already moved into" {
-  sheet = closing_on_monday([acorn_joins_maple])
+  sheet = kept_on_monday([acorn_joins_maple])
   visit = Visit { room: maple, span: Span { from: pm(5, 30), to: pm(5, 45) } }
   expect spare_adult(sheet, :monday, visit) is none
   expect spare_adult(sheet, :tuesday, visit)?.name == "Ann"

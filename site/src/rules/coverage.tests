@@ -1,7 +1,7 @@
 import ./clock { hours_text }
 import ./entries { Entry, enter_adult, enter_child }
 import ./fixtures {
-  acorn_joins_maple, add_unchecked_hours, closing_on_monday, maple_joins_oak, pm, sheet_of,
+  acorn_joins_maple, add_unchecked_hours, kept_on_monday, maple_joins_oak, pm, sheet_of,
 }
 
 fn red_shortages(sheet: Sheet, day: Weekday = :monday) -> Text {
@@ -60,7 +60,7 @@ fn heads(sheet: Sheet, day: Weekday, minute: Int) -> Text {
 }
 
 test "a closed room's people count in its host, and move on with it, on that day alone" {
-  sheet = closing_on_monday([acorn_joins_maple, maple_joins_oak])
+  sheet = kept_on_monday([acorn_joins_maple, maple_joins_oak])
   expect [pm(4, 29), pm(4, 30), pm(5, 14), pm(5, 15)].map(it => heads(sheet, :monday, it))
     == ["4+1 6+1 8+1", "0+0 7+2 8+1", "0+0 4+2 8+1", "0+0 0+0 6+3"]
   expect count_rooms(sheet, :monday)[2].minutes[pm(5, 15)].youngest == 4
@@ -68,7 +68,7 @@ test "a closed room's people count in its host, and move on with it, on that day
 }
 
 test "so do those who arrive or visit after it has closed" {
-  var sheet = closing_on_monday([acorn_joins_maple])
+  var sheet = kept_on_monday([acorn_joins_maple])
   enter_child(edit sheet, Entry {
     name: "Juno",
     age: "9",

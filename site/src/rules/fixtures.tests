@@ -1,5 +1,5 @@
 // Small sheets for tests. Everybody in them comes on Monday alone, unless a test says otherwise.
-import ./closings { Closing }
+import ./mergers { Merger }
 import ./entries { Entry, adult_entry, enter_adult, enter_child }
 import ./ratios { Band, Ratios }
 import ./rooms { Room }
@@ -104,13 +104,13 @@ pub const acorn = 30
 pub const maple = 10
 pub const oak = 20
 
-pub const acorn_joins_maple = Closing { guest: acorn, host: maple, from: 16 * 60 + 30 }
-pub const maple_joins_oak = Closing { guest: maple, host: oak, from: 17 * 60 + 15 }
+pub const acorn_joins_maple = Merger { guest: acorn, host: maple, from: 16 * 60 + 30 }
+pub const maple_joins_oak = Merger { guest: maple, host: oak, from: 17 * 60 + 15 }
 
 // The three rooms, with these mergers kept on Monday.
-pub fn closing_on_monday(closings: [Closing]) -> Sheet {
+pub fn kept_on_monday(mergers: [Merger]) -> Sheet {
   var sheet = three_rooms()
-  sheet.set_plan(:monday, closings)
+  sheet.set_plan(:monday, mergers)
   sheet
 }
 

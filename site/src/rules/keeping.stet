@@ -1,6 +1,6 @@
 // Adding a merger to a day's closing plan, changing its time and removing it.
 import ./clock { read_start, time_text }
-import ./closings { Closing }
+import ./mergers { Merger }
 import ./coverage { RoomCounts }
 import ./doubt { is_in_doubt }
 import ./entries { Mistake }
@@ -25,25 +25,25 @@ spec fn is_sound_at(room_counts: RoomCounts, ratios: Ratios, minute: Minute) -> 
 }
 
 // Returns the first minute, from the merger's on, at which its people's room breaks a rule.
-pub fn trouble_with(counts: DayCounts, closing: Closing) -> Trouble? {
+pub fn trouble_with(counts: DayCounts, merger: Merger) -> Trouble? {
   claim every room_counts in counts.rooms {
-    every minute in closing.from..(result?.minute else minutes_in_day) {
-      if counts.puts_in(room_counts, closing.guest, minute) {
+    every minute in merger.from..(result?.minute else minutes_in_day) {
+      if counts.puts_in(room_counts, merger.guest, minute) {
         is_sound_at(room_counts, counts.ratios, minute)
       }
     }
   }
 
   claim if result is some(trouble) {
-    closing.from <= trouble.minute and any room_counts in counts.rooms {
+    merger.from <= trouble.minute and any room_counts in counts.rooms {
       room_counts.room == trouble.room
-        and counts.puts_in(room_counts, closing.guest, trouble.minute)
+        and counts.puts_in(room_counts, merger.guest, trouble.minute)
         and not is_sound_at(room_counts, counts.ratios, trouble.minute)
     }
   }
 
-  for minute in closing.from..minutes_in_day {
-    room_counts = counts.room_for(closing.guest, minute)
+  for minute in merger.from..minutes_in_day {
+    room_counts = counts.room_for(merger.guest, minute)
     (room, tally) = (room_counts.room, room_counts.minutes[minute])
     if tally.children > room.capacity { return Trouble { room, minute, fault: :crowded } }
     if tally.is_short(counts.ratios) { return Trouble { room, minute, fault: :short } }
@@ -52,93 +52,93 @@ pub fn trouble_with(counts: DayCounts, closing: Closing) -> Trouble? {
   none
 }
 
-pub fn read_closing_time(text: Str) -> Minute {
+pub fn read_merger_time(text: Str) -> Minute {
   minute = read_start(text) catch unclear { fail Mistake { message: unclear.message() } }
   minute else fail Mistake { message: "Type a time like 4:30." }
 }
 
 // No room would close twice, or be joined once it has closed.
-spec fn agrees_with(closing: Closing, other: Closing) -> Bool {
-  other.guest != closing.guest
-    and if other.from <= closing.from {
-      other.guest != closing.host
+spec fn agrees_with(merger: Merger, other: Merger) -> Bool {
+  other.guest != merger.guest
+    and if other.from <= merger.from {
+      other.guest != merger.host
     } else {
-      other.host != closing.guest
+      other.host != merger.guest
     }
 }
 
-spec fn could_start(sheet: Sheet, day: Weekday, closing: Closing) -> Bool {
+spec fn could_start(sheet: Sheet, day: Weekday, merger: Merger) -> Bool {
   not is_in_doubt(sheet.staff, day)
-    and closing.guest != closing.host
-    and has_room(sheet.rooms, closing.guest)
-    and has_room(sheet.rooms, closing.host)
-    and sheet.plans[Int(day)].all(other => agrees_with(closing, other))
-    and tally_at(sheet, closing.guest, day, closing.from).children > 0
-    and tally_at(sheet, closing.host, day, closing.from).children > 0
+    and merger.guest != merger.host
+    and has_room(sheet.rooms, merger.guest)
+    and has_room(sheet.rooms, merger.host)
+    and sheet.plans[Int(day)].all(other => agrees_with(merger, other))
+    and tally_at(sheet, merger.guest, day, merger.from).children > 0
+    and tally_at(sheet, merger.host, day, merger.from).children > 0
 }
 
-fn check_start(sheet: Sheet, day: Weekday, closing: Closing) {
-  claim succeeds == could_start(sheet, day, closing)
+fn check_start(sheet: Sheet, day: Weekday, merger: Merger) {
+  claim succeeds == could_start(sheet, day, merger)
 
   if is_in_doubt(sheet.staff, day) {
     fail Mistake { message: "{day.label}'s shifts have to be mended first." }
   }
 
-  if not has_room(sheet.rooms, closing.guest) or not has_room(sheet.rooms, closing.host) {
+  if not has_room(sheet.rooms, merger.guest) or not has_room(sheet.rooms, merger.host) {
     fail Mistake { message: Refusal.no_such_room.message }
   }
 
-  if closing.guest == closing.host { fail Mistake { message: "Choose two different rooms." } }
+  if merger.guest == merger.host { fail Mistake { message: "Choose two different rooms." } }
   kept = sheet.plans[Int(day)]
-  if kept.first_where(it => it.guest == closing.guest) is some(other) {
+  if kept.first_where(it => it.guest == merger.guest) is some(other) {
     name = room_name(sheet.rooms, other.guest)
     fail Mistake { message: "{name} already closes at {time_text(other.from)}." }
   }
 
-  if kept.first_where(it => it.guest == closing.host and it.from <= closing.from) is some(other) {
-    fail joins_closed_room(closing, other, sheet.rooms)
+  if kept.first_where(it => it.guest == merger.host and it.from <= merger.from) is some(other) {
+    fail joins_closed_room(merger, other, sheet.rooms)
   }
 
-  if kept.first_where(it => it.host == closing.guest and it.from > closing.from) is some(other) {
-    fail joins_closed_room(other, closing, sheet.rooms)
+  if kept.first_where(it => it.host == merger.guest and it.from > merger.from) is some(other) {
+    fail joins_closed_room(other, merger, sheet.rooms)
   }
 
-  for room in [closing.guest, closing.host] {
-    if tally_at(sheet, room, day, closing.from).children == 0 {
+  for room in [merger.guest, merger.host] {
+    if tally_at(sheet, room, day, merger.from).children == 0 {
       name = room_name(sheet.rooms, room)
-      fail Mistake { message: "{name} has no children at {time_text(closing.from)}." }
+      fail Mistake { message: "{name} has no children at {time_text(merger.from)}." }
     }
   }
 }
 
-fn joins_closed_room(joining: Closing, closed: Closing, rooms: [Room]) -> Mistake {
+fn joins_closed_room(joining: Merger, closed: Merger, rooms: [Room]) -> Mistake {
   (guest, host) = (room_name(rooms, joining.guest), room_name(rooms, joining.host))
   (when, since) = (time_text(joining.from), time_text(closed.from))
   Mistake { message: "{guest} would join a closed room at {when}, since {host} closes at {since}." }
 }
 
 // Returns the sheet with the merger after all of that day's that are as early.
-fn with_closing(sheet: Sheet, day: Weekday, closing: Closing) -> Sheet {
-  claim if could_start(sheet, day, closing) { succeeds }
-  claim if succeeds { adds_only(sheet, result, day, closing) }
+fn with_merger(sheet: Sheet, day: Weekday, merger: Merger) -> Sheet {
+  claim if could_start(sheet, day, merger) { succeeds }
+  claim if succeeds { adds_only(sheet, result, day, merger) }
 
-  var closings = sheet.plans[Int(day)], planned = sheet
-  closings.insert(closings.find_where(it => it.from > closing.from) else closings.size, closing)
-  planned.set_plan(day, closings) catch refusal { fail Mistake { message: refusal.message } }
+  var mergers = sheet.plans[Int(day)], planned = sheet
+  mergers.insert(mergers.find_where(it => it.from > merger.from) else mergers.size, merger)
+  planned.set_plan(day, mergers) catch refusal { fail Mistake { message: refusal.message } }
   planned
 }
 
-spec fn adds_only(before: Sheet, after: Sheet, day: Weekday, closing: Closing) -> Bool {
+spec fn adds_only(before: Sheet, after: Sheet, day: Weekday, merger: Merger) -> Bool {
   after.is_replanned(before, day, after.plans[Int(day)])
-    and is_permutation(after.plans[Int(day)], before.plans[Int(day)] + [closing])
+    and is_permutation(after.plans[Int(day)], before.plans[Int(day)] + [merger])
 }
 
 // Until midnight, whichever room the merger's people are in is within its capacity and its ratio.
-pub spec fn is_safe(sheet: Sheet, day: Weekday, closing: Closing) -> Bool {
+pub spec fn is_safe(sheet: Sheet, day: Weekday, merger: Merger) -> Bool {
   every room in sheet.rooms {
-    every minute in closing.from..minutes_in_day {
+    every minute in merger.from..minutes_in_day {
       tally = tally_at(sheet, room.id, day, minute)
-      if sheet.room_for(closing.guest, day, minute) == room.id {
+      if sheet.room_for(merger.guest, day, minute) == room.id {
         tally.children <= room.capacity
           and tally.children <= tally.adults * sheet.ratios.per_adult(tally.youngest)
       }
@@ -146,40 +146,40 @@ pub spec fn is_safe(sheet: Sheet, day: Weekday, closing: Closing) -> Bool {
   }
 }
 
-fn check_until_midnight(planned: Sheet, day: Weekday, closing: Closing) {
-  claim succeeds == is_safe(planned, day, closing)
+fn check_until_midnight(planned: Sheet, day: Weekday, merger: Merger) {
+  claim succeeds == is_safe(planned, day, merger)
 
-  if trouble_with(DayCounts(planned, day), closing) is some(Trouble { room, minute, fault }) {
+  if trouble_with(DayCounts(planned, day), merger) is some(Trouble { room, minute, fault }) {
     fail Mistake { message: "{room.name} would be {fault.label} at {time_text(minute)}." }
   }
 }
 
-pub fn keep(edit sheet: Sheet, day: Weekday, closing: Closing) {
+pub fn keep(edit sheet: Sheet, day: Weekday, merger: Merger) {
   claim succeeds
-    == (could_start(old sheet, day, closing)
-      and is_safe(with_closing(old sheet, day, closing), day, closing))
+    == (could_start(old sheet, day, merger)
+      and is_safe(with_merger(old sheet, day, merger), day, merger))
   claim if fails { identical(sheet, old sheet) }
   claim if succeeds {
-    adds_only(old sheet, sheet, day, closing) and is_safe(sheet, day, closing)
+    adds_only(old sheet, sheet, day, merger) and is_safe(sheet, day, merger)
   }
 
-  check_start(sheet, day, closing)
-  planned = with_closing(sheet, day, closing)
-  check_until_midnight(planned, day, closing)
+  check_start(sheet, day, merger)
+  planned = with_merger(sheet, day, merger)
+  check_until_midnight(planned, day, merger)
   sheet = planned
 }
 
-pub fn remove_closing(edit sheet: Sheet, day: Weekday, closing: Closing) {
+pub fn remove_merger(edit sheet: Sheet, day: Weekday, merger: Merger) {
   claim succeeds
-  claim sheet.is_replanned(old sheet, day, (old sheet.plans[Int(day)]).filter(it => it != closing))
+  claim sheet.is_replanned(old sheet, day, (old sheet.plans[Int(day)]).filter(it => it != merger))
 
-  sheet.set_plan(day, sheet.plans[Int(day)].filter(it => it != closing))
+  sheet.set_plan(day, sheet.plans[Int(day)].filter(it => it != merger))
 }
 
 // The merger is judged afresh, against the day's others.
-pub fn retime(edit sheet: Sheet, day: Weekday, closing: Closing, from: Minute) {
-  spec moved = Closing { ..closing, from }
-  spec others = (old sheet.plans[Int(day)]).filter(it => it != closing)
+pub fn retime(edit sheet: Sheet, day: Weekday, merger: Merger, from: Minute) {
+  spec moved = Merger { ..merger, from }
+  spec others = (old sheet.plans[Int(day)]).filter(it => it != merger)
   claim if fails { identical(sheet, old sheet) }
   claim if succeeds {
     is_safe(sheet, day, moved) and not is_in_doubt(sheet.staff, day)
@@ -190,15 +190,15 @@ pub fn retime(edit sheet: Sheet, day: Weekday, closing: Closing, from: Minute) {
       and is_permutation(sheet.plans[Int(day)], others + [moved])
   }
 
-  if not sheet.plans[Int(day)].has(closing) {
+  if not sheet.plans[Int(day)].has(merger) {
     fail Mistake { message: "That merger is no longer in the plan." }
   }
 
   var planned = sheet
-  remove_closing(edit planned, day, closing) catch refusal {
+  remove_merger(edit planned, day, merger) catch refusal {
     fail Mistake { message: refusal.message }
   }
 
-  keep(edit planned, day, Closing { ..closing, from })
+  keep(edit planned, day, Merger { ..merger, from })
   sheet = planned
 }

@@ -1,5 +1,5 @@
 import ./fixtures {
-  acorn, acorn_joins_maple, add_unchecked_hours, closing_on_monday, maple, maple_joins_oak, oak, pm,
+  acorn, acorn_joins_maple, add_unchecked_hours, kept_on_monday, maple, maple_joins_oak, oak, pm,
   retype_shift, three_rooms,
 }
 import ./rooms { Id }
@@ -9,7 +9,7 @@ fn monday_of(sheet: Sheet) -> Text { sheet.plans[0].map(it => it.title(sheet.roo
 
 // These two return Monday's plan as it then is, or the reason for a refusal.
 fn adding(edit sheet: Sheet, guest: Id, host: Id, time: Str) -> Text {
-  keep(edit sheet, :monday, Closing { guest, host, from: read_closing_time(time) }) catch mistake {
+  keep(edit sheet, :monday, Merger { guest, host, from: read_merger_time(time) }) catch mistake {
     return mistake.message
   }
 
@@ -17,8 +17,8 @@ fn adding(edit sheet: Sheet, guest: Id, host: Id, time: Str) -> Text {
 }
 
 fn retiming(edit sheet: Sheet, guest: Id, time: Str) -> Text {
-  closing = copy sheet.plans[0].filter(it => it.guest == guest)[0]
-  retime(edit sheet, :monday, closing, read_closing_time(time)) catch mistake {
+  merger = copy sheet.plans[0].filter(it => it.guest == guest)[0]
+  retime(edit sheet, :monday, merger, read_merger_time(time)) catch mistake {
     return mistake.message
   }
 
@@ -26,17 +26,17 @@ fn retiming(edit sheet: Sheet, guest: Id, time: Str) -> Text {
 }
 
 test "a merger is retimed only to a minute that works" {
-  var sheet = closing_on_monday([acorn_joins_maple])
+  var sheet = kept_on_monday([acorn_joins_maple])
   expect retiming(edit sheet, acorn, "4:29") == "Maple would be over capacity at 4:29."
   expect retiming(edit sheet, acorn, "5:30") == "Acorn has no children at 5:30."
   expect retiming(edit sheet, acorn, "6:15") == "“6:15” could be morning or evening. Add am or pm."
   expect retiming(edit sheet, acorn, "") == "Type a time like 4:30."
-  expect sheet == closing_on_monday([acorn_joins_maple])
+  expect sheet == kept_on_monday([acorn_joins_maple])
   expect retiming(edit sheet, acorn, "5:20") == "Acorn joins Maple at 5:20"
 }
 
 test "no room closes twice, or is joined after it has closed" {
-  var sheet = closing_on_monday([acorn_joins_maple])
+  var sheet = kept_on_monday([acorn_joins_maple])
   expect adding(edit sheet, acorn, oak, "5:15") == "Acorn already closes at 4:30."
   expect adding(edit sheet, oak, acorn, "5:15")
     == "Oak would join a closed room at 5:15, since Acorn closes at 4:30."
@@ -46,14 +46,14 @@ test "no room closes twice, or is joined after it has closed" {
 }
 
 test "a second merger counts the people of the first" {
-  var sheet = closing_on_monday([acorn_joins_maple])
+  var sheet = kept_on_monday([acorn_joins_maple])
   expect adding(edit sheet, maple, oak, "5:14") == "Oak would be over capacity at 5:14."
   expect adding(edit sheet, maple, oak, "5:15")
     == "Acorn joins Maple at 4:30, Maple joins Oak at 5:15"
 }
 
 test "an earlier merger goes first, and is judged in the room that its host moves to" {
-  var sheet = closing_on_monday([maple_joins_oak])
+  var sheet = kept_on_monday([maple_joins_oak])
   for name in ["Ann", "Bo"] { retype_shift(edit sheet, name, :monday, "3-5:29") }
   expect adding(edit sheet, acorn, maple, "4:30") == "Oak would be short of adults at 5:29."
   retype_shift(edit sheet, "Ann", :monday, "3-5:30")
@@ -68,7 +68,7 @@ test "mergers at one minute happen in the order that they were kept" {
     == "Acorn joins Maple at 5:15, Maple joins Oak at 5:15"
   expect tally_at(sheet, oak, :monday, pm(5, 15)).children == 6
 
-  sheet = closing_on_monday([maple_joins_oak])
+  sheet = kept_on_monday([maple_joins_oak])
   expect adding(edit sheet, acorn, maple, "5:15")
     == "Acorn would join a closed room at 5:15, since Maple closes at 5:15."
 }
@@ -83,11 +83,11 @@ test "a merger needs two rooms that are on the sheet, and have children" {
 }
 
 test "on a day in doubt, a merger can only be removed" {
-  var sheet = closing_on_monday([acorn_joins_maple])
+  var sheet = kept_on_monday([acorn_joins_maple])
   add_unchecked_hours(edit sheet, :monday, Span { from: pm(4, 0), to: pm(4, 15) })
   expect adding(edit sheet, maple, oak, "5:15") == "Monday's shifts have to be mended first."
   expect retiming(edit sheet, acorn, "5:20") == "Monday's shifts have to be mended first."
   expect tally_at(sheet, maple, :monday, pm(4, 30)).children == 7
-  remove_closing(edit sheet, :monday, acorn_joins_maple)
+  remove_merger(edit sheet, :monday, acorn_joins_maple)
   expect monday_of(sheet) == ""
 }

@@ -1,7 +1,7 @@
 import ./clock { time_text }
 import ./entries { read_workday }
 import ./fixtures {
-  acorn, maple, acorn_joins_maple, add_unchecked_hours, closing_on_monday, maple_joins_oak, pm,
+  acorn, maple, acorn_joins_maple, add_unchecked_hours, kept_on_monday, maple_joins_oak, pm,
   retype_shift, sheet_of, three_rooms,
 }
 import ./preview { preview_merger }
@@ -15,14 +15,14 @@ fn offers(sheet: Sheet) -> List<Text> {
 }
 
 fn with_shift(name: Str, shift: Str) -> Sheet {
-  var sheet = closing_on_monday([acorn_joins_maple])
+  var sheet = kept_on_monday([acorn_joins_maple])
   retype_shift(edit sheet, name, :monday, shift)
   sheet
 }
 
 test "the most saved comes first, and ties are in staff order" {
   expect offers(three_rooms()) == ["Ann 5:30 30"]
-  expect offers(closing_on_monday([acorn_joins_maple, maple_joins_oak]))
+  expect offers(kept_on_monday([acorn_joins_maple, maple_joins_oak]))
     == ["Ann 5:00 60", "Bo 5:00 60", "Cy 5:15 45"]
   expect offers(with_shift("Bo", "3-6:01")) == ["Bo 5:00 61", "Ann 5:00 60"]
 }
@@ -48,7 +48,7 @@ test "nobody is offered in a preview, on a day in doubt or on one with no childr
 }
 
 test "of two alternatives, only one can be taken" {
-  var sheet = closing_on_monday([acorn_joins_maple])
+  var sheet = kept_on_monday([acorn_joins_maple])
   both = on_monday(sheet)
   send_home(edit sheet, :monday, both[0])
   expect sheet == with_shift("Ann", "3-5")

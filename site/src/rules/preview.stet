@@ -1,5 +1,5 @@
 // A day's counts as they would be after mergers that haven't been kept.
-import ./closings { Closing }
+import ./mergers { Merger }
 import ./coverage { RoomCounts }
 import ./day_counts { DayCounts }
 import ./rooms { Id }
@@ -38,7 +38,7 @@ pub fn preview_merger(edit counts: DayCounts, guest: Id, host: Id) {
 
 // The sheet may have been edited since these were picked, so each one's time is found afresh, and
 // one that no longer fits is left out.
-pub fn with_preview(take counts: DayCounts, picked: [Closing]) -> DayCounts {
-  for closing in picked { preview_merger(edit counts, closing.guest, closing.host) }
+pub fn with_preview(take counts: DayCounts, picked: [Merger]) -> DayCounts {
+  for merger in picked { preview_merger(edit counts, merger.guest, merger.host) }
   counts
 }

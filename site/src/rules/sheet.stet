@@ -1,6 +1,6 @@
 // All that the director has entered, and the changes that can be made to it.
 import json { Json }
-import ./closings { Closing, is_in_order, names_only, place_after, room_now }
+import ./mergers { Merger, is_in_order, names_only, place_after, room_now }
 import ./people { Adult, Child }
 import ./ratios { Ratios }
 import ./rooms { Id, Room, has_room, name_key, read_alike, unused_id }
@@ -22,7 +22,7 @@ pub type Sheet {
   pub readonly rooms: List<Room>,
   pub readonly children: List<Child> = [],
   pub readonly staff: List<Adult> = [],
-  pub readonly plans: Weekly<List<Closing>> = [[], [], [], [], []],
+  pub readonly plans: Weekly<List<Merger>> = [[], [], [], [], []],
 }
   claim @rooms.size > 0 and are_distinct_rooms(@rooms)
   // Somebody in a room that isn't on the sheet would drop out of every count.
@@ -31,7 +31,7 @@ pub type Sheet {
   claim are_distinct_children(@children)
   // An adult who had two rows could count in two rooms.
   claim are_distinct_adults(@staff)
-  claim every closings in @plans { names_only(closings, @rooms) and is_in_order(closings) }
+  claim every mergers in @plans { names_only(mergers, @rooms) and is_in_order(mergers) }
 
 pub Sheet is Json
 
@@ -95,14 +95,14 @@ pub fn Sheet.remove_everyone(edit self) {
 }
 
 pub fn Sheet.remove_plans(edit self) {
-  claim @plans.all(closings => closings.is_empty())
+  claim @plans.all(mergers => mergers.is_empty())
   claim identical(self, Sheet { ..old self, plans: @plans })
 
   @plans = [[], [], [], [], []]
 }
 
-pub spec fn Sheet.is_replanned(self, before: Sheet, day: Weekday, closings: [Closing]) -> Bool {
-  @plans[Int(day)] == closings
+pub spec fn Sheet.is_replanned(self, before: Sheet, day: Weekday, mergers: [Merger]) -> Bool {
+  @plans[Int(day)] == mergers
     and (every other: Weekday {
       other == day or @plans[Int(other)] == before.plans[Int(other)]
     })
@@ -118,13 +118,13 @@ pub spec fn Sheet.is_same_but_for_plans(self, before: Sheet) -> Bool {
 }
 
 // This doesn't ask whether the rooms can hold everybody, since any later edit may change that.
-pub fn Sheet.set_plan(edit self, day: Weekday, closings: [Closing]) {
-  claim succeeds == (names_only(closings, old @rooms) and is_in_order(closings))
-  claim if fails { identical(self, old self) } else { @is_replanned(old self, day, closings) }
+pub fn Sheet.set_plan(edit self, day: Weekday, mergers: [Merger]) {
+  claim succeeds == (names_only(mergers, old @rooms) and is_in_order(mergers))
+  claim if fails { identical(self, old self) } else { @is_replanned(old self, day, mergers) }
 
-  if not names_only(closings, @rooms) { fail Refusal.no_such_room }
-  if not is_in_order(closings) { fail Refusal.out_of_order }
-  @plans[Int(day)] = closings
+  if not names_only(mergers, @rooms) { fail Refusal.no_such_room }
+  if not is_in_order(mergers) { fail Refusal.out_of_order }
+  @plans[Int(day)] = mergers
 }
 
 pub fn Sheet.set_rooms(edit self, take rooms: List<Room>) {
@@ -134,7 +134,7 @@ pub fn Sheet.set_rooms(edit self, take rooms: List<Room>) {
   check_rooms(rooms)
   if not @children.all(child => has_room(rooms, child.room)) { fail Refusal.room_in_use }
   if not @staff.all(adult => adult.works_only_in(rooms)) { fail Refusal.room_in_use }
-  if not @plans.all(closings => names_only(closings, rooms)) { fail Refusal.room_in_plan }
+  if not @plans.all(mergers => names_only(mergers, rooms)) { fail Refusal.room_in_plan }
   @rooms = rooms
 }
 

@@ -1,6 +1,6 @@
 import json
 import ./fixtures {
-  acorn, acorn_joins_maple, closing_on_monday, maple, maple_joins_oak, oak, sheet_of, three_rooms,
+  acorn, acorn_joins_maple, kept_on_monday, maple, maple_joins_oak, oak, sheet_of, three_rooms,
 }
 
 test "a room stays while anybody is placed in it, even for a visit" {
@@ -22,7 +22,7 @@ test "there's always a room, and no two share a name" {
 }
 
 test "a room stays while a plan names it, as a guest or a host" {
-  var sheet = closing_on_monday([acorn_joins_maple])
+  var sheet = kept_on_monday([acorn_joins_maple])
   sheet.remove_everyone()
   sheet.set_rooms(sheet.rooms.filter(room => room.id != oak).reversed())
   gone = each(acorn, maple)
@@ -34,7 +34,7 @@ test "a room stays while a plan names it, as a guest or a host" {
 }
 
 test "plans are saved with the sheet, and an older sheet opens with none" {
-  planned = closing_on_monday([acorn_joins_maple, maple_joins_oak])
+  planned = kept_on_monday([acorn_joins_maple, maple_joins_oak])
   expect json.decode<Sheet>(json.encode(planned)) == planned
   older = json.encode(planned).cut_text(`,"plans"`).0 + "}"
   expect not older.contains("guest") and json.decode<Sheet>(older) == three_rooms()
@@ -65,6 +65,6 @@ test "a file is refused if its plan could lose somebody, or reopen a room" {
     (`"host":20,"from":1035`, `"host":20,"from":989`),
     (`"host":20,"from":1035`, `"host":20,"from":1440`),
   )
-  saved = json.encode(closing_on_monday([acorn_joins_maple, maple_joins_oak]))
+  saved = json.encode(kept_on_monday([acorn_joins_maple, maple_joins_oak]))
   expect json.try_decode<Sheet>(saved.replace(good, bad)) is none
 }

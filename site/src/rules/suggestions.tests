@@ -1,7 +1,5 @@
 import ./clock { time_text }
-import ./fixtures {
-  acorn_joins_maple, closing_on_monday, blue, green, maple, oak, pm, red, sheet_of,
-}
+import ./fixtures { acorn_joins_maple, kept_on_monday, blue, green, maple, oak, pm, red, sheet_of }
 import ./preview { preview_merger }
 import ./rooms { room_name }
 
@@ -94,13 +92,13 @@ test "an adult follows each merger from its first minute, except on a break" {
 }
 
 test "suggestions and previews carry on from the last kept merger" {
-  sheet = closing_on_monday([acorn_joins_maple])
+  sheet = kept_on_monday([acorn_joins_maple])
   var counts = DayCounts(sheet, :monday)
   expect described(counts) == ["Maple to Oak at 5:15"]
   preview_merger(edit counts, maple, oak)
   expect [pm(5, 14), pm(5, 15)].map(it => counts.room_of(sheet.staff[0], it) else 0) == [maple, oak]
 
-  late = closing_on_monday([Closing { ..acorn_joins_maple, from: pm(5, 20) }])
+  late = kept_on_monday([Merger { ..acorn_joins_maple, from: pm(5, 20) }])
   expect described(DayCounts(late, :monday)) == ["Maple to Oak at 5:20"]
 }
 

@@ -1,5 +1,5 @@
 // Who is in one room at one minute under the day's closing plan, and how many adults that takes.
-import ./closings { closed_by, people_follow_the_plan, room_after }
+import ./mergers { closed_by, people_follow_the_plan, room_after }
 import ./people { Child }
 import ./ratios { Age, Ratios, oldest_age }
 import ./rooms { Id, Room }

@@ -1,7 +1,7 @@
 import ./clock { hours_text }
 import ./entries { read_day }
 import ./fixtures {
-  acorn, acorn_joins_maple, closing_on_monday, maple_joins_oak, retype_shift, sheet_of,
+  acorn, acorn_joins_maple, kept_on_monday, maple_joins_oak, retype_shift, sheet_of,
 }
 
 fn in_red(sheet: Sheet, age: Age, hours: Str) -> Text {
@@ -46,7 +46,7 @@ test "enrolling adds a row, whatever id she comes with, for just the days that h
 }
 
 test "a waiting child is judged in each room that she'd move to" {
-  var sheet = closing_on_monday([acorn_joins_maple, maple_joins_oak])
+  var sheet = kept_on_monday([acorn_joins_maple, maple_joins_oak])
   for name in ["Ann", "Bo"] { retype_shift(edit sheet, name, :monday, "3-5:20") }
   verdict = try_child(DayCounts(sheet, :monday), acorn, 4, read_day("4-6"))
   expect hours_text(verdict.full) == "4:30–5:00"
@@ -54,7 +54,7 @@ test "a waiting child is judged in each room that she'd move to" {
 }
 
 test "she isn't enrolled for a day on which her room's host is full" {
-  var sheet = closing_on_monday([acorn_joins_maple])
+  var sheet = kept_on_monday([acorn_joins_maple])
   enroll(edit sheet, Child {
     id: 1,
     name: "Juno",

@@ -1,18 +1,18 @@
 // The mergers that are kept for the day, and on paper those of the whole week.
 import icons { Icon }
 import ../rules/clock { time_text }
-import ../rules/closings { Closing }
-import ../rules/keeping { remove_closing, trouble_with }
+import ../rules/mergers { Merger }
+import ../rules/keeping { remove_merger, trouble_with }
 import ../rules/spans { Weekday }
 import ../shown
 import ../store
-import ./closing_dialog { ClosingDialog }
+import ./merger_dialog { MergerDialog }
 import ./copy_button { CopyButton }
 
 pub view ClosingPlan() {
   var is_adding = false
-  var retimed: Closing? = none
-  live closings = store.sheet.plans[Int(shown.day)]
+  var retimed: Merger? = none
+  live mergers = store.sheet.plans[Int(shown.day)]
 
   <section class="panel closing-plan screen-only" tabindex="-1">
     <header>
@@ -25,19 +25,19 @@ pub view ClosingPlan() {
       <p class="hint">
         "No merger can be added or retimed until {shown.day.label}'s shifts are mended."
       </p>
-    } else if @closings.is_empty() {
+    } else if @mergers.is_empty() {
       <p class="hint">
         "No room closes early on {shown.day.label}. Add a merger, or preview one and keep it."
       </p>
     }
     <ul class="findings">
-      for closing in @closings {
-        <KeptMerger day={shown.day} closing={closing} on.retime={@retimed = closing}/>
+      for merger in @mergers {
+        <KeptMerger day={shown.day} merger={merger} on.retime={@retimed = merger}/>
       }
     </ul>
     <CopyButton class="copy" day={shown.day}/>
     if @is_adding or @retimed is not none {
-      <ClosingDialog
+      <MergerDialog
         key={@retimed?.guest}
         day={shown.day}
         original={@retimed}
@@ -50,15 +50,15 @@ pub view ClosingPlan() {
   </section>
 }
 
-fn remove(day: Weekday, closing: Closing) {
-  store.change(sheet => remove_closing(edit sheet, day, closing))
+fn remove(day: Weekday, merger: Merger) {
+  store.change(sheet => remove_merger(edit sheet, day, merger))
 }
 
-view KeptMerger(day: Weekday, closing: Closing, on.retime) {
-  live title = closing.title(store.sheet.rooms)
+view KeptMerger(day: Weekday, merger: Merger, on.retime) {
+  live title = merger.title(store.sheet.rooms)
 
   <li class="kept">
-    <button class="plain title" on.click={shown.show_minute(closing.from)}>{@title}</button>
+    <button class="plain title" on.click={shown.show_minute(merger.from)}>{@title}</button>
     <div class="actions">
       <button
         class="ghost icon small"
@@ -74,18 +74,18 @@ view KeptMerger(day: Weekday, closing: Closing, on.retime) {
         class="ghost icon small"
         aria-label="Remove {@title}"
         data-tip="Remove"
-        on.click={if event.click_count <= 1 { remove(day, closing) }}
+        on.click={if event.click_count <= 1 { remove(day, merger) }}
       >
         <Icon name={icons.x}/>
       </button>
     </div>
-    <Mark day={day} closing={closing}/>
+    <Mark day={day} merger={merger}/>
   </li>
 }
 
 // A preview doesn't mend a kept merger, so this goes by the sheet alone.
-view Mark(day: Weekday, closing: Closing) {
-  trouble = trouble_with(store.week[Int(day)], closing) else return
+view Mark(day: Weekday, merger: Merger) {
+  trouble = trouble_with(store.week[Int(day)], merger) else return
 
   <p class="mark">
     <span class="badge warning">"Check this merger"</span>
@@ -101,8 +101,8 @@ pub view PrintedPlans() {
         <div>
           <dt>{day.label}</dt>
           if store.sheet.plans[Int(day)].is_empty() { <dd class="muted">"None"</dd> }
-          for closing in store.sheet.plans[Int(day)] {
-            <dd>{closing.title(store.sheet.rooms)}<Mark day={day} closing={closing}/></dd>
+          for merger in store.sheet.plans[Int(day)] {
+            <dd>{merger.title(store.sheet.rooms)}<Mark day={day} merger={merger}/></dd>
           }
         </div>
       }

@@ -1,6 +1,6 @@
 import test_tabs { BrowserTab, css, role }
 import ../rules/fixtures {
-  acorn_joins_maple, closing_on_monday, maple_joins_oak, pm, retype_shift, three_rooms,
+  acorn_joins_maple, kept_on_monday, maple_joins_oak, pm, retype_shift, three_rooms,
 }
 import ./driving { kept, open_with, show_day, statuses }
 
@@ -33,7 +33,7 @@ test "a kept merger outlasts a reload, and the day follows it" {
 
 test "a printout has all five plans, whichever day is shown" {
   set_time_limit(120s)
-  tab = open_with(closing_on_monday([acorn_joins_maple, maple_joins_oak]))
+  tab = open_with(kept_on_monday([acorn_joins_maple, maple_joins_oak]))
   show_day(tab, "Tuesday")
   expect not tab.is_visible("Closing plans")
   tab.set_printing(true)
@@ -57,7 +57,7 @@ test "keeping a whole preview is one step, and so is each removal" {
 
 test "an edit that overfills the host is accepted, and marks the merger until it's mended" {
   set_time_limit(120s)
-  tab = open_with(closing_on_monday([acorn_joins_maple]))
+  tab = open_with(kept_on_monday([acorn_joins_maple]))
   tab.click("Paste children")
   tab.type("Rows", "Juno\t7\tMaple\t3-4:31")
   tab.click("Add these")
@@ -74,7 +74,7 @@ test "an edit that overfills the host is accepted, and marks the merger until it
 
 test "a shortage marks the merger too, even while a preview covers it" {
   set_time_limit(120s)
-  var sheet = closing_on_monday([acorn_joins_maple])
+  var sheet = kept_on_monday([acorn_joins_maple])
   for name in ["Ann", "Bo"] { retype_shift(edit sheet, name, :monday, "3-5:45") }
   tab = open_with(sheet)
   tab.click("Preview {second}")
@@ -85,7 +85,7 @@ test "a shortage marks the merger too, even while a preview covers it" {
 
 test "a plan follows a room's new name, and is cleared with the sheet" {
   set_time_limit(120s)
-  tab = open_with(closing_on_monday([acorn_joins_maple]))
+  tab = open_with(kept_on_monday([acorn_joins_maple]))
   tab.click("Rooms and ratios")
   tab.type("Name of room 2", "Library")
   tab.click("Save")
@@ -99,7 +99,7 @@ test "a plan follows a room's new name, and is cleared with the sheet" {
 
 test "a plan that has outlasted its people holds its rooms, and can still be removed" {
   set_time_limit(120s)
-  var sheet = closing_on_monday([acorn_joins_maple])
+  var sheet = kept_on_monday([acorn_joins_maple])
   sheet.remove_everyone()
   tab = open_with(sheet)
   for button in ["Rooms and ratios", "Remove room 2", "Save"] { tab.click(button) }

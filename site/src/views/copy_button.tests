@@ -1,8 +1,8 @@
 import test_tabs { BrowserTab, css, wait }
-import ../rules/closings { Closing }
+import ../rules/mergers { Merger }
 import ../rules/entries { Entry, enter_child }
 import ../rules/fixtures {
-  acorn_joins_maple, add_unchecked_hours, closing_on_monday, maple_joins_oak, pm, retype_shift,
+  acorn_joins_maple, add_unchecked_hours, kept_on_monday, maple_joins_oak, pm, retype_shift,
   three_rooms,
 }
 import ../rules/spans { Span }
@@ -62,7 +62,7 @@ test "copies outlast a reload, are printed, and are counted" {
 test "one undo puts back every plan that a copy replaced" {
   set_time_limit(120s)
   var sheet = three_rooms()
-  sheet.set_plan(:friday, [Closing { ..maple_joins_oak, from: pm(5, 30) }])
+  sheet.set_plan(:friday, [Merger { ..maple_joins_oak, from: pm(5, 30) }])
   sheet.set_plan(:wednesday, [acorn_joins_maple])
   tab = open_with(sheet)
   show_day(tab, "Wednesday")
@@ -77,7 +77,7 @@ test "one undo puts back every plan that a copy replaced" {
 
 test "a day that had the plan isn't named, and a click that changes nothing is no step" {
   set_time_limit(120s)
-  var sheet = closing_on_monday([acorn_joins_maple])
+  var sheet = kept_on_monday([acorn_joins_maple])
   sheet.set_plan(:tuesday, [acorn_joins_maple])
   tab = open_with(sheet)
   expect copying(tab) == ["Copied to Wednesday, Thursday and Friday."]
@@ -115,7 +115,7 @@ test "a preview isn't copied, and stays open" {
 
 test "an early leave isn't copied, and a copy is retimed by itself" {
   set_time_limit(120s)
-  tab = open_with(closing_on_monday([acorn_joins_maple]))
+  tab = open_with(kept_on_monday([acorn_joins_maple]))
   tab.click("Send Ann home")
   expect copying(tab) == [to_all]
   expect row_of(tab, "Ann").starts_with("Ann|Acorn|3:00–5:00|3:00–6:00|")
@@ -128,7 +128,7 @@ test "an early leave isn't copied, and a copy is retimed by itself" {
 
 test "each day that can't take the copy is named with its reason, and keeps its plan" {
   set_time_limit(120s)
-  var sheet = closing_on_monday([acorn_joins_maple])
+  var sheet = kept_on_monday([acorn_joins_maple])
   sheet.set_plan(:tuesday, [maple_joins_oak])
   enter_child(edit sheet, Entry {
     name: "Juno",
@@ -154,7 +154,7 @@ test "each day that can't take the copy is named with its reason, and keeps its 
 
 test "a double click copies once, and two days are named with no comma" {
   set_time_limit(120s)
-  var sheet = closing_on_monday([acorn_joins_maple])
+  var sheet = kept_on_monday([acorn_joins_maple])
   for day in [Weekday.tuesday, :thursday] { sheet.set_plan(day, [acorn_joins_maple]) }
   tab = open_with(sheet)
   tab.double_click(button)

@@ -1,6 +1,6 @@
 import test_tabs { BrowserTab, css }
 import ../rules/fixtures {
-  acorn_joins_maple, add_adult, add_unchecked_hours, closing_on_monday, pm, retype_shift, sheet_of,
+  acorn_joins_maple, add_adult, add_unchecked_hours, kept_on_monday, pm, retype_shift, sheet_of,
   three_rooms,
 }
 import ../rules/spans { Span }
@@ -28,7 +28,7 @@ test "the offers follow the plan, and wait while a merger is only previewed" {
 
 test "sending somebody home is one step, and the merger that allowed it can still be removed" {
   set_time_limit(120s)
-  tab = open_with(closing_on_monday([acorn_joins_maple]))
+  tab = open_with(kept_on_monday([acorn_joins_maple]))
   expect offers(tab)
     == ["Ann could leave at 5:00. Saves 1 h.", "Bo could leave at 5:00. Saves 1 h."]
   tab.click("Send Ann home")
@@ -56,7 +56,7 @@ test "one who is never needed loses the whole day, and a double click sends only
 
 test "a break goes with the rest of the day, and a day in doubt has no offers" {
   set_time_limit(120s)
-  var sheet = closing_on_monday([acorn_joins_maple])
+  var sheet = kept_on_monday([acorn_joins_maple])
   retype_shift(edit sheet, "Ann", :monday, "3-6, break 5:40-5:50")
   tab = open_with(sheet)
   expect offers(tab) == ["Ann could leave at 5:00. Saves 50 min."]

@@ -1,6 +1,6 @@
 import test_tabs { css, open_tab }
 import ../rules/fixtures {
-  acorn_joins_maple, add_adult, closing_on_monday, retype_shift, sheet_of, three_rooms,
+  acorn_joins_maple, add_adult, kept_on_monday, retype_shift, sheet_of, three_rooms,
 }
 import ./driving { open_with, show_day, statuses }
 
@@ -51,7 +51,7 @@ test "a stretch is described by its worst minute, and a crowded room is listed t
 
 test "cover comes from the room that an adult is really in" {
   set_time_limit(120s)
-  var sheet = closing_on_monday([acorn_joins_maple])
+  var sheet = kept_on_monday([acorn_joins_maple])
   retype_shift(edit sheet, "Cy", :monday, "3-6, break 5:10-5:20")
   retype_shift(edit sheet, "Cy", :tuesday, "3-6, break 5:10-5:20")
   tab = open_with(sheet)

@@ -1,7 +1,7 @@
 // A room's children as steps, over a lane for each adult that it needs or has.
 import ../rules/chart { headcounts, lanes }
 import ../rules/clock { time_text }
-import ../rules/closings { Closing, closed_by }
+import ../rules/mergers { Merger, closed_by }
 import ../rules/coverage { RoomCounts }
 import ../rules/ratios { Ratios }
 import ../rules/rooms { room_name }
@@ -17,7 +17,7 @@ pub view RoomChart(room_counts: RoomCounts, ratios: Ratios, ...section) {
       <Readout
         tally={room_counts.minutes[shown.minute]}
         ratios={ratios}
-        closed={closed_by(shown.counts.closings, room_counts.room.id, shown.minute)}
+        closed={closed_by(shown.counts.mergers, room_counts.room.id, shown.minute)}
       />
     </div>
     <div class="drawing" aria-hidden="true">
@@ -27,10 +27,10 @@ pub view RoomChart(room_counts: RoomCounts, ratios: Ratios, ...section) {
   </section>
 }
 
-view Readout(tally: Tally, ratios: Ratios, closed: Closing?) {
+view Readout(tally: Tally, ratios: Ratios, closed: Merger?) {
   <p class="present">
-    if closed is some(closing) {
-      "Closed. Joined {room_name(store.sheet.rooms, closing.host)} at {time_text(closing.from)}"
+    if closed is some(merger) {
+      "Closed. Joined {room_name(store.sheet.rooms, merger.host)} at {time_text(merger.from)}"
     } else if tally.children == 0 {
       "No children"
     } else {

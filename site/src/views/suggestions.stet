@@ -1,7 +1,7 @@
 // The mergers that the day allows, and a preview of those that are picked.
 import widgets/toasts
 import ../rules/clock { length_text }
-import ../rules/closings { Closing }
+import ../rules/mergers { Merger }
 import ../rules/day_counts { DayCounts }
 import ../rules/keeping { keep }
 import ../rules/suggestions { Outcome, outcome_of, suggestions }
@@ -29,7 +29,7 @@ pub view Suggestions() {
       match @offered.size {
         0
           if shown.counts.is_in_doubt => "No merger is suggested until {shown.day.label}'s shifts are mended. See the warning above."
-        0 => "No {if shown.counts.closings.is_empty() { "two" } else { "more" }} rooms can share for the rest of the day."
+        0 => "No {if shown.counts.mergers.is_empty() { "two" } else { "more" }} rooms can share for the rest of the day."
         1 => "For the rest of the day, with their adults."
         else => "These are alternatives, each for the rest of the day. Preview one to see what could follow it."
       }
@@ -42,7 +42,7 @@ pub view Suggestions() {
   </section>
 }
 
-view Suggestion(merger: Closing, counts: DayCounts) {
+view Suggestion(merger: Merger, counts: DayCounts) {
   live title = merger.title(store.sheet.rooms)
   live outcome = outcome_of(counts, merger)
 
@@ -67,9 +67,9 @@ view Suggestion(merger: Closing, counts: DayCounts) {
 
 fn keep_preview() {
   day = copy shown.day
-  closings = copy shown.counts.previewed()
+  mergers = copy shown.counts.previewed()
   store.change(sheet => {
-    for closing in closings { keep(edit sheet, day, closing) }
+    for merger in mergers { keep(edit sheet, day, merger) }
   }) catch mistake {
     return toasts.show("Not kept. {mistake.message}", kind: :error, duration: 10s)
   }

@@ -1,5 +1,5 @@
 import test_tabs { BrowserTab, css, open_tab }
-import ../rules/fixtures { acorn_joins_maple, closing_on_monday, maple_joins_oak, pm, sheet_of }
+import ../rules/fixtures { acorn_joins_maple, kept_on_monday, maple_joins_oak, pm, sheet_of }
 import ./driving { open_with, show_day }
 
 with test_tabs
@@ -44,7 +44,7 @@ fn present_at(tab: BrowserTab, minute: Int) -> List<Text> {
 
 test "a closed room names the room that it joined, even after that one has closed" {
   set_time_limit(120s)
-  tab = open_with(closing_on_monday([acorn_joins_maple, maple_joins_oak]))
+  tab = open_with(kept_on_monday([acorn_joins_maple, maple_joins_oak]))
   expect present_at(tab, pm(4, 29))[0] == "4 children at 1:4 (youngest 4)"
   expect present_at(tab, pm(4, 30))[0] == "Closed. Joined Maple at 4:30"
   expect present_at(tab, pm(5, 15)) == [

@@ -1,5 +1,5 @@
 import test_tabs { BrowserTab, css, open_tab }
-import ../rules/fixtures { acorn_joins_maple, closing_on_monday, oak_and_maple, three_rooms }
+import ../rules/fixtures { acorn_joins_maple, kept_on_monday, oak_and_maple, three_rooms }
 import ./driving { open_with, row_of, statuses }
 
 with test_tabs
@@ -71,7 +71,7 @@ test "a merger that's only previewed doesn't change the answers" {
 
 test "a waiting child moves with her room" {
   set_time_limit(120s)
-  tab = open_with(closing_on_monday([acorn_joins_maple]))
+  tab = open_with(kept_on_monday([acorn_joins_maple]))
   tab.type("Every day", "5-6")
   expect answers_shown(tab) == List<Text>.filled(5, "Has a place")
   tab.type("Every day", "4:30-6")

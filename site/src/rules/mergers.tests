@@ -5,7 +5,7 @@ import ./cover { send_cover }
 import ./doubt { would_be_refused }
 import ./entries { read_workday }
 import ./fixtures { empty_sheet }
-import ./keeping { keep, remove_closing, retime, trouble_with }
+import ./keeping { keep, remove_merger, retime, trouble_with }
 import ./leaving { early_leaves, send_home }
 import ./day_counts { DayCounts }
 import ./people { Adult, Child, Shift, Visit }
@@ -73,12 +73,12 @@ fn afternoon(workers: [Worker]) -> Sheet {
 
 fn covers(spans: [Span], slot: Int) -> Bool { spans.any(it => it.from <= minute_of(slot) < it.to) }
 
-fn model_room(plan: [Closing], room: Id, slot: Int) -> Id {
+fn model_room(plan: [Merger], room: Id, slot: Int) -> Id {
   closed = plan.first_where(it => it.guest == room and it.from <= minute_of(slot)) else return room
   model_room(plan, closed.host, slot)
 }
 
-fn model_place(plan: [Closing], adult: Adult, slot: Int) -> Id? {
+fn model_place(plan: [Merger], adult: Adult, slot: Int) -> Id? {
   shift = adult.week[0]
   if covers(shift.breaks, slot) { return none }
   visited = shift.visits.first_where(it => covers([it.span], slot))?.room
@@ -88,7 +88,7 @@ fn model_place(plan: [Closing], adult: Adult, slot: Int) -> Id? {
 
 data Heads { children: Int, adults: Int, spare: Int, is_sound: Bool }
 
-fn model_heads(sheet: Sheet, plan: [Closing], room: Id, slot: Int) -> Heads {
+fn model_heads(sheet: Sheet, plan: [Merger], room: Id, slot: Int) -> Heads {
   here = sheet.children.filter(
     it => covers(it.week[0], slot) and model_room(plan, it.room, slot) == room
   )
@@ -110,10 +110,10 @@ fn model_heads(sheet: Sheet, plan: [Closing], room: Id, slot: Int) -> Heads {
   }
 }
 
-fn model_trouble(sheet: Sheet, plan: [Closing], closing: Closing) -> (Id, Int)? {
+fn model_trouble(sheet: Sheet, plan: [Merger], merger: Merger) -> (Id, Int)? {
   for slot in 0..12 {
-    room = model_room(plan, closing.guest, slot)
-    if minute_of(slot) >= closing.from and not model_heads(sheet, plan, room, slot).is_sound {
+    room = model_room(plan, merger.guest, slot)
+    if minute_of(slot) >= merger.from and not model_heads(sheet, plan, room, slot).is_sound {
       return (room, minute_of(slot))
     }
   }
@@ -122,14 +122,14 @@ fn model_trouble(sheet: Sheet, plan: [Closing], closing: Closing) -> (Id, Int)? 
 }
 
 // Returns the plan with the merger in it, or none if that's refused.
-fn model_keep(sheet: Sheet, others: [Closing], closing: Closing) -> List<Closing>? {
-  slot = (closing.from - minute_of(0)) / 5
-  plan = (others + [closing]).sorted_by(it => it.from)
-  is_allowed = closing.guest != closing.host
-    and [closing.guest, closing.host].all(it => model_heads(sheet, others, it, slot).children > 0)
+fn model_keep(sheet: Sheet, others: [Merger], merger: Merger) -> List<Merger>? {
+  slot = (merger.from - minute_of(0)) / 5
+  plan = (others + [merger]).sorted_by(it => it.from)
+  is_allowed = merger.guest != merger.host
+    and [merger.guest, merger.host].all(it => model_heads(sheet, others, it, slot).children > 0)
     and plan.all(a => plan.count(b => b.guest == a.guest) == 1)
     and plan.all(a => plan.all(b => b.host != a.guest or b.from <= a.from))
-  if is_allowed and model_trouble(sheet, plan, closing) is none { plan } else { none }
+  if is_allowed and model_trouble(sheet, plan, merger) is none { plan } else { none }
 }
 
 // Each is an adult, when they could leave, and the minutes saved.
@@ -157,22 +157,22 @@ fn pick<T: Copy + Owned>(choices: [T], which: Int) -> T? {
 }
 
 // Takes the step, and returns the plan that the model expects after it.
-fn take_step(edit sheet: Sheet, step: Step) -> List<Closing> {
+fn take_step(edit sheet: Sheet, step: Step) -> List<Merger> {
   (before, kept) = (copy sheet, copy sheet.plans[0])
   match step {
     :add(guest, host, slot) => {
-      closing = Closing { guest, host, from: minute_of(slot) }
-      keep(edit sheet, :monday, closing) catch _ {}
-      return model_keep(before, kept, closing) else kept
+      merger = Merger { guest, host, from: minute_of(slot) }
+      keep(edit sheet, :monday, merger) catch _ {}
+      return model_keep(before, kept, merger) else kept
     }
-    :move(which, slot) => if pick(kept, which) is some(closing) {
-      retime(edit sheet, :monday, closing, minute_of(slot)) catch _ {}
-      moved = Closing { ..closing, from: minute_of(slot) }
-      return model_keep(before, kept.filter(it => it != closing), moved) else kept
+    :move(which, slot) => if pick(kept, which) is some(merger) {
+      retime(edit sheet, :monday, merger, minute_of(slot)) catch _ {}
+      moved = Merger { ..merger, from: minute_of(slot) }
+      return model_keep(before, kept.filter(it => it != merger), moved) else kept
     }
-    :remove(which) => if pick(kept, which) is some(closing) {
-      remove_closing(edit sheet, :monday, closing)
-      return kept.filter(it => it != closing)
+    :remove(which) => if pick(kept, which) is some(merger) {
+      remove_merger(edit sheet, :monday, merger)
+      return kept.filter(it => it != merger)
     }
     :keep_suggestion(which) => {
       var preview = DayCounts(sheet, :monday)
@@ -180,13 +180,13 @@ fn take_step(edit sheet: Sheet, step: Step) -> List<Closing> {
       preview_merger(edit preview, merger.guest, merger.host)
       keep(edit sheet, :monday, merger)
       expect DayCounts(sheet, :monday).rooms == preview.rooms
-      return preview.closings
+      return preview.mergers
     }
     :copy_from_friday(mergers) => {
-      var wanted = List<Closing>()
+      var wanted = List<Merger>()
       for (guest, host, slot) in mergers.sorted_by(it => it.2) {
         if guest != host and wanted.all(it => it.guest != guest and it.guest != host) {
-          wanted.push(Closing { guest, host, from: minute_of(slot) })
+          wanted.push(Merger { guest, host, from: minute_of(slot) })
         }
       }
 
@@ -241,13 +241,13 @@ fn expect_as_modeled(sheet: Sheet) {
       expect tally.adults - tally.needed(sheet.ratios) == heads.spare
 
       is_open = model_room(kept, room_counts.room.id, slot) == room_counts.room.id
-      expect (closed_by(counts.closings, room_counts.room.id, minute_of(slot)) is none) == is_open
+      expect (closed_by(counts.mergers, room_counts.room.id, minute_of(slot)) is none) == is_open
     }
   }
 
-  for closing in kept {
-    expect trouble_with(counts, closing).map(it => (it.room.id, Int(it.minute)))
-      == model_trouble(sheet, kept, closing)
+  for merger in kept {
+    expect trouble_with(counts, merger).map(it => (it.room.id, Int(it.minute)))
+      == model_trouble(sheet, kept, merger)
   }
 
   expect early_leaves(counts, sheet.staff).map(it => (it.adult, it.at, it.minutes_saved))

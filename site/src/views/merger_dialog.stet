@@ -1,24 +1,24 @@
 // A form that adds a merger to a day's plan, or changes the time of the `original`.
 import widgets/dialog
 import ../rules/clock { start_text }
-import ../rules/closings { Closing }
-import ../rules/keeping { keep, read_closing_time, retime }
+import ../rules/mergers { Merger }
+import ../rules/keeping { keep, read_merger_time, retime }
 import ../rules/rooms { Id }
 import ../rules/spans { Weekday }
 import ../store
 import ./form_problem { FormProblem }
 
-fn change_plan(day: Weekday, original: Closing?, guest: Id, host: Id, time: Str) {
-  from = read_closing_time(time)
+fn change_plan(day: Weekday, original: Merger?, guest: Id, host: Id, time: Str) {
+  from = read_merger_time(time)
   match original {
-    none => store.change(sheet => keep(edit sheet, day, Closing { guest, host, from }))
+    none => store.change(sheet => keep(edit sheet, day, Merger { guest, host, from }))
     some(seen) => if from != seen.from {
       store.change(sheet => retime(edit sheet, day, seen, from))
     }
   }
 }
 
-pub view ClosingDialog(day: Weekday, original: Closing?, on.close) {
+pub view MergerDialog(day: Weekday, original: Merger?, on.close) {
   var guest = original?.guest else store.sheet.rooms[0].id
   var host = original?.host else (store.sheet.rooms.get(1)?.id else store.sheet.rooms[0].id)
   var time = original.map(it => start_text(it.from)) else ""

@@ -1,7 +1,5 @@
 import test_tabs { css }
-import ../rules/fixtures {
-  acorn_joins_maple, add_unchecked_hours, closing_on_monday, pm, three_rooms,
-}
+import ../rules/fixtures { acorn_joins_maple, add_unchecked_hours, kept_on_monday, pm, three_rooms }
 import ../rules/spans { Span }
 import ./driving { choose_rooms, kept, open_with, save_in_other_tab, save_time, statuses }
 
@@ -11,7 +9,7 @@ const first = "Acorn joins Maple at 4:30"
 
 test "a new time is refused with its reason, or saved as one step" {
   set_time_limit(120s)
-  tab = open_with(closing_on_monday([acorn_joins_maple]))
+  tab = open_with(kept_on_monday([acorn_joins_maple]))
   tab.click("Change the time of {first}")
   expect tab.value("Time") == "4:30" and tab.is_focused("Time")
   expect save_time(tab, "4:29") == "Maple would be over capacity at 4:29."
@@ -24,7 +22,7 @@ test "a new time is refused with its reason, or saved as one step" {
 
 test "a merger is added by choosing two rooms and typing a time" {
   set_time_limit(120s)
-  tab = open_with(closing_on_monday([acorn_joins_maple]))
+  tab = open_with(kept_on_monday([acorn_joins_maple]))
   choose_rooms(tab, "Acorn", "Oak")
   expect save_time(tab, "5:15") == "Acorn already closes at 4:30."
   tab.type("Room that closes", "Maple")
@@ -37,7 +35,7 @@ test "a merger is added by choosing two rooms and typing a time" {
 
 test "a merger that another tab has removed isn't brought back by a new time" {
   set_time_limit(120s)
-  tab = open_with(closing_on_monday([acorn_joins_maple]))
+  tab = open_with(kept_on_monday([acorn_joins_maple]))
   tab.click("Change the time of {first}")
   save_in_other_tab(tab, three_rooms())
   expect save_time(tab, "5:20") == "That merger is no longer in the plan." and kept(tab) == []
@@ -45,7 +43,7 @@ test "a merger that another tab has removed isn't brought back by a new time" {
 
 test "a day in doubt counts its merger, which can be removed but not retimed" {
   set_time_limit(120s)
-  var sheet = closing_on_monday([acorn_joins_maple])
+  var sheet = kept_on_monday([acorn_joins_maple])
   add_unchecked_hours(edit sheet, :monday, Span { from: pm(4, 0), to: pm(4, 15) })
   tab = open_with(sheet)
   tab.click(first)
