@@ -1,6 +1,7 @@
 // A child or an adult as text, which is how a grid's row and a form both hold them.
 import unicode
 import ./clock { hours_text, read_hours }
+import ./mistake { Mistake }
 import ./people { Adult, Child, Shift }
 import ./ratios { Age }
 import ./rooms { Id, Name, Room, read_alike, room_name, room_named }
@@ -31,9 +32,6 @@ pub fn Entry.with_changes(self, seen: Entry, typed: Entry) -> Entry {
     days: List.filled_by(5, i => changed_or(@days[i], seen.days[i], typed.days[i])),
   }
 }
-
-// What's wrong with something that was typed, as a sentence for whoever typed it.
-pub data Mistake { message: Text }
 
 pub const row_is_gone = Mistake { message: "That row is no longer on the sheet." }
 
@@ -115,7 +113,7 @@ pub fn enter_child(edit sheet: Sheet, entry: Entry) {
 
   if entry.id is some(id) and not sheet.children.any(it => it.id == id) { fail row_is_gone }
   child = read_child(entry, sheet)
-  sheet.put_child(child) catch refusal { fail Mistake { message: refusal.message } }
+  sheet.put_child(child)
 }
 
 // A day that wasn't retyped isn't read again, so that doubtful days can be mended one at a time.
@@ -159,7 +157,7 @@ pub fn enter_adult(edit sheet: Sheet, entry: Entry) {
     week: Weekday.all.map(day => entered_shift(sheet, entry, day)),
   }
 
-  sheet.put_adult(adult) catch refusal { fail Mistake { message: refusal.message } }
+  sheet.put_adult(adult)
 }
 
 // A file, or a sheet that was saved under looser checks, may have a name or a shift that would be

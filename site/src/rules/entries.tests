@@ -1,6 +1,6 @@
 import json
 import ./fixtures { sheet_of }
-import ./sheet { Refusal }
+import ./sheet { adult_twice }
 
 test "an entry with an id changes that row, and one without adds a row" {
   var sheet = sheet_of([(6, "Red", "3-5"), (7, "Red", "3-5")], [])
@@ -14,9 +14,7 @@ test "an entry with an id changes that row, and one without adds a row" {
 test "an adult can't be entered twice, however the name is spelled" {
   var sheet = sheet_of([], [("Zoë Ray", "Red", "3-5")])
   again = Entry { name: each("Zoë Ray", " ZOË  ray "), room: "Blue" }
-  enter_adult(edit sheet, again) catch mistake {
-    expect mistake.message == Refusal.adult_twice.message
-  }
+  enter_adult(edit sheet, again) catch mistake { expect mistake.message == adult_twice.message }
 
   expect sheet.staff.size == 1
 }

@@ -1,13 +1,13 @@
 // Adding a merger to a day's closing plan, changing its time and removing it.
 import ./clock { read_start, time_text }
-import ./mergers { Merger }
 import ./coverage { RoomCounts }
-import ./doubt { is_in_doubt }
-import ./entries { Mistake }
 import ./day_counts { DayCounts }
+import ./doubt { is_in_doubt }
+import ./mergers { Merger }
+import ./mistake { Mistake }
 import ./ratios { Ratios }
 import ./rooms { Room, has_room, room_name }
-import ./sheet { Refusal, Sheet }
+import ./sheet { Sheet, no_such_room }
 import ./spans { Minute, Weekday, minutes_in_day }
 import ./tally { tally_at }
 
@@ -85,7 +85,7 @@ fn check_start(sheet: Sheet, day: Weekday, merger: Merger) {
   }
 
   if not has_room(sheet.rooms, merger.guest) or not has_room(sheet.rooms, merger.host) {
-    fail Mistake { message: Refusal.no_such_room.message }
+    fail no_such_room
   }
 
   if merger.guest == merger.host { fail Mistake { message: "Choose two different rooms." } }
@@ -124,7 +124,7 @@ fn with_merger(sheet: Sheet, day: Weekday, merger: Merger) -> Sheet {
 
   var mergers = sheet.plans[Int(day)], planned = sheet
   mergers.insert(mergers.find_where(it => it.from > merger.from) else mergers.size, merger)
-  planned.set_plan(day, mergers) catch refusal { fail Mistake { message: refusal.message } }
+  planned.set_plan(day, mergers)
   planned
 }
 
@@ -195,9 +195,7 @@ pub fn retime(edit sheet: Sheet, day: Weekday, merger: Merger, from: Minute) {
   }
 
   var planned = sheet
-  remove_merger(edit planned, day, merger) catch refusal {
-    fail Mistake { message: refusal.message }
-  }
+  remove_merger(edit planned, day, merger)
 
   keep(edit planned, day, Merger { ..merger, from })
   sheet = planned

@@ -1,8 +1,8 @@
 // Who could go home early, and sending them.
 import ./cover { makes_no_shortage }
-import ./doubt { other_days_are_sound }
-import ./entries { Mistake }
 import ./day_counts { DayCounts }
+import ./doubt { other_days_are_sound }
+import ./mistake { Mistake }
 import ./people { Adult }
 import ./rooms { Id }
 import ./sheet { Sheet }
@@ -132,7 +132,7 @@ pub fn send_home(edit sheet: Sheet, day: Weekday, leave: Leave) {
   prove ends_on_duty(adult.week[Int(day)], leave.at)
   sent = gone_home(adult, day, leave.at)
   prove sent.works_only_in(sheet.rooms)
-  sheet.put_adult(sent) catch refusal { fail Mistake { message: refusal.message } }
+  sheet.put_adult(sent)
 
   // Each count changes only by this one row.
   prove (old sheet.staff).find(adult) is some(at)

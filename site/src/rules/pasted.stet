@@ -1,6 +1,7 @@
 // Adding many people at once, from rows that were copied in a spreadsheet.
 import extra/data_table/clipboard_text
-import ./entries { Entry, Mistake }
+import ./entries { Entry }
+import ./mistake { Mistake }
 import ./rooms { name_key }
 import ./roster { Roster }
 import ./sheet { Sheet }

@@ -1,6 +1,6 @@
 // A sheet's title, rooms and ratios as the text of a form.
 import unicode
-import ./entries { Mistake }
+import ./mistake { Mistake }
 import ./ratios { Age, Band, GroupSize, RatioProblem, Ratios }
 import ./rooms { Capacity, Id, Room, RoomName, unused_id }
 import ./sheet { Sheet }
@@ -91,7 +91,7 @@ pub fn apply_setup(edit sheet: Sheet, setup: Setup) {
   if setup.title.is_blank() { fail Mistake { message: "The sheet needs a title." } }
   ratios = read_ratios(setup.bands)
   rooms = setup.rooms.map(draft => read_room(draft))
-  sheet.set_rooms(rooms) catch refusal { fail Mistake { message: refusal.message } }
+  sheet.set_rooms(rooms)
   sheet.ratios = ratios
   sheet.title = unicode.trim(setup.title)
 }

@@ -1,19 +1,29 @@
 // All that the director has entered, and the changes that can be made to it.
 import json { Json }
 import ./mergers { Merger, is_in_order, names_only, place_after, room_now }
+import ./mistake { Mistake }
 import ./people { Adult, Child }
 import ./ratios { Ratios }
 import ./rooms { Id, Room, has_room, name_key, read_alike, unused_id }
 import ./spans { Weekday, Weekly }
 
-pub table Refusal | message: Str {
-  no_rooms        | "There has to be at least one room."
-  room_twice      | "Each room needs a name of its own."
-  room_in_use     | "A room can't be removed while a child or an adult is placed in it."
-  room_in_plan    | "A room can't be removed while a closing plan names it."
-  out_of_order    | "A room can close only once, and can't be joined after that."
-  no_such_room    | "That room is no longer on the sheet."
-  adult_twice     | "That adult is already on the sheet. Keep all their hours in one row, so that they can't count in two rooms."
+const no_rooms = Mistake { message: "There has to be at least one room." }
+const room_twice = Mistake { message: "Each room needs a name of its own." }
+
+const room_in_use = Mistake {
+  message: "A room can't be removed while a child or an adult is placed in it.",
+}
+
+const room_in_plan = Mistake { message: "A room can't be removed while a closing plan names it." }
+
+const out_of_order = Mistake {
+  message: "A room can close only once, and can't be joined after that.",
+}
+
+pub const no_such_room = Mistake { message: "That room is no longer on the sheet." }
+
+pub const adult_twice = Mistake {
+  message: "That adult is already on the sheet. Keep all their hours in one row, so that they can't count in two rooms.",
 }
 
 pub type Sheet {
@@ -58,8 +68,8 @@ fn are_distinct_rooms(rooms: [Room]) -> Bool {
 }
 
 fn check_rooms(rooms: [Room]) {
-  if rooms.is_empty() { fail Refusal.no_rooms }
-  if not are_distinct_rooms(rooms) { fail Refusal.room_twice }
+  if rooms.is_empty() { fail no_rooms }
+  if not are_distinct_rooms(rooms) { fail room_twice }
 }
 
 pub fn Sheet.new(title: Str, take ratios: Ratios, take rooms: List<Room>) -> Sheet {
@@ -122,8 +132,8 @@ pub fn Sheet.set_plan(edit self, day: Weekday, mergers: [Merger]) {
   claim succeeds == (names_only(mergers, old @rooms) and is_in_order(mergers))
   claim if fails { identical(self, old self) } else { @is_replanned(old self, day, mergers) }
 
-  if not names_only(mergers, @rooms) { fail Refusal.no_such_room }
-  if not is_in_order(mergers) { fail Refusal.out_of_order }
+  if not names_only(mergers, @rooms) { fail no_such_room }
+  if not is_in_order(mergers) { fail out_of_order }
   @plans[Int(day)] = mergers
 }
 
@@ -132,9 +142,9 @@ pub fn Sheet.set_rooms(edit self, take rooms: List<Room>) {
   claim @children == old @children and @staff == old @staff and @plans == old @plans
 
   check_rooms(rooms)
-  if not @children.all(child => has_room(rooms, child.room)) { fail Refusal.room_in_use }
-  if not @staff.all(adult => adult.works_only_in(rooms)) { fail Refusal.room_in_use }
-  if not @plans.all(mergers => names_only(mergers, rooms)) { fail Refusal.room_in_plan }
+  if not @children.all(child => has_room(rooms, child.room)) { fail room_in_use }
+  if not @staff.all(adult => adult.works_only_in(rooms)) { fail room_in_use }
+  if not @plans.all(mergers => names_only(mergers, rooms)) { fail room_in_plan }
   @rooms = rooms
 }
 
@@ -156,7 +166,7 @@ pub fn Sheet.put_child(edit self, child: Child) {
 
   claim @staff == old @staff and @has_setup_of(old self)
 
-  if not has_room(@rooms, child.room) { fail Refusal.no_such_room }
+  if not has_room(@rooms, child.room) { fail no_such_room }
   match @children.find_where(other => other.id == child.id) {
     some(at) => @children[at] = child
     none => @children.push(child)
@@ -178,12 +188,12 @@ pub fn Sheet.put_adult(edit self, adult: Adult) {
 
   claim @children == old @children and @has_setup_of(old self)
 
-  if not adult.works_only_in(@rooms) { fail Refusal.no_such_room }
+  if not adult.works_only_in(@rooms) { fail no_such_room }
 
   // A saved sheet may already have two such rows, and they have to be edited to be joined.
   is_new_name = not @staff.any(own => own.id == adult.id and own.name == adult.name)
   if is_new_name and @staff.any(it => it.id != adult.id and read_alike(it.name, adult.name)) {
-    fail Refusal.adult_twice
+    fail adult_twice
   }
 
   match @staff.find_where(other => other.id == adult.id) {

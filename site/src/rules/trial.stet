@@ -7,7 +7,7 @@ import ./day_counts { DayCounts }
 import ./people { Child }
 import ./ratios { Age }
 import ./rooms { Id, Room, has_room }
-import ./sheet { Refusal, Sheet }
+import ./sheet { Sheet, no_such_room }
 import ./spans { Minute, Span, Weekday, is_within, minutes_in_day, stretches }
 import ./tally { Tally, tally_at }
 
@@ -178,7 +178,7 @@ pub fn enroll(edit sheet: Sheet, waiting: Child) {
     }
   }
 
-  if not has_room(sheet.rooms, waiting.room) { fail Refusal.no_such_room }
+  if not has_room(sheet.rooms, waiting.room) { fail no_such_room }
   child = offer_for(sheet, waiting)
   sheet.put_child(child)
 

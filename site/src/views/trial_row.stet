@@ -2,9 +2,8 @@
 import icons { Icon }
 import widgets/toasts
 import ../rules/clock { hours_text }
-import ../rules/entries { Entry, Mistake, read_child }
+import ../rules/entries { Entry, read_child }
 import ../rules/rooms { Id }
-import ../rules/sheet { Sheet }
 import ../rules/spans { Weekday, Weekly }
 import ../rules/trial { Answer, answer_for, enroll }
 import ../store
@@ -24,11 +23,6 @@ live answers =
 
 live open_days = Weekday.all.filter(day => @answers[Int(day)] is :fits)
 
-fn enroll_entry(edit sheet: Sheet, entry: Entry) {
-  waiting = read_child(entry, sheet)
-  enroll(edit sheet, waiting) catch refusal { fail Mistake { message: refusal.message } }
-}
-
 fn accept_offer() {
   if @name.is_blank() {
     toasts.show("Type the child's name first.")
@@ -37,7 +31,7 @@ fn accept_offer() {
 
   offered = List.filled_by(5, i => if @answers[i] is :fits { @days[i] } else { "" })
   entry = Entry { name: @name, age: @typed_years, room: @room.name, days: offered }
-  store.change(sheet => enroll_entry(edit sheet, entry)) catch mistake {
+  store.change(sheet => enroll(edit sheet, read_child(entry, sheet))) catch mistake {
     return toasts.show(mistake.message, kind: :error)
   }
 
