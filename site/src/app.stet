@@ -3,7 +3,7 @@ import widgets/shortcuts { Command }
 import widgets/tabs
 import widgets/toasts
 import widgets/tooltips
-import ./rules/entries { staff_warnings }
+import ./rules/doubt { staff_warnings }
 import ./store
 import ./views/closing_plan { ClosingPlan, PrintedPlans }
 import ./views/early_leaves { EarlyLeaves }
@@ -43,7 +43,7 @@ view Page() {
         "The sheet that was saved here couldn't be read, so this is the sample."
       </p>
     }
-    for warning in staff_warnings(store.sheet) {
+    for warning in staff_warnings(store.sheet.staff) {
       <p class="alert warning" role="alert">{warning}</p>
     }
     <WeekTabs/>

@@ -1,9 +1,9 @@
 // The sheet as this browser keeps it, its history, and what's worked out from it for the week.
 import storage
 import extra/undo
+import ./rules/day_counts { DayCounts }
 import ./rules/entries { Entry }
 import ./rules/roster { Roster }
-import ./rules/day_counts { DayCounts }
 import ./rules/sample { sample_sheet }
 import ./rules/sheet { Sheet }
 import ./rules/spans { Weekday }

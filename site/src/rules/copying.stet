@@ -1,8 +1,7 @@
 // Copying one day's closing plan to the rest of the week.
-import ./mergers { Merger }
+import ./day_counts { DayCounts }
 import ./doubt { is_in_doubt }
 import ./keeping { Trouble, is_safe, trouble_with }
-import ./day_counts { DayCounts }
 import ./sheet { Sheet }
 import ./spans { Weekday, Weekly, minutes_in_day }
 import ./tally { tally_at }

@@ -4,6 +4,7 @@ import ./fixtures {
   retype_shift,
 }
 import ./spans { Span }
+import ./mergers { Merger }
 
 const first: List<Merger> = [acorn_joins_maple]
 const both: List<Merger> = [acorn_joins_maple, maple_joins_oak]

@@ -1,4 +1,5 @@
-import ./entries { adult_entry, staff_warnings }
+import ./doubt { staff_warnings }
+import ./entries { adult_entry }
 import ./fixtures {
   acorn_joins_maple, add_unchecked_hours, kept_on_monday, maple, oak, pm, sheet_of,
 }
@@ -38,7 +39,7 @@ test "adults are sent one at a time, until their own room has none to spare" {
 
   expect adult_entry(sheet.staff[0], sheet.rooms).days[0]
     == "4:00–4:15, 5:00–6:00, Red 4:00–4:15, break 5:30–5:45"
-  expect staff_warnings(sheet) == []
+  expect staff_warnings(sheet.staff) == []
 }
 
 test "cover that runs up to another part of a shift leaves one that could have been typed" {
@@ -46,7 +47,7 @@ test "cover that runs up to another part of a shift leaves one that could have b
   var sheet = sheet_of([], [("Ann", "Blue", shift)])
   booked = copy sheet.staff[0].week[0].visits
   send_cover(edit sheet, :monday, gap)
-  expect sheet.staff[0].week[0].visits == booked + [gap] and staff_warnings(sheet) == []
+  expect sheet.staff[0].week[0].visits == booked + [gap] and staff_warnings(sheet.staff) == []
 }
 
 test "nobody is sent across two parts of a saved shift, since one may be a break" {

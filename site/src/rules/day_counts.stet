@@ -1,8 +1,8 @@
 // Every room's counts for one day. The tabs, the timeline, the trial row and the early leaves are
 // all worked out from these.
-import ./mergers { Merger, place_after, room_after, room_now }
 import ./coverage { RoomCounts, count_room, count_rooms }
 import ./doubt { is_in_doubt }
+import ./mergers { Merger, place_after, room_after, room_now }
 import ./people { Adult }
 import ./ratios { Ratios }
 import ./rooms { Id, has_room }

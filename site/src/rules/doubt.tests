@@ -1,5 +1,5 @@
 import json
-import ./entries { staff_warnings }
+import ./entries { Entry, enter_adult }
 import ./fixtures { sheet_of }
 import ./sheet { Sheet }
 
@@ -8,7 +8,7 @@ fn days_in_doubt(staff: [(Str, Str, Str)], good: Str, bad: Str) -> List<Weekday>
   typed = sheet_of([], staff)
   expect not Weekday.all.any(day => is_in_doubt(typed.staff, day))
   opened = json.decode<Sheet>(json.encode(typed).replace(good, bad))
-  expect staff_warnings(opened).size == 1
+  expect staff_warnings(opened.staff).size == 1
   Weekday.all.filter(day => is_in_doubt(opened.staff, day))
 }
 
@@ -29,4 +29,14 @@ test "two rows put a day in doubt even if their hours don't meet, or one only vi
     ("Bea", "Red", "5-6||Blue 3-4|3-4"),
   ]
   expect days_in_doubt(staff, "Bea", "O’Neil") == [:monday, :wednesday]
+}
+
+test "a saved sheet that has an adult twice opens under a warning, and the rows can be joined" {
+  saved = json.encode(sheet_of([], [("O'Neil", "Red", "3-4"), ("Bea", "Blue", "4-5")]))
+  var sheet = json.decode<Sheet>(saved.replace("Bea", "O’Neil"))
+  enter_adult(edit sheet, Entry { id: 1, name: "O'Neil", room: "Red", days: List.filled(5, "3-5") })
+  expect staff_warnings(sheet.staff)
+    == ["O’Neil has two rows, and may count twice. Keep all their hours in one."]
+  sheet.remove_adult(2)
+  expect staff_warnings(sheet.staff) == []
 }

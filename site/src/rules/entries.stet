@@ -2,11 +2,12 @@
 import unicode
 import ./clock { hours_text, read_hours }
 import ./mistake { Mistake }
+import ./names { Name }
 import ./people { Adult, Child, Shift }
 import ./ratios { Age }
-import ./rooms { Id, Name, Room, read_alike, room_name, room_named }
+import ./rooms { Id, Room, room_name, room_named }
 import ./sheet { Sheet }
-import ./shift_text { check_shift, has_parts_of, read_shift, write_shift }
+import ./shift_text { has_parts_of, read_shift, write_shift }
 import ./spans { Span, Weekday, Weekly }
 
 // `id` is none for somebody who isn't on the sheet yet, and an adult's `age` is blank.
@@ -158,25 +159,4 @@ pub fn enter_adult(edit sheet: Sheet, entry: Entry) {
   }
 
   sheet.put_adult(adult)
-}
-
-// A file, or a sheet that was saved under looser checks, may have a name or a shift that would be
-// refused if it were typed. Refusing the whole sheet would lose it, so this warns of each.
-pub fn staff_warnings(sheet: Sheet) -> List<Text> {
-  var warnings = List<Text>()
-  for i, adult in sheet.staff {
-    if sheet.staff[..i].any(other => read_alike(other.name, adult.name)) {
-      warnings.push("{adult.name} has two rows, and may count twice. Keep all their hours in one.")
-    }
-
-    for day in Weekday.all {
-      check_shift(adult.week[Int(day)]) catch problem {
-        warnings.push(
-          "Check {adult.name}'s {day.label}, which may be counted wrongly. {problem.message()}"
-        )
-      }
-    }
-  }
-
-  warnings
 }

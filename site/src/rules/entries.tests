@@ -50,16 +50,6 @@ test "any two spellings that read alike are one adult, and other names are someb
   expect sheet.staff.size == if is_renaming { 2 } else { 3 }
 }
 
-test "a saved sheet that has an adult twice opens under a warning, and the rows can be joined" {
-  saved = json.encode(sheet_of([], [("O'Neil", "Red", "3-4"), ("Bea", "Blue", "4-5")]))
-  var sheet = json.decode<Sheet>(saved.replace("Bea", "O’Neil"))
-  enter_adult(edit sheet, Entry { id: 1, name: "O'Neil", room: "Red", days: List.filled(5, "3-5") })
-  expect staff_warnings(sheet)
-    == ["O’Neil has two rows, and may count twice. Keep all their hours in one."]
-  sheet.remove_adult(2)
-  expect staff_warnings(sheet) == []
-}
-
 test "a child needs a name, an age, a room and hours that can be read" {
   var sheet = sheet_of([], [])
   good = Entry { name: "Bo", age: "6", room: "Red" }

@@ -1,6 +1,6 @@
 // Small sheets for tests. Everybody in them comes on Monday alone, unless a test says otherwise.
-import ./mergers { Merger }
 import ./entries { Entry, adult_entry, enter_adult, enter_child }
+import ./mergers { Merger }
 import ./ratios { Band, Ratios }
 import ./rooms { Room }
 import ./sheet { Sheet }

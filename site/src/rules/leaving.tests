@@ -1,7 +1,7 @@
 import ./clock { time_text }
 import ./entries { read_workday }
 import ./fixtures {
-  acorn, maple, acorn_joins_maple, add_unchecked_hours, kept_on_monday, maple_joins_oak, pm,
+  acorn, acorn_joins_maple, add_unchecked_hours, kept_on_monday, maple, maple_joins_oak, pm,
   retype_shift, sheet_of, three_rooms,
 }
 import ./preview { preview_merger }

@@ -2,12 +2,12 @@
 // no code with them. An afternoon is twelve slots of five minutes, so that times often tie.
 import ./copying { copy_plan }
 import ./cover { send_cover }
+import ./day_counts { DayCounts }
 import ./doubt { would_be_refused }
 import ./entries { read_workday }
 import ./fixtures { empty_sheet }
 import ./keeping { keep, remove_merger, retime, trouble_with }
 import ./leaving { early_leaves, send_home }
-import ./day_counts { DayCounts }
 import ./people { Adult, Child, Shift, Visit }
 import ./preview { preview_merger }
 import ./sheet { Sheet }

@@ -2,7 +2,7 @@
 import extra/data_table/clipboard_text
 import ./entries { Entry }
 import ./mistake { Mistake }
-import ./rooms { name_key }
+import ./names { name_key }
 import ./roster { Roster }
 import ./sheet { Sheet }
 

@@ -1,7 +1,8 @@
 // Children and adults, and where each of them is at a given minute.
 import json { Json }
+import ./names { Name }
 import ./ratios { Age }
-import ./rooms { Id, Name, Room, has_room }
+import ./rooms { Id, Room, has_room }
 import ./spans { Span, Weekday, Weekly, is_within }
 
 pub data Child is Json { key id: Id, name: Name, age: Age, room: Id, week: Weekly<List<Span>> }

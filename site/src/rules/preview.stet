@@ -1,7 +1,7 @@
 // A day's counts as they would be after mergers that haven't been kept.
-import ./mergers { Merger }
 import ./coverage { RoomCounts }
 import ./day_counts { DayCounts }
+import ./mergers { Merger }
 import ./rooms { Id }
 import ./spans { Minute, minutes_in_day }
 import ./suggestions { next_merger }

@@ -1,9 +1,8 @@
 import json { Json }
-import unicode
+import ./names { name_key }
 
 // Rooms, children and adults each have ids of their own.
 pub type Id = Int
-pub type Name = Text where not it.is_blank(), "can't be blank"
 pub type Capacity = Int where 1 <= it <= 999, "must be a whole number from 1 to 999"
 
 // A room's name is typed in shifts, between commas and beside the word "break".
@@ -18,30 +17,6 @@ pub fn unused_id(used: [Id]) -> Id {
   var id = used.size + 1
   while used.has(id) { id += 1 }
   id
-}
-
-// Two names are the same if they differ only in case or in plain spaces. A saved sheet is checked
-// by this key, so if it took more names for the same, some sheets would no longer open.
-pub fn name_key(name: Str) -> Text {
-  unicode.name_key(name).split(' ').list().filter(word => not word.is_empty()).join(" ")
-}
-
-// Names also read alike if they differ only as keyboards and web pages make them differ.
-pub fn read_alike(a: Str, b: Str) -> Bool { reading_key(a) == reading_key(b) }
-
-pub fn reading_key(name: Str) -> Text { plain_spelling(name_key(name)) }
-
-fn plain_spelling(name: Str) -> Text {
-  var plain = ""
-  for letter in name.chars {
-    match letter {
-      '’' | '‘' | 'ʼ' => plain.add("'")
-      '\u{2010}'..='\u{2014}' => plain.add("-")
-      else => if not unicode.is_default_ignorable(letter) { plain.push_char(letter) }
-    }
-  }
-
-  unicode.words(plain).join(" ")
 }
 
 fn can_name_room(name: Str) -> Bool {

@@ -2,9 +2,10 @@
 import json { Json }
 import ./mergers { Merger, is_in_order, names_only, place_after, room_now }
 import ./mistake { Mistake }
+import ./names { name_key, read_alike }
 import ./people { Adult, Child }
 import ./ratios { Ratios }
-import ./rooms { Id, Room, has_room, name_key, read_alike, unused_id }
+import ./rooms { Id, Room, has_room, unused_id }
 import ./spans { Weekday, Weekly }
 
 const no_rooms = Mistake { message: "There has to be at least one room." }

@@ -1,7 +1,8 @@
 // A shift as it's typed in a cell, such as "2:30-6, Oak 3-3:30, break 4-4:15".
 import ./clock { NeedsAmOrPm, parts_of, read_span, span_text }
+import ./names { name_key }
 import ./people { Shift, Visit }
-import ./rooms { Room, name_key, room_name, room_named }
+import ./rooms { Room, room_name, room_named }
 import ./spans { Span, is_within }
 
 pub type ShiftProblem =

@@ -1,6 +1,6 @@
 // The mergers that could come next on a day, and what each would bring.
-import ./mergers { Merger }
 import ./day_counts { DayCounts }
+import ./mergers { Merger }
 import ./rooms { Id, Room }
 import ./sharing { earliest_merge }
 import ./spans { minutes_in_day }

@@ -1,5 +1,5 @@
 import ./clock { time_text }
-import ./fixtures { acorn_joins_maple, kept_on_monday, blue, green, maple, oak, pm, red, sheet_of }
+import ./fixtures { acorn_joins_maple, blue, green, kept_on_monday, maple, oak, pm, red, sheet_of }
 import ./preview { preview_merger }
 import ./rooms { room_name }
 

@@ -1,9 +1,9 @@
 // Whether a room could take one more child, with the adults that it already has.
 import ./clock { read_hours }
 import ./coverage { count_room }
+import ./day_counts { DayCounts }
 import ./doubt { is_in_doubt }
 import ./entries { read_age }
-import ./day_counts { DayCounts }
 import ./people { Child }
 import ./ratios { Age }
 import ./rooms { Id, Room, has_room }

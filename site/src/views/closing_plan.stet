@@ -1,13 +1,13 @@
 // The mergers that are kept for the day, and on paper those of the whole week.
 import icons { Icon }
 import ../rules/clock { time_text }
-import ../rules/mergers { Merger }
 import ../rules/keeping { remove_merger, trouble_with }
+import ../rules/mergers { Merger }
 import ../rules/spans { Weekday }
 import ../shown
 import ../store
-import ./merger_dialog { MergerDialog }
 import ./copy_button { CopyButton }
+import ./merger_dialog { MergerDialog }
 
 pub view ClosingPlan() {
   var is_adding = false

@@ -1,10 +1,10 @@
 import test_tabs { BrowserTab, css, wait }
-import ../rules/mergers { Merger }
 import ../rules/entries { Entry, enter_child }
 import ../rules/fixtures {
   acorn_joins_maple, add_unchecked_hours, kept_on_monday, maple_joins_oak, pm, retype_shift,
   three_rooms,
 }
+import ../rules/mergers { Merger }
 import ../rules/spans { Span }
 import ./driving { choose_rooms, kept, open_with, row_of, save_time, show_day, statuses }
 

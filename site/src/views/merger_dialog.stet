@@ -1,8 +1,8 @@
 // A form that adds a merger to a day's plan, or changes the time of the `original`.
 import widgets/dialog
 import ../rules/clock { start_text }
-import ../rules/mergers { Merger }
 import ../rules/keeping { keep, read_merger_time, retime }
+import ../rules/mergers { Merger }
 import ../rules/rooms { Id }
 import ../rules/spans { Weekday }
 import ../store

@@ -1,4 +1,4 @@
-import test_tabs { BrowserTab, css, role, wait }
+import test_tabs { BrowserTab, css, wait }
 import ../rules/fixtures { three_rooms }
 import ./driving {
   cell_of, open_with, press_keys, row_of, save_in_other_tab, saved_sheet, set_cell, statuses,

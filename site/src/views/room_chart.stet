@@ -1,8 +1,8 @@
 // A room's children as steps, over a lane for each adult that it needs or has.
 import ../rules/chart { headcounts, lanes }
 import ../rules/clock { time_text }
-import ../rules/mergers { Merger, closed_by }
 import ../rules/coverage { RoomCounts }
+import ../rules/mergers { Merger, closed_by }
 import ../rules/ratios { Ratios }
 import ../rules/rooms { room_name }
 import ../rules/tally { Tally }

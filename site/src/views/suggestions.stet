@@ -1,9 +1,9 @@
 // The mergers that the day allows, and a preview of those that are picked.
 import widgets/toasts
 import ../rules/clock { length_text }
-import ../rules/mergers { Merger }
 import ../rules/day_counts { DayCounts }
 import ../rules/keeping { keep }
+import ../rules/mergers { Merger }
 import ../rules/suggestions { Outcome, outcome_of, suggestions }
 import ../shown
 import ../store
