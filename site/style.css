@@ -13,7 +13,8 @@ html { scroll-padding-top: 6rem; }
 html, body { background: var(--paper); }
 main { max-width: 88rem; margin: 0 auto; padding: 0 clamp(0.6rem, 2.2vw, 2rem) 3rem; }
 
-/* Red is kept for shortages, so no room has it. */
+/* src/views/room_color.stet gives these out, and says how many there are. Red is kept for
+   shortages, so no room has it. */
 .room-0 { --room: light-dark(#96660a, #e2b350); }
 .room-1 { --room: light-dark(#1d7a70, #56c2b4); }
 .room-2 { --room: light-dark(#4560b5, #93a8f2); }

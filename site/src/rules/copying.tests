@@ -3,8 +3,8 @@ import ./fixtures {
   acorn, acorn_joins_maple, add_unchecked_hours, kept_on_monday, maple_joins_oak, oak, pm,
   retype_shift,
 }
-import ./spans { Span }
 import ./mergers { Merger }
+import ./spans { Span }
 
 const first: List<Merger> = [acorn_joins_maple]
 const both: List<Merger> = [acorn_joins_maple, maple_joins_oak]

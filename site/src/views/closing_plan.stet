@@ -8,6 +8,7 @@ import ../shown
 import ../store
 import ./copy_button { CopyButton }
 import ./merger_dialog { MergerDialog }
+import ./once_button { OnceButton }
 
 pub view ClosingPlan() {
   var is_adding = false
@@ -69,15 +70,14 @@ view KeptMerger(day: Weekday, merger: Merger, on.retime) {
       >
         <Icon name={icons.pencil}/>
       </button>
-      // The next merger may slide under the pointer, so the rest of a double click is ignored.
-      <button
+      <OnceButton
         class="ghost icon small"
         aria-label="Remove {@title}"
         data-tip="Remove"
-        on.click={if event.click_count <= 1 { remove(day, merger) }}
+        on.press={remove(day, merger)}
       >
         <Icon name={icons.x}/>
-      </button>
+      </OnceButton>
     </div>
     <Mark day={day} merger={merger}/>
   </li>

@@ -5,6 +5,7 @@ import ../rules/clock { time_text }
 import ../rules/copying { Copying, copy_plan }
 import ../rules/spans { Weekday }
 import ../store
+import ./once_button { OnceButton }
 
 fn listed(names: [Str]) -> Text {
   last = names.size - 1
@@ -34,12 +35,12 @@ fn copy_from(source: Weekday) {
 
 pub view CopyButton(day: Weekday, ...button) {
   // The rest of a double click would only say that the other days already have the plan.
-  <button
+  <OnceButton
     class="small"
     disabled={store.sheet.plans[Int(day)].is_empty()}
-    on.click={if event.click_count <= 1 { copy_from(day) }}
+    on.press={copy_from(day)}
     ...
   >
     <Icon name={icons.calendar_range}/>"Copy to other days"
-  </button>
+  </OnceButton>
 }

@@ -5,6 +5,8 @@ import ../rules/leaving { Leave, early_leaves, send_home }
 import ../rules/spans { Weekday }
 import ../shown
 import ../store
+import ./errors { show_not_changed }
+import ./once_button { OnceButton }
 
 pub view EarlyLeaves() {
   live offered = early_leaves(shown.counts, store.sheet.staff)
@@ -32,7 +34,7 @@ pub view EarlyLeaves() {
 
 fn send(day: Weekday, leave: Leave) {
   store.change(sheet => send_home(edit sheet, day, leave)) catch mistake {
-    return toasts.show("Not changed. {mistake.message}", kind: :error, duration: 10s)
+    return show_not_changed(mistake.message)
   }
 
   toasts.show("That's now out of {leave.name}'s shift for {day.label}.", kind: :success)
@@ -51,13 +53,12 @@ view Offer(leave: Leave) {
       " "
       <span>"Saves {length_text(leave.minutes_saved)}."</span>
     </div>
-    // The next offer may slide under the pointer, so the rest of a double click is ignored.
-    <button
+    <OnceButton
       class="small screen-only"
       aria-label="Send {leave.name} home"
-      on.click={if event.click_count <= 1 { send(shown.day, leave) }}
+      on.press={send(shown.day, leave)}
     >
       "Send home"
-    </button>
+    </OnceButton>
   </li>
 }

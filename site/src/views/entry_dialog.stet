@@ -6,7 +6,7 @@ import ../rules/rooms { Id }
 import ../rules/roster { Roster }
 import ../rules/spans { Weekday }
 import ../store
-import ./form_problem { FormProblem }
+import ./form_problem { FormProblem, form_saving }
 
 fn remove(roster: Roster, id: Id, name: Str) {
   store.change(sheet => roster.remove(edit sheet, id))
@@ -15,18 +15,14 @@ fn remove(roster: Roster, id: Id, name: Str) {
 
 pub view EntryDialog(roster: Roster, original: Entry, on.close) {
   var draft = original
-  var problem: Text? = none
+  live saving = form_saving()
   live title = if original.id is none { "Add {roster.one}" } else { "Edit {original.name}" }
   live is_stale = original.id is not none and not roster.entries(store.sheet).has(original)
 
   fn save() -> Bool {
-    @problem = none
-    store.enter(roster, @draft) catch mistake { @problem = mistake.message }
-    if @problem is none and original.id is none {
-      toasts.show("Added {@draft.name.trim()}.", kind: :success)
-    }
-
-    @problem is none
+    if not @saving.attempt(() => store.enter(roster, @draft)) { return false }
+    if original.id is none { toasts.show("Added {@draft.name.trim()}.", kind: :success) }
+    true
   }
 
   // The next person often has the same room and hours, so those stay.
@@ -54,7 +50,7 @@ pub view EntryDialog(roster: Roster, original: Entry, on.close) {
         </label>
       </div>
       <DayFields entry={edit @draft} example={roster.example}/>
-      <FormProblem is_stale={@is_stale} problem={@problem}/>
+      <FormProblem is_stale={@is_stale} saving={@saving}/>
       <footer>
         if original.id is some(id) {
           <button

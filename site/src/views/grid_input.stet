@@ -3,10 +3,10 @@
 import browser
 import extra/data_table/cells { Cell }
 import extra/data_table/grid
-import widgets/toasts
 import ../rules/roster { Roster }
 import ../rules/spans { Weekday }
 import ../store
+import ./errors { show_error }
 import ./picking { picking }
 import ./room_editor { room_typing }
 import ./roster_lines { Line }
@@ -59,7 +59,7 @@ pub helper grid_input(roster: Roster, picked: picking, typed_room: room_typing) 
     editing = picked.cursor.editing else return false
     if Weekday.from_name(editing.column.field) is none { return false }
     roster.check_day(editing.text, store.sheet) catch mistake {
-      toasts.show(mistake.message, kind: :error, duration: 10s)
+      show_error(mistake.message)
       return true
     }
 

@@ -6,7 +6,7 @@ import ../rules/mergers { Merger }
 import ../rules/rooms { Id }
 import ../rules/spans { Weekday }
 import ../store
-import ./form_problem { FormProblem }
+import ./form_problem { FormProblem, form_saving }
 
 fn change_plan(day: Weekday, original: Merger?, guest: Id, host: Id, time: Str) {
   from = read_merger_time(time)
@@ -22,7 +22,7 @@ pub view MergerDialog(day: Weekday, original: Merger?, on.close) {
   var guest = original?.guest else store.sheet.rooms[0].id
   var host = original?.host else (store.sheet.rooms.get(1)?.id else store.sheet.rooms[0].id)
   var time = original.map(it => start_text(it.from)) else ""
-  var problem: Text? = none
+  live saving = form_saving()
   live title = if original is none {
     "Add a merger on {day.label}"
   } else {
@@ -30,9 +30,7 @@ pub view MergerDialog(day: Weekday, original: Merger?, on.close) {
   }
 
   fn save() {
-    @problem = none
-    change_plan(day, original, @guest, @host, @time) catch mistake { @problem = mistake.message }
-    if @problem is none { on.close() }
+    if @saving.attempt(() => change_plan(day, original, @guest, @host, @time)) { on.close() }
   }
 
   <dialog.AlertDialog aria-label={@title} on.close={on.close()}>
@@ -43,7 +41,7 @@ pub view MergerDialog(day: Weekday, original: Merger?, on.close) {
         <RoomField label="Room that it joins" room={edit @host} is_fixed={original is not none}/>
         <label>"Time" <input autocomplete="off" placeholder="4:30" value={edit @time}/></label>
       </div>
-      <FormProblem problem={@problem}/>
+      <FormProblem saving={@saving}/>
       <footer>
         <button type="button" class="ghost" on.click={on.close()}>"Cancel"</button>
         <button class="primary">"Save"</button>

@@ -2,7 +2,7 @@ import widgets/dialog
 import ../rules/pasted { add_pasted }
 import ../rules/roster { Roster }
 import ../store
-import ./form_problem { FormProblem }
+import ./form_problem { FormProblem, form_saving }
 
 fn add_rows(roster: Roster, text: Str) {
   store.change(sheet => add_pasted(edit sheet, roster, text))
@@ -10,12 +10,10 @@ fn add_rows(roster: Roster, text: Str) {
 
 pub view PasteDialog(roster: Roster, on.close) {
   var text = ""
-  var problem: Text? = none
+  live saving = form_saving()
 
   fn add() {
-    @problem = none
-    add_rows(roster, @text) catch mistake { @problem = mistake.message }
-    if @problem is none { on.close() }
+    if @saving.attempt(() => add_rows(roster, @text)) { on.close() }
   }
 
   <dialog.AlertDialog aria-label="Paste from a spreadsheet" on.close={on.close()}>
@@ -34,7 +32,7 @@ pub view PasteDialog(roster: Roster, on.close) {
         style.max-width="100%"
         value={edit @text}
       ></textarea>
-      <FormProblem problem={@problem}/>
+      <FormProblem saving={@saving}/>
       <footer>
         <button type="button" class="ghost" on.click={on.close()}>"Cancel"</button>
         <button class="primary" disabled={@text.is_blank()}>"Add these"</button>

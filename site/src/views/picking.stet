@@ -4,10 +4,10 @@
 // chosen.
 import extra/data_table { Query }
 import extra/data_table/grid
-import widgets/toasts
 import ../rules/entries { Entry, row_is_gone }
 import ../rules/roster { Roster }
 import ../store
+import ./errors { show_not_changed }
 import ./roster_lines { Line, columns_for, lines_of }
 
 // This makes the table and its cursor, since what they list and allow depends on who is picked.
@@ -93,7 +93,7 @@ pub helper picking(
     if @is_open_row_gone {
       @cursor.cancel()
       @is_nobody = true
-      toasts.show("Not changed. {row_is_gone.message}", kind: :error, duration: 10s)
+      show_not_changed(row_is_gone.message)
     }
 
     @open_row = @cursor.editing?.record

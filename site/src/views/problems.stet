@@ -8,6 +8,7 @@ import ../rules/rooms { room_name }
 import ../rules/spans { Span, Weekday }
 import ../shown
 import ../store
+import ./once_button { OnceButton }
 
 pub view Problems() {
   live shortages = shown.counts.rooms.map(it => it.shortages(shown.counts.ratios))
@@ -75,13 +76,9 @@ view CoverOffer(visit: Visit) {
 
   <p class="offer">
     "{room_name(store.sheet.rooms, room)} can spare {adult.name}. "
-    // The next offer may slide under the pointer, so the rest of a double click is ignored.
-    <button
-      class="link screen-only"
-      on.click={if event.click_count <= 1 { send(adult.name, shown.day, visit) }}
-    >
+    <OnceButton class="link screen-only" on.press={send(adult.name, shown.day, visit)}>
       "Send {adult.name} at {time_text(visit.span.from)}"
-    </button>
+    </OnceButton>
   </p>
 }
 

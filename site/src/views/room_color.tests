@@ -32,3 +32,11 @@ test "the seventh room has the first one's color everywhere, and no other room h
   expect tab.texts(css(".children .room-0")) == ["Acorn", "Acorn", "Acorn", "Yew"]
   expect tab.texts(css(".staff .room-0")) == ["Acorn", "Yew"]
 }
+
+const style_sheet: Str = embed "../../style.css"
+
+test "style.css has a class for each color that's given out, and no other" {
+  classes =
+    style_sheet.lines().filter(it => it.starts_with(".room-")).map(it => Text(it.cut(' ').0))
+  expect classes == List.filled_by(color_count, i => ".room-{room_color(i)}")
+}

@@ -1,9 +1,9 @@
 // An open Room cell is a list to choose from, until a letter is typed. Then it's a text field,
 // since a select would take each letter as the start of another name.
 import extra/data_table/grid
-import widgets/toasts
 import ../rules/rooms { room_meant }
 import ../store
+import ./errors { show_not_changed }
 import ./roster_lines { Line }
 
 pub helper room_typing(cursor: grid.cursor<Line>) {
@@ -35,8 +35,7 @@ pub helper room_typing(cursor: grid.cursor<Line>) {
   pub fn refuse_if_unknown() -> Bool {
     typed = @letters else return false
     if room_meant(store.sheet.rooms, typed) is not none { return false }
-    message = "Not changed. “{typed}” isn't a room's name, or the start of just one."
-    toasts.show(message, kind: :error, duration: 10s)
+    show_not_changed("“{typed}” isn't a room's name, or the start of just one.")
     @letters = none
     cursor.cancel()
     true

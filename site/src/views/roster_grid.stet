@@ -8,6 +8,7 @@ import ../rules/spans { Weekday }
 import ../store
 import ./grid_input { grid_input }
 import ./picking { picking }
+import ./room_color { room_color }
 import ./room_editor { RoomEditor, room_typing }
 import ./roster_lines { Line }
 
@@ -77,7 +78,7 @@ view HoursEditor(cursor: grid.cursor<Line>, text: Str, ...input) {
 view CellText(field: Str, text: Str) {
   if field == "room" {
     position = store.sheet.rooms.find_where(room => room.name == text) else 0
-    <span class="room-name room-{position % 6}">{text}</span>
+    <span class="room-name room-{room_color(position)}">{text}</span>
   } else if Weekday.from_name(field) is not none {
     for i, part in parts_of(text) key i {
       <span class="part" class.muted={part.starts_with("break ")}>{part}</span>

@@ -3,11 +3,11 @@ import browser
 import icons { Icon }
 import extra/data_table { Query }
 import extra/data_table/grid
-import widgets/toasts
 import ../rules/entries { Entry }
 import ../rules/roster { Roster }
 import ../store
 import ./entry_dialog { EntryDialog }
+import ./errors { show_not_changed }
 import ./grid_input { grid_input }
 import ./paste_dialog { PasteDialog }
 import ./picking { picking }
@@ -114,7 +114,7 @@ helper cell_saving(roster: Roster, cursor: grid.cursor<Line>) {
     @false_news = none
     store.amend(roster, edits.map(it => (it.before.entry(), it.after.entry()))) catch mistake {
       if not cursor.news.is_empty() { @false_news = cursor.news }
-      toasts.show("Not changed. {mistake.message}", kind: :error, duration: 10s)
+      show_not_changed(mistake.message)
     }
   }
 }

@@ -3,22 +3,18 @@ import icons { Icon }
 import widgets/dialog
 import ../rules/setup { Setup, apply_setup, setup_of }
 import ../store
-import ./form_problem { FormProblem }
+import ./form_problem { FormProblem, form_saving }
+
+fn change_setup(typed: Setup) { store.change(sheet => apply_setup(edit sheet, typed)) }
 
 pub view SetupDialog(on.close) {
   var original = setup_of(store.sheet)
   var draft = setup_of(store.sheet)
-  var problem: Text? = none
+  live saving = form_saving()
   live is_stale = setup_of(store.sheet) != @original
 
   fn save() {
-    typed = @draft
-    @problem = none
-    store.change(sheet => apply_setup(edit sheet, typed)) catch mistake {
-      @problem = mistake.message
-    }
-
-    if @problem is none { on.close() }
+    if @saving.attempt(() => change_setup(@draft)) { on.close() }
   }
 
   <dialog.AlertDialog aria-label="Your rooms and ratios" on.close={on.close()}>
@@ -27,7 +23,7 @@ pub view SetupDialog(on.close) {
       <label>"Title" <input autocomplete="off" value={edit @draft.title}/></label>
       <RoomFields draft={edit @draft}/>
       <BandFields draft={edit @draft}/>
-      <FormProblem is_stale={@is_stale} problem={@problem}/>
+      <FormProblem is_stale={@is_stale} saving={@saving}/>
       <footer>
         <button type="button" class="ghost" on.click={on.close()}>"Cancel"</button>
         <button class="primary" disabled={@is_stale}>"Save"</button>

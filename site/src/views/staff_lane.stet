@@ -5,6 +5,7 @@ import ../rules/spans { Span, is_within, minutes_in_day, stretches }
 import ../shown
 import ../store
 import ./bar { Bar }
+import ./room_color { room_color }
 
 fn time_in(adult: Adult, room: Id) -> List<Span> {
   stretches(List.filled_by(minutes_in_day, minute => shown.counts.room_of(adult, minute) == room))
@@ -26,7 +27,7 @@ pub view StaffLane(adult: Adult) {
     <div class="lane" aria-hidden="true">
       for i, room in store.sheet.rooms {
         for span in time_in(adult, room.id) key span.from {
-          <Bar class="on-duty room-{i % 6}" span={span} axis={shown.axis}>
+          <Bar class="on-duty room-{room_color(i)}" span={span} axis={shown.axis}>
             <span class="caption">{room.name}</span>
           </Bar>
         }

@@ -7,6 +7,8 @@ import ../rules/mergers { Merger }
 import ../rules/suggestions { Outcome, outcome_of, suggestions }
 import ../shown
 import ../store
+import ./errors { show_error }
+import ./once_button { OnceButton }
 
 fn benefit_of(outcome: Outcome) -> Text {
   staffing = if outcome.minutes_freed > 0 {
@@ -42,23 +44,24 @@ pub view Suggestions() {
   </section>
 }
 
+fn start_preview(merger: Merger) {
+  shown.show_minute(merger.from)
+  shown.preview(merger)
+}
+
 view Suggestion(merger: Merger, counts: DayCounts) {
   live title = merger.title(store.sheet.rooms)
   live outcome = outcome_of(counts, merger)
 
   <li class="merger">
     <button class="plain title" on.click={shown.show_minute(merger.from)}>{@title}</button>
-    <button
+    <OnceButton
       class="small screen-only"
       aria-label="Preview {@title}"
-      on.click={
-        if event.click_count > 1 { return }
-        shown.show_minute(merger.from)
-        shown.preview(merger)
-      }
+      on.press={start_preview(merger)}
     >
       "Preview"
-    </button>
+    </OnceButton>
     <p class="detail">
       "Fills {@outcome.most_children} of {@outcome.places} places. {benefit_of(@outcome)}"
     </p>
@@ -71,7 +74,7 @@ fn keep_preview() {
   store.change(sheet => {
     for merger in mergers { keep(edit sheet, day, merger) }
   }) catch mistake {
-    return toasts.show("Not kept. {mistake.message}", kind: :error, duration: 10s)
+    return show_error("Not kept. {mistake.message}")
   }
 
   shown.end_preview()
@@ -83,19 +86,10 @@ pub view PreviewNotice() {
     steps = shown.counts.previewed().map(merger => merger.title(store.sheet.rooms)).join(", then ")
     <div class="preview">
       <p role="status"><strong>"Preview: "</strong>"{steps}. The sheet hasn't changed."</p>
-      // This may appear under the pointer, so the rest of a double click on Preview is ignored.
-      <button
-        class="primary small screen-only"
-        on.click={if event.click_count <= 1 { keep_preview() }}
-      >
-        "Keep"
-      </button>
-      <button
-        class="small screen-only"
-        on.click={if event.click_count <= 1 { shown.end_preview() }}
-      >
+      <OnceButton class="primary small screen-only" on.press={keep_preview()}>"Keep"</OnceButton>
+      <OnceButton class="small screen-only" on.press={shown.end_preview()}>
         "End preview"
-      </button>
+      </OnceButton>
     </div>
   }
 }

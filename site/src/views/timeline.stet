@@ -4,6 +4,7 @@ import ../rules/clock { time_text }
 import ../shown
 import ../store
 import ./room_chart { RoomChart }
+import ./room_color { room_color }
 import ./staff_lane { StaffLane }
 
 pub view Timeline() {
@@ -11,7 +12,11 @@ pub view Timeline() {
     <Ruler/>
     <div class="tracks">
       for i, room_counts in shown.counts.rooms key room_counts.room.id {
-        <RoomChart class="room-{i % 6}" room_counts={room_counts} ratios={shown.counts.ratios}/>
+        <RoomChart
+          class="room-{room_color(i)}"
+          room_counts={room_counts}
+          ratios={shown.counts.ratios}
+        />
       }
       <div class="staff-lanes">
         for adult in store.sheet.staff { <StaffLane adult={adult}/> }

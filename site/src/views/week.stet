@@ -8,6 +8,7 @@ import ../rules/standing { standing_of }
 import ../shown
 import ../store
 import ./bar { Bar }
+import ./room_color { room_color }
 
 pub view WeekTabs() {
   live axis = axis_for(store.sheet, Weekday.all)
@@ -44,7 +45,7 @@ view DaySummary(day: Weekday, counts: DayCounts, axis: Span) {
     }
   </span>
   for i, spans in @in_use key i {
-    <span class="strip room-{i % 6}" aria-hidden="true">
+    <span class="strip room-{room_color(i)}" aria-hidden="true">
       for span in spans key span.from { <Bar class="in-use" span={span} axis={axis}/> }
       for span in @overflows[i] key span.from { <Bar class="over" span={span} axis={axis}/> }
       for span in @shortages[i] key span.from { <Bar class="short" span={span} axis={axis}/> }
