@@ -1,17 +1,15 @@
-// Times as people type and read them. Nobody at an after-school program writes "pm", so a bare
-// start from 12 to 5:59 is in the afternoon, and a bare end is the first such time after its start.
+// Times as people type and read them. Nobody at an after-school program writes "pm", so most times
+// don't say which half of the day they're in. README.md has the rules, under "Typing a time".
 import unicode
 import ./spans { Minute, Span, minutes_in_day }
 
 const noon = 12 * 60
-const earliest_bare_start = 7 * 60
-const evening = earliest_bare_start + noon
 
-// `bare` counts from either midnight or noon, and the other end of the span decides which.
+// Care before school and a late evening both start in these hours on the clock's face.
+const unclear_hours = Span { from: 6 * 60, to: 8 * 60 }
+
+// A `bare` time doesn't say, so it counts from either midnight or noon.
 type Time = exact(Int) | bare(Int)
-
-// Care before school and a late evening both start in these hours.
-fn could_be_either_half(start: Int) -> Bool { 6 * 60 <= start % noon < 8 * 60 }
 
 pub type NeedsAmOrPm { typed: Text }
 
@@ -45,8 +43,28 @@ fn read_time(text: Str, says_am_or_pm: Bool) -> Time? {
   if is_24_hour { :exact(hour * 60 + minute) } else { :bare(hour % 12 * 60 + minute) }
 }
 
-fn bare_start(time: Int) -> Int {
-  if time < earliest_bare_start { time + noon } else { time }
+// With nothing else to go by, a bare start is in the afternoon if it's before the unclear hours,
+// and in the morning if it's after them. In those hours it's none, and the page has to ask.
+fn start_by_itself(time: Int) -> Int? {
+  if unclear_hours.has(time) { return none }
+  if time < unclear_hours.from { time + noon } else { time }
+}
+
+// If the end says when it is, a bare start is as late as it can be. But a span such as "5-3pm" is
+// backward, and isn't moved to before dawn.
+fn start_before(time: Int, end: Int) -> Int? {
+  if time + noon < end { return time + noon }
+  if time < unclear_hours.from and end > noon { none } else { time }
+}
+
+// A bare end is the first such time that isn't before the start.
+fn end_after(time: Int, start: Int) -> Int {
+  if time >= start { time } else { time + noon }
+}
+
+// As an end, "12am" is the midnight that closes the day.
+fn as_end(time: Int) -> Int {
+  if time == 0 { minutes_in_day } else { time }
 }
 
 fn span_between(start: Time, end: Time) -> Span? {
@@ -61,17 +79,14 @@ fn span_between(start: Time, end: Time) -> Span? {
     }
   }
 
-  from = match (start, end) {
-    (:exact(time), _) => time
-    (:bare(time), :exact(until)) if until == 0 or time + noon < until => time + noon
-    (:bare(time), :exact(until)) if until <= noon or could_be_either_half(time) => time
-    (:bare(time), _) => bare_start(time)
-  }
-
-  to = match end {
-    :exact(0) => minutes_in_day
-    :exact(time) => time
-    :bare(time) => if time >= from { time } else { time + noon }
+  (from, to) = match (start, end) {
+    (:exact(time), :exact(until)) => (time, as_end(until))
+    (:exact(time), :bare(until)) => (time, end_after(until, time))
+    (:bare(time), :exact(until)) => (try start_before(time, as_end(until)), as_end(until))
+    (:bare(time), :bare(until)) => {
+      begun = try start_by_itself(time)
+      (begun, end_after(until, begun))
+    }
   }
 
   if 0 <= from < to <= minutes_in_day { Span { from, to } } else { none }
@@ -94,7 +109,7 @@ pub fn read_span(text: Str) -> Span? {
   says_am_or_pm = plain.has('a') or plain.has('p')
   from = try read_time(start.trim(), says_am_or_pm)
   to = try read_time(end.trim(), says_am_or_pm)
-  if from is :bare(time) and to is :bare(_) and could_be_either_half(time) {
+  if from is :bare(time) and to is :bare(_) and start_by_itself(time) is none {
     fail NeedsAmOrPm { typed: text.trim() }
   }
 
@@ -105,8 +120,7 @@ pub fn read_span(text: Str) -> Span? {
 pub fn read_start(text: Str) -> Minute? {
   match try read_time(plain_spelling(text), false) {
     :exact(time) => Minute.of(time)
-    :bare(time) if could_be_either_half(time) => fail NeedsAmOrPm { typed: text.trim() }
-    :bare(time) => Minute.of(bare_start(time))
+    :bare(time) => Minute.of(start_by_itself(time) else fail NeedsAmOrPm { typed: text.trim() })
   }
 }
 
@@ -127,7 +141,10 @@ pub fn read_hours(text: Str) -> List<Span>? {
   hours
 }
 
-// An afternoon time has no suffix, so a time that was taken for the morning stands out.
+// Times are shown with no suffix from noon until this, so one that was taken for the morning stands
+// out.
+const evening = 19 * 60
+
 pub fn time_text(minute: Int) -> Text {
   suffix = if minute % minutes_in_day < noon { "am" } else if minute < evening { "" } else { "pm" }
   "{digits_of(minute)}{suffix}"
@@ -135,15 +152,16 @@ pub fn time_text(minute: Int) -> Text {
 
 fn digits_of(minute: Int) -> Text { "{(minute / 60 + 11) % 12 + 1}:{(minute % 60).zero_pad(2)}" }
 
+// The end says "pm" if the start is in the morning, or would be asked about when it's read back.
 pub fn span_text(span: Span) -> Text {
   has_bare_end = noon <= span.to < evening
-  needs_pm = has_bare_end and (span.from < noon or could_be_either_half(span.from))
+  needs_pm = has_bare_end and (span.from < noon or unclear_hours.has(span.from - noon))
   "{time_text(span.from)}–{time_text(span.to)}{if needs_pm { "pm" } else { "" }}"
 }
 
 // Writes a time so that `read_start` needn't ask about it.
 pub fn start_text(minute: Minute) -> Text {
-  needs_pm = noon <= minute < evening and could_be_either_half(minute)
+  needs_pm = noon <= minute < evening and unclear_hours.has(minute - noon)
   "{time_text(minute)}{if needs_pm { "pm" } else { "" }}"
 }
 
