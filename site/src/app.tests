@@ -1,6 +1,6 @@
 import test_tabs { css, open_tab }
 import ./rules/fixtures { five_rooms }
-import ./views/driving { open_with }
+import ./views/driving { open_with, paste_rows }
 
 with test_tabs
 
@@ -57,9 +57,7 @@ test "a large program is counted in full" {
     300,
     i => "Kid {i}\t9\t{["Acorn", "Maple", "Oak"][i % 3]}{"\t3-5:{(i % 60).zero_pad(2)}".repeat(5)}",
   )
-  tab.click("Paste children")
-  tab.paste("Rows", rows.join("\n"))
-  tab.click("Add these")
+  paste_rows(tab, :children, rows.join("\n"))
   expect tab.texts(css(".need")) == ["Needs 18, has 2", "Needs 14, has 1", "Needs 10, has 2"]
 }
 

@@ -1,12 +1,11 @@
 import ./entries { Entry, enter_child }
 import ./fixtures {
-  acorn, acorn_joins_maple, add_unchecked_hours, kept_on_monday, maple_joins_oak, oak, pm,
+  acorn, acorn_joins_maple, add_unlabeled_break, kept_on_monday, maple_joins_oak, oak, pm,
   retype_shift,
 }
 import ./mergers { Merger }
-import ./spans { Span }
 
-const first: List<Merger> = [acorn_joins_maple]
+const acorn_only: List<Merger> = [acorn_joins_maple]
 const both: List<Merger> = [acorn_joins_maple, maple_joins_oak]
 
 fn trouble_in(outcome: Copying) -> (Text, Int, Text)? {
@@ -49,7 +48,7 @@ test "a day that the copy would overfill or leave short, even for a minute, keep
 }
 
 test "the copy is judged as a whole, and not a merger at a time" {
-  var sheet = kept_on_monday(first)
+  var sheet = kept_on_monday(acorn_only)
   for name in ["Ann", "Bo"] { retype_shift(edit sheet, name, :tuesday, "3-5:45") }
   expect trouble_in(copy_plan(edit sheet, :monday)[1]) == ("Maple", pm(5, 45), "short")
   sheet.set_plan(:monday, both)
@@ -57,21 +56,19 @@ test "the copy is judged as a whole, and not a merger at a time" {
 }
 
 test "a shortage that the mergers have no part in doesn't stop a copy" {
-  var sheet = kept_on_monday(first)
+  var sheet = kept_on_monday(acorn_only)
   retype_shift(edit sheet, "Cy", :tuesday, "")
   retype_shift(edit sheet, "Bo", :wednesday, "4:30-6")
   _ = copy_plan(edit sheet, :monday)
-  expect sheet.plans == List.filled(5, first)
+  expect sheet.plans == List.filled(5, acorn_only)
 }
 
 test "a day in doubt gets no copy, though its own plan can be copied" {
-  var sheet = kept_on_monday(first)
-  for day in [Weekday.monday, :friday] {
-    add_unchecked_hours(edit sheet, day, Span { from: pm(4, 0), to: pm(4, 15) })
-  }
+  var sheet = kept_on_monday(acorn_only)
+  for day in [Weekday.monday, :friday] { add_unlabeled_break(edit sheet, day) }
 
   expect copy_plan(edit sheet, :monday) == [:had_it, :copied, :copied, :copied, :in_doubt]
-  expect sheet.plans == [first, first, first, first, []]
+  expect sheet.plans == [acorn_only, acorn_only, acorn_only, acorn_only, []]
 }
 
 test "a day with no children gets the copy" {

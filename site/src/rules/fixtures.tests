@@ -67,6 +67,12 @@ pub fn add_unchecked_hours(edit sheet: Sheet, day: Weekday, span: Span) {
   sheet.put_adult(adult)
 }
 
+// Puts the day in doubt. The first adult is at work from 4:00 to 4:15 already, so those hours read
+// as a break that has lost its label. No count changes.
+pub fn add_unlabeled_break(edit sheet: Sheet, day: Weekday) {
+  add_unchecked_hours(edit sheet, day, Span { from: pm(4, 0), to: pm(4, 15) })
+}
+
 // An afternoon time, in minutes from midnight.
 pub fn pm(hour: Int, minute: Int) -> Int { (hour + 12) * 60 + minute }
 
@@ -106,6 +112,10 @@ pub const oak = 20
 
 pub const acorn_joins_maple = Merger { guest: acorn, host: maple, from: 16 * 60 + 30 }
 pub const maple_joins_oak = Merger { guest: maple, host: oak, from: 17 * 60 + 15 }
+
+// These are the same two mergers, as the page names them.
+pub const first_merger = "Acorn joins Maple at 4:30"
+pub const second_merger = "Maple joins Oak at 5:15"
 
 // The three rooms, with these mergers kept on Monday.
 pub fn kept_on_monday(mergers: [Merger]) -> Sheet {

@@ -1,9 +1,8 @@
 import ./fixtures {
-  acorn, acorn_joins_maple, add_unchecked_hours, kept_on_monday, maple, maple_joins_oak, oak, pm,
+  acorn, acorn_joins_maple, add_unlabeled_break, kept_on_monday, maple, maple_joins_oak, oak, pm,
   retype_shift, three_rooms,
 }
 import ./rooms { Id }
-import ./spans { Span }
 
 fn monday_of(sheet: Sheet) -> Text { sheet.plans[0].map(it => it.title(sheet.rooms)).join(", ") }
 
@@ -84,7 +83,7 @@ test "a merger needs two rooms that are on the sheet, and have children" {
 
 test "on a day in doubt, a merger can only be removed" {
   var sheet = kept_on_monday([acorn_joins_maple])
-  add_unchecked_hours(edit sheet, :monday, Span { from: pm(4, 0), to: pm(4, 15) })
+  add_unlabeled_break(edit sheet, :monday)
   expect adding(edit sheet, maple, oak, "5:15") == "Monday's shifts have to be mended first."
   expect retiming(edit sheet, acorn, "5:20") == "Monday's shifts have to be mended first."
   expect tally_at(sheet, maple, :monday, pm(4, 30)).children == 7

@@ -1,12 +1,11 @@
 import ./clock { time_text }
 import ./entries { read_workday }
 import ./fixtures {
-  acorn, acorn_joins_maple, add_unchecked_hours, kept_on_monday, maple, maple_joins_oak, pm,
+  acorn, acorn_joins_maple, add_unlabeled_break, kept_on_monday, maple, maple_joins_oak,
   retype_shift, sheet_of, three_rooms,
 }
 import ./preview { preview_merger }
 import ./shift_text { write_shift }
-import ./spans { Span }
 
 fn on_monday(sheet: Sheet) -> List<Leave> { early_leaves(DayCounts(sheet, :monday), sheet.staff) }
 
@@ -43,7 +42,7 @@ test "nobody is offered in a preview, on a day in doubt or on one with no childr
   expect early_leaves(previewed, three_rooms().staff) == []
 
   var in_doubt = three_rooms()
-  add_unchecked_hours(edit in_doubt, :monday, Span { from: pm(4, 0), to: pm(4, 15) })
+  add_unlabeled_break(edit in_doubt, :monday)
   expect offers(in_doubt) == [] and offers(sheet_of([], [("Ann", "Red", "3-6")])) == []
 }
 

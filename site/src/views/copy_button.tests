@@ -1,18 +1,15 @@
 import test_tabs { BrowserTab, css, wait }
 import ../rules/entries { Entry, enter_child }
 import ../rules/fixtures {
-  acorn_joins_maple, add_unchecked_hours, kept_on_monday, maple_joins_oak, pm, retype_shift,
-  three_rooms,
+  acorn_joins_maple, add_unlabeled_break, first_merger, kept_on_monday, maple_joins_oak, pm,
+  retype_shift, second_merger, three_rooms,
 }
 import ../rules/mergers { Merger }
-import ../rules/spans { Span }
 import ./driving { choose_rooms, kept, open_with, row_of, save_time, show_day, statuses }
 
 with test_tabs
 
 const button = "Copy to other days"
-const first = "Acorn joins Maple at 4:30"
-const second = "Maple joins Oak at 5:15"
 const to_all = "Copied to Tuesday, Wednesday, Thursday and Friday."
 
 // Returns the notices from the oldest on, without their buttons.
@@ -39,16 +36,16 @@ fn printed(tab: BrowserTab) -> List<Text> {
 test "copies outlast a reload, are printed, and are counted" {
   set_time_limit(120s)
   tab = open_with(three_rooms())
-  for step in ["Preview {first}", "Preview {second}", "Keep"] { tab.click(step) }
+  for step in ["Preview {first_merger}", "Preview {second_merger}", "Keep"] { tab.click(step) }
   expect copying(tab) == [to_all]
   tab.reload()
   for day in Weekday.all {
     show_day(tab, day.label)
-    expect kept(tab) == [first, second]
+    expect kept(tab) == [first_merger, second_merger]
   }
 
   expect statuses(tab) == List.filled(5, "Covered")
-  expect printed(tab) == List.filled(5, "{first}|{second}")
+  expect printed(tab) == List.filled(5, "{first_merger}|{second_merger}")
   show_day(tab, "Thursday")
   tab.type("Minute to read", "{pm(5, 15)}")
   expect tab.texts(css(".present"))[2] == "6 children at 1:4 (youngest 4)"
@@ -68,11 +65,11 @@ test "one undo puts back every plan that a copy replaced" {
   show_day(tab, "Wednesday")
   expect copying(tab) == ["Copied to Monday, Tuesday, Thursday and Friday."]
   expect tab.texts(css("[role=tab][aria-selected=true] .wide-only")) == ["Wednesday"]
-  expect printed(tab) == List<Text>.filled(5, first)
+  expect printed(tab) == List<Text>.filled(5, first_merger)
   tab.click("Undo")
-  expect printed(tab) == ["None", "None", first, "None", "Maple joins Oak at 5:30"]
+  expect printed(tab) == ["None", "None", first_merger, "None", "Maple joins Oak at 5:30"]
   tab.click("Redo")
-  expect printed(tab) == List<Text>.filled(5, first)
+  expect printed(tab) == List<Text>.filled(5, first_merger)
 }
 
 test "a day that had the plan isn't named, and a click that changes nothing is no step" {
@@ -83,7 +80,8 @@ test "a day that had the plan isn't named, and a click that changes nothing is n
   expect copying(tab) == ["Copied to Wednesday, Thursday and Friday."]
   expect copying(tab) == ["The other days already have this plan."]
   tab.click("Undo")
-  expect printed(tab) == [first, first, "None", "None", "None"] and tab.is_disabled("Undo")
+  expect printed(tab) == [first_merger, first_merger, "None", "None", "None"]
+    and tab.is_disabled("Undo")
 }
 
 test "mergers at one minute keep their order" {
@@ -96,8 +94,8 @@ test "mergers at one minute keep their order" {
 
   expect copying(tab) == [to_all]
   show_day(tab, "Tuesday")
-  expect kept(tab) == ["Acorn joins Maple at 5:15", second]
-  tab.click(second)
+  expect kept(tab) == ["Acorn joins Maple at 5:15", second_merger]
+  tab.click(second_merger)
   expect tab.texts(css(".present"))[2] == "6 children at 1:4 (youngest 4)"
   expect tab.texts(css(".whereabouts")) == List.filled(3, "in Oak")
 }
@@ -105,12 +103,12 @@ test "mergers at one minute keep their order" {
 test "a preview isn't copied, and stays open" {
   set_time_limit(120s)
   tab = open_with(three_rooms())
-  tab.click("Preview {first}")
+  tab.click("Preview {first_merger}")
   expect tab.is_disabled(button)
-  for step in ["Keep", "Preview {second}"] { tab.click(step) }
+  for step in ["Keep", "Preview {second_merger}"] { tab.click(step) }
   expect copying(tab) == [to_all]
-  expect tab.texts(css(".preview p")) == ["Preview: {second}. The sheet hasn't changed."]
-  expect printed(tab) == List<Text>.filled(5, first)
+  expect tab.texts(css(".preview p")) == ["Preview: {second_merger}. The sheet hasn't changed."]
+  expect printed(tab) == List<Text>.filled(5, first_merger)
 }
 
 test "an early leave isn't copied, and a copy is retimed by itself" {
@@ -121,9 +119,10 @@ test "an early leave isn't copied, and a copy is retimed by itself" {
   expect row_of(tab, "Ann").starts_with("Ann|Acorn|3:00–5:00|3:00–6:00|")
   show_day(tab, "Tuesday")
   expect tab.texts(css(".leave strong")) == ["Ann could leave at 5:00.", "Bo could leave at 5:00."]
-  tab.click("Change the time of {first}")
+  tab.click("Change the time of {first_merger}")
   expect save_time(tab, "5:00") == ""
-  expect printed(tab) == [first, "Acorn joins Maple at 5:00", first, first, first]
+  expect printed(tab)
+    == [first_merger, "Acorn joins Maple at 5:00", first_merger, first_merger, first_merger]
 }
 
 test "each day that can't take the copy is named with its reason, and keeps its plan" {
@@ -138,7 +137,7 @@ test "each day that can't take the copy is named with its reason, and keeps its 
   })
 
   retype_shift(edit sheet, "Bo", :thursday, "3-4:59")
-  add_unchecked_hours(edit sheet, :friday, Span { from: pm(4, 0), to: pm(4, 15) })
+  add_unlabeled_break(edit sheet, :friday)
   refusals = [
     "Not copied to Tuesday: Maple would be over capacity at 4:30.",
     "Not copied to Thursday: Maple would be short of adults at 4:59.",
@@ -147,7 +146,7 @@ test "each day that can't take the copy is named with its reason, and keeps its 
   tab = open_with(sheet)
   expect copying(tab) == ["Copied to Wednesday.", refusals]
   expect copying(tab) == [refusals]
-  expect printed(tab) == [first, second, first, "None", "None"]
+  expect printed(tab) == [first_merger, second_merger, first_merger, "None", "None"]
   tab.click("Undo")
   expect tab.is_disabled("Undo")
 }

@@ -1,9 +1,8 @@
 // What each part of the page says of a day whose shifts are under a warning.
 import json
 import test_tabs { BrowserTab, css, role }
-import ../rules/fixtures { add_unchecked_hours, oak_and_maple, pm }
+import ../rules/fixtures { add_unlabeled_break, oak_and_maple }
 import ../rules/sheet { Sheet }
-import ../rules/spans { Span }
 import ./driving { open_with, row_of, show_day, statuses }
 
 with test_tabs
@@ -13,11 +12,6 @@ const all_covered = "None. Every room has its adults at every minute."
 const no_cover = "No cover is offered until Monday's shifts are mended. See the warning above."
 const no_merger = "No merger is suggested until Monday's shifts are mended. See the warning above."
 
-fn with_unlabeled_break(take sheet: Sheet) -> Sheet {
-  add_unchecked_hours(edit sheet, :monday, Span { from: pm(4, 0), to: pm(4, 15) })
-  sheet
-}
-
 fn mend_monday(tab: BrowserTab) {
   tab.click("Edit or remove Ann")
   tab.type(role(:field, "Monday"), "3-6")
@@ -26,8 +20,9 @@ fn mend_monday(tab: BrowserTab) {
 
 test "a day under a warning isn't called covered until it's mended" {
   set_time_limit(120s)
-  sheet = oak_and_maple([("Kim", "Oak", all_week)], [("Ann", "Oak", all_week)])
-  tab = open_with(with_unlabeled_break(sheet))
+  var sheet = oak_and_maple([("Kim", "Oak", all_week)], [("Ann", "Oak", all_week)])
+  add_unlabeled_break(edit sheet, :monday)
+  tab = open_with(sheet)
   expect statuses(tab) == ["Check shifts", "Covered", "Covered", "Covered", "Covered"]
   expect tab.count(css(".alert")) == 1 and not tab.is_visible(all_covered)
   show_day(tab, "Tuesday")
@@ -40,8 +35,9 @@ test "a day under a warning isn't called covered until it's mended" {
 
 test "a waiting child gets no place on it, and no other room" {
   set_time_limit(120s)
-  sheet = oak_and_maple([("Kim", "Oak", all_week)], [("Ann", "Oak", all_week)])
-  tab = open_with(with_unlabeled_break(sheet))
+  var sheet = oak_and_maple([("Kim", "Oak", all_week)], [("Ann", "Oak", all_week)])
+  add_unlabeled_break(edit sheet, :monday)
+  tab = open_with(sheet)
   tab.type("Every day", "3-6")
   expect tab.texts(css(".answer"))
     == ["Check shifts", "Has a place", "Has a place", "Has a place", "Has a place"]
@@ -58,11 +54,12 @@ test "a waiting child gets no place on it, and no other room" {
 
 test "its shortages show, but cover and mergers wait until it's mended" {
   set_time_limit(120s)
-  sheet = oak_and_maple(
+  var sheet = oak_and_maple(
     [("Kim", "Oak", "3-6"), ("Lee", "Maple", "3-6")],
     [("Ann", "Oak", "3-6"), ("Bo", "Oak", "3-6")],
   )
-  tab = open_with(with_unlabeled_break(sheet))
+  add_unlabeled_break(edit sheet, :monday)
+  tab = open_with(sheet)
   expect statuses(tab)[0] == "3 h short"
   expect tab.texts(css(".shortage .title")) == ["Maple, 3:00–6:00"]
   expect tab.count(css(".offer")) == 0 and tab.count(css(".merger")) == 0

@@ -64,6 +64,12 @@ pub fn type_in(tab: BrowserTab, name: Str, heading: Str, text: Str) {
   press_keys(tab, text)
 }
 
+pub fn paste_rows(tab: BrowserTab, roster: Roster, rows: Str) {
+  tab.click("Paste {roster.name}")
+  tab.paste("Rows", rows)
+  tab.click("Add these")
+}
+
 pub fn toggle_filter(tab: BrowserTab, room: Str) {
   tab.click(css(`button[aria-label^="Filter by Room"]`))
   tab.click(role(:checkbox, room))

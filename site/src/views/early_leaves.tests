@@ -1,9 +1,8 @@
 import test_tabs { BrowserTab, css }
 import ../rules/fixtures {
-  acorn_joins_maple, add_adult, add_unchecked_hours, kept_on_monday, pm, retype_shift, sheet_of,
+  acorn_joins_maple, add_adult, add_unlabeled_break, kept_on_monday, retype_shift, sheet_of,
   three_rooms,
 }
-import ../rules/spans { Span }
 import ./driving { kept, open_with, row_of, save_in_other_tab, show_day, statuses, type_in }
 
 with test_tabs
@@ -63,7 +62,7 @@ test "a break goes with the rest of the day, and a day in doubt has no offers" {
   tab.click("Send Ann home")
   expect row_of(tab, "Ann").starts_with("Ann|Acorn|3:00–5:00|")
 
-  add_unchecked_hours(edit sheet, :monday, Span { from: pm(4, 0), to: pm(4, 15) })
+  add_unlabeled_break(edit sheet, :monday)
   save_in_other_tab(tab, sheet)
   expect offers(tab) == [] and hint(tab).starts_with("Nobody is offered until Monday's")
 }

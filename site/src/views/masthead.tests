@@ -7,7 +7,7 @@ const emptied = "My program · 0 children, 0 adults"
 
 fn subtitle(tab: BrowserTab) -> Text { tab.texts(css("main > header hgroup p"))[0] }
 
-fn empty_sheet(tab: BrowserTab) {
+fn start_own_sheet(tab: BrowserTab) {
   tab.click("Start your own")
   tab.click("Empty the sheet")
   expect tab.value("Title") == "My program"
@@ -27,7 +27,7 @@ test "emptying the sheet asks first, can be undone and redone, and is saved" {
   tab.click("Start your own")
   tab.click("Cancel")
   expect subtitle(tab) == untouched and tab.is_disabled("Undo")
-  empty_sheet(tab)
+  start_own_sheet(tab)
   expect tab.texts(css(".day-status")).all(status => status == "No children")
   expect tab.is_visible("Your week will show here")
   tab.press("ctrl+z")
@@ -40,7 +40,7 @@ test "emptying the sheet asks first, can be undone and redone, and is saved" {
 test "a change in another tab shows here, and can't be undone from here" {
   set_time_limit(120s)
   (first, second) = (open_tab("/"), open_tab("/"))
-  empty_sheet(first)
+  start_own_sheet(first)
   expect subtitle(second) == emptied
   second.click("Sheet")
   second.click("Load the sample…")
@@ -54,7 +54,7 @@ test "a downloaded copy opens again" {
   before = tab.texts(css(".day"))
   tab.click("Sheet")
   tab.click("Download a copy")
-  empty_sheet(tab)
+  start_own_sheet(tab)
   open_copy(tab, tab.downloads()[0].text())
   expect subtitle(tab) == untouched and tab.texts(css(".day")) == before
 }
@@ -69,7 +69,7 @@ test "a file that breaks a rule of the sheet is refused" {
     ("[", ""),
   ]
   tab = open_tab("/")
-  empty_sheet(tab)
+  start_own_sheet(tab)
   for (good, bad) in damages {
     open_copy(tab, json.encode(sample_sheet()).replace(good, bad))
     expect tab.has_text(css("dialog .alert"), "isn't a ratio sheet")

@@ -1,8 +1,7 @@
 import test_tabs { BrowserTab, css, open_tab, role, wait }
 import ../rules/fixtures {
-  add_unchecked_hours, five_rooms, oak_and_maple, pm, sheet_of, three_rooms,
+  add_unlabeled_break, five_rooms, oak_and_maple, pm, sheet_of, three_rooms,
 }
-import ../rules/spans { Span }
 import ./driving { cell_of, open_with, row_of, save_in_other_tab, statuses, toggle_filter, type_in }
 
 with test_tabs
@@ -145,9 +144,7 @@ test "unlabeled breaks that were already saved are pointed out, and mended a day
   set_time_limit(120s)
   var sheet =
     sheet_of([(9, "Red", "3-5")], [("Ann", "Red", "12-6, break 2-2:15|12-6, break 2-2:15")])
-  for day in [Weekday.monday, :tuesday] {
-    add_unchecked_hours(edit sheet, day, Span { from: pm(4, 0), to: pm(4, 15) })
-  }
+  for day in [Weekday.monday, :tuesday] { add_unlabeled_break(edit sheet, day) }
 
   tab = open_with(sheet)
   expect tab.texts(css(".alert")).map(it => Text(it.cut(',').0))

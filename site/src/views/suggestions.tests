@@ -1,7 +1,6 @@
 import test_tabs { css, open_tab }
-import ../rules/fixtures { add_adult, add_unchecked_hours, pm, sheet_of, three_rooms }
-import ../rules/spans { Span }
-import ./driving { open_with, save_in_other_tab, show_day, statuses, type_in }
+import ../rules/fixtures { add_adult, add_unlabeled_break, sheet_of, three_rooms }
+import ./driving { open_with, paste_rows, save_in_other_tab, show_day, statuses, type_in }
 
 with test_tabs
 
@@ -61,9 +60,7 @@ test "a preview moves later, or ends, when new children would overfill its room"
     ("4-4:01", "Preview: Red joins Blue at 4:01. The sheet hasn't changed."),
     ("5:59-6", ""),
   ] {
-    tab.click("Paste children")
-    tab.type("Rows", "Juno\t9\tRed\t{hours}")
-    tab.click("Add these")
+    paste_rows(tab, :children, "Juno\t9\tRed\t{hours}")
     expect tab.texts(css(".preview p")).join("") == notice
     expect tab.texts(css(".whereabouts")) == ["in Red", "in Blue"]
     expect tab.count(css(".overflow")) == 0
@@ -77,15 +74,8 @@ test "a preview of the sample doesn't come back to hide a shortage in the direct
     tab.click(button)
   }
 
-  for (roster, rows) in [
-    ("children", "Mia\t9\tAcorn\t3-6\nNoah\t9\tOak\t3-6"),
-    ("staff", "Ann\tOak\t3-6"),
-  ] {
-    tab.click("Paste {roster}")
-    tab.type("Rows", rows)
-    tab.click("Add these")
-  }
-
+  paste_rows(tab, :children, "Mia\t9\tAcorn\t3-6\nNoah\t9\tOak\t3-6")
+  paste_rows(tab, :staff, "Ann\tOak\t3-6")
   expect tab.texts(css(".shortage .title")) == ["Acorn, 3:00–6:00"]
 }
 
@@ -95,7 +85,7 @@ test "however a previewed merger lapses, only a click brings it back, and the ot
   staff = [("Ann", "Blue", "3-6"), ("Bea", "Blue", "3-6")]
   (red, green) = ("Red joins Blue at 3:00", "Green joins Blue at 3:00")
   var in_doubt = sheet_of(children, staff)
-  add_unchecked_hours(edit in_doubt, :monday, Span { from: pm(4, 0), to: pm(4, 15) })
+  add_unlabeled_break(edit in_doubt, :monday)
   lapses = [
     (sheet_of(children[1..], staff), "Preview: {green}"),
     (sheet_of(children[..2], staff), "Preview: {red}"),

@@ -1,5 +1,6 @@
-// Random afternoons, judged by a slow model that's written from the rules in README.md. It shares
-// no code with them. An afternoon is twelve slots of five minutes, so that times often tie.
+// A slow model of closing plans, copies, cover, early leaves and enrolling, tried on random
+// afternoons. It's written from the rules in README.md, and shares no code with them. An afternoon
+// is twelve slots of five minutes, so that times often tie.
 import ./copying { copy_plan }
 import ./cover { send_cover }
 import ./day_counts { DayCounts }
@@ -8,11 +9,13 @@ import ./entries { read_workday }
 import ./fixtures { empty_sheet }
 import ./keeping { keep, remove_merger, retime, trouble_with }
 import ./leaving { early_leaves, send_home }
+import ./mergers { Merger, closed_by }
 import ./people { Adult, Child, Shift, Visit }
 import ./preview { preview_merger }
+import ./rooms { Id }
 import ./sheet { Sheet }
 import ./shift_text { write_shift }
-import ./spans { Span }
+import ./spans { Minute, Span }
 import ./suggestions { suggestions }
 import ./trial { enroll }
 
