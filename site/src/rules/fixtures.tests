@@ -45,6 +45,11 @@ pub fn sheet_of(children: [(Int, Str, Str)], staff: [(Str, Str, Str)]) -> Sheet 
   sheet
 }
 
+// Ann has three 9-year-olds in Red. She and two of them stay until 5:00.
+pub fn small_program() -> Sheet {
+  sheet_of([(9, "Red", "3-5"), (9, "Red", "3-5"), (9, "Red", "3-4")], [("Ann", "Red", "3-5")])
+}
+
 // Two rooms that hold 20 each, at 1:10. Everybody is a name, a room and hours, and children are 7.
 pub fn oak_and_maple(children: [(Str, Str, Str)], staff: [(Str, Str, Str)]) -> Sheet {
   rooms = [Room { id: 1, name: "Oak", capacity: 20 }, Room { id: 2, name: "Maple", capacity: 20 }]

@@ -76,6 +76,11 @@ pub fn toggle_filter(tab: BrowserTab, room: Str) {
   tab.press("escape")
 }
 
+// Returns how many children the grid lists, and what it says above them.
+pub fn listing(tab: BrowserTab) -> (Int, Text) {
+  (tab.count(css(".children .room-name")), tab.texts(css(".showing")).join(""))
+}
+
 pub fn kept(tab: BrowserTab) -> List<Text> { tab.texts(css(".kept .title")) }
 
 pub fn choose_rooms(tab: BrowserTab, guest: Str, host: Str) {
