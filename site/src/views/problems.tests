@@ -2,7 +2,7 @@ import test_tabs { css, open_tab }
 import ../rules/fixtures {
   acorn_joins_maple, add_adult, kept_on_monday, retype_shift, sheet_of, three_rooms,
 }
-import ./driving { open_with, show_day, statuses }
+import ./driving { cell_of, open_with, show_day, statuses }
 
 with test_tabs
 
@@ -23,6 +23,7 @@ test "each shortage is listed, even one of a minute, and leads to its place on t
   expect tab.count(css(".offer")) == 0
 }
 
+// This is the example in README.md.
 test "sending spare adults covers the day" {
   set_time_limit(120s)
   tab = open_tab("/")
@@ -31,6 +32,7 @@ test "sending spare adults covers the day" {
   expect statuses(tab)[0] == "1 min short"
   tab.click("Send Luis at 4:29")
   expect statuses(tab)[0] == "Covered" and tab.is_visible(all_covered)
+  expect tab.texts(cell_of("Luis", "Monday")) == ["3:00–6:00 Maple 4:00–4:15 Acorn 4:29–4:30"]
   tab.click("Undo")
   expect statuses(tab)[0] == "1 min short"
 }
