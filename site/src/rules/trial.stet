@@ -114,6 +114,8 @@ pub proof fn an_offer_holds(
   prove has == had.plus(Tally { children: 1, youngest: child.age })
   prove not is_full(DayCounts(before, day), child.room, minute)
   prove not is_at_limit(DayCounts(before, day), child.room, child.age, minute)
+
+  // So there was a place for her, and an adult too.
   prove had.children < room.capacity
   prove had.children < had.adults * before.ratios.per_adult(min(had.youngest, child.age))
 }
