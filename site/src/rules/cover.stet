@@ -112,6 +112,17 @@ pub fn send_cover(edit sheet: Sheet, day: Weekday, visit: Visit) {
       }
     }
   }
+
+  // The children are where they were, so no room needs more adults than it did.
+  prove every room: Id {
+    every weekday: Weekday {
+      every minute: Minute {
+        had = tally_at(old sheet, room, weekday, minute)
+        has = tally_at(sheet, room, weekday, minute)
+        has.children == had.children and has.youngest == had.youngest
+      }
+    }
+  }
 }
 
 // The visited room has one more adult for just that stretch, the room that `home`'s people are in
